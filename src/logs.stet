@@ -1,0 +1,125 @@
+// Reads events from CSV logs.
+import csv
+import time
+import unicode
+import ./events { Action, Routing, Event, Source }
+
+// Gives each name one spelling, the first that was seen, so that the rest of the program can
+// compare names with ==. Systems differ in case, and in whether á is one character or two.
+pub type Spellings { by_key: Map<Text, Text> }
+
+pub fn Spellings.new() -> Spellings { Spellings { by_key: Map() } }
+
+pub fn Spellings.usual(edit self, name: Str) -> Text {
+  @by_key.get_or_insert(unicode.name_key(name), unicode.trim(name))
+}
+
+pub type Problem =
+  | not_csv(csv.ErrorKind)
+  | missing_column(Text)
+  | missing_cell(column: Text)
+  | bad_time(Text)
+  | unknown_event(Text)
+  | floor_as_language
+
+pub fn Problem.message(self) -> Text {
+  match self {
+    :not_csv(kind) => "{kind.message()}"
+    :missing_column(name) => "there's no column called \"{name}\""
+    :missing_cell(column) => "this row needs a value under \"{column}\""
+    :bad_time(text) => "\"{text}\" isn't a time like 2027-01-07 09:30:00"
+    :unknown_event(name) => "\"{name}\" isn't a known event"
+    :floor_as_language => "\"floor\" can be a source, but not a language"
+  }
+}
+
+pub data BadLog { line: Int, problem: Problem }
+
+// The source that means the floor itself, and so can't name a language.
+pub fn means_floor(name: Str) -> Bool { unicode.name_key(name) == "floor" }
+
+// Seconds are required, because a spreadsheet may drop them when it saves a log.
+fn parse_time(text: Str) -> Moment? {
+  (day, rest) = text.cut(if text.has('T') { 'T' } else { ' ' })
+  clock = try rest
+  if clock.count(":") != 2 { return none }
+  date = try time.Date.parse(day)
+  date.at(try time.TimeOfDay.parse(clock))
+}
+
+fn cell(row: csv.Reader, column: Str) -> Text {
+  text = unicode.trim(row.get(column) else fail Problem.missing_column(column))
+  if text.is_empty() { fail Problem.missing_cell(column) }
+  text
+}
+
+fn who(row: csv.Reader, edit spellings: Spellings) -> Text { spellings.usual(cell(row, "who")) }
+
+fn language(row: csv.Reader, edit spellings: Spellings) -> Text {
+  name = cell(row, "language")
+  if means_floor(name) { fail Problem.floor_as_language }
+  spellings.usual(name)
+}
+
+fn source(row: csv.Reader, edit spellings: Spellings) -> Source {
+  name = cell(row, "source")
+  if means_floor(name) { :floor } else { :relay(spellings.usual(name)) }
+}
+
+fn parse_action(row: csv.Reader, edit spellings: Spellings) -> Action {
+  name = cell(row, "event")
+  match name.lower_ascii() {
+    "mic_on" => :mic_on(who(row, edit spellings))
+    "mic_off" => :mic_off(who(row, edit spellings))
+    "chair" => :chair(who(row, edit spellings))
+    "agenda" => :agenda(spellings.usual(cell(row, "item")))
+    "adjourn" => :adjourn
+    "request" => :request(who(row, edit spellings))
+    "withdraw" => :withdraw(who(row, edit spellings))
+    "speech" => :recognize(who(row, edit spellings), :speech)
+    "reply" => :recognize(who(row, edit spellings), :reply)
+    "end" => :end(who(row, edit spellings))
+    "speaks" => :speaks(who(row, edit spellings), language(row, edit spellings))
+    "console_on" => {
+      routing = Routing {
+        source: source(row, edit spellings),
+        output: language(row, edit spellings),
+      }
+
+      :console_on(who(row, edit spellings), routing)
+    }
+    "console_off" => :console_off(who(row, edit spellings))
+    else => fail Problem.unknown_event(name)
+  }
+}
+
+fn parse_event(row: csv.Reader, edit spellings: Spellings) -> Event {
+  written = cell(row, "time")
+  at = parse_time(written) else fail Problem.bad_time(written)
+  Event { at, action: parse_action(row, edit spellings) }
+}
+
+// Returns a log's events, in the order in which they're written.
+pub fn parse(text: Str, edit spellings: Spellings) -> List<Event> {
+  var found = List<Event>()
+  {
+    var reader = csv.named_reader(text, csv.guess_separator(text))
+    reader.rename_columns(name => name.trim().lower_ascii())
+    for column in ["time", "event"] {
+      if not reader.names.has(column) { fail BadLog { line: 1, problem: :missing_column(column) } }
+    }
+
+    while reader.next() {
+      if reader.row.all(value => value.is_blank()) { continue }
+      event = parse_event(reader, edit spellings) catch problem {
+        fail BadLog { line: reader.line, problem }
+      }
+
+      found.push(event)
+    }
+  } catch csv.ParseError(e) {
+    fail BadLog { line: e.line, problem: :not_csv(e.kind) }
+  }
+
+  found
+}

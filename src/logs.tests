@@ -1,0 +1,78 @@
+import ./helpers { event, second }
+
+const header = "time,event,who,language,source,item\n"
+
+fn parsed(text: Str) -> List<Event> {
+  var spellings = Spellings.new()
+  parse(text, edit spellings)
+}
+
+// Parses one row, given without its time.
+fn action(row: Str) -> Action { parsed("{header}2027-01-07 09:00:00,{row}\n")[0].action }
+
+test "each kind of row is read" {
+  expect action("mic_on,Anne,,,") == :mic_on("Anne")
+  expect action("mic_off,Anne,,,") == :mic_off("Anne")
+  expect action("chair,Tom,,,") == :chair("Tom")
+  expect action(`agenda,,,,"Budget, part 2"`) == :agenda("Budget, part 2")
+  expect action("adjourn,,,,") == :adjourn
+  expect action("request,Anne,,,") == :request("Anne")
+  expect action("withdraw,Anne,,,") == :withdraw("Anne")
+  expect action("speech,Anne,,,") == :recognize("Anne", :speech)
+  expect action("Reply, Anne ,,,") == :recognize("Anne", :reply)
+  expect action("end,Anne,,,") == :end("Anne")
+  expect action("speaks,Anne,sme,,") == :speaks("Anne", "sme")
+  expect action("console_on,1,nob,Floor,")
+    == :console_on("1", Routing { source: :floor, output: "nob" })
+  expect action("console_on,2,sma,nob,")
+    == :console_on("2", Routing { source: :relay("nob"), output: "sma" })
+  expect action("console_off,2,,,") == :console_off("2")
+}
+
+test "a spreadsheet's export is read, with its own columns in its own order" {
+  text = "\u{feff}Seat;Who;Event;Time\r\n4;Sara, Anne;mic_on;2027-01-07 09:00:05\r\n;;;\r\n"
+  expect parsed(text) == [event(5, :mic_on("Sara, Anne"))]
+}
+
+test "a name is the same whatever its case, and however its accents are stored" {
+  text =
+    "time,event,who\n2027-01-07 09:00:00,mic_on,Máret\n2027-01-07 09:00:01,mic_off,MA\u{301}RET"
+  expect parsed(text) == [event(0, :mic_on("Máret")), event(1, :mic_off("Máret"))]
+}
+
+test "a time has a date and seconds, and no zone" {
+  expect parse_time("2027-01-07 09:00:07") == second(7)
+  expect parse_time("2027-01-07T09:00:07.250") == second(7) + 250ms
+  expect parse_time(
+    each(
+      "09:00:07",
+      "2027-01-07",
+      "2027-01-07 09:00",
+      "2027-02-30 09:00:07",
+      "2027-01-07 24:00:00",
+      "2027-01-07T09:00:07Z",
+      "2027-01-07T09:00+01:00",
+      "2027-01-07T09:00:07.250+01:00",
+    )
+  ) is none
+}
+
+test "a row that can't be understood is refused, with its line" {
+  expect action("mic_up,Anne,,,") fails BadLog { line: 2, problem: :unknown_event("mic_up") }
+  expect action("mic_on, ,,,") fails BadLog { line: 2, problem: :missing_cell("who") }
+  expect action("console_on,1,nob,,") fails BadLog { line: 2, problem: :missing_cell("source") }
+  expect action("speaks,Anne,floor,,") fails BadLog { line: 2, problem: :floor_as_language }
+  expect action("mic_on,Anne") fails BadLog { line: 2, problem: :not_csv(:wrong_cell_count) }
+  expect parsed("time,event\n\nnoon,adjourn") fails BadLog { line: 3, problem: :bad_time("noon") }
+  expect parsed("time,event\n2027-01-07 09:00:00,mic_on") fails BadLog {
+    line: 2,
+    problem: :missing_column("who"),
+  }
+}
+
+test "a file with no header is refused" {
+  expect parsed(each("", "2027-01-07 09:00:00,adjourn\n")) fails BadLog {
+    line: 1,
+    problem: :missing_column("time"),
+  }
+}
