@@ -1,0 +1,150 @@
+// Decides who has the floor, from the microphones, the queue and the agenda.
+import ./events { Action, Event, Person, TurnKind }
+
+// A turn lasts from a speaker's recognition until the queue or the agenda moves on.
+pub data Turn { speaker: Person, kind: TurnKind, called_at: Moment }
+
+// `chair_over_speaker` is the chair, heard while the speaker's microphone is on too.
+pub type Role = speaker | chair | chair_over_speaker
+pub data Voice { person: Person, role: Role }
+
+pub data Chair { person: Person, since: Moment }
+
+pub type Floor {
+  now: Moment,
+  microphones: Map<Person, Moment> = Map(),  // Those that are on, and since when.
+  pub readonly chair: Chair? = none,
+  pub readonly turn: Turn? = none,
+  pub readonly item: Text? = none,
+
+  // When the speaker last took the floor, or the sitting was adjourned. If the chair's microphone
+  // was on by then, it has merely been left on.
+  reserved_at: Moment? = none,
+}
+  claim every _, since in @microphones { since <= @now }
+  claim if @turn is some(turn) and @microphones.has(turn.speaker) { @reserved_at is not none }
+
+pub fn Floor.new(now: Moment) -> Floor { Floor { now } }
+
+pub fn Floor.is_on(self, person: Str) -> Bool { @microphones.has(person) }
+
+pub fn Floor.is_recognized(self, person: Str) -> Bool {
+  @turn is some(turn) and turn.speaker == person
+}
+
+pub fn Floor.is_chair(self, person: Str) -> Bool {
+  @chair is some(chair) and chair.person == person
+}
+
+fn Floor.is_in_use_by(self, chair: Chair) -> Bool {
+  since = @microphones.get(chair.person) else return false
+  reserved_at = @reserved_at else return true
+  since > reserved_at and since >= chair.since
+}
+
+// Returns who has the floor now, if anyone does.
+pub fn Floor.voice(self) -> Voice? {
+  // Only the recognized speaker and the chair are ever heard, and only through a live microphone.
+  claim if result is some(voice) {
+    @is_on(voice.person)
+      and if voice.role is :speaker {
+        @is_recognized(voice.person)
+      } else {
+        @is_chair(voice.person)
+      }
+  }
+
+  is_speaker_on = @turn is some(turn) and @is_on(turn.speaker)
+  if @chair is some(chair) and not @is_recognized(chair.person) and @is_in_use_by(chair) {
+    return Voice {
+      person: chair.person,
+      role: if is_speaker_on { :chair_over_speaker } else { :chair },
+    }
+  }
+
+  if not is_speaker_on { return none }
+  Voice { person: (try @turn).speaker, role: :speaker }
+}
+
+spec fn is_speaking(floor: Floor, person: Person) -> Bool {
+  floor.voice() is some(voice) and voice.role is :speaker and voice.person == person
+}
+
+// Whether an event is a deliberate act that can take the floor from this speaker.
+spec fn may_stop(floor: Floor, event: Event, speaker: Person) -> Bool {
+  match event.action {
+    :mic_off(person) | :end(person) => person == speaker
+    :mic_on(person) => floor.is_chair(person) and not floor.is_on(person)
+    :chair(person) => floor.microphones.get(person) == event.at
+    :recognize(person, _) => person != speaker
+    :agenda(item) => floor.item != item
+    :adjourn => true
+    else => false
+  }
+}
+
+pub fn Floor.apply(edit self, event: Event) {
+  require event.at >= @now
+
+  // A microphone left on never takes the floor from the recognized speaker.
+  claim every person: Person {
+    if is_speaking(old self, person) and not may_stop(old self, event, person) {
+      is_speaking(self, person)
+    }
+  }
+
+  // Nor does it keep the floor from a speaker who switches on, or is recognized while on.
+  claim if event.action is :mic_on(person)
+      and @is_recognized(person)
+      and not (old self).is_on(person) {
+    is_speaking(self, person)
+  }
+
+  claim if event.action is :recognize(person, _) and @is_on(person) { is_speaking(self, person) }
+
+  // No microphone ends a turn, and nor does recognizing its speaker again after an interruption.
+  claim if event.action is :mic_on(_) | :mic_off(_) | :chair(_) { @turn == old @turn }
+  claim if event.action is :recognize(person, kind) and old @turn is some(turn) {
+    if turn.speaker == person and turn.kind == kind { @turn == turn }
+  }
+
+  @now = event.at
+  match event.action {
+    :mic_on(person) => @switch_on(person)
+    :mic_off(person) => _ = @microphones.swap_remove(person)
+    :chair(person) => if not @is_chair(person) { @chair = Chair { person, since: @now } }
+    :agenda(item) => @take_up(item)
+    :adjourn => {
+      @turn = none
+      @reserved_at = @now
+    }
+    :recognize(person, kind) => @recognize(person, kind)
+    :end(person) => if @is_recognized(person) { @release() }
+    :request(_) | :withdraw(_) | :speaks(_, _) | :console_on(_, _) | :console_off(_) => {}
+  }
+}
+
+fn Floor.switch_on(edit self, person: Str) {
+  // A log may repeat a microphone's state, and that mustn't pass for a new switch.
+  if @is_on(person) { return }
+  if @is_recognized(person) { @reserved_at = @now }
+  @microphones[person] = @now
+}
+
+fn Floor.recognize(edit self, person: Str, kind: TurnKind) {
+  is_same_turn = @turn is some(turn) and turn.speaker == person and turn.kind == kind
+  if not is_same_turn { @release() }
+  if @is_on(person) { @reserved_at = @now }
+  if not is_same_turn { @turn = Turn { speaker: person, kind, called_at: @now } }
+}
+
+fn Floor.take_up(edit self, item: Str) {
+  // Naming the current item again resumes an adjourned sitting, but doesn't end a turn.
+  if @item != item or @turn is none { @release() }
+  @item = item
+}
+
+fn Floor.release(edit self) {
+  @turn = none
+  @reserved_at = none
+}
