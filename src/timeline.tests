@@ -1,0 +1,52 @@
+import ./helpers { event, second }
+
+const nob_from_floor: Routing = Routing { source: :floor, output: "nob" }
+
+// Anne speaks North Sámi from second 10 to second 60, while the other events happen.
+fn heard_in_nob(others: List<Event>) -> List<(Moment, Moment, Reception)> {
+  speech: List<Event> = [
+    event(0, :speaks("Anne", "sme")),
+    event(0, :recognize("Anne", :speech)),
+    event(10, :mic_on("Anne")),
+    event(60, :mic_off("Anne")),
+  ]
+  passages(events.in_order(speech + others), ["nob"])
+    .map(passage => (passage.start, passage.end, passage.receptions[0]))
+}
+
+test "an empty log has no passages" { expect passages([], ["nob"]).is_empty() }
+
+test "a console's switches cut a passage" {
+  expect heard_in_nob([event(20, :console_on("1", nob_from_floor)), event(30, :console_off("1"))])
+    == [
+      (second(10), second(20), :no_interpreter),
+      (second(20), second(30), :direct),
+      (second(30), second(60), :no_interpreter),
+    ]
+}
+
+test "a handover within one instant leaves no gap" {
+  expect heard_in_nob([
+    event(0, :console_on("1", nob_from_floor)),
+    event(30, :console_off("1")),
+    event(30, :console_on("2", nob_from_floor)),
+  ]) == [(second(10), second(30), :direct), (second(30), second(60), :direct)]
+}
+
+test "a console that changes its output leaves its old channel" {
+  expect heard_in_nob([
+    event(0, :console_on("1", nob_from_floor)),
+    event(30, :console_on("1", Routing { source: :floor, output: "sma" })),
+  ]) == [(second(10), second(30), :direct), (second(30), second(60), :no_interpreter)]
+}
+
+test "the floor's language is that of whoever is heard" {
+  expect heard_in_nob([
+    event(0, :chair("Tom")),
+    event(0, :speaks("Tom", "nob")),
+    event(20, :mic_on("Tom")),
+    event(30, :mic_off("Tom")),
+    event(40, :speaks("Anne", "nob")),
+  ]).map(((_, _, reception)) => reception)
+    == [:no_interpreter, :original, :no_interpreter, :original]
+}
