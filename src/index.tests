@@ -1,0 +1,85 @@
+import ./events { Action }
+import ./helpers { event, second }
+
+// Each entry's kind, person, start, end and speaking time, in seconds. Tom is in the chair.
+fn outline(steps: List<(Int, Action)>) -> List<(Kind, Text, Int, Int, Int)> {
+  log = [event(0, :chair("Tom"))] + steps.map(((seconds, action)) => event(seconds, action))
+  build(timeline.passages(events.in_order(log), [])).map(
+    entry => (
+      entry.kind,
+      entry.person(),
+      (entry.start() - second(0)).seconds(),
+      (entry.end() - second(0)).seconds(),
+      entry.speaking_time().seconds(),
+    )
+  )
+}
+
+fn mic(person: Str, on: Int, off: Int) -> List<(Int, Action)> {
+  [(on, :mic_on(person)), (off, :mic_off(person))]
+}
+
+fn at(seconds: Int, take action: Action) -> List<(Int, Action)> { [(seconds, action)] }
+
+fn speech(person: Str, seconds: Int) -> List<(Int, Action)> {
+  at(seconds, :recognize(person, :speech))
+}
+
+fn reply(person: Str, seconds: Int) -> List<(Int, Action)> {
+  at(seconds, :recognize(person, :reply))
+}
+
+test "fragments are joined, and the pause between them isn't counted" {
+  expect outline(speech("Anne", 0) + mic("Anne", 10, 20) + mic("Anne", 25, 60))
+    == [(:speech(1), "Anne", 10, 60, 45)]
+}
+
+test "an interruption neither splits a speech nor counts against it" {
+  anne = each(
+    mic("Anne", 10, 60),
+    mic("Anne", 10, 20) + mic("Anne", 30, 60),
+    mic("Anne", 10, 25) + mic("Anne", 30, 60),
+    mic("Anne", 10, 60) + speech("Anne", 30),
+  )
+  expect outline(speech("Anne", 0) + anne + mic("Tom", 20, 30))
+    == [(:speech(1), "Anne", 10, 60, 40), (:interruption(1), "Tom", 20, 30, 10)]
+}
+
+test "calling and thanking a speaker aren't interruptions" {
+  steps = mic("Tom", 0, 8) + speech("Anne", 4) + mic("Anne", 10, 60) + mic("Tom", 60, 65)
+  expect outline(steps)
+    == [(:remark, "Tom", 0, 8, 8), (:speech(1), "Anne", 10, 60, 50), (:remark, "Tom", 60, 65, 5)]
+}
+
+test "cutting a speaker off is an interruption, until the next is called" {
+  expect outline(speech("Anne", 0) + mic("Anne", 10, 55) + mic("Tom", 50, 70) + speech("Nils", 60))
+    == [
+      (:speech(1), "Anne", 10, 50, 40),
+      (:interruption(1), "Tom", 50, 60, 10),
+      (:remark, "Tom", 60, 70, 10),
+    ]
+}
+
+test "the last speaker's microphone, left on, takes nothing from the next" {
+  steps = speech("Anne", 0) + mic("Anne", 10, 99) + reply("Nils", 30) + mic("Nils", 35, 50)
+  expect outline(steps) == [(:speech(1), "Anne", 10, 30, 20), (:reply(2, 1), "Nils", 35, 50, 15)]
+}
+
+test "a reply answers the latest speech on its own item" {
+  steps = mic("Anne", 0, 99)
+    + mic("Nils", 0, 99)
+    + speech("Anne", 0)
+    + reply("Nils", 10)
+    + reply("Anne", 20)
+    + speech("Nils", 30)
+    + reply("Anne", 40)
+    + at(50, :agenda("Fisheries"))
+    + reply("Nils", 60)
+  expect outline(steps).map(row => row.0)
+    == [:speech(1), :reply(2, 1), :reply(3, 1), :speech(4), :reply(5, 4), :reply(6, none)]
+}
+
+test "a speaker who's called again after finishing makes a second speech" {
+  steps = speech("Anne", 0) + mic("Anne", 0, 40) + at(20, :end("Anne")) + speech("Anne", 20)
+  expect outline(steps) == [(:speech(1), "Anne", 0, 20, 20), (:speech(2), "Anne", 20, 40, 20)]
+}
