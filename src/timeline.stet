@@ -12,7 +12,7 @@ pub data Passage {
   item: Text?,
   spoken: Language?,
   receptions: List<Reception>,  // One for each meeting language.
-}
+} where start < end
 
 pub fn Passage.length(self) -> Duration { @end - @start }
 

@@ -1,0 +1,44 @@
+// Finds what was unavailable in a meeting language.
+import ./interpretation { Reception }
+import ./timeline { Passage }
+
+pub data Gap { start: Moment, end: Moment, reason: Reception } where start < end
+
+pub fn Gap.length(self) -> Duration { @end - @start }
+
+spec fn is_listed(gaps: [Gap], moment: Moment) -> Bool {
+  any gap in gaps { gap.start <= moment < gap.end }
+}
+
+spec fn is_missed(passages: [Passage], language: Int, moment: Moment) -> Bool {
+  any passage in passages {
+    passage.start <= moment < passage.end
+      and passage.receptions.get(language) is some(:no_interpreter | :broken_relay(_))
+  }
+}
+
+// `language` is a position among the meeting's languages. Neighboring passages that were missed
+// for the same reason make one gap.
+pub fn find(passages: [Passage], language: Int) -> List<Gap> {
+  // Every moment that listeners missed is listed, and no other is.
+  claim every moment: Moment {
+    is_listed(result, moment) == is_missed(passages, language, moment)
+  }
+
+  var found = List<Gap>()
+  for index, passage in passages {
+    invariant every moment: Moment {
+      is_listed(found, moment) == is_missed(passages[..index], language, moment)
+    }
+
+    reason = passage.receptions[language]
+    if reason.is_covered() { continue }
+    if edit found.last() is some(last) and last.end == passage.start and last.reason == reason {
+      last.end = passage.end
+    } else {
+      found.push(Gap { start: passage.start, end: passage.end, reason })
+    }
+  }
+
+  found
+}
