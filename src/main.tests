@@ -1,0 +1,97 @@
+// These tests run the real main on a simulated machine.
+import server/scenarios { CommandResult, run_command, write_file }
+
+const sample: [(Str, [u8])] = embed "../sample/"
+const sample_index: [u8] = embed "../sample/index.txt"
+
+fn with_sample(scene: fn()) { scenarios.run(main, autostart: false, files: sample, scene) }
+
+fn run_log(rows: Str) -> CommandResult {
+  write_file("log.csv", "time,event,who,language\n{rows}")
+  run_command("-l sme log.csv")
+}
+
+test "the sample day, with its files in any order" with scenarios {
+  files = each(
+    "agenda.csv consoles.csv microphones.csv queue.csv",
+    "queue.csv microphones.csv consoles.csv agenda.csv",
+  )
+  with_sample(() => {
+    expect run_command("--languages sme,nob,sma {files}")
+      == CommandResult { stdout: sample_index.utf8_lossy() }
+  })
+}
+
+test "a sitting that runs past midnight shows its dates" with scenarios {
+  with_sample(() => {
+    expect run_log("""
+      2027-01-07 23:00:00,speaks,Anne,SME
+      2027-01-07 23:00:00,reply,Anne,
+      2027-01-07 23:00:00,mic_on,Anne,
+      2027-01-08 00:01:02.050,mic_off,Anne,
+      """).stdout
+      == """
+        Index of the debate, 2027-01-07 to 2027-01-08
+        Meeting languages: sme
+
+        Before the first item
+          From                 To                              Time  Entry    Who   Spoken  Interpreted  Unavailable
+          2027-01-07 23:00:00  2027-01-08 00:01:02.050  1:01:02.050  reply 1  Anne  sme     -            -
+
+        Unavailable passages
+          None.
+
+        Speaking times
+          Who   Speeches  Replies         Time  As chair
+          Anne         0        1  1:01:02.050      0:00
+
+        """
+  })
+}
+
+test "a log with no debate" with scenarios {
+  with_sample(() => {
+    expect run_log("") == CommandResult { stdout: "Nobody had the floor.\n" }
+  })
+}
+
+test "a log can't send control codes to the terminal" with scenarios {
+  with_sample(() => {
+    write_file(
+      "log.csv",
+      """
+        time,event,who,item
+        2027-01-07 09:00:00,agenda,,A\u{1b}[2J
+        2027-01-07 09:00:00,speech,B\u{1b}[2J,
+        2027-01-07 09:00:00,mic_on,B\u{1b}[2J,
+        2027-01-07 09:00:09,adjourn,,
+        """,
+    )
+    stdout = run_command("-l sme log.csv").stdout
+    expect stdout.contains("speech 1") and not stdout.contains("\u{1b}")
+  })
+}
+
+test "a bad row stops the run before anything is printed" with scenarios {
+  with_sample(() => {
+    expect run_log("2027-01-07 09:00:00,chair,Tom,\n09:00:01,mic_on,Tom,") == CommandResult {
+      exit_code: 1,
+      stderr: "speeches: log.csv:3: \"09:00:01\" isn't a time like 2027-01-07 09:30:00\n",
+    }
+  })
+}
+
+test "a wrong command line or a missing file exits with 2" with scenarios {
+  with_sample(() => {
+    expect run_command("-l sme gone.csv")
+      == CommandResult { exit_code: 2, stderr: "speeches: gone.csv: no such file or folder\n" }
+    expect run_command("-l sme,floor queue.csv") == CommandResult {
+      exit_code: 2,
+      stderr: "speeches: --languages: \"floor\" can't be a language\n",
+    }
+
+    for wrong in ["queue.csv", "-l sme", "-l sme, queue.csv", "-l sme -l nob queue.csv"] {
+      expect run_command(wrong).exit_code == 2
+    }
+  })
+}
