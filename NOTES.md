@@ -1,7 +1,7 @@
 # Notes
 
 ## Open questions
-- **The chair cuts in and forgets to switch off, while the speaker's microphone stays on.** In the log this looks just like a long interruption, so two of the spec's rules pull against each other. It counts as an interruption until the chair switches off, the speaker switches on again, or the speaker is recognized again. Should there be a longest interruption instead?
+- **The chair cuts in and forgets to switch off, while the speaker's microphone stays on.** In the log this looks just like a long interruption, so two of the spec's rules pull against each other. It counts as an interruption until the chair switches off, the speaker switches on again, or the speaker is recognized again. If the speaker never gets the floor back, the index lists it under "To check". Should there be a longest interruption instead?
 - **What do the parliament's systems export?** The spec gives no format, so the program reads a CSV layout of its own.
 - **Where does the floor's language come from?** None of the four logs has to give it. A `speaks` row does, and holds until that person's next one. Without it, no language counts as covered just because it may have been the one spoken.
 

@@ -27,3 +27,7 @@ Speaking times
   Máret Sara         1        1  6:10      0:00
   Nils Utsi          0        1  1:10      0:00
   Åsa Joma           1        0  3:30      0:00
+
+To check
+  From      To        Who        What
+  09:07:20  09:08:10  Nils Utsi  microphone on without the floor, so not counted

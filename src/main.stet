@@ -2,6 +2,7 @@
 import cli
 import io
 import system
+import ./doubts
 import ./events { Event, Language }
 import ./index
 import ./logs { Spellings }
@@ -46,8 +47,9 @@ fn run(options: Options) {
   languages = parse_languages(options.languages, edit spellings)
   for file in options.files { log.append(read_log(file, edit spellings)) }
 
-  passages = timeline.passages(events.in_order(log), languages)
-  text = report.write(index.build(passages), languages)
+  log = events.in_order(log)
+  entries = index.build(timeline.passages(log, languages))
+  text = report.write(entries, doubts.find(log, entries), languages)
   io.with_stdout(add => add(text)) catch e {
     fail Failure { exit_code: 3, message: "the index is incomplete: {e}" }
   }

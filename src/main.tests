@@ -55,6 +55,23 @@ test "a log with no debate" with scenarios {
   })
 }
 
+test "microphones with no queue give no speeches, but aren't hidden" with scenarios {
+  with_sample(() => {
+    expect run_log("2027-01-07 09:00:00,mic_on,Anne,\n2027-01-07 09:05:00,mic_off,Anne,").stdout
+      == """
+        Index of the debate, 2027-01-07
+        Meeting languages: sme
+
+        Nobody had the floor.
+
+        To check
+          From      To        Who   What
+          09:00:00  09:05:00  Anne  microphone on without the floor, so not counted
+
+        """
+  })
+}
+
 test "a log can't send control codes to the terminal" with scenarios {
   with_sample(() => {
     write_file(

@@ -2,10 +2,13 @@
 import printf
 import time
 import unicode
+import ./doubts { Concern, Doubt }
 import ./events { Language, Person }
 import ./gaps { Gap }
 import ./index { Entry, Kind }
 import ./interpretation { Reception }
+
+const nobody_spoke = "Nobody had the floor."
 
 // A fraction is shown only if there is one, so that no time is ever rounded.
 fn fraction(ms: Int) -> Text {
@@ -178,15 +181,42 @@ fn total_lines(entries: [Entry]) -> List<Text> {
   )
 }
 
-pub fn write(entries: [Entry], languages: [Language]) -> Text {
-  period = Period.of(entries.flat_map(entry => [entry.start(), entry.end()]))
-    else return "Nobody had the floor.\n"
+table concern_text(concern: Concern) -> Str {
+  :no_floor        => "microphone on without the floor, so not counted"
+  :never_heard     => "recognized, but never heard"
+  :chair_stayed_on => "counted as an interruption, but the microphone may have been left on"
+  :log_ended       => "still had the floor when the logs ended"
+}
+
+fn doubt_lines(to_check: [Doubt], period: Period) -> List<Text> {
+  rows: List<List<Text>> = to_check.map(doubt => [
+    period.show(doubt.start),
+    if doubt.end is some(end) { period.show(end) } else { "-" },
+    doubt.person,
+    concern_text(doubt.concern),
+  ])
+  table_lines(["From", "To", "Who", "What"], rows, numeric: [])
+}
+
+pub fn write(entries: [Entry], to_check: [Doubt], languages: [Language]) -> Text {
+  moments = entries.flat_map(entry => [entry.start(), entry.end()])
+    + to_check.flat_map(doubt => [doubt.start, doubt.end else doubt.start])
+  period = Period.of(moments) else return "{nobody_spoke}\n"
   var lines: List<Text> = [
     "Index of the debate, {period.title()}",
     printf.replace_control_chars("Meeting languages: {languages.join(", ")}"),
   ]
-  lines.append(debate_lines(entries, languages, period))
-  lines.append(["", "Unavailable passages"] + gap_lines(entries, languages, period))
-  lines.append(["", "Speaking times"] + total_lines(entries))
+  if entries.is_empty() {
+    lines.append(["", nobody_spoke])
+  } else {
+    lines.append(debate_lines(entries, languages, period))
+    lines.append(["", "Unavailable passages"] + gap_lines(entries, languages, period))
+    lines.append(["", "Speaking times"] + total_lines(entries))
+  }
+
+  if not to_check.is_empty() {
+    lines.append(["", "To check"] + doubt_lines(to_check, period))
+  }
+
   lines.join("\n") + "\n"
 }

@@ -1,0 +1,81 @@
+// Finds the places where the logs may not tell the whole story, for staff to check by ear.
+import ./events { Event, Person }
+import ./floor { Floor, Turn }
+import ./index { Entry }
+
+pub type Concern =
+  | no_floor         // A member's microphone was on, but they weren't recognized.
+  | never_heard      // A member was recognized, but never had the floor.
+  | chair_stayed_on  // The chair cut in, and stayed on for as long as the speaker did.
+  | log_ended        // Someone had the floor at the last event.
+
+pub data Doubt { concern: Concern, person: Person, start: Moment, end: Moment? = none }
+
+fn is_stray(hall: Floor, person: Str) -> Bool {
+  hall.is_on(person) and not hall.is_recognized(person) and not hall.is_chair(person)
+}
+
+// The people whose standing an event may change. Any number of other microphones may be on.
+fn affected(hall: Floor, event: Event) -> List<Person> {
+  var people = List<Person>()
+  if hall.turn is some(turn) { people.push(turn.speaker) }
+  if hall.chair is some(chair) { people.push(chair.person) }
+  if event.action is :mic_on(person) | :mic_off(person) | :chair(person) | :recognize(person, _) {
+    people.push(person)
+  }
+
+  people
+}
+
+fn in_log(log: [Event], heard: Set<Turn>) -> List<Doubt> {
+  var found = List<Doubt>()
+  last = log.last() else return found
+  var hall = Floor.new(log[0].at), strays = Map<Person, Moment>(), seen = copy heard
+  for event in log {
+    people = affected(hall, event)
+    hall.apply(event)
+    for person in people {
+      if is_stray(hall, person) {
+        _ = strays.get_or_insert(person, event.at)
+      } else if strays.swap_remove(person) is some(start) and start < event.at {
+        found.push(Doubt { concern: :no_floor, person, start, end: event.at })
+      }
+    }
+
+    if hall.turn is some(turn) and seen.add(turn) {
+      found.push(Doubt { concern: :never_heard, person: turn.speaker, start: turn.called_at })
+    }
+  }
+
+  for person, start in strays { found.push(Doubt { concern: :no_floor, person, start }) }
+  if hall.voice() is some(voice) {
+    found.push(Doubt { concern: :log_ended, person: voice.person, start: last.at })
+  }
+
+  found
+}
+
+// If the speaker never got the floor back, the chair may have just forgotten to switch off.
+fn final_overlap(interruption: Entry, speech: Entry) -> Doubt? {
+  if interruption.start() < speech.end() { return none }
+  last = try interruption.passages.last_where(passage => passage.voice.role is :chair_over_speaker)
+  Doubt {
+    concern: :chair_stayed_on,
+    person: interruption.person(),
+    start: interruption.start(),
+    end: last.end,
+  }
+}
+
+// `log` must be in order, and `entries` must be its index.
+pub fn find(log: [Event], entries: [Entry]) -> List<Doubt> {
+  speeches = entries.filter(entry => entry.kind.number() is not none)
+  var found = in_log(log, Set.of(speeches.filter_map(speech => speech.turn())))
+  for entry in entries {
+    :interruption(number) = entry.kind else continue
+    if final_overlap(entry, speeches[number - 1]) is some(doubt) { found.push(doubt) }
+  }
+
+  found.sort_by(doubt => (doubt.start, doubt.person[..]))
+  found
+}
