@@ -1,0 +1,223 @@
+// Compares the index with a slow model, which looks at the hall once a second.
+import ./doubts
+import ./events { Action, Event, Routing, Source, TurnKind }
+import ./gaps
+import ./helpers { event, second }
+import ./index { Entry, Kind }
+import ./timeline
+
+// The world is small, so that steps often meet.
+type Member = anne | nils | tom
+type Tongue = sme | nob | sma
+type Booth = left | middle | right
+
+type Step =
+  | toggle(Member)
+  | switch_on(Member)
+  | chair(Member)
+  | recognize(Member, TurnKind)
+  | end(Member)
+  | agenda(is_budget: Bool)
+  | adjourn
+  | speaks(Member, Tongue)
+  | console_on(Booth, source: Tongue?, output: Tongue)
+  | console_off(Booth)
+
+type Hall {
+  live: List<Member> = [],
+  chair: Member? = none,
+  speaker: (Member, TurnKind)? = none,
+  turn: Int = 0,
+  is_budget: Bool? = none,
+  is_reserved: Bool = false,  // The speaker has begun, or the sitting is adjourned.
+  has_chair_cut_in: Bool = false,
+  tongues: Map<Member, Tongue> = Map(),
+  booths: Map<Booth, (Tongue?, Tongue)> = Map(),
+}
+
+fn Hall.action(self, step: Step) -> Action {
+  match step {
+    :toggle(who) => if @live.has(who) { :mic_off(who.name) } else { :mic_on(who.name) }
+    :switch_on(who) => :mic_on(who.name)
+    :chair(who) => :chair(who.name)
+    :recognize(who, kind) => :recognize(who.name, kind)
+    :end(who) => :end(who.name)
+    :agenda(is_budget) => :agenda("{is_budget}")
+    :adjourn => :adjourn
+    :speaks(who, tongue) => :speaks(who.name, tongue.name)
+    :console_on(booth, relay, output) => {
+      source: Source = if relay is some(tongue) { :relay(tongue.name) } else { :floor }
+      :console_on(booth.name, Routing { source, output: output.name })
+    }
+    :console_off(booth) => :console_off(booth.name)
+  }
+}
+
+fn Hall.is_speaker(self, who: Member) -> Bool { @speaker is some((member, _)) and member == who }
+
+fn Hall.reserve(edit self) {
+  @is_reserved = true
+  @has_chair_cut_in = false
+}
+
+fn Hall.next_turn(edit self, speaker: (Member, TurnKind)?) {
+  @speaker = speaker
+  @turn += 1
+  @is_reserved = false
+}
+
+fn Hall.step(edit self, step: Step) {
+  match step {
+    :toggle(who) if @live.has(who) => @live.retain(other => other != who)
+    :toggle(who) | :switch_on(who) => if not @live.has(who) {
+      @live.push(who)
+      if @is_speaker(who) { @reserve() } else if @chair == who { @has_chair_cut_in = true }
+    }
+    :chair(who) => if @chair != who {
+      @chair = who
+      @has_chair_cut_in = false
+    }
+    :recognize(who, kind) => {
+      if @speaker != (who, kind) { @next_turn((who, kind)) }
+      if @live.has(who) { @reserve() }
+    }
+    :end(who) => if @is_speaker(who) { @next_turn(none) }
+    :agenda(is_budget) => {
+      if @is_budget != is_budget or @speaker is none { @next_turn(none) }
+      @is_budget = is_budget
+    }
+    :adjourn => {
+      @next_turn(none)
+      @reserve()
+    }
+    :speaks(who, tongue) => @tongues[who] = tongue
+    :console_on(booth, source, output) => @booths[booth] = (source, output)
+    :console_off(booth) => _ = @booths.swap_remove(booth)
+  }
+}
+
+fn Hall.is_speaker_live(self) -> Bool { @speaker is some((who, _)) and @live.has(who) }
+
+fn Hall.heard(self) -> Member? {
+  if @chair is some(who) and @live.has(who) and not @is_speaker(who) {
+    if @has_chair_cut_in or not @is_reserved { return who }
+  }
+
+  if @is_speaker_live() { (try @speaker).0 } else { none }
+}
+
+fn Hall.is_speaker_heard(self) -> Bool { @heard() is some(who) and @is_speaker(who) }
+
+// Walks back from a listener toward the floor.
+fn Hall.reaches(self, who: Member, tongue: Tongue, hops: Int) -> Bool {
+  if @tongues.get(who) == tongue { return true }
+  hops > 0 and @booths.values().any(((source, output)) => {
+    output == tongue and (if source is some(relay) { @reaches(who, relay, hops - 1) } else { true })
+  })
+}
+
+// What the index should call the given second, in which someone is heard.
+fn kind_at(halls: [Hall], at: Int) -> Kind {
+  hall = halls[at]
+  var speeches = halls.filter(other => other.is_speaker_heard() and other.turn <= hall.turn)
+  speeches.dedup_by(other => other.turn)
+  if hall.is_speaker_heard() {
+    if hall.speaker is some((_, :speech)) { return :speech(speeches.size) }
+    answered = speeches.find_last_where(other => other.speaker is some((_, :speech)))
+      else return :reply(speeches.size, none)
+    is_same_item = speeches[answered..].all(other => other.is_budget == hall.is_budget)
+    return :reply(speeches.size, if is_same_item { answered + 1 } else { none })
+  }
+
+  has_begun = halls[..at].any(other => other.turn == hall.turn and other.is_speaker_heard())
+  goes_on = halls[at..].any(other => other.turn == hall.turn and other.is_speaker_heard())
+  if not has_begun { return :remark }
+  if goes_on or hall.is_speaker_live() { return :interruption(speeches.size) }
+  before = halls[at - 1]
+  if before.heard() == hall.heard() { kind_at(halls, at - 1) } else { :remark }
+}
+
+data Heard { at: Moment, person: Text, kind: Kind, missed: List<Text> }
+
+const languages: List<Text> = ["sme", "nob", "sma"]
+
+fn modeled(halls: [Hall]) -> List<Heard> {
+  var heard = List<Heard>()
+  for at, hall in halls {
+    who = hall.heard() else continue
+    missed: List<Text> =
+      Tongue.all.filter(tongue => not hall.reaches(who, tongue, 3)).map(tongue => tongue.name)
+    heard.push(Heard { at: second(at), person: who.name, kind: kind_at(halls, at), missed })
+  }
+
+  heard
+}
+
+fn indexed(entries: [Entry], seconds: Int) -> List<Heard> {
+  var heard = List<Heard>()
+  for count in 0..seconds {
+    at = second(count)
+    for entry in entries {
+      if not entry.passages.any(passage => passage.start <= at < passage.end) { continue }
+      var missed = List<Text>()
+      for position, language in languages {
+        for gap in gaps.find(entry.passages, position) {
+          if gap.start <= at < gap.end { missed.push(language) }
+        }
+      }
+
+      heard.push(Heard { at, person: entry.person(), kind: entry.kind, missed })
+    }
+  }
+
+  heard
+}
+
+// Each round has a switch as well as a step, since little is heard without the microphones.
+fn steps_of(rounds: [(Step, Member)]) -> List<Step> {
+  var steps: List<Step> = [:chair(:tom), :recognize(:anne, :speech)]
+  for (step, who) in rounds { steps.append([:toggle(who), step]) }
+  steps + [:adjourn]
+}
+
+test "the index matches the model, second by second" (rounds: List<(Step, Member)>) {
+  var hall = Hall {}, halls = List<Hall>(), log = List<Event>()
+  for at, step in steps_of(rounds) {
+    log.push(event(at, hall.action(step)))
+    hall.step(step)
+    halls.push(hall)
+  }
+
+  entries = index.build(timeline.passages(log, languages))
+  expected = modeled(halls)
+  expect indexed(entries, halls.size) == expected
+  for entry in entries {
+    if entry.kind.number() is none { continue }
+    expect entry.speaking_time() == 1s * expected.count(heard => heard.kind == entry.kind)
+  }
+}
+
+// The file that an event would come from.
+fn system_of(action: Action) -> Int {
+  match action {
+    :mic_on(_) | :mic_off(_) => 0
+    :chair(_) | :agenda(_) | :adjourn => 1
+    :request(_) | :withdraw(_) | :recognize(_, _) | :end(_) => 2
+    :speaks(_, _) => 3
+    :console_on(_, _) | :console_off(_) => 4
+  }
+}
+
+test "the order of the files doesn't settle a tie" (rounds: List<(Step, Member)>) {
+  var hall = Hall {}, log = List<Event>()
+  for at, step in steps_of(rounds) {
+    log.push(event(at / 3, hall.action(step)))
+    hall.step(step)
+  }
+
+  one = events.in_order(log.sorted_by(logged => system_of(logged.action)))
+  other = events.in_order(log.sorted_by(logged => -system_of(logged.action)))
+  entries = index.build(timeline.passages(one, languages))
+  expect entries == index.build(timeline.passages(other, languages))
+  expect doubts.find(one, entries) == doubts.find(other, entries)
+}
