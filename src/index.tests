@@ -60,6 +60,11 @@ test "cutting a speaker off is an interruption, until the next is called" {
     ]
 }
 
+test "once the chair has paused after cutting a speaker off, the rest is a remark" {
+  steps = speech("Anne", 0) + mic("Anne", 10, 55) + mic("Tom", 50, 60) + mic("Tom", 65, 70)
+  expect outline(steps).map(row => row.0) == [:speech(1), :interruption(1), :remark]
+}
+
 test "the last speaker's microphone, left on, takes nothing from the next" {
   steps = speech("Anne", 0) + mic("Anne", 10, 99) + reply("Nils", 30) + mic("Nils", 35, 50)
   expect outline(steps) == [(:speech(1), "Anne", 10, 30, 20), (:reply(2, 1), "Nils", 35, 50, 15)]
