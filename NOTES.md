@@ -12,3 +12,21 @@
 4. A language counts as covered only through an unbroken chain from the floor.
 5. Every passage that was unavailable in a meeting language is listed, and no other is.
 6. A row that can't be understood stops the run. It never gives an index that's quietly wrong.
+
+## Other rules
+- If the chair and the speaker switch on at the same instant, the speaker has the floor.
+- A `mic_on` for a microphone that's already on changes nothing.
+- If the chair's microphone was left on, a pause in a speech is silence, and not an interruption. Once the turn is over, that microphone counts as the chair speaking.
+- A microphone that's already on when its owner takes the chair doesn't interrupt a speech.
+- After `adjourn`, the chair is heard again on switching on anew, or after the next `agenda`, `speech` or `reply` row.
+- Recognizing the current speaker again for the same kind of turn continues it, unless an `end` came between. Naming the current item again doesn't end a turn, and nor does an `end` for someone else.
+- A chair who cuts a speaker off is interrupting until they switch off or the turn ends.
+- A reply answers the latest speech, unless someone has since spoken on another item. Speeches and replies are numbered together.
+- The chair's words are checked for gaps like anyone's. Silence never is, and no gap is too short to list.
+- A console that takes relay from the language being spoken hears the floor, so it counts as direct.
+- At one instant, microphones apply first, then the chair, the agenda, the queue, and languages and consoles. Rows of one kind keep the order in which they were given.
+- Names, items and languages match whatever their case, and are printed as they were first written.
+- Times are the hall's clock, with no zone, and are kept to the millisecond. If the index spans several dates, each time is printed with its date.
+- Nothing is counted after the last event.
+- "To check" lists a member's microphone that was on without recognition, a member who was recognized but never heard, a chair who cut in and never gave the floor back, and logs that end while someone has the floor.
+- Cells may be separated by commas, semicolons, tabs or bars.
