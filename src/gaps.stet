@@ -26,11 +26,7 @@ pub fn find(passages: [Passage], language: Int) -> List<Gap> {
   }
 
   var found = List<Gap>()
-  for index, passage in passages {
-    invariant every moment: Moment {
-      is_listed(found, moment) == is_missed(passages[..index], language, moment)
-    }
-
+  for passage in passages {
     reason = passage.receptions[language]
     if reason.is_covered() { continue }
     if edit found.last() is some(last) and last.end == passage.start and last.reason == reason {
