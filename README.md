@@ -34,9 +34,9 @@ Give it one day's logs, as one or more UTF-8 CSV files with a header row. They'r
 ## What's proved, and what's tested
 Proved, for any events:
 - Only the recognized speaker or the chair ever has the floor, and only with their microphone on.
-- A speaker loses the floor only by switching off, to a fresh switch of the chair's microphone, or when the queue or the agenda moves on. A speaker who switches on has the floor, whatever else was left on.
+- A speaker loses the floor only by switching off, to a fresh switch of the chair's microphone, or when the queue or the agenda moves on. A recognized speaker who switches on has the floor, whatever else was left on.
 - No microphone switch ends a turn. A turn's speaking is joined into one entry, which holds none of the passages that went to the chair. That the chair gets the floor by switching on is only tested.
 - Given the floor's language and the live consoles, a language is covered exactly when an unbroken chain leads to it from the floor. Relays that only feed each other cover nothing.
 - The gaps that are found in an entry are exactly the moments of its passages in which the language wasn't covered.
 
-Only tested: reading and merging the logs, keeping track of consoles and languages, cutting the day into passages, telling interruptions from the chair's other remarks, matching replies to speeches, adding up times, the "To check" list, and the printed text. The index is compared with a second-by-second model on generated debates, and a script runs a day of 20,000 speeches.
+Only tested: reading and merging the logs, keeping track of which microphones and consoles are on and who speaks what, cutting the day into passages, telling interruptions from the chair's other remarks, matching replies to speeches, adding up times, the "To check" list, and the printed text. The index is compared with a second-by-second model on generated debates, and a script runs a day of 20,000 speeches.
