@@ -41,7 +41,37 @@ fn rank(action: Action) -> Int {
   }
 }
 
+// The order that NOTES.md gives for one instant, said without `rank`.
+spec fn applies_before(one: Action, other: Action) -> Bool {
+  is_microphone = other is :mic_on(_) | :mic_off(_)
+  is_language = other is :speaks(_, _) | :console_on(_, _) | :console_off(_)
+  is_queue = other is :request(_) | :withdraw(_) | :recognize(_, _) | :end(_)
+  match one {
+    :mic_on(_) | :mic_off(_) => not is_microphone
+    :chair(_) => not is_microphone and other is not :chair(_)
+    :agenda(_) | :adjourn => is_queue or is_language
+    :request(_) | :withdraw(_) | :recognize(_, _) | :end(_) => is_language
+    :speaks(_, _) | :console_on(_, _) | :console_off(_) => false
+  }
+}
+
+pub spec fn precedes(one: Event, other: Event) -> Bool {
+  one.at < other.at or one.at == other.at and applies_before(one.action, other.action)
+}
+
+pub spec fn is_chronological(log: [Event]) -> Bool {
+  every later in 0..log.size {
+    every earlier in 0..later { log[earlier].at <= log[later].at }
+  }
+}
+
 pub fn in_order(take events: List<Event>) -> List<Event> {
+  claim is_chronological(result)
+  claim result.sorted(precedes)
+
+  // No event is lost or repeated, and those that tie stay in the order in which they were given.
+  claim keeps_ties(result, old events, precedes)
+
   events.sort_by(event => (event.at, rank(event.action)))
   events
 }

@@ -13,8 +13,32 @@ test "a new item comes before a speech that's logged at the same instant" {
 }
 
 test "one system's rows keep their order within an instant" {
-  on = event(1, :mic_on("Anne"))
-  off = event(1, :mic_off("Anne"))
-  expect in_order([on, off]) == [on, off]
-  expect in_order([off, on]) == [off, on]
+  pairs: List<(Action, Action)> = [
+    (:mic_on("Anne"), :mic_off("Anne")),
+    (:chair("Tom"), :chair("Nils")),
+    (:agenda("Budget"), :adjourn),
+    (:recognize("Anne", :speech), :end("Anne")),
+    (:console_on("1", Routing { source: :floor, output: "nob" }), :console_off("1")),
+  ]
+  for (one, other) in pairs {
+    rows: List<Event> = [event(1, one), event(1, other)]
+    expect in_order(rows) == rows
+    expect in_order(rows.reversed()) == rows.reversed()
+  }
+}
+
+test "at one instant, microphones come first, then the chair, the agenda, the queue and languages" {
+  actions: List<Action> = [
+    each(Action.mic_on("Anne"), :mic_off("Anne")),
+    :chair("Tom"),
+    each(Action.agenda("Budget"), :adjourn),
+    each(Action.request("Anne"), :withdraw("Anne"), :recognize("Anne", :reply), :end("Anne")),
+    each(
+      Action.speaks("Anne", "sme"),
+      :console_on("1", Routing { source: :floor, output: "nob" }),
+      :console_off("1"),
+    ),
+  ]
+  instant = actions.map(action => event(1, action))
+  expect in_order(instant.reversed()) == instant
 }

@@ -88,3 +88,9 @@ test "a speaker who's called again after finishing makes a second speech" {
   steps = speech("Anne", 0) + mic("Anne", 0, 40) + at(20, :end("Anne")) + speech("Anne", 20)
   expect outline(steps) == [(:speech(1), "Anne", 0, 20, 20), (:speech(2), "Anne", 20, 40, 20)]
 }
+
+// If the microphones applied last, Anne would seem to have begun, and Tom would be silenced.
+test "a member who switches off just as they're called hasn't begun" {
+  steps = mic("Tom", 0, 20) + speech("Anne", 10) + mic("Anne", 5, 10)
+  expect outline(steps) == [(:remark, "Tom", 0, 20, 20)]
+}
