@@ -1,0 +1,70 @@
+import ./events { Action, Event, Routing }
+import ./helpers { cells, event }
+import ./timeline
+
+const nob_from_floor: Routing = Routing { source: :floor, output: "nob" }
+
+// The index of a speech that Anne begins in North Sámi at second 0, and that ends at second 60.
+fn speech_with(others: List<Event>) -> Text {
+  speech: List<Event> = [
+    event(0, :chair("Tom")),
+    event(0, :speaks("Anne", "sme")),
+    event(0, :recognize("Anne", :speech)),
+    event(0, :mic_on("Anne")),
+    event(60, :mic_off("Anne")),
+  ]
+  languages: List<Text> = ["sme", "nob"]
+  write(index.build(timeline.passages(events.in_order(speech + others), languages)), [], languages)
+}
+
+// What the index's first entry has under a heading.
+fn first_entry(text: Str, heading: Str) -> Text {
+  rows = text.lines().map(cells)
+  rows[5][rows[4].find(heading) else panic("no such heading")]
+}
+
+test "the time that a language missed is the sum of its gaps" {
+  text = speech_with([
+    event(5, :console_on("1", nob_from_floor)),
+    event(20, :console_off("1")),
+    event(40, :console_on("1", nob_from_floor)),
+    event(50, :console_off("1")),
+  ])
+  expect first_entry(text, "Unavailable") == "nob 0:35"
+  expect first_entry(text, "Interpreted") == "nob (part)"
+}
+
+test "a language can miss all of a speech that has a pause or an interruption in it" {
+  (stop, resume) =
+    each((Action.mic_off("Anne"), Action.mic_on("Anne")), (:mic_on("Tom"), :mic_off("Tom")))
+  text = speech_with([event(20, stop), event(30, resume)])
+  expect first_entry(text, "Time") == "0:50"
+  expect first_entry(text, "Unavailable") == "nob all"
+}
+
+test "every language that was spoken is named, once" {
+  text = speech_with([event(20, :speaks("Anne", "nob")), event(30, :speaks("Anne", "sme"))])
+  expect first_entry(text, "Spoken") == "sme, nob"
+  expect first_entry(text, "Unavailable") == "sme 0:10, nob 0:50"
+}
+
+test "every route into a language is named, once" {
+  text = speech_with([
+    event(0, :console_on("1", nob_from_floor)),
+    event(0, :console_on("2", Routing { source: :floor, output: "fin" })),
+    event(20, :console_on("1", Routing { source: :relay("fin"), output: "nob" })),
+    event(30, :console_on("1", nob_from_floor)),
+  ])
+  expect first_entry(text, "Interpreted") == "nob direct or via fin"
+  expect first_entry(text, "Unavailable") == "-"
+}
+
+test length_text {
+  0s          => "0:00"
+  1ms         => "0:00.001"
+  59s + 999ms => "0:59.999"
+  1m          => "1:00"
+  59m + 59s   => "59:59"
+  1h          => "1:00:00"
+  25h + 61s   => "25:01:01"
+}
