@@ -31,6 +31,8 @@ type Hall {
   is_budget: Bool? = none,
   is_reserved: Bool = false,  // The speaker has begun, or the sitting is adjourned.
   has_chair_cut_in: Bool = false,
+  just_switched_on: List<Member> = [],  // In this instant.
+  is_just_reserved: Bool = false,
   tongues: Map<Member, Tongue> = Map(),
   booths: Map<Booth, (Tongue?, Tongue)> = Map(),
 }
@@ -57,6 +59,7 @@ fn Hall.is_speaker(self, who: Member) -> Bool { @speaker is some((member, _)) an
 
 fn Hall.reserve(edit self) {
   @is_reserved = true
+  @is_just_reserved = true
   @has_chair_cut_in = false
 }
 
@@ -71,7 +74,8 @@ fn Hall.step(edit self, step: Step) {
     :toggle(who) if @live.has(who) => @live.retain(other => other != who)
     :toggle(who) | :switch_on(who) => if not @live.has(who) {
       @live.push(who)
-      if @is_speaker(who) { @reserve() } else if @chair == who { @has_chair_cut_in = true }
+      @just_switched_on.push(who)
+      if @is_speaker(who) { @reserve() }
     }
     :chair(who) => if @chair != who {
       @chair = who
@@ -93,6 +97,23 @@ fn Hall.step(edit self, step: Step) {
     :speaks(who, tongue) => @tongues[who] = tongue
     :console_on(booth, source, output) => @booths[booth] = (source, output)
     :console_off(booth) => _ = @booths.swap_remove(booth)
+  }
+}
+
+// Takes steps that are logged at the same time, in the order that NOTES.md gives.
+fn Hall.instant(edit self, steps: [Step]) {
+  @just_switched_on.clear()
+  @is_just_reserved = false
+  ordered = steps.filter(step => step is :toggle(_) | :switch_on(_))
+    + steps.filter(step => step is :chair(_))
+    + steps.filter(step => step is :agenda(_) | :adjourn)
+    + steps.filter(step => step is :recognize(_, _) | :end(_))
+    + steps.filter(step => step is :speaks(_, _) | :console_on(_, _, _) | :console_off(_))
+  for step in ordered { @step(step) }
+
+  // The speaker wins a tie.
+  if @chair is some(who) and @just_switched_on.has(who) and not @is_just_reserved {
+    @has_chair_cut_in = true
   }
 }
 
@@ -180,17 +201,38 @@ fn steps_of(rounds: [(Step, Member)]) -> List<Step> {
   steps + [:adjourn]
 }
 
-test "the index matches the model, second by second" (rounds: List<(Step, Member)>) {
-  var hall = Hall {}, halls = List<Hall>(), log = List<Event>()
-  for at, step in steps_of(rounds) {
-    log.push(event(at, hall.action(step)))
+// The events as they're logged, with `per_second` steps at each instant.
+fn log_of(steps: [Step], per_second: Int) -> List<Event> {
+  var hall = Hall {}, log = List<Event>()
+  for at, step in steps {
+    log.push(event(at / per_second, hall.action(step)))
     hall.step(step)
+  }
+
+  log
+}
+
+// The hall as each of those instants leaves it.
+fn halls_of(steps: [Step], per_second: Int) -> List<Hall> {
+  var hall = Hall {}, halls = List<Hall>()
+  for instant in steps.chunks(per_second) {
+    hall.instant(instant)
     halls.push(hall)
   }
 
-  entries = index.build(timeline.passages(log, languages))
+  halls
+}
+
+test "the index matches the model, second by second" (rounds: List<(Step, Member)>) {
+  steps = steps_of(rounds)
+  per_second = each(1, 2, 3, 5)
+  entries = index.build(timeline.passages(events.in_order(log_of(steps, per_second)), languages))
+
+  // Nothing is counted after the last event.
+  var halls = halls_of(steps, per_second)
+  _ = halls.pop()
   expected = modeled(halls)
-  expect indexed(entries, halls.size) == expected
+  expect indexed(entries, halls.size + 1) == expected
   for entry in entries {
     if entry.kind.number() is none { continue }
     expect entry.speaking_time() == 1s * expected.count(heard => heard.kind == entry.kind)
@@ -209,12 +251,7 @@ fn system_of(action: Action) -> Int {
 }
 
 test "the order of the files doesn't settle a tie" (rounds: List<(Step, Member)>) {
-  var hall = Hall {}, log = List<Event>()
-  for at, step in steps_of(rounds) {
-    log.push(event(at / 3, hall.action(step)))
-    hall.step(step)
-  }
-
+  log = log_of(steps_of(rounds), 3)
   one = events.in_order(log.sorted_by(logged => system_of(logged.action)))
   other = events.in_order(log.sorted_by(logged => -system_of(logged.action)))
   entries = index.build(timeline.passages(one, languages))
