@@ -1,5 +1,8 @@
 // These tests run the real main on a simulated machine.
 import server/scenarios { CommandResult, run_command, write_file }
+import ./helpers { cells, csv_of }
+import ./model { Member, Step }
+import ./printout
 
 const sample: [(Str, [u8])] = embed "../sample/"
 const sample_index: [u8] = embed "../sample/index.txt"
@@ -110,5 +113,21 @@ test "a wrong command line or a missing file exits with 2" with scenarios {
     for wrong in ["queue.csv", "-l sme", "-l sme, queue.csv", "-l sme -l nob queue.csv"] {
       expect run_command(wrong).exit_code == 2
     }
+  })
+}
+
+test "every printed cell is what the model gives" (rounds: List<(Step, Member)>) with scenarios {
+  var steps = model.steps_of(rounds)
+  _ = steps.pop()  // With no adjournment, the logs may end in the middle of a speech.
+  per_second = each(1, 3)
+  log = model.log_of(steps, per_second)
+  scenarios.run(main, autostart: false, () => {
+    for system in 0..5 {
+      write_file("{system}.csv", csv_of(log.filter(row => model.system_of(row.action) == system)))
+    }
+
+    printed = run_command("-l sme,nob,sma 4.csv 2.csv 1.csv 3.csv 0.csv")
+    expect printed.exit_code == 0 and printed.stderr == ""
+    expect printed.stdout.lines().map(cells) == printout.expected(model.halls_of(steps, per_second))
   })
 }

@@ -7,11 +7,11 @@ import ./index { Entry, Kind }
 import ./timeline
 
 // The world is small, so that steps often meet.
-type Member = anne | nils | tom
-type Tongue = sme | nob | sma
-type Booth = left | middle | right
+pub type Member = anne | nils | tom
+pub type Tongue = sme | nob | sma
+pub type Booth = left | middle | right
 
-type Step =
+pub type Step =
   | toggle(Member)
   | switch_on(Member)
   | chair(Member)
@@ -23,7 +23,7 @@ type Step =
   | console_on(Booth, source: Tongue?, output: Tongue)
   | console_off(Booth)
 
-type Hall {
+pub data Hall {
   live: List<Member> = [],
   chair: Member? = none,
   speaker: (Member, TurnKind)? = none,
@@ -31,10 +31,14 @@ type Hall {
   is_budget: Bool? = none,
   is_reserved: Bool = false,  // The speaker has begun, or the sitting is adjourned.
   has_chair_cut_in: Bool = false,
-  just_switched_on: List<Member> = [],  // In this instant.
-  is_just_reserved: Bool = false,
   tongues: Map<Member, Tongue> = Map(),
   booths: Map<Booth, (Tongue?, Tongue)> = Map(),
+
+  // What happened in the latest instant.
+  just_switched_on: List<Member> = [],
+  just_called: List<(Member, TurnKind)> = [],
+  is_just_reserved: Bool = false,
+  still_stray: List<Member> = [],  // Those who were stray all through it.
 }
 
 fn Hall.action(self, step: Step) -> Action {
@@ -56,6 +60,10 @@ fn Hall.action(self, step: Step) -> Action {
 }
 
 fn Hall.is_speaker(self, who: Member) -> Bool { @speaker is some((member, _)) and member == who }
+
+pub fn Hall.is_stray(self, who: Member) -> Bool {
+  @live.has(who) and not @is_speaker(who) and @chair != who
+}
 
 fn Hall.reserve(edit self) {
   @is_reserved = true
@@ -82,7 +90,11 @@ fn Hall.step(edit self, step: Step) {
       @has_chair_cut_in = false
     }
     :recognize(who, kind) => {
-      if @speaker != (who, kind) { @next_turn((who, kind)) }
+      if @speaker != (who, kind) {
+        @next_turn((who, kind))
+        _ = @just_called.push_unique((who, kind))
+      }
+
       if @live.has(who) { @reserve() }
     }
     :end(who) => if @is_speaker(who) { @next_turn(none) }
@@ -103,13 +115,18 @@ fn Hall.step(edit self, step: Step) {
 // Takes steps that are logged at the same time, in the order that NOTES.md gives.
 fn Hall.instant(edit self, steps: [Step]) {
   @just_switched_on.clear()
+  @just_called.clear()
   @is_just_reserved = false
+  @still_stray = Member.all.filter(who => @is_stray(who))
   ordered = steps.filter(step => step is :toggle(_) | :switch_on(_))
     + steps.filter(step => step is :chair(_))
     + steps.filter(step => step is :agenda(_) | :adjourn)
     + steps.filter(step => step is :recognize(_, _) | :end(_))
     + steps.filter(step => step is :speaks(_, _) | :console_on(_, _, _) | :console_off(_))
-  for step in ordered { @step(step) }
+  for step in ordered {
+    @step(step)
+    @still_stray = @still_stray.filter(who => @is_stray(who))
+  }
 
   // The speaker wins a tie.
   if @chair is some(who) and @just_switched_on.has(who) and not @is_just_reserved {
@@ -117,9 +134,9 @@ fn Hall.instant(edit self, steps: [Step]) {
   }
 }
 
-fn Hall.is_speaker_live(self) -> Bool { @speaker is some((who, _)) and @live.has(who) }
+pub fn Hall.is_speaker_live(self) -> Bool { @speaker is some((who, _)) and @live.has(who) }
 
-fn Hall.heard(self) -> Member? {
+pub fn Hall.heard(self) -> Member? {
   if @chair is some(who) and @live.has(who) and not @is_speaker(who) {
     if @has_chair_cut_in or not @is_reserved { return who }
   }
@@ -127,10 +144,10 @@ fn Hall.heard(self) -> Member? {
   if @is_speaker_live() { (try @speaker).0 } else { none }
 }
 
-fn Hall.is_speaker_heard(self) -> Bool { @heard() is some(who) and @is_speaker(who) }
+pub fn Hall.is_speaker_heard(self) -> Bool { @heard() is some(who) and @is_speaker(who) }
 
 // Walks back from a listener toward the floor.
-fn Hall.reaches(self, who: Member, tongue: Tongue, hops: Int) -> Bool {
+pub fn Hall.reaches(self, who: Member, tongue: Tongue, hops: Int) -> Bool {
   if @tongues.get(who) == tongue { return true }
   hops > 0 and @booths.values().any(((source, output)) => {
     output == tongue and (if source is some(relay) { @reaches(who, relay, hops - 1) } else { true })
@@ -138,7 +155,7 @@ fn Hall.reaches(self, who: Member, tongue: Tongue, hops: Int) -> Bool {
 }
 
 // What the index should call the given second, in which someone is heard.
-fn kind_at(halls: [Hall], at: Int) -> Kind {
+pub fn kind_at(halls: [Hall], at: Int) -> Kind {
   hall = halls[at]
   var speeches = halls.filter(other => other.is_speaker_heard() and other.turn <= hall.turn)
   speeches.dedup_by(other => other.turn)
@@ -195,14 +212,14 @@ fn indexed(entries: [Entry], seconds: Int) -> List<Heard> {
 }
 
 // Each round has a switch as well as a step, since little is heard without the microphones.
-fn steps_of(rounds: [(Step, Member)]) -> List<Step> {
+pub fn steps_of(rounds: [(Step, Member)]) -> List<Step> {
   var steps: List<Step> = [:chair(:tom), :recognize(:anne, :speech)]
   for (step, who) in rounds { steps.append([:toggle(who), step]) }
   steps + [:adjourn]
 }
 
 // The events as they're logged, with `per_second` steps at each instant.
-fn log_of(steps: [Step], per_second: Int) -> List<Event> {
+pub fn log_of(steps: [Step], per_second: Int) -> List<Event> {
   var hall = Hall {}, log = List<Event>()
   for at, step in steps {
     log.push(event(at / per_second, hall.action(step)))
@@ -213,7 +230,7 @@ fn log_of(steps: [Step], per_second: Int) -> List<Event> {
 }
 
 // The hall as each of those instants leaves it.
-fn halls_of(steps: [Step], per_second: Int) -> List<Hall> {
+pub fn halls_of(steps: [Step], per_second: Int) -> List<Hall> {
   var hall = Hall {}, halls = List<Hall>()
   for instant in steps.chunks(per_second) {
     hall.instant(instant)
@@ -240,7 +257,7 @@ test "the index matches the model, second by second" (rounds: List<(Step, Member
 }
 
 // The file that an event would come from.
-fn system_of(action: Action) -> Int {
+pub fn system_of(action: Action) -> Int {
   match action {
     :mic_on(_) | :mic_off(_) => 0
     :chair(_) | :agenda(_) | :adjourn => 1
