@@ -22,7 +22,12 @@ pub type Floor {
   reserved_at: Moment? = none,
 }
   claim every _, since in @microphones { since <= @now }
-  claim if @turn is some(turn) and @microphones.has(turn.speaker) { @reserved_at is not none }
+  claim if @chair is some(chair) { chair.since <= @now }
+  claim if @reserved_at is some(reserved_at) { reserved_at <= @now }
+  claim if @turn is some(turn) { turn.called_at <= @now }
+  claim if @turn is some(turn) and @microphones.get(turn.speaker) is some(since) {
+    @reserved_at is some(reserved_at) and reserved_at >= since and reserved_at >= turn.called_at
+  }
 
 pub fn Floor.new(now: Moment) -> Floor { Floor { now } }
 
@@ -54,6 +59,15 @@ pub fn Floor.voice(self) -> Voice? {
       }
   }
 
+  // Only a microphone that was switched on after the speaker had begun can be heard in their place.
+  claim if @turn is some(turn) and @microphones.get(turn.speaker) is some(began) {
+    result is some(voice)
+      and (voice.person == turn.speaker and voice.role is :speaker
+        or @microphones.get(voice.person) is some(since)
+          and since > began
+          and since > turn.called_at)
+  }
+
   is_speaker_on = @turn is some(turn) and @is_on(turn.speaker)
   if @chair is some(chair) and not @is_recognized(chair.person) and @is_in_use_by(chair) {
     return Voice {
@@ -83,6 +97,23 @@ spec fn may_stop(floor: Floor, event: Event, speaker: Person) -> Bool {
   }
 }
 
+spec fn is_chairing(floor: Floor, person: Person) -> Bool {
+  floor.voice() is some(voice) and voice.role is not :speaker and voice.person == person
+}
+
+// Whether an event can end what the chair is saying. The passing of time can't, so a chair who cuts
+// in and leaves the microphone on keeps the floor. That's an open question in NOTES.md.
+spec fn may_stop_chair(floor: Floor, event: Event, chair: Person) -> Bool {
+  match event.action {
+    :mic_off(person) => person == chair
+    :mic_on(person) => floor.is_recognized(person) and not floor.is_on(person)
+    :chair(person) => person != chair
+    :recognize(person, _) => floor.is_on(person)
+    :adjourn => true
+    else => false
+  }
+}
+
 pub fn Floor.apply(edit self, event: Event) {
   require event.at >= @now
 
@@ -101,6 +132,25 @@ pub fn Floor.apply(edit self, event: Event) {
   }
 
   claim if event.action is :recognize(person, _) and @is_on(person) { is_speaking(self, person) }
+
+  // The chair gets the floor by switching on, unless that ties with the speaker or an adjournment.
+  claim if event.action is :mic_on(person)
+      and old @reserved_at != event.at
+      and not (old self).is_on(person) {
+    if @is_chair(person) and not @is_recognized(person) { is_chairing(self, person) }
+  }
+
+  // None of the chair's words go to the speaker just because something else happened in the hall.
+  claim every person: Person {
+    if is_chairing(old self, person) and not may_stop_chair(old self, event, person) {
+      is_chairing(self, person)
+    }
+  }
+
+  // The speaker has the floor again as soon as the chair switches off.
+  claim if event.action is :mic_off(person) and @is_chair(person) and @turn is some(turn) {
+    if @is_on(turn.speaker) { is_speaking(self, turn.speaker) }
+  }
 
   // No microphone ends a turn, and nor does recognizing its speaker again after an interruption.
   claim if event.action is :mic_on(_) | :mic_off(_) | :chair(_) { @turn == old @turn }
