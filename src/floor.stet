@@ -1,5 +1,6 @@
 // Decides who has the floor, from the microphones, the queue and the agenda.
 import ./events { Action, Event, Person, TurnKind }
+import ./logged
 
 // A turn lasts from a speaker's recognition until the queue or the agenda moves on.
 pub data Turn { speaker: Person, kind: TurnKind, called_at: Moment }
@@ -29,7 +30,20 @@ pub type Floor {
     @reserved_at is some(reserved_at) and reserved_at >= since and reserved_at >= turn.called_at
   }
 
-pub fn Floor.new(now: Moment) -> Floor { Floor { now } }
+// Whether this is the floor as the rows of `log` leave it.
+pub spec fn Floor.follows(self, log: [Event]) -> Bool {
+  (every person: Person { @microphones.get(person) == logged.on_since(log, person) })
+    and @chair == logged.chair(log)
+    and @item == logged.item(log)
+    and @turn == logged.turn(log)
+    and @reserved_at == logged.reserved_at(log)
+}
+
+pub fn Floor.new(now: Moment) -> Floor {
+  claim result.follows([])
+
+  Floor { now }
+}
 
 pub fn Floor.is_on(self, person: Str) -> Bool { @microphones.has(person) }
 
@@ -49,6 +63,10 @@ fn Floor.is_in_use_by(self, chair: Chair) -> Bool {
 
 // Returns who has the floor now, if anyone does.
 pub fn Floor.voice(self) -> Voice? {
+  claim every log: List<Event> {
+    if @follows(log) { result == logged.voice(log) }
+  }
+
   // Only the recognized speaker and the chair are ever heard, and only through a live microphone.
   claim if result is some(voice) {
     @is_on(voice.person)
@@ -116,6 +134,9 @@ spec fn may_stop_chair(floor: Floor, event: Event, chair: Person) -> Bool {
 
 pub fn Floor.apply(edit self, event: Event) {
   require event.at >= @now
+  claim every log: List<Event> {
+    if log.last() == event and (old self).follows(log[..log.size - 1]) { @follows(log) }
+  }
 
   // A microphone left on never takes the floor from the recognized speaker.
   claim every person: Person {

@@ -1,0 +1,82 @@
+// What a log says about the hall, for claims to hold the program to. Each function looks back from
+// the log's last row for the row that settles one question. None of this is built or run.
+import ./events { Event, Person }
+import ./floor { Chair, Turn, Voice }
+
+// When this person's microphone was switched on, if it still is.
+pub spec fn on_since(log: [Event], person: Person) -> Moment? {
+  row = log.last() else return none
+  before = on_since(log[..log.size - 1], person)
+  match row.action {
+    :mic_on(who) if who == person and before is none => row.at
+    :mic_off(who) if who == person => none
+    else => before
+  }
+}
+
+pub spec fn chair(log: [Event]) -> Chair? {
+  row = log.last() else return none
+  before = chair(log[..log.size - 1])
+  :chair(person) = row.action else return before
+  if before?.person == person { before } else { Chair { person, since: row.at } }
+}
+
+pub spec fn item(log: [Event]) -> Text? {
+  row = log.last() else return none
+  if row.action is :agenda(name) { name } else { item(log[..log.size - 1]) }
+}
+
+pub spec fn turn(log: [Event]) -> Turn? {
+  row = log.last() else return none
+  earlier = log[..log.size - 1]
+  before = turn(earlier)
+  match row.action {
+    :recognize(speaker, kind) if before?.speaker != speaker or before?.kind != kind => Turn {
+      speaker,
+      kind,
+      called_at: row.at,
+    }
+    :end(who) if before?.speaker == who => none
+    :agenda(name) if item(earlier) != name => none
+    :adjourn => none
+    else => before
+  }
+}
+
+// When the speaker last took the floor in this turn, or when the break began.
+pub spec fn reserved_at(log: [Event]) -> Moment? {
+  row = log.last() else return none
+  earlier = log[..log.size - 1]
+  match row.action {
+    :mic_on(who) if turn(log)?.speaker == who and on_since(earlier, who) is none => row.at
+    :recognize(who, _) if on_since(log, who) is not none => row.at
+    :adjourn => row.at
+    :agenda(_) if turn(log) is none => none
+    else => if turn(log) == turn(earlier) { reserved_at(earlier) } else { none }
+  }
+}
+
+// Whether the chair's microphone is on, and hasn't merely been left on.
+pub spec fn is_chair_speaking(log: [Event]) -> Bool {
+  chair(log) is some(seat)
+    and turn(log)?.speaker != seat.person
+    and on_since(log, seat.person) is some(since)
+    and (if reserved_at(log) is some(reserved) { since > reserved and since >= seat.since })
+}
+
+pub spec fn is_speaker_on(log: [Event]) -> Bool {
+  turn(log) is some(current) and on_since(log, current.speaker) is not none
+}
+
+pub spec fn voice(log: [Event]) -> Voice? {
+  if is_chair_speaking(log) and chair(log) is some(seat) {
+    Voice {
+      person: seat.person,
+      role: if is_speaker_on(log) { :chair_over_speaker } else { :chair },
+    }
+  } else if is_speaker_on(log) and turn(log) is some(current) {
+    Voice { person: current.speaker, role: :speaker }
+  } else {
+    none
+  }
+}
