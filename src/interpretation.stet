@@ -28,7 +28,7 @@ spec fn has_chain(spoken: Language?, consoles: [Routing], language: Language, li
 // Unlike a plain Int, this has no limit.
 spec data Length { links: Int }
 
-spec fn is_reachable(spoken: Language?, consoles: [Routing], language: Language) -> Bool {
+pub spec fn is_reachable(spoken: Language?, consoles: [Routing], language: Language) -> Bool {
   any length: Length { has_chain(spoken, consoles, language, length.links) }
 }
 
@@ -192,6 +192,45 @@ pub fn receptions(
   }
 
   languages.map(language => covered.get(language) else why_missing(consoles, language))
+}
+
+proof fn chain_ignores_order(
+  spoken: Language?,
+  one: [Routing],
+  other: [Routing],
+  language: Language,
+  links: Int,
+) {
+  require every console in one { other.has(console) }
+  claim if has_chain(spoken, one, language, links) { has_chain(spoken, other, language, links) }
+  decreases max(links, 0)
+
+  if links > 0 {
+    prove every source: Language {
+      if has_chain(spoken, one, source, links - 1) { has_chain(spoken, other, source, links - 1) }
+    } by {
+      chain_ignores_order(spoken, one, other, source, links - 1)
+    }
+  }
+}
+
+pub proof fn reach_ignores_order(
+  spoken: Language?,
+  one: [Routing],
+  other: [Routing],
+  language: Language,
+) {
+  require every console in one { other.has(console) }
+  require every console in other { one.has(console) }
+  claim is_reachable(spoken, one, language) == is_reachable(spoken, other, language)
+
+  prove every length: Length {
+    has_chain(spoken, one, language, length.links)
+      == has_chain(spoken, other, language, length.links)
+  } by {
+    chain_ignores_order(spoken, one, other, language, length.links)
+    chain_ignores_order(spoken, other, one, language, length.links)
+  }
 }
 
 // If no interpreter listens to the floor, nobody is told that they had interpretation, however the

@@ -1,7 +1,12 @@
 // What a log says about the hall, for claims to hold the program to. Each function looks back from
 // the log's last row for the row that settles one question. None of this is built or run.
-import ./events { Event, Person }
+import ./events { Event, Language, Person, Routing }
 import ./floor { Chair, Turn, Voice }
+
+// The rows that have taken effect by this moment.
+pub spec fn until(log: [Event], moment: Moment) -> List<Event> {
+  log.filter(row => row.at <= moment)
+}
 
 // When this person's microphone was switched on, if it still is.
 pub spec fn on_since(log: [Event], person: Person) -> Moment? {
@@ -79,4 +84,32 @@ pub spec fn voice(log: [Event]) -> Voice? {
   } else {
     none
   }
+}
+
+// Whether someone has the floor at this moment. Nothing is known of the time after the last row.
+pub spec fn is_heard(log: [Event], moment: Moment) -> Bool {
+  log.last() is some(last) and moment < last.at and voice(until(log, moment)) is not none
+}
+
+pub spec fn language_of(log: [Event], person: Person) -> Language? {
+  row = log.last() else return none
+  if row.action is :speaks(who, language) and who == person { return language }
+  language_of(log[..log.size - 1], person)
+}
+
+pub spec data LiveConsole { name: Text, routing: Routing }
+
+pub spec fn live_consoles(log: [Event]) -> List<LiveConsole> {
+  row = log.last() else return []
+  before = live_consoles(log[..log.size - 1])
+  match row.action {
+    :console_on(name, routing) =>
+      before.filter(other => other.name != name) + [LiveConsole { name, routing }]
+    :console_off(name) => before.filter(other => other.name != name)
+    else => before
+  }
+}
+
+pub spec fn routings(log: [Event]) -> List<Routing> {
+  live_consoles(log).map(console => console.routing)
 }

@@ -2,6 +2,7 @@
 import ./events { Event, Language, Person, Routing }
 import ./floor { Floor, Turn, Voice }
 import ./interpretation { Reception }
+import ./logged
 
 // A stretch of time in which someone has the floor, and nothing in the hall changes.
 pub data Passage {
@@ -16,13 +17,43 @@ pub data Passage {
 
 pub fn Passage.length(self) -> Duration { @end - @start }
 
+pub spec fn Passage.holds(self, moment: Moment) -> Bool { @start <= moment < @end }
+
+// Whether the passage describes the hall as the rows of `log` leave it.
+pub spec fn Passage.is_as_logged(self, log: [Event], languages: [Language]) -> Bool {
+  @voice == logged.voice(log)
+    and @turn == logged.turn(log)
+    and @item == logged.item(log)
+    and @spoken == logged.language_of(log, @voice.person)
+    and @receptions.size == languages.size
+    and every position, language in languages {
+      @receptions[position].is_covered()
+        == interpretation.is_reachable(@spoken, logged.routings(log), language)
+    }
+}
+
 type Hall {
   floor: Floor,
   spoken: Map<Person, Language> = Map(),
   consoles: Map<Text, Routing> = Map(),  // Those that are live.
 }
 
+spec fn Hall.follows(self, log: [Event]) -> Bool {
+  @floor.follows(log)
+    and (every person: Person { @spoken.get(person) == logged.language_of(log, person) })
+    and (every console in logged.live_consoles(log) {
+      @consoles.get(console.name) == console.routing
+    })
+    and every name, routing in @consoles {
+      logged.live_consoles(log).has(logged.LiveConsole { name, routing })
+    }
+}
+
 fn Hall.apply(edit self, event: Event) {
+  claim every log: List<Event> {
+    if log.last() == event and (old self).follows(log[..log.size - 1]) { @follows(log) }
+  }
+
   @floor.apply(event)
   match event.action {
     :speaks(person, language) => @spoken[person] = language
@@ -33,25 +64,94 @@ fn Hall.apply(edit self, event: Event) {
 }
 
 fn Hall.passage(self, start: Moment, end: Moment, languages: [Language]) -> Passage? {
+  claim every log: List<Event> {
+    if @follows(log) {
+      if result is some(passage) {
+        passage.start == start and passage.end == end and passage.is_as_logged(log, languages)
+      } else {
+        logged.voice(log) is none
+      }
+    }
+  }
+
   voice = try @floor.voice()
   spoken: Language? = @spoken.get(voice.person)
   receptions = interpretation.receptions(spoken, @consoles.values(), languages)
+  prove every log: List<Event>, language: Language {
+    if @follows(log) {
+      interpretation.is_reachable(spoken, @consoles.values(), language)
+        == interpretation.is_reachable(spoken, logged.routings(log), language)
+    }
+  } by {
+    interpretation.reach_ignores_order(spoken, @consoles.values(), logged.routings(log), language)
+  }
+
   Passage { start, end, voice, turn: @floor.turn, item: @floor.item, spoken, receptions }
 }
 
-// `log` must be in order. Nothing is known of the time after the last one.
+proof fn rows_until(log: [Event], at: Int, moment: Moment) {
+  require events.is_chronological(log)
+  require 0 <= at < log.size - 1 and log[at].at <= moment < log[at + 1].at
+  claim identical(logged.until(log, moment), log[..at + 1])
+
+  filter_join(log[..at + 1], log[at + 1..], row => row.at <= moment)
+  filter_all(log[..at + 1], row => row.at <= moment)
+  filter_none(log[at + 1..], row => row.at <= moment)
+  prove identical(log[..at + 1] + log[at + 1..], log)
+}
+
+pub spec fn is_sequence(passages: [Passage]) -> Bool {
+  every later in 0..passages.size {
+    every earlier in 0..later { passages[earlier].end <= passages[later].start }
+  }
+}
+
+pub spec fn Passage.is_true_to(self, log: [Event], languages: [Language]) -> Bool {
+  every moment: Moment {
+    if @holds(moment) { @is_as_logged(logged.until(log, moment), languages) }
+  }
+}
+
+// Nothing is known of the time after the last event.
 pub fn passages(log: [Event], languages: [Language]) -> List<Passage> {
+  proved require events.is_chronological(log)
+  claim is_sequence(result)
+
+  // At every moment of a passage, its voice, turn, item and languages are those that the log gives.
+  claim every passage in result { passage.is_true_to(log, languages) }
+
+  // There's a passage whenever someone has the floor, and at no other time.
+  claim every moment: Moment {
+    logged.is_heard(log, moment) == any passage in result { passage.holds(moment) }
+  }
+
   var found = List<Passage>()
   first = log.first() else return found
   var hall = Hall { floor: Floor.new(first.at) }
+  for at, event in log[..log.size - 1] {
+    invariant hall.follows(log[..at])
+    invariant is_sequence(found) and every passage in found { passage.end <= log[at].at }
+    invariant every passage in found { passage.is_true_to(log, languages) }
+    invariant every moment: Moment {
+      if moment < log[at].at {
+        logged.is_heard(log, moment) == any passage in found { passage.holds(moment) }
+      }
+    }
 
-  // All of an instant's events apply before the hall is looked at, so that a handover between two
-  // consoles leaves no gap.
-  instants = log.chunks_by(event => event.at)
-  for index, instant in instants {
-    for event in instant { hall.apply(event) }
-    next = instants.get(index + 1) else break
-    if hall.passage(instant[0].at, next[0].at, languages) is some(passage) { found.push(passage) }
+    hall.apply(event)
+    prove hall.follows(log[..at + 1])
+
+    // All of an instant's events apply before the hall is looked at, so that a handover between two
+    // consoles leaves no gap.
+    end = log[at + 1].at
+    if end == event.at { continue }
+    prove every moment: Moment {
+      if event.at <= moment < end { identical(logged.until(log, moment), log[..at + 1]) }
+    } by {
+      rows_until(log, at, moment)
+    }
+
+    if hall.passage(event.at, end, languages) is some(passage) { found.push(passage) }
   }
 
   found
