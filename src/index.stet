@@ -28,7 +28,22 @@ pub fn Entry.end(self) -> Moment { @passages[@passages.size - 1].end }
 // Pauses and interruptions aren't among an entry's passages, so they don't count.
 pub fn Entry.speaking_time(self) -> Duration { @passages.sum(passage => passage.length()) }
 
+spec fn copies_in(entries: [Entry], passage: Passage) -> Int {
+  entries.sum(entry => entry.passages.count_of(passage))
+}
+
+proof fn runs_hold_all(passages: [Passage], passage: Passage) {
+  claim passages.chunks_by(each => each.turn).sum(run => run.count_of(passage))
+    == passages.count_of(passage)
+}
+
 fn speeches_and_replies(passages: [Passage]) -> List<Entry> {
+  claim every entry in result { entry.kind is :speech(_) | :reply(_, _) }
+  claim every passage: Passage {
+    copies_in(result, passage)
+      == if passage.voice.role is :speaker { passages.count_of(passage) } else { 0 }
+  }
+
   // None of the chair's time is in a speech.
   claim every entry in result {
     every passage in entry.passages { passage.voice.role is :speaker }
@@ -43,6 +58,10 @@ fn speeches_and_replies(passages: [Passage]) -> List<Entry> {
   var entries = List<Entry>(), last_speech: Int? = none
   for index, run in runs {
     invariant entries.size == index and every at in 0..index { entries[at].passages == runs[at] }
+    invariant every entry in entries { entry.kind is :speech(_) | :reply(_, _) }
+    invariant every passage: Passage {
+      copies_in(entries, passage) == runs[..index].sum(each => each.count_of(passage))
+    }
 
     if entries.last() is some(previous) and previous.item() != run[0].item { last_speech = none }
     number = index + 1
@@ -50,6 +69,10 @@ fn speeches_and_replies(passages: [Passage]) -> List<Entry> {
     if not is_reply { last_speech = number }
     kind: Kind = if is_reply { :reply(number, last_speech) } else { :speech(number) }
     entries.push(Entry { kind, passages: run })
+  }
+
+  prove every passage: Passage { copies_in(entries, passage) == spoken.count_of(passage) } by {
+    runs_hold_all(spoken, passage)
   }
 
   entries
@@ -71,12 +94,32 @@ fn interrupts(passage: Passage, speech: Entry, previous: Entry?) -> Bool {
       and entry.runs_into(passage)
 }
 
+pub spec fn Entry.is_the_chairs(self) -> Bool {
+  @kind is :interruption(_) | :remark and every passage in @passages {
+    passage.voice.role is not :speaker
+      and passage.voice.person == @person()
+      and passage.item == @item()
+  }
+}
+
 fn chair_entries(passages: [Passage], speeches: [Entry]) -> List<Entry> {
+  claim every entry in result { entry.is_the_chairs() }
+  claim every passage: Passage {
+    copies_in(result, passage)
+      == if passage.voice.role is :speaker { 0 } else { passages.count_of(passage) }
+  }
+
   var positions = Map<Turn?, Int>()
   for at, speech in speeches { positions[speech.turn()] = at }
 
   var entries = List<Entry>()
-  for passage in passages {
+  for done, passage in passages {
+    invariant every entry in entries { entry.is_the_chairs() }
+    invariant every other: Passage {
+      copies_in(entries, other)
+        == if other.voice.role is :speaker { 0 } else { passages[..done].count_of(other) }
+    }
+
     if passage.voice.role is :speaker { continue }
     var kind = Kind.remark
     if positions.get(passage.turn) is some(at)
@@ -96,6 +139,10 @@ fn chair_entries(passages: [Passage], speeches: [Entry]) -> List<Entry> {
 
 // Returns the entries in the order in which they begin.
 pub fn build(passages: [Passage]) -> List<Entry> {
+  // Each passage is in exactly one entry, and the entries hold no others.
+  claim every passage: Passage { copies_in(result, passage) == passages.count_of(passage) }
+  claim result.sorted((one, other) => one.start() < other.start())
+
   var entries = speeches_and_replies(passages)
   entries.append(chair_entries(passages, entries))
   entries.sort_by(entry => entry.start())
