@@ -1,5 +1,4 @@
 import ./helpers { event, second }
-import ./timeline
 
 // Tom is in the chair, and Anne begins a speech at second 10.
 fn during_speech(others: List<Event>) -> List<Doubt> {
@@ -9,7 +8,7 @@ fn during_speech(others: List<Event>) -> List<Doubt> {
     event(10, :mic_on("Anne")),
   ]
   log = events.in_order(opening + others)
-  find(log, index.build(timeline.passages(log, [])))
+  find(log, index.of_log(log, []))
 }
 
 fn doubt(concern: Concern, person: Str, start: Int, end: Int?) -> Doubt {

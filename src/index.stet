@@ -1,6 +1,9 @@
 // Joins passages into speeches and replies, and separates what the chair says.
-import ./events { Person }
+part proofs/index
+
+import ./events { Event, Language, Person }
 import ./floor { Turn }
+import ./logged
 import ./timeline { Passage }
 
 // Speeches and replies are numbered together, from 1. A remark is the chair's, between speeches.
@@ -32,12 +35,22 @@ spec fn copies_in(entries: [Entry], passage: Passage) -> Int {
   entries.sum(entry => entry.passages.count_of(passage))
 }
 
-proof fn runs_hold_all(passages: [Passage], passage: Passage) {
-  claim passages.chunks_by(each => each.turn).sum(run => run.count_of(passage))
-    == passages.count_of(passage)
+// Whether a speech or a reply has all of one turn's speaking, and nothing else.
+spec fn Entry.is_whole_in(self, passages: [Passage]) -> Bool {
+  identical(@passages, timeline.speaking_in(passages, @turn()))
+}
+
+spec fn is_orderly(passages: [Passage]) -> Bool {
+  timeline.has_turns_in_order(passages) and every passage in passages {
+    if passage.voice.role is :speaker { passage.turn is not none }
+  }
 }
 
 fn speeches_and_replies(passages: [Passage]) -> List<Entry> {
+  claim if is_orderly(passages) {
+    every entry in result { entry.is_whole_in(passages) }
+  }
+
   claim every entry in result { entry.kind is :speech(_) | :reply(_, _) }
   claim every passage: Passage {
     copies_in(result, passage)
@@ -75,6 +88,7 @@ fn speeches_and_replies(passages: [Passage]) -> List<Entry> {
     runs_hold_all(spoken, passage)
   }
 
+  proof if is_orderly(passages) { runs_are_whole_turns(passages) }
   entries
 }
 
@@ -141,10 +155,62 @@ fn chair_entries(passages: [Passage], speeches: [Entry]) -> List<Entry> {
 pub fn build(passages: [Passage]) -> List<Entry> {
   // Each passage is in exactly one entry, and the entries hold no others.
   claim every passage: Passage { copies_in(result, passage) == passages.count_of(passage) }
+  claim if is_orderly(passages) {
+    every entry in result {
+      if entry.kind.number() is none { entry.is_the_chairs() } else { entry.is_whole_in(passages) }
+    }
+  }
+
   claim result.sorted((one, other) => one.start() < other.start())
 
   var entries = speeches_and_replies(passages)
   entries.append(chair_entries(passages, entries))
   entries.sort_by(entry => entry.start())
+  entries
+}
+
+pub spec fn Entry.holds(self, moment: Moment) -> Bool {
+  any passage in @passages { passage.holds(moment) }
+}
+
+spec fn times_counted(entries: [Entry], moment: Moment) -> Int {
+  entries.sum(entry => entry.passages.count(passage => passage.holds(moment)))
+}
+
+// The index of a day's events.
+pub fn of_log(log: [Event], languages: [Language]) -> List<Entry> {
+  proved require events.is_chronological(log)
+
+  // Each moment at which someone has the floor is counted once, and no other moment is.
+  claim every moment: Moment {
+    times_counted(result, moment) == if logged.is_heard(log, moment) { 1 } else { 0 }
+  }
+
+  // All through an entry, the voice, the item and the languages are those that the log gives.
+  claim every entry in result {
+    every passage in entry.passages { passage.is_true_to(log, languages) }
+  }
+
+  // A speech or a reply is every moment at which its speaker has the floor in that turn, and no
+  // other. So an interruption neither splits it nor is part of it.
+  claim every entry in result {
+    if entry.kind.number() is not none {
+      every moment: Moment {
+        entry.holds(moment)
+          == (logged.is_heard(log, moment)
+            and logged.is_speaking_in(logged.until(log, moment), entry.turn()))
+      }
+    } else {
+      entry.is_the_chairs()
+    }
+  }
+
+  passages = timeline.passages(log, languages)
+  entries = build(passages)
+  proof same_passages_cover_the_same(entries, passages)
+  prove every moment: Moment { passages.count(passage => passage.holds(moment)) <= 1 } by {
+    one_passage_at_a_time(passages, moment)
+  }
+
   entries
 }

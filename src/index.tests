@@ -4,7 +4,7 @@ import ./helpers { event, second }
 // Each entry's kind, person, start, end and speaking time, in seconds. Tom is in the chair.
 fn outline(steps: List<(Int, Action)>) -> List<(Kind, Text, Int, Int, Int)> {
   log = [event(0, :chair("Tom"))] + steps.map(((seconds, action)) => event(seconds, action))
-  build(timeline.passages(events.in_order(log), [])).map(
+  of_log(events.in_order(log), []).map(
     entry => (
       entry.kind,
       entry.person(),

@@ -91,6 +91,11 @@ pub spec fn is_heard(log: [Event], moment: Moment) -> Bool {
   log.last() is some(last) and moment < last.at and voice(until(log, moment)) is not none
 }
 
+// Whether the recognized speaker has the floor, in this turn.
+pub spec fn is_speaking_in(log: [Event], own: Turn?) -> Bool {
+  voice(log) is some(heard) and heard.role is :speaker and turn(log) == own
+}
+
 pub spec fn language_of(log: [Event], person: Person) -> Language? {
   row = log.last() else return none
   if row.action is :speaks(who, language) and who == person { return language }

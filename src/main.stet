@@ -7,7 +7,6 @@ import ./events { Event, Language }
 import ./index
 import ./logs { Spellings }
 import ./report
-import ./timeline
 
 // Prints the index of a plenary's debate, from its microphone, queue, agenda and console logs.
 data Options {
@@ -48,7 +47,7 @@ fn run(options: Options) {
   for file in options.files { log.append(read_log(file, edit spellings)) }
 
   log = events.in_order(log)
-  entries = index.build(timeline.passages(log, languages))
+  entries = index.of_log(log, languages)
   text = report.write(entries, doubts.find(log, entries), languages)
   io.with_stdout(add => add(text)) catch e {
     fail Failure { exit_code: 3, message: "the index is incomplete: {e}" }

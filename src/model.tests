@@ -4,7 +4,6 @@ import ./events { Action, Event, Routing, Source, TurnKind }
 import ./gaps
 import ./helpers { event, second }
 import ./index { Entry, Kind }
-import ./timeline
 
 // The world is small, so that steps often meet.
 pub type Member = anne | nils | tom
@@ -243,7 +242,7 @@ pub fn halls_of(steps: [Step], per_second: Int) -> List<Hall> {
 test "the index matches the model, second by second" (rounds: List<(Step, Member)>) {
   steps = steps_of(rounds)
   per_second = each(1, 2, 3, 5)
-  entries = index.build(timeline.passages(events.in_order(log_of(steps, per_second)), languages))
+  entries = index.of_log(events.in_order(log_of(steps, per_second)), languages)
 
   // Nothing is counted after the last event.
   var halls = halls_of(steps, per_second)
@@ -271,7 +270,7 @@ test "the order of the files doesn't settle a tie" (rounds: List<(Step, Member)>
   log = log_of(steps_of(rounds), 3)
   one = events.in_order(log.sorted_by(logged => system_of(logged.action)))
   other = events.in_order(log.sorted_by(logged => -system_of(logged.action)))
-  entries = index.build(timeline.passages(one, languages))
-  expect entries == index.build(timeline.passages(other, languages))
+  entries = index.of_log(one, languages)
+  expect entries == index.of_log(other, languages)
   expect doubts.find(one, entries) == doubts.find(other, entries)
 }

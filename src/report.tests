@@ -1,6 +1,5 @@
 import ./events { Action, Event, Routing }
 import ./helpers { cells, event }
-import ./timeline
 
 const nob_from_floor: Routing = Routing { source: :floor, output: "nob" }
 
@@ -14,7 +13,7 @@ fn speech_with(others: List<Event>) -> Text {
     event(60, :mic_off("Anne")),
   ]
   languages: List<Text> = ["sme", "nob"]
-  write(index.build(timeline.passages(events.in_order(speech + others), languages)), [], languages)
+  write(index.of_log(events.in_order(speech + others), languages), [], languages)
 }
 
 // What the index's first entry has under a heading.

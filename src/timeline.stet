@@ -100,6 +100,11 @@ proof fn rows_until(log: [Event], at: Int, moment: Moment) {
   prove identical(log[..at + 1] + log[at + 1..], log)
 }
 
+// The passages in which this turn's speaker has the floor.
+pub spec fn speaking_in(passages: [Passage], turn: Turn?) -> List<Passage> {
+  passages.filter(passage => passage.voice.role is :speaker and passage.turn == turn)
+}
+
 pub spec fn is_sequence(passages: [Passage]) -> Bool {
   every later in 0..passages.size {
     every earlier in 0..later { passages[earlier].end <= passages[later].start }
@@ -112,10 +117,27 @@ pub spec fn Passage.is_true_to(self, log: [Event], languages: [Language]) -> Boo
   }
 }
 
+// Whether `later` is the same turn or a newer one, if both are turns.
+pub spec fn may_follow(earlier: Turn?, later: Turn?) -> Bool {
+  if earlier is some(one) and later is some(other) {
+    one == other or one.called_at < other.called_at
+  }
+}
+
+pub spec fn has_turns_in_order(passages: [Passage]) -> Bool {
+  every later in 0..passages.size {
+    every earlier in 0..later { may_follow(passages[earlier].turn, passages[later].turn) }
+  }
+}
+
 // Nothing is known of the time after the last event.
 pub fn passages(log: [Event], languages: [Language]) -> List<Passage> {
   proved require events.is_chronological(log)
   claim is_sequence(result)
+  claim has_turns_in_order(result)
+  claim every passage in result {
+    if passage.voice.role is :speaker { passage.turn is not none }
+  }
 
   // At every moment of a passage, its voice, turn, item and languages are those that the log gives.
   claim every passage in result { passage.is_true_to(log, languages) }
@@ -132,6 +154,13 @@ pub fn passages(log: [Event], languages: [Language]) -> List<Passage> {
     invariant hall.follows(log[..at])
     invariant is_sequence(found) and every passage in found { passage.end <= log[at].at }
     invariant every passage in found { passage.is_true_to(log, languages) }
+    invariant has_turns_in_order(found)
+    invariant if hall.floor.turn is some(turn) { turn.called_at <= log[at].at }
+    invariant every passage in found {
+      may_follow(passage.turn, hall.floor.turn)
+        and if passage.turn is some(turn) { turn.called_at < log[at].at }
+    }
+
     invariant every moment: Moment {
       if moment < log[at].at {
         logged.is_heard(log, moment) == any passage in found { passage.holds(moment) }
