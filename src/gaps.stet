@@ -6,7 +6,7 @@ pub data Gap { start: Moment, end: Moment, reason: Reception } where start < end
 
 pub fn Gap.length(self) -> Duration { @end - @start }
 
-spec fn is_listed(gaps: [Gap], moment: Moment) -> Bool {
+pub spec fn is_listed(gaps: [Gap], moment: Moment) -> Bool {
   any gap in gaps { gap.start <= moment < gap.end }
 }
 
@@ -24,6 +24,13 @@ pub fn find(passages: [Passage], language: Int) -> List<Gap> {
   claim every moment: Moment {
     is_listed(result, moment) == is_missed(passages, language, moment)
   }
+
+  // None is listed twice, so the gaps add up to the time that was missed.
+  claim result.sum(gap => gap.end.micros() - gap.start.micros()) == timeline.micros_in(
+    passages.filter(
+      passage => passage.receptions.get(language) is some(:no_interpreter | :broken_relay(_))
+    )
+  )
 
   var found = List<Gap>()
   for passage in passages {

@@ -3,6 +3,7 @@ part proofs/index
 
 import ./events { Event, Language, Person }
 import ./floor { Turn }
+import ./gaps
 import ./logged
 import ./timeline { Passage }
 
@@ -29,7 +30,21 @@ pub fn Entry.start(self) -> Moment { @passages[0].start }
 pub fn Entry.end(self) -> Moment { @passages[@passages.size - 1].end }
 
 // Pauses and interruptions aren't among an entry's passages, so they don't count.
-pub fn Entry.speaking_time(self) -> Duration { @passages.sum(passage => passage.length()) }
+pub fn Entry.speaking_time(self) -> Duration {
+  claim if timeline.is_sequence(@passages) { result.micros() == timeline.micros_in(@passages) }
+
+  var total = 0s
+  for done, passage in @passages {
+    invariant if timeline.is_sequence(@passages) {
+      total.micros() == timeline.micros_in(@passages[..done])
+        and (if done > 0 { 0s <= total <= @passages[done - 1].end - @start() })
+    }
+
+    total += passage.length()
+  }
+
+  total
+}
 
 spec fn copies_in(entries: [Entry], passage: Passage) -> Int {
   entries.sum(entry => entry.passages.count_of(passage))
@@ -38,6 +53,10 @@ spec fn copies_in(entries: [Entry], passage: Passage) -> Int {
 // Whether a speech or a reply has all of one turn's speaking, and nothing else.
 spec fn Entry.is_whole_in(self, passages: [Passage]) -> Bool {
   identical(@passages, timeline.speaking_in(passages, @turn()))
+}
+
+spec fn Entry.is_of_its_turns_kind(self) -> Bool {
+  if @turn()?.kind == :reply { @kind is :reply(_, _) } else { @kind is :speech(_) }
 }
 
 spec fn is_orderly(passages: [Passage]) -> Bool {
@@ -51,7 +70,7 @@ fn speeches_and_replies(passages: [Passage]) -> List<Entry> {
     every entry in result { entry.is_whole_in(passages) }
   }
 
-  claim every entry in result { entry.kind is :speech(_) | :reply(_, _) }
+  claim every entry in result { entry.is_of_its_turns_kind() }
   claim every passage: Passage {
     copies_in(result, passage)
       == if passage.voice.role is :speaker { passages.count_of(passage) } else { 0 }
@@ -71,7 +90,7 @@ fn speeches_and_replies(passages: [Passage]) -> List<Entry> {
   var entries = List<Entry>(), last_speech: Int? = none
   for index, run in runs {
     invariant entries.size == index and every at in 0..index { entries[at].passages == runs[at] }
-    invariant every entry in entries { entry.kind is :speech(_) | :reply(_, _) }
+    invariant every entry in entries { entry.is_of_its_turns_kind() }
     invariant every passage: Passage {
       copies_in(entries, passage) == runs[..index].sum(each => each.count_of(passage))
     }
@@ -161,6 +180,7 @@ pub fn build(passages: [Passage]) -> List<Entry> {
     }
   }
 
+  claim every entry in result { entry.is_the_chairs() or entry.is_of_its_turns_kind() }
   claim result.sorted((one, other) => one.start() < other.start())
 
   var entries = speeches_and_replies(passages)
@@ -202,6 +222,32 @@ pub fn of_log(log: [Event], languages: [Language]) -> List<Entry> {
       }
     } else {
       entry.is_the_chairs()
+    }
+  }
+
+  // It's filed under the person who was recognized, as the kind of turn that they were given.
+  claim every entry in result {
+    if entry.kind.number() is not none {
+      entry.turn()?.speaker == entry.person() and entry.is_of_its_turns_kind()
+    }
+  }
+
+  // Its time is the length of those moments.
+  claim every entry in result {
+    if entry.kind.number() is not none {
+      entry.speaking_time().micros() == logged.speaking_micros(log, entry.turn())
+    }
+  }
+
+  // An entry's gaps in a language are the moments at which the log gives no chain to it.
+  claim every entry in result {
+    every position, language in languages {
+      if gaps.find(entry.passages, position) returns found {
+        every moment: Moment {
+          gaps.is_listed(found, moment)
+            == (entry.holds(moment) and not logged.is_covered(logged.until(log, moment), language))
+        }
+      }
     }
   }
 

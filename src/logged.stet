@@ -2,6 +2,7 @@
 // the log's last row for the row that settles one question. None of this is built or run.
 import ./events { Event, Language, Person, Routing }
 import ./floor { Chair, Turn, Voice }
+import ./interpretation
 
 // The rows that have taken effect by this moment.
 pub spec fn until(log: [Event], moment: Moment) -> List<Event> {
@@ -96,6 +97,14 @@ pub spec fn is_speaking_in(log: [Event], own: Turn?) -> Bool {
   voice(log) is some(heard) and heard.role is :speaker and turn(log) == own
 }
 
+// For how many microseconds that's so, between the first row and the last.
+pub spec fn speaking_micros(log: [Event], own: Turn?) -> Int {
+  if log.size < 2 { return 0 }
+  earlier = log[..log.size - 1]
+  wait = log[log.size - 1].at.micros() - log[log.size - 2].at.micros()
+  speaking_micros(earlier, own) + if is_speaking_in(earlier, own) { wait } else { 0 }
+}
+
 pub spec fn language_of(log: [Event], person: Person) -> Language? {
   row = log.last() else return none
   if row.action is :speaks(who, language) and who == person { return language }
@@ -117,4 +126,10 @@ pub spec fn live_consoles(log: [Event]) -> List<LiveConsole> {
 
 pub spec fn routings(log: [Event]) -> List<Routing> {
   live_consoles(log).map(console => console.routing)
+}
+
+// Whether an unbroken chain leads to this language from whoever has the floor.
+pub spec fn is_covered(log: [Event], language: Language) -> Bool {
+  voice(log) is some(heard)
+    and interpretation.is_reachable(language_of(log, heard.person), routings(log), language)
 }

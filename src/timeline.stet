@@ -27,8 +27,7 @@ pub spec fn Passage.is_as_logged(self, log: [Event], languages: [Language]) -> B
     and @spoken == logged.language_of(log, @voice.person)
     and @receptions.size == languages.size
     and every position, language in languages {
-      @receptions[position].is_covered()
-        == interpretation.is_reachable(@spoken, logged.routings(log), language)
+      @receptions[position].is_covered() == logged.is_covered(log, language)
     }
 }
 
@@ -105,6 +104,10 @@ pub spec fn speaking_in(passages: [Passage], turn: Turn?) -> List<Passage> {
   passages.filter(passage => passage.voice.role is :speaker and passage.turn == turn)
 }
 
+pub spec fn micros_in(passages: [Passage]) -> Int {
+  passages.sum(passage => passage.end.micros() - passage.start.micros())
+}
+
 pub spec fn is_sequence(passages: [Passage]) -> Bool {
   every later in 0..passages.size {
     every earlier in 0..later { passages[earlier].end <= passages[later].start }
@@ -147,6 +150,11 @@ pub fn passages(log: [Event], languages: [Language]) -> List<Passage> {
     logged.is_heard(log, moment) == any passage in result { passage.holds(moment) }
   }
 
+  // No speaker gains or loses any time.
+  claim every turn: Turn? {
+    micros_in(speaking_in(result, turn)) == logged.speaking_micros(log, turn)
+  }
+
   var found = List<Passage>()
   first = log.first() else return found
   var hall = Hall { floor: Floor.new(first.at) }
@@ -154,6 +162,10 @@ pub fn passages(log: [Event], languages: [Language]) -> List<Passage> {
     invariant hall.follows(log[..at])
     invariant is_sequence(found) and every passage in found { passage.end <= log[at].at }
     invariant every passage in found { passage.is_true_to(log, languages) }
+    invariant every turn: Turn? {
+      micros_in(speaking_in(found, turn)) == logged.speaking_micros(log[..at + 1], turn)
+    }
+
     invariant has_turns_in_order(found)
     invariant if hall.floor.turn is some(turn) { turn.called_at <= log[at].at }
     invariant every passage in found {
