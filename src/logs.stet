@@ -101,6 +101,9 @@ fn parse_event(row: csv.Reader, edit spellings: Spellings) -> Event {
 
 // Returns a log's events, in the order in which they're written.
 pub fn parse(text: Str, edit spellings: Spellings) -> List<Event> {
+  // A row that isn't a valid event is never passed over.
+  claim if succeeds { parse_event never failed }
+
   var found = List<Event>()
   {
     var reader = csv.named_reader(text, csv.guess_separator(text))

@@ -1,4 +1,5 @@
-import ./helpers { event, second }
+import ./helpers { csv_of, event, second }
+import ./model { Member, Step }
 
 const header = "time,event,who,language,source,item\n"
 
@@ -75,4 +76,10 @@ test "a file with no header is refused" {
     line: 1,
     problem: :missing_column("time"),
   }
+}
+
+test "every row is read, in order and to the millisecond" (rounds: List<(Step, Member)>, ms: u16) {
+  log = model.log_of(model.steps_of(rounds), 2).map(row => Event { ..row, at: row.at + 1ms * ms })
+  text = csv_of(log).replace(",", each(",", ";", "\t", "|")).replace("\n", each("\n", "\r\n"))
+  expect parsed(text) == log
 }

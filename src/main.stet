@@ -42,6 +42,9 @@ fn read_log(file: cli.File, edit spellings: Spellings) -> List<Event> {
 }
 
 fn run(options: Options) {
+  // No index is written if a log couldn't be read or understood.
+  claim before report.write(_, _, _) { io.read_text never failed and logs.parse never failed }
+
   var spellings = Spellings.new(), log = List<Event>()
   languages = parse_languages(options.languages, edit spellings)
   for file in options.files { log.append(read_log(file, edit spellings)) }

@@ -101,6 +101,36 @@ test "a bad row stops the run before anything is printed" with scenarios {
   })
 }
 
+test "a bad row stops the run, wherever it is in whichever file" with scenarios {
+  (row, message) = each(
+    ("2027-01-07 09:00:00,mic_up,Anne,", `"mic_up" isn't a known event`),
+    ("2027-01-07 09:00:00,,Anne,", `this row needs a value under "event"`),
+    (",mic_on,Anne,", `this row needs a value under "time"`),
+    ("2027-01-07 09:00:00,agenda,,", `there's no column called "item"`),
+    ("2027-01-07 09:00:00,speaks,Anne,Floor", `"floor" can be a source, but not a language`),
+    (`2027-01-07 09:00:00,mic_on,"Anne,`, "a quote isn't closed"),
+  )
+  files = each("log.csv queue.csv", "queue.csv log.csv")
+  good = "2027-01-07 09:00:00,chair,Tom,\n"
+  before = each(0, 1, 30)
+  after = each(0, 1)
+  with_sample(() => {
+    write_file(
+      "log.csv",
+      "time,event,who,language\n{good.repeat(before)}{row}\n{good.repeat(after)}",
+    )
+    expect run_command("-l sme {files}")
+      == CommandResult { exit_code: 1, stderr: "speeches: log.csv:{before + 2}: {message}\n" }
+  })
+}
+
+test "a language that's named twice counts once" with scenarios {
+  with_sample(() => {
+    expect run_command("-l sme,nob,SME,sma agenda.csv consoles.csv microphones.csv queue.csv")
+      == CommandResult { stdout: sample_index.utf8_lossy() }
+  })
+}
+
 test "a wrong command line or a missing file exits with 2" with scenarios {
   with_sample(() => {
     expect run_command("-l sme gone.csv")
