@@ -94,3 +94,10 @@ test "a member who switches off just as they're called hasn't begun" {
   steps = mic("Tom", 0, 20) + speech("Anne", 10) + mic("Anne", 5, 10)
   expect outline(steps) == [(:remark, "Tom", 0, 20, 20)]
 }
+
+// This is the first open question in NOTES.md. The log can't tell it from a long interruption.
+test "a chair who cuts in and leaves the microphone on interrupts until the speaker takes it back" {
+  anne = each(mic("Anne", 10, 90) + speech("Anne", 70), mic("Anne", 10, 69) + mic("Anne", 70, 90))
+  steps = speech("Anne", 0) + anne + at(20, :mic_on("Tom")) + at(95, :adjourn)
+  expect outline(steps) == [(:speech(1), "Anne", 10, 90, 30), (:interruption(1), "Tom", 20, 70, 50)]
+}

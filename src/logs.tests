@@ -41,6 +41,18 @@ test "a name is the same whatever its case, and however its accents are stored" 
   expect parsed(text) == [event(0, :mic_on("Máret")), event(1, :mic_off("Máret"))]
 }
 
+// A relay whose source were spelled its own way would pass for a broken one.
+test "items, consoles and languages are matched whatever their case, in every column" {
+  rows = ["agenda,,,,Budget", "console_on,Booth,sma,nob,", "speaks,Anne,sme,,"]
+  log = rows.map(row => "2027-01-07 09:00:00,{row}\n").join("")
+  both = parsed("{header}{log}{log.upper_ascii()}")
+  expect both[3..] == both[..3]
+}
+
+test "a cell with only a no-break space is empty" {
+  expect action("mic_on,\u{a0},,,") fails BadLog { line: 2, problem: :missing_cell("who") }
+}
+
 test "a time has a date and seconds, and no zone" {
   expect parse_time("2027-01-07 09:00:07") == second(7)
   expect parse_time("2027-01-07T09:00:07.250") == second(7) + 250ms

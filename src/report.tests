@@ -1,5 +1,5 @@
 import ./events { Action, Event, Routing }
-import ./helpers { cells, event }
+import ./helpers { cells, event, second }
 
 const nob_from_floor: Routing = Routing { source: :floor, output: "nob" }
 
@@ -56,6 +56,13 @@ test "every route into a language is named, once" {
   ])
   expect first_entry(text, "Interpreted") == "nob direct or via fin"
   expect first_entry(text, "Unavailable") == "-"
+}
+
+test "dates are shown if only the end of a doubt is on the next day" {
+  doubt = Doubt { concern: :no_floor, person: "Nils", start: second(0), end: second(0) + 24h }
+  lines = write([], [doubt], ["sme"]).lines().map(cells)
+  expect lines[0] == ["Index of the debate, 2027-01-07 to 2027-01-08"]
+  expect lines[7][..2] == ["2027-01-07 09:00:00", "2027-01-08 09:00:00"]
 }
 
 test length_text {
