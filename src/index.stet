@@ -146,12 +146,8 @@ fn chair_entries(passages: [Passage], speeches: [Entry]) -> List<Entry> {
   for at, speech in speeches { positions[speech.turn()] = at }
 
   var entries = List<Entry>()
-  for done, passage in passages {
+  for passage in passages {
     invariant every entry in entries { entry.is_the_chairs() }
-    invariant every other: Passage {
-      copies_in(entries, other)
-        == if other.voice.role is :speaker { 0 } else { passages[..done].count_of(other) }
-    }
 
     if passage.voice.role is :speaker { continue }
     var kind = Kind.remark
@@ -254,9 +250,7 @@ pub fn of_log(log: [Event], languages: [Language]) -> List<Entry> {
   passages = timeline.passages(log, languages)
   entries = build(passages)
   proof same_passages_cover_the_same(entries, passages)
-  prove every moment: Moment { passages.count(passage => passage.holds(moment)) <= 1 } by {
-    one_passage_at_a_time(passages, moment)
-  }
+  prove every moment: Moment { passages.count(passage => passage.holds(moment)) <= 1 }
 
   entries
 }

@@ -229,6 +229,8 @@ pub proof fn reach_ignores_order(
       == has_chain(spoken, other, language, length.links)
   } by {
     chain_ignores_order(spoken, one, other, language, length.links)
+
+    // And the other way round.
     chain_ignores_order(spoken, other, one, language, length.links)
   }
 }

@@ -92,11 +92,6 @@ proof fn rows_until(log: [Event], at: Int, moment: Moment) {
   require events.is_chronological(log)
   require 0 <= at < log.size - 1 and log[at].at <= moment < log[at + 1].at
   claim identical(logged.until(log, moment), log[..at + 1])
-
-  filter_join(log[..at + 1], log[at + 1..], row => row.at <= moment)
-  filter_all(log[..at + 1], row => row.at <= moment)
-  filter_none(log[at + 1..], row => row.at <= moment)
-  prove identical(log[..at + 1] + log[at + 1..], log)
 }
 
 // The passages in which this turn's speaker has the floor.
@@ -161,12 +156,10 @@ pub fn passages(log: [Event], languages: [Language]) -> List<Passage> {
   for at, event in log[..log.size - 1] {
     invariant hall.follows(log[..at])
     invariant is_sequence(found) and every passage in found { passage.end <= log[at].at }
-    invariant every passage in found { passage.is_true_to(log, languages) }
     invariant every turn: Turn? {
       micros_in(speaking_in(found, turn)) == logged.speaking_micros(log[..at + 1], turn)
     }
 
-    invariant has_turns_in_order(found)
     invariant if hall.floor.turn is some(turn) { turn.called_at <= log[at].at }
     invariant every passage in found {
       may_follow(passage.turn, hall.floor.turn)

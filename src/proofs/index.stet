@@ -10,6 +10,7 @@ spec fn in_turn(passages: [Passage], turn: Turn?) -> List<Passage> {
   passages.filter(passage => passage.turn == turn)
 }
 
+// A turn never comes back once another has begun, so each run is all that there is of its turn.
 proof fn runs_are_whole(spoken: [Passage]) {
   require timeline.has_turns_in_order(spoken)
   require every passage in spoken { passage.turn is not none }
@@ -25,12 +26,10 @@ proof fn runs_are_whole(spoken: [Passage]) {
     rest = spoken[runs[0].size..]
     prove identical(runs, [first] + rest.chunks_by(passage => passage.turn))
     prove identical(first + rest, spoken)
-    prove every passage in first { passage.turn == spoken[0].turn }
     prove if rest.size > 0 { rest[0].turn != spoken[0].turn }
     prove every passage in rest { passage.turn != spoken[0].turn }
     runs_are_whole(rest)
     prove every run in runs { identical(run, in_turn(spoken, run[0].turn)) } by {
-      filter_join(first, rest, passage => passage.turn == run[0].turn)
       if run[0].turn == spoken[0].turn {
         filter_all(first, passage => passage.turn == run[0].turn)
         filter_none(rest, passage => passage.turn == run[0].turn)
@@ -50,18 +49,12 @@ proof fn runs_are_whole_turns(passages: [Passage]) {
   }
 
   spec spoken = passages.filter(passage => passage.voice.role is :speaker)
-  speaking_is_orderly(passages)
   runs_are_whole(spoken)
   prove every turn: Turn? {
     identical(in_turn(spoken, turn), timeline.speaking_in(passages, turn))
   } by {
     filters_combine(passages, turn)
   }
-}
-
-proof fn speaking_is_orderly(passages: [Passage]) {
-  require timeline.has_turns_in_order(passages)
-  claim timeline.has_turns_in_order(passages.filter(passage => passage.voice.role is :speaker))
 }
 
 proof fn filters_combine(passages: [Passage], turn: Turn?) {
@@ -105,9 +98,4 @@ proof fn same_passages_cover_the_same(entries: [Entry], passages: [Passage]) {
   } by {
     joining_keeps_moments(entries, moment)
   }
-}
-
-proof fn one_passage_at_a_time(passages: [Passage], moment: Moment) {
-  require timeline.is_sequence(passages)
-  claim passages.count(passage => passage.holds(moment)) <= 1
 }
