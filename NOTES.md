@@ -1,14 +1,14 @@
 # Notes
 
 ## Open questions
-- **The chair cuts in and forgets to switch off, while the speaker's microphone stays on.** In the log this looks just like a long interruption, so two of the spec's rules pull against each other. It counts as an interruption until the chair switches off, the speaker switches on again, or the speaker is recognized again. If the speaker never gets the floor back, the index lists it under "To check". Should there be a longest interruption instead?
+- **The chair cuts in and forgets to switch off, while the speaker's microphone stays on.** In the log this looks just like a long interruption, so rules 2 and 3 below pull against each other, and rule 2 wins. It counts as an interruption until the chair switches off, the speaker switches on again, or the speaker is recognized again. If the speaker never gets the floor back, the index lists it under "To check". Should there be a longest interruption instead?
 - **What do the parliament's systems export?** The spec gives no format, so the program reads a CSV layout of its own.
 - **Where does the floor's language come from?** None of the four logs has to give it. A `speaks` row does, and holds until that person's next one. Without it, no language counts as covered just because it may have been the one spoken.
 
 ## Rules that must always hold
 1. The chair's interruption never splits a speech.
 2. The chair's interruption never counts against the speaker's time.
-3. A microphone left on never takes the floor from the recognized speaker, even if it's the chair's.
+3. A microphone left on never takes the floor from the recognized speaker, even if it's the chair's. (The first open question is the case that a log can't settle.)
 4. A language counts as covered only through an unbroken chain from the floor.
 5. Every passage that was unavailable in a meeting language is listed, and no other is.
 6. A row that can't be understood stops the run. It never gives an index that's quietly wrong.
@@ -17,7 +17,7 @@
 - If the chair and the speaker switch on at the same instant, the speaker has the floor.
 - A `mic_on` for a microphone that's already on changes nothing.
 - If the chair's microphone was left on, a pause in a speech is silence, and not an interruption. Once the turn is over, that microphone counts as the chair speaking.
-- A microphone that's already on when its owner takes the chair doesn't interrupt a speech.
+- A microphone that's already on when its owner takes the chair doesn't interrupt a speech. One that's switched on at that very instant does.
 - After `adjourn`, the chair is heard again on switching on anew, or after the next `agenda`, `speech` or `reply` row.
 - Recognizing the current speaker again for the same kind of turn continues it, unless an `end` came between. Naming the current item again doesn't end a turn, and nor does an `end` for someone else.
 - A chair who cuts a speaker off is interrupting until they switch off or the turn ends.

@@ -5,7 +5,7 @@
     stet build
     tmp/main --languages sme,nob,sma sample/*.csv
 
-[sample/index.txt](sample/index.txt) is what that prints. It exits with 0 if it printed an index, even one with gaps, with 1 for a mistake in a log, and with 2 for a wrong option or a file that it can't read.
+[sample/index.txt](sample/index.txt) is what that prints. It exits with 0 if it printed an index, even one with gaps, with 1 for a mistake in a log, with 2 for a wrong option or a file that it can't read, and with 3 if the index couldn't be written in full.
 
 ## The logs
 Give it one day's logs, as one or more UTF-8 CSV files with a header row. They're merged by time. Every row has a `time`, as in `2027-01-07 09:30:00` or `2027-01-07T09:30:00.250`, and an `event`. A file needs only the columns that its events use, and other columns are ignored.
@@ -32,11 +32,26 @@ Give it one day's logs, as one or more UTF-8 CSV files with a header row. They'r
 [NOTES.md](NOTES.md) has the finer points and the open questions.
 
 ## What's proved, and what's tested
-Proved, for any events:
-- Only the recognized speaker or the chair ever has the floor, and only with their microphone on.
-- A speaker loses the floor only by switching off, to a fresh switch of the chair's microphone, or when the queue or the agenda moves on. A recognized speaker who switches on has the floor, whatever else was left on.
-- No microphone switch ends a turn. A turn's speaking is joined into one entry, which holds none of the passages that went to the chair. That the chair gets the floor by switching on is only tested.
-- Given the floor's language and the live consoles, a language is covered exactly when an unbroken chain leads to it from the floor. Relays that only feed each other cover nothing.
-- The gaps that are found in an entry are exactly the moments of its passages in which the language wasn't covered.
+The proofs run from the events that were read to the index's entries, for any events. They hold the entries to [src/logged.stet](src/logged.stet), which says what a log means: whose microphone is on, whose turn it is, who has the floor, and which consoles are live.
 
-Only tested: reading and merging the logs, keeping track of which microphones and consoles are on and who speaks what, cutting the day into passages, telling interruptions from the chair's other remarks, matching replies to speeches, adding up times, the "To check" list, and the printed text. The index is compared with a second-by-second model on generated debates, and a script runs a day of 20,000 speeches.
+### Proved
+- **Order.** Events apply by time, and within an instant in the order that NOTES.md gives. Sorting them loses none and repeats none.
+- **Nothing is lost or counted twice.** Every moment before the last event at which someone has the floor is in exactly one entry, and no other moment is in any. The entry has the person, the item and the spoken language that the log gives at that moment.
+- **An interruption neither splits a speech nor counts against it.** A speech or a reply is one entry, under the recognized speaker's name, with exactly the moments at which they had the floor in that turn. Its speaking time is the length of those moments. No microphone switch ends a turn, and nor does recognizing its speaker again for the same kind of turn.
+- **The chair gets the floor by switching on,** except in a tie with the speaker or an adjournment. What the chair says is never in another person's speech.
+- **A microphone left on doesn't take the floor.** Only the recognized speaker or the chair ever has it, and only with their microphone on. While the speaker's is on, they have the floor, unless the chair switched on after both the speaker's call and the speaker's own switch. They get it back when the chair switches off, and by switching on or being recognized again.
+- **A language is covered only through an unbroken chain.** An entry's gaps in a language are exactly its moments at which that language isn't the one spoken, and no chain of live consoles leads to it from the floor. The gaps add up to the time that was missed. Relays that only feed each other cover nothing.
+- **A bad row isn't passed over.** If a file can't be read, or a row is found not to be a valid event, no index is written.
+
+### Where the proofs stop
+- **A chair who cuts in and then leaves the microphone on does keep the floor,** so rule 3 in NOTES.md isn't proved for that case, and doesn't hold in it. The log looks just like a long interruption, and the speaker isn't credited with that time. It's listed under "To check" only if the speaker never gets the floor back. This is the first open question in NOTES.md.
+- They begin after the files are read, and end before anything is printed.
+- They're about runs that finish. That the program never crashes isn't proved.
+
+### Only tested
+- Reading the CSV, telling which rows are valid, matching the spellings of a name, and passing every file's events on to the index.
+- Telling an interruption from the chair's other remarks, where one of the chair's entries ends and the next begins, numbering the entries, and matching replies to speeches.
+- Whether a covered language is direct or by relay, and the reason that's given for a gap.
+- The "To check" list, each person's totals, and all of the printed text and figures.
+
+Generated debates, with and without several events at one instant, go through the command as CSV files, and every printed cell is compared with a second-by-second model. They have three people, three languages and three consoles. Fractions of a second and sittings past midnight are printed only in examples. A script runs a day of 20,000 speeches.
