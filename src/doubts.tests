@@ -44,6 +44,16 @@ test "a chair who never gives the floor back is pointed out" {
   ]) == [doubt(:chair_stayed_on, "Tom", 20, 60)]
 }
 
+test "a chair who's still on when the speaker takes the floor back is pointed out" {
+  taking_back: List<Event> = each(
+    [event(280, :mic_off("Anne")), event(285, :mic_on("Anne"))],
+    [event(280, :recognize("Anne", :speech))],
+  )
+  ending: List<Event> = [event(300, :mic_off("Anne")), event(310, :mic_off("Tom"))]
+  expect during_speech([event(20, :mic_on("Tom"))] + taking_back + ending)
+    == [doubt(:chair_stayed_on, "Tom", 20, 280)]
+}
+
 test "a log that ends in the middle of a speech is pointed out" {
   expect during_speech([event(40, :request("Nils"))]) == [doubt(:log_ended, "Anne", 40, none)]
 }
