@@ -1,4 +1,5 @@
 import ./helpers { event, second }
+import ./model { Member, Step }
 
 // Tom is in the chair, and Anne begins a speech at second 10.
 fn during_speech(others: List<Event>) -> List<Doubt> {
@@ -56,4 +57,38 @@ test "a chair who's still on when the speaker takes the floor back is pointed ou
 
 test "a log that ends in the middle of a speech is pointed out" {
   expect during_speech([event(40, :request("Nils"))]) == [doubt(:log_ended, "Anne", 40, none)]
+}
+
+// The same log, if from this row on whoever is in the chair forgets to switch off.
+fn with_forgetful_chair(log: [Event], first_row: Int) -> List<Event> {
+  var kept = List<Event>(), chair: Person? = none
+  for at, row in log {
+    if row.action is :chair(person) { chair = person }
+    if at >= first_row and row.action is :mic_off(person) and chair == person { continue }
+    kept.push(row)
+  }
+
+  kept
+}
+
+fn is_credited(entries: [Entry], moment: Moment) -> Bool {
+  entries.any(entry => {
+    entry.kind.number() is not none
+      and entry.passages.any(passage => passage.start <= moment < passage.end)
+  })
+}
+
+test "no speaker loses time to a chair who never switches off, unless it's pointed out" (
+  rounds: List<(Step, Member)>,
+) {
+  log = model.log_of(model.steps_of(rounds), 1)
+  careful = index.of_log(events.in_order(log), [])
+  forgetful_log = events.in_order(with_forgetful_chair(log, each(0, 1, 2, 3) * log.size / 4))
+  forgetful = index.of_log(forgetful_log, [])
+  warnings = find(forgetful_log, forgetful).filter(found => found.concern is :chair_stayed_on)
+  for row in log {
+    if is_credited(careful, row.at) and not is_credited(forgetful, row.at) {
+      expect warnings.any(found => found.end is some(end) and found.start <= row.at < end)
+    }
+  }
 }
