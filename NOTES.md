@@ -1,7 +1,7 @@
 # Notes
 
 ## Open questions
-- **The chair cuts in and forgets to switch off, while the speaker's microphone stays on.** In the log this looks just like a long interruption, so rules 2 and 3 below pull against each other, and rule 2 wins. It counts as an interruption until the chair switches off, the speaker switches on again, or the speaker is recognized again. If the speaker never gets the floor back, the index lists it under "To check". Should there be a longest interruption instead?
+- **The chair cuts in and forgets to switch off, while the speaker's microphone stays on.** In the log this looks just like a long interruption, so rules 2 and 3 below pull against each other, and rule 2 wins. It counts as an interruption until the chair switches off, the speaker switches on again, or the speaker is recognized again. The index lists it under "To check", unless the chair switches off and the speech goes on. So a chair who notices after four minutes gets a four-minute interruption, with no warning. Should there be a longest interruption instead?
 - **What do the parliament's systems export?** The spec gives no format, so the program reads a CSV layout of its own.
 - **Where does the floor's language come from?** None of the four logs has to give it. A `speaks` row does, and holds until that person's next one. Without it, no language counts as covered just because it may have been the one spoken.
 
@@ -28,5 +28,5 @@
 - Names, items and languages match whatever their case, and are printed as they were first written.
 - Times are the hall's clock, with no zone, and are kept to the millisecond. If the index spans several dates, each time is printed with its date.
 - Nothing is counted after the last event.
-- "To check" lists a member's microphone that was on without recognition, a member who was recognized but never heard, a chair who cut in and never gave the floor back, and logs that end while someone has the floor.
+- "To check" lists a member's microphone that was on without recognition, a member who was recognized but never heard, a chair who cut in over the speaker's microphone (unless the chair then switched off and the speech went on), and logs that end while someone has the floor.
 - Cells may be separated by commas, semicolons, tabs or bars.

@@ -44,7 +44,7 @@ The proofs run from the events that were read to the index's entries, for any ev
 - **A bad row isn't passed over.** If a file can't be read, or a row is found not to be a valid event, no index is written.
 
 ### Where the proofs stop
-- **A chair who cuts in and then leaves the microphone on does keep the floor,** so rule 3 in NOTES.md isn't proved for that case, and doesn't hold in it. The log looks just like a long interruption, and the speaker isn't credited with that time. It's listed under "To check" only if the speaker never gets the floor back. This is the first open question in NOTES.md.
+- **A chair who cuts in and then leaves the microphone on does keep the floor,** so rule 3 in NOTES.md isn't proved for that case, and doesn't hold in it. The log looks just like a long interruption, and the speaker isn't credited with that time. It's listed under "To check", unless the chair ends it by switching off and the speech goes on. This is the first open question in NOTES.md.
 - They begin after the files are read, and end before anything is printed.
 - They're about runs that finish. That the program never crashes isn't proved.
 

@@ -6,7 +6,7 @@ import ./index { Entry }
 pub type Concern =
   | no_floor         // A member's microphone was on, but they weren't recognized.
   | never_heard      // A member was recognized, but never had the floor.
-  | chair_stayed_on  // The chair cut in, and stayed on for as long as the speaker did.
+  | chair_stayed_on  // The chair cut in, and didn't hand the floor back by switching off.
   | log_ended        // Someone had the floor at the last event.
 
 pub data Doubt { concern: Concern, person: Person, start: Moment, end: Moment? = none }
@@ -55,9 +55,17 @@ fn in_log(log: [Event], heard: Set<Turn>) -> List<Doubt> {
   found
 }
 
-// If the speaker never got the floor back, the chair may have just forgotten to switch off.
-fn final_overlap(interruption: Entry, speech: Entry) -> Doubt? {
-  if interruption.start() < speech.end() { return none }
+fn switch_offs(log: [Event]) -> Set<(Person, Moment)> {
+  var found = Set<(Person, Moment)>()
+  for event in log {
+    if event.action is :mic_off(person) { _ = found.add((person, event.at)) }
+  }
+
+  found
+}
+
+// The chair may have been silent for any part of the time that both microphones were on.
+fn overlap(interruption: Entry) -> Doubt? {
   last = try interruption.passages.last_where(passage => passage.voice.role is :chair_over_speaker)
   Doubt {
     concern: :chair_stayed_on,
@@ -71,9 +79,12 @@ fn final_overlap(interruption: Entry, speech: Entry) -> Doubt? {
 pub fn find(log: [Event], entries: [Entry]) -> List<Doubt> {
   speeches = entries.filter(entry => entry.kind.number() is not none)
   var found = in_log(log, Set.of(speeches.filter_map(speech => speech.turn())))
+  switched_off = switch_offs(log)
   for entry in entries {
     :interruption(number) = entry.kind else continue
-    if final_overlap(entry, speeches[number - 1]) is some(doubt) { found.push(doubt) }
+    speech_goes_on = entry.start() < speeches[number - 1].end()
+    if speech_goes_on and switched_off.has((entry.person(), entry.end())) { continue }
+    if overlap(entry) is some(doubt) { found.push(doubt) }
   }
 
   found.sort_by(doubt => (doubt.start, doubt.person[..]))

@@ -55,6 +55,15 @@ test "a chair who's still on when the speaker takes the floor back is pointed ou
     == [doubt(:chair_stayed_on, "Tom", 20, 280)]
 }
 
+test "a chair who's left on after cutting in during a pause has taken none of the speaker's time" {
+  expect during_speech([
+    event(20, :mic_off("Anne")),
+    event(20, :mic_on("Tom")),
+    event(30, :mic_on("Anne")),
+    event(60, :mic_off("Anne")),
+  ]).is_empty()
+}
+
 test "a log that ends in the middle of a speech is pointed out" {
   expect during_speech([event(40, :request("Nils"))]) == [doubt(:log_ended, "Anne", 40, none)]
 }

@@ -178,14 +178,14 @@ fn doubt_rows(halls: [Hall], lines: [Line]) -> List<Row> {
     }
   }
 
-  // The chair is heard over the speaker, who never has the floor again in that turn.
+  // The chair is heard over the speaker, and then stays on, or else the speech never goes on.
   for line in lines {
     if not line.is_chairs() { continue }
     at = line.seconds.last_where(second => halls[second].is_speaker_live()) else continue
-    if halls[at..last].any(hall => hall.turn == halls[at].turn and hall.is_speaker_heard()) {
-      continue
-    }
-
+    after = halls[line.end()]
+    stays_on = after.live.has(line.who) and not after.just_switched_on.has(line.who)
+    goes_on = halls[at..last].any(hall => hall.turn == halls[at].turn and hall.is_speaker_heard())
+    if goes_on and not stays_on { continue }
     what = "counted as an interruption, but the microphone may have been left on"
     rows.push(doubt_row(line.seconds[0], at + 1, line.who, what))
   }
