@@ -90,6 +90,14 @@ test "a file with no header is refused" {
   }
 }
 
+test "a header's mistake is reported on its own line, even after blank ones" {
+  blank_lines = each(0, 1, 2)
+  expect parsed("\n".repeat(blank_lines) + "time,who\n") fails BadLog {
+    line: blank_lines + 1,
+    problem: :missing_column("event"),
+  }
+}
+
 test "every row is read, in order and to the millisecond" (rounds: List<(Step, Member)>, ms: u16) {
   log = model.log_of(model.steps_of(rounds), 2).map(row => Event { ..row, at: row.at + 1ms * ms })
   text = csv_of(log).replace(",", each(",", ";", "\t", "|")).replace("\n", each("\n", "\r\n"))
