@@ -109,7 +109,9 @@ pub fn parse(text: Str, edit spellings: Spellings) -> List<Event> {
     var reader = csv.named_reader(text, csv.guess_separator(text))
     reader.rename_columns(name => name.trim().lower_ascii())
     for column in ["time", "event"] {
-      if not reader.names.has(column) { fail BadLog { line: 1, problem: :missing_column(column) } }
+      if not reader.names.has(column) {
+        fail BadLog { line: reader.line, problem: :missing_column(column) }
+      }
     }
 
     while reader.next() {
