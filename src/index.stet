@@ -196,6 +196,7 @@ spec fn times_counted(entries: [Entry], moment: Moment) -> Int {
 // The index of a day's events.
 pub fn of_log(log: [Event], languages: [Language]) -> List<Entry> {
   proved require events.is_chronological(log)
+  proved require log.sorted(events.precedes)
 
   // Each moment at which someone has the floor is counted once, and no other moment is.
   claim every moment: Moment {
