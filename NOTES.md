@@ -2,12 +2,13 @@
 
 ## Open questions
 - **The chair cuts in and forgets to switch off, while the speaker's microphone stays on.** In the log this looks just like a long interruption, so rules 2 and 3 below pull against each other, and rule 2 wins. It counts as an interruption until the chair switches off, the speaker switches on again, or the speaker is recognized again. The index lists it under "To check", unless the chair switches off and the speech goes on. So a chair who notices after four minutes gets a four-minute interruption, with no warning. Should there be a longest interruption instead?
+- **The chair interrupts through a microphone that's already on.** If the chair switched on before the speaker last took the floor, or at the same instant, the log looks just like a microphone left on, so here rule 3 wins. While the speaker's microphone is on, the chair's words count as the speaker's time. While it's off, they're in no entry and aren't checked for gaps. Nothing is listed under "To check". Should a tie go to the chair? Should each speech with the chair's microphone on be listed, though that's every speech if a chair never switches off?
 - **What do the parliament's systems export?** The spec gives no format, so the program reads a CSV layout of its own.
 - **Where does the floor's language come from?** None of the four logs has to give it. A `speaks` row does, and holds until that person's next one. Without it, no language counts as covered just because it may have been the one spoken.
 
 ## Rules that must always hold
 1. The chair's interruption never splits a speech.
-2. The chair's interruption never counts against the speaker's time.
+2. The chair's interruption never counts against the speaker's time. (The second open question is the case that a log can't settle.)
 3. A microphone left on never takes the floor from the recognized speaker, even if it's the chair's. (The first open question is the case that a log can't settle.)
 4. A language counts as covered only through an unbroken chain from the floor.
 5. Every passage that was unavailable in a meeting language is listed, and no other is.

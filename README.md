@@ -38,13 +38,14 @@ The proofs run from the events that were read to the index's entries, for any ev
 - **Order.** Events apply by time, and within an instant in the order that NOTES.md gives. Sorting them loses none and repeats none.
 - **Nothing is lost or counted twice.** Every moment before the last event at which someone has the floor is in exactly one entry, and no other moment is in any. The entry has the person, the item and the spoken language that the log gives at that moment.
 - **An interruption neither splits a speech nor counts against it.** A speech or a reply is one entry, under the recognized speaker's name, with exactly the moments at which they had the floor in that turn. Its speaking time is the length of those moments. No microphone switch ends a turn, and nor does recognizing its speaker again for the same kind of turn.
-- **The chair gets the floor by switching on,** except in a tie with the speaker or an adjournment. What the chair says is never in another person's speech.
+- **The chair gets the floor by switching on,** except in a tie with the speaker or an adjournment. A moment at which the chair has the floor is never in another person's speech.
 - **A microphone left on doesn't take the floor.** Only the recognized speaker or the chair ever has it, and only with their microphone on. While the speaker's is on, they have the floor, unless the chair switched on after both the speaker's call and the speaker's own switch. They get it back when the chair switches off, and by switching on or being recognized again.
 - **A language is covered only through an unbroken chain.** An entry's gaps in a language are exactly its moments at which that language isn't the one spoken, and no chain of live consoles leads to it from the floor. The gaps add up to the time that was missed. Relays that only feed each other cover nothing.
 - **A bad row isn't passed over.** If a file can't be read, or a row is found not to be a valid event, no index is written.
 
 ### Where the proofs stop
 - **A chair who cuts in and then leaves the microphone on does keep the floor,** so rule 3 in NOTES.md isn't proved for that case, and doesn't hold in it. The log looks just like a long interruption, and the speaker isn't credited with that time. It's listed under "To check", unless the chair ends it by switching off and the speech goes on. This is the first open question in NOTES.md.
+- **A chair who interrupts through a microphone that's already on doesn't get the floor,** and nor does one who switches on at the same instant as the speaker. Rule 2 in NOTES.md doesn't hold in that case: the time is the speaker's for as long as their microphone is on, and there's no warning. This is the second open question.
 - They begin after the files are read, and end before anything is printed.
 - They're about runs that finish. That the program never crashes isn't proved.
 
