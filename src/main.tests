@@ -161,3 +161,26 @@ test "every printed cell is what the model gives" (rounds: List<(Step, Member)>)
     expect printed.stdout.lines().map(cells) == printout.expected(model.halls_of(steps, per_second))
   })
 }
+
+test "two stray quotes can't hide the speech between them" with scenarios {
+  with_sample(() => {
+    write_file(
+      "log.csv",
+      """
+        time,event,who,note
+        2027-01-07 09:00:00,chair,Tom,
+        2027-01-07 09:00:05,speech,Anne,
+        2027-01-07 09:00:10,mic_on,Anne,
+        2027-01-07 09:02:00,mic_off,Anne,"thanks
+        2027-01-07 09:02:05,speech,Nils,
+        2027-01-07 09:02:10,mic_on,Nils,
+        2027-01-07 09:05:00,mic_off,Nils,done"
+        2027-01-07 09:05:10,adjourn,,
+        """,
+    )
+    expect run_command("-l sme log.csv") == CommandResult {
+      exit_code: 1,
+      stderr: "speeches: log.csv:5: a quoted cell runs on past the end of the line\n",
+    }
+  })
+}
