@@ -103,3 +103,39 @@ test "every row is read, in order and to the millisecond" (rounds: List<(Step, M
   text = csv_of(log).replace(",", each(",", ";", "\t", "|")).replace("\n", each("\n", "\r\n"))
   expect parsed(text) == log
 }
+
+// Each table has an ignored column and a blank row, whose cells are otherwise never looked at.
+test "a line break in any cell is refused on its row's line, and the same cell without it isn't" (
+  rounds: List<(Step, Member)>,
+  place: u16,
+) {
+  log = model.log_of(model.steps_of(rounds), 1)
+  var rows: List<List<Text>> =
+    csv_of(log).lines().map(line => "{line}, ".split(',').map(t => copy t))
+  rows.insert(2, List.filled(7, ""))
+  (row, column) = (Int(place) / 7 % rows.size, Int(place) % 7)
+  (separator, ending) = (each(",", ";"), each("\n", "\r\n"))
+  value = copy rows[row][column]
+
+  rows[row][column] = "\"{value} \""
+  expect parsed(rows.map(cells => cells.join(separator)).join(ending)) == log
+
+  rows[row][column] = "\"{value}{each("\n", "\r\n", "\r", "\n\"\"a\"\"\n")}\""
+  expect parsed(rows.map(cells => cells.join(separator)).join(ending)) fails BadLog {
+    line: row + 1,
+    ..,
+  }
+}
+
+test "a line break is reported where its row begins, whatever comes after it" {
+  rest = each(
+    "b\"\n",
+    "b\";one cell too many\n",
+    "2027-01-07 09:00:01;adjourn;\"a note that's quoted as it should be\"\n",
+    "lines, which\nlook, like\nrows, with\nanother, separator\"\n",
+  )
+  expect parsed("time;event;note\n\n2027-01-07 09:00:00;adjourn;\"a\n{rest}") fails BadLog {
+    line: 3,
+    ..,
+  }
+}
