@@ -4,9 +4,6 @@
 - **The chair cuts in and forgets to switch off, while the speaker's microphone stays on.** In the log this looks just like a long interruption, so rules 2 and 3 below pull against each other, and rule 2 wins. It counts as an interruption until the chair switches off, the speaker switches on again, or the speaker is recognized again. The index lists it under "To check", unless the chair switches off and the speech goes on. So a chair who notices after four minutes gets a four-minute interruption, with no warning. Should there be a longest interruption instead?
 - **The chair interrupts through a microphone that's already on.** If the chair switched on before the speaker last took the floor, or at the same instant, the log looks just like a microphone left on, so here rule 3 wins. While the speaker's microphone is on, the chair's words count as the speaker's time. While it's off, they're in no entry and aren't checked for gaps. Nothing is listed under "To check". Should a tie go to the chair? Should each speech with the chair's microphone on be listed, though that's every speech if a chair never switches off?
 - **A row switches off something that isn't on.** It's taken for a repeated state, and changes nothing. So a `console_off` with a misspelled name leaves the real console live and its language covered, and a lost `mic_on` drops that part of a speech, both with no warning. Should such rows be listed under "To check"? If the systems log every device's state now and then, that would be a long list.
-- **A break in the middle of a speech makes two speeches,** since `adjourn` ends the turn. Should a speaker who's recognized again straight after it continue the same speech?
-- **What do the parliament's systems export?** The spec gives no format, so the program reads a CSV layout of its own. A quoted cell may span lines, so if an export doesn't escape quotes, two stray ones in a column can hide the rows between them. Should a line break in a cell be refused?
-- **Where does the floor's language come from?** None of the four logs has to give it. A `speaks` row does, and holds until that person's next one. Without it, no language counts as covered just because it may have been the one spoken.
 
 ## Rules that must always hold
 1. The chair's interruption never splits a speech.
@@ -21,11 +18,13 @@
 - A `mic_on` for a microphone that's already on changes nothing.
 - If the chair's microphone was left on, a pause in a speech is silence, and not an interruption. Once the turn is over, that microphone counts as the chair speaking.
 - A microphone that's already on when its owner takes the chair doesn't interrupt a speech. One that's switched on at that very instant does.
+- A break in the middle of a speech makes two speeches, since `adjourn` ends the turn.
 - After `adjourn`, the chair is heard again on switching on anew, or after the next `agenda`, `speech` or `reply` row.
 - Recognizing the current speaker again for the same kind of turn continues it, unless an `end` came between. Naming the current item again doesn't end a turn, and nor does an `end` for someone else.
 - A chair who cuts a speaker off is interrupting until they switch off or the turn ends.
 - A reply answers the latest speech, unless that speech, or a reply since, was on another item. Speeches and replies are numbered together.
 - The chair's words are checked for gaps like anyone's. Silence never is, and no gap is too short to list.
+- Until a person has a `speaks` row, no language counts as covered just because it may have been the one that they spoke.
 - A console that takes relay from the language being spoken hears the floor, so it counts as direct.
 - At one instant, microphones apply first, then the chair, the agenda, the queue, and languages and consoles. Rows of one kind keep the order in which they were given.
 - Names, items and languages match whatever their case, and are printed as they were first written.

@@ -8,7 +8,7 @@
 [sample/index.txt](sample/index.txt) is what that prints. It exits with 0 if it printed an index, even one with gaps, with 1 for a mistake in a log, with 2 for a wrong option or a file that it can't read, and with 3 if the index couldn't be written in full.
 
 ## The logs
-Give it one day's logs, as one or more UTF-8 CSV files with a header row. They're merged by time. Every row has a `time`, as in `2027-01-07 09:30:00` or `2027-01-07T09:30:00.250`, and an `event`. A file needs only the columns that its events use, and other columns are ignored, though no two may have the same name.
+Give it one day's logs, as one or more UTF-8 CSV files with a header row. They're merged by time. Every row has a `time`, as in `2027-01-07 09:30:00` or `2027-01-07T09:30:00.250`, and an `event`. A file needs only the columns that its events use, and other columns are ignored, though no two may have the same name. A line break inside a cell is a mistake, even in the header or a column that's ignored, since two stray quotes would otherwise hide the rows between them.
 
 | `event` | Its columns | Meaning |
 |-|-|-|

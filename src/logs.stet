@@ -16,6 +16,7 @@ pub fn Spellings.usual(edit self, name: Str) -> Text {
 
 pub type Problem =
   | not_csv(csv.ErrorKind)
+  | line_break
   | missing_column(Text)
   | missing_cell(column: Text)
   | bad_time(Text)
@@ -25,6 +26,7 @@ pub type Problem =
 pub fn Problem.message(self) -> Text {
   match self {
     :not_csv(kind) => "{kind.message()}"
+    :line_break => "a quoted cell runs on past the end of the line"
     :missing_column(name) => "there's no column called \"{name}\""
     :missing_cell(column) => "this row needs a value under \"{column}\""
     :bad_time(text) => "\"{text}\" isn't a time like 2027-01-07 09:30:00"
@@ -99,14 +101,28 @@ fn parse_event(row: csv.Reader, edit spellings: Spellings) -> Event {
   Event { at, action: parse_action(row, edit spellings) }
 }
 
+// Cuts the text at the first line break that's inside quotes. CSV allows those, but then two stray
+// quotes would hide the rows between them.
+fn cut_at_quoted_break(text: Str) -> (Str, Str) {
+  var is_quoted = false
+  for at, byte in text.bytes {
+    if byte == '"' { is_quoted = not is_quoted }
+    if is_quoted and byte is '\r' | '\n' { return (text[..at], text[at..]) }
+  }
+
+  (text, "")
+}
+
 // Returns a log's events, in the order in which they're written.
 pub fn parse(text: Str, edit spellings: Spellings) -> List<Event> {
   // A row that isn't a valid event is never passed over.
   claim if succeeds { parse_event never failed }
 
+  // If anything is cut off, a quote is left open, so the reader fails on that row at the latest.
+  (rows, rest) = cut_at_quoted_break(text)
   var found = List<Event>()
   {
-    var reader = csv.named_reader(text, csv.guess_separator(text))
+    var reader = csv.named_reader(rows, csv.guess_separator(rows))
     reader.rename_columns(name => name.trim().lower_ascii())
     for column in ["time", "event"] {
       if not reader.names.has(column) {
@@ -123,7 +139,11 @@ pub fn parse(text: Str, edit spellings: Spellings) -> List<Event> {
       found.push(event)
     }
   } catch csv.ParseError(e) {
-    fail BadLog { line: e.line, problem: :not_csv(e.kind) }
+    is_closed_later = e.kind is :unclosed_quote and rest.has('"')
+    fail BadLog {
+      line: e.line,
+      problem: if is_closed_later { :line_break } else { :not_csv(e.kind) },
+    }
   }
 
   found
