@@ -14,6 +14,20 @@ fn run_log(rows: Str) -> CommandResult {
   run_command("-l sme log.csv")
 }
 
+// Tom chairs a debate on the budget. He and Anne speak North Sámi, which goes into Norwegian.
+fn run_budget_debate(rows: Str) -> CommandResult {
+  opening = """
+    time,event,who,item,source,language
+    2027-01-07 09:00:00,chair,Tom,,,
+    2027-01-07 09:00:00,agenda,,Budget,,
+    2027-01-07 09:00:00,speaks,Tom,,,sme
+    2027-01-07 09:00:00,speaks,Anne,,,sme
+    2027-01-07 09:00:00,console_on,north,,floor,nob
+    """
+  write_file("log.csv", "{opening}\n{rows}\n")
+  run_command("-l sme,nob log.csv")
+}
+
 test "the sample day, with its files in any order" with scenarios {
   files = each(
     "agenda.csv consoles.csv microphones.csv queue.csv",
@@ -183,4 +197,38 @@ test "two stray quotes can't hide the speech between them" with scenarios {
       stderr: "speeches: log.csv:5: a quoted cell runs on past the end of the line\n",
     }
   })
+}
+
+test "a misspelled console and a lost switch change no figure, but are pointed out" with scenarios {
+  rows = """
+    2027-01-07 09:00:10,speech,Anne,,,
+    2027-01-07 09:00:10,mic_on,Anne,,,
+    2027-01-07 09:01:00,console_off,nroth,,,
+    2027-01-07 09:02:00,mic_off,Anne,,,
+    2027-01-07 09:04:00,mic_off,Anne,,,
+    2027-01-07 09:04:05,adjourn,,,,
+    2027-01-07 09:04:10,console_off,north,,,
+    """
+  stdout = """
+    Index of the debate, 2027-01-07
+    Meeting languages: sme, nob
+
+    Item: Budget
+      From      To        Time  Entry     Who   Spoken  Interpreted  Unavailable
+      09:00:10  09:02:00  1:50  speech 1  Anne  sme     nob          -
+
+    Unavailable passages
+      None.
+
+    Speaking times
+      Who   Speeches  Replies  Time  As chair
+      Anne         1        0  1:50      0:00
+
+    To check
+      From      To  Who    What
+      09:01:00  -   nroth  switched off, but wasn't on
+      09:04:00  -   Anne   switched off, but wasn't on
+
+    """
+  with_sample(() => { expect run_budget_debate(rows) == CommandResult { stdout } })
 }
