@@ -13,6 +13,7 @@ pub type Booth = left | middle | right
 pub type Step =
   | toggle(Member)
   | switch_on(Member)
+  | switch_off(Member)
   | chair(Member)
   | recognize(Member, TurnKind)
   | end(Member)
@@ -37,13 +38,15 @@ pub data Hall {
   just_switched_on: List<Member> = [],
   just_called: List<(Member, TurnKind)> = [],
   is_just_reserved: Bool = false,
-  still_stray: List<Member> = [],  // Those who were stray all through it.
+  just_off_again: List<Text> = [],  // What was switched off, though it wasn't on.
+  still_stray: List<Member> = [],   // Those who were stray all through it.
 }
 
 fn Hall.action(self, step: Step) -> Action {
   match step {
     :toggle(who) => if @live.has(who) { :mic_off(who.name) } else { :mic_on(who.name) }
     :switch_on(who) => :mic_on(who.name)
+    :switch_off(who) => :mic_off(who.name)
     :chair(who) => :chair(who.name)
     :recognize(who, kind) => :recognize(who.name, kind)
     :end(who) => :end(who.name)
@@ -78,7 +81,8 @@ fn Hall.next_turn(edit self, speaker: (Member, TurnKind)?) {
 
 fn Hall.step(edit self, step: Step) {
   match step {
-    :toggle(who) if @live.has(who) => @live.retain(other => other != who)
+    :toggle(who) | :switch_off(who) if @live.has(who) => @live.retain(other => other != who)
+    :switch_off(who) => @just_off_again.push(who.name)
     :toggle(who) | :switch_on(who) => if not @live.has(who) {
       @live.push(who)
       @just_switched_on.push(who)
@@ -107,7 +111,9 @@ fn Hall.step(edit self, step: Step) {
     }
     :speaks(who, tongue) => @tongues[who] = tongue
     :console_on(booth, source, output) => @booths[booth] = (source, output)
-    :console_off(booth) => _ = @booths.swap_remove(booth)
+    :console_off(booth) => if @booths.swap_remove(booth) is none {
+      @just_off_again.push(booth.name)
+    }
   }
 }
 
@@ -115,9 +121,10 @@ fn Hall.step(edit self, step: Step) {
 fn Hall.instant(edit self, steps: [Step]) {
   @just_switched_on.clear()
   @just_called.clear()
+  @just_off_again.clear()
   @is_just_reserved = false
   @still_stray = Member.all.filter(who => @is_stray(who))
-  ordered = steps.filter(step => step is :toggle(_) | :switch_on(_))
+  ordered = steps.filter(step => step is :toggle(_) | :switch_on(_) | :switch_off(_))
     + steps.filter(step => step is :chair(_))
     + steps.filter(step => step is :agenda(_) | :adjourn)
     + steps.filter(step => step is :recognize(_, _) | :end(_))

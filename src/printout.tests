@@ -194,6 +194,12 @@ fn doubt_rows(halls: [Hall], lines: [Line]) -> List<Row> {
     rows.push(doubt_row(last, none, who, "still had the floor when the logs ended"))
   }
 
+  for at, hall in halls {
+    for name in hall.just_off_again {
+      rows.push([clock(at), "-", name, "switched off, but wasn't on"])
+    }
+  }
+
   rows.sorted_by(row => (row[0][..], row[2][..]))
 }
 
