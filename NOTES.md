@@ -3,7 +3,6 @@
 ## Open questions
 - **The chair cuts in and forgets to switch off, while the speaker's microphone stays on.** In the log this looks just like a long interruption, so rules 2 and 3 below pull against each other, and rule 2 wins. It counts as an interruption until the chair switches off, the speaker switches on again, or the speaker is recognized again. The index lists it under "To check", unless the chair switches off and the speech goes on. So a chair who notices after four minutes gets a four-minute interruption, with no warning. Should there be a longest interruption instead?
 - **The chair interrupts through a microphone that's already on.** If the chair switched on before the speaker last took the floor, or at the same instant, the log looks just like a microphone left on, so here rule 3 wins. While the speaker's microphone is on, the chair's words count as the speaker's time. While it's off, they're in no entry and aren't checked for gaps. Nothing is listed under "To check". Should a tie go to the chair? Should each speech with the chair's microphone on be listed, though that's every speech if a chair never switches off?
-- **A row switches off something that isn't on.** It's taken for a repeated state, and changes nothing. So a `console_off` with a misspelled name leaves the real console live and its language covered, and a lost `mic_on` drops that part of a speech, both with no warning. Should such rows be listed under "To check"? If the systems log every device's state now and then, that would be a long list.
 
 ## Rules that must always hold
 1. The chair's interruption never splits a speech.

@@ -29,6 +29,11 @@ Give it one day's logs, as one or more UTF-8 CSV files with a header row. They'r
 - What the chair says before a speech begins, or after it has finished, is listed as `chair`, and not as an interruption.
 - A language is covered if it's the one being spoken, or if a live console interprets into it from the floor or from a covered language.
 
+### Where the log can't say what happened
+A simple rule decides each of these cases, and "To check" points to it. Where the rule was wrong, mend the log and run the command again.
+
+**A `mic_off` or `console_off` for something that isn't on changes no figure.** Each is listed as `switched off, but wasn't on`. If its name was misspelled, the real console is still taken as live and its language as covered, until you correct the name. If a `mic_on` was lost, that part of the speech is missing, until you add the row. A row that only repeats a state is listed too. If both the switching on and the switching off were lost, nothing is.
+
 [NOTES.md](NOTES.md) has the finer points and the open questions.
 
 ## What's proved, and what's tested

@@ -8,7 +8,9 @@ pub type Concern =
   | never_heard      // A member was recognized, but never had the floor.
   | chair_stayed_on  // The chair cut in, and didn't hand the floor back by switching off.
   | log_ended        // Someone had the floor at the last event.
+  | was_not_on       // A microphone or a console was switched off, but wasn't on.
 
+// For a console, `person` is its name.
 pub data Doubt { concern: Concern, person: Person, start: Moment, end: Moment? = none }
 
 fn is_stray(hall: Floor, person: Str) -> Bool {
@@ -75,6 +77,26 @@ fn overlap(interruption: Entry) -> Doubt? {
   }
 }
 
+// Each of these points to a misspelled name, or to a row that was lost.
+fn unmatched_switch_offs(log: [Event]) -> List<Doubt> {
+  var found = List<Doubt>(), microphones = Set<Person>(), consoles = Set<Text>()
+  for event in log {
+    match event.action {
+      :mic_on(person) => _ = microphones.add(person)
+      :console_on(name, _) => _ = consoles.add(name)
+      :mic_off(name) | :console_off(name) => {
+        edit live = if event.action is :mic_off(_) { microphones } else { consoles }
+        if not live.swap_remove(name) {
+          found.push(Doubt { concern: :was_not_on, person: name, start: event.at })
+        }
+      }
+      else => {}
+    }
+  }
+
+  found
+}
+
 // `log` must be in order, and `entries` must be its index.
 pub fn find(log: [Event], entries: [Entry]) -> List<Doubt> {
   speeches = entries.filter(entry => entry.kind.number() is not none)
@@ -87,6 +109,7 @@ pub fn find(log: [Event], entries: [Entry]) -> List<Doubt> {
     if overlap(entry) is some(doubt) { found.push(doubt) }
   }
 
+  found.append(unmatched_switch_offs(log))
   found.sort_by(doubt => (doubt.start, doubt.person[..]))
   found
 }

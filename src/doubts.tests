@@ -1,3 +1,4 @@
+import ./events { Routing }
 import ./helpers { event, second }
 import ./model { Member, Step }
 
@@ -66,6 +67,16 @@ test "a chair who's left on after cutting in during a pause has taken none of th
 
 test "a log that ends in the middle of a speech is pointed out" {
   expect during_speech([event(40, :request("Nils"))]) == [doubt(:log_ended, "Anne", 40, none)]
+}
+
+test "a microphone and a console of the same name are switched off separately" {
+  expect during_speech([
+    event(20, :console_on("Nils", Routing { source: :floor, output: "nob" })),
+    event(30, :mic_off("Nils")),
+    event(40, :console_off("Anne")),
+    event(50, :console_off("Nils")),
+    event(60, :mic_off("Anne")),
+  ]) == [doubt(:was_not_on, "Nils", 30, none), doubt(:was_not_on, "Anne", 40, none)]
 }
 
 // The same log, if from this row on whoever is in the chair forgets to switch off.

@@ -186,6 +186,7 @@ table concern_text(concern: Concern) -> Str {
   :never_heard     => "recognized, but never heard"
   :chair_stayed_on => "counted as an interruption, but the microphone may have been left on"
   :log_ended       => "still had the floor when the logs ended"
+  :was_not_on      => "switched off, but wasn't on"
 }
 
 fn doubt_lines(to_check: [Doubt], period: Period) -> List<Text> {
