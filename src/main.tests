@@ -232,3 +232,54 @@ test "a misspelled console and a lost switch change no figure, but are pointed o
     """
   with_sample(() => { expect run_budget_debate(rows) == CommandResult { stdout } })
 }
+
+test "a chair who's on for more than 5 seconds of a turn, without the floor, is pointed out"
+    with scenarios {
+  rows = """
+    2027-01-07 09:00:00,speaks,Nils,,,sme
+    2027-01-07 09:00:00,mic_on,Tom,,,
+    2027-01-07 09:00:10,speech,Anne,,,
+    2027-01-07 09:00:12,mic_on,Anne,,,
+    2027-01-07 09:02:00,mic_off,Anne,,,
+    2027-01-07 09:02:30,mic_off,Tom,,,
+    2027-01-07 09:02:35,reply,Nils,,,
+    2027-01-07 09:02:40,mic_on,Tom,,,
+    2027-01-07 09:02:40,mic_on,Nils,,,
+    2027-01-07 09:02:46,mic_off,Tom,,,
+    2027-01-07 09:03:40,mic_off,Nils,,,
+    2027-01-07 09:03:42,mic_on,Tom,,,
+    2027-01-07 09:03:45,reply,Anne,,,
+    2027-01-07 09:03:47,mic_on,Anne,,,
+    2027-01-07 09:03:52,mic_off,Tom,,,
+    2027-01-07 09:04:30,mic_off,Anne,,,
+    2027-01-07 09:04:35,adjourn,,,,
+    """
+  stdout = """
+    Index of the debate, 2027-01-07
+    Meeting languages: sme, nob
+
+    Item: Budget
+      From      To        Time  Entry         Who   Spoken  Interpreted  Unavailable
+      09:00:00  09:00:12  0:12  chair         Tom   sme     nob          -
+      09:00:12  09:02:00  1:48  speech 1      Anne  sme     nob          -
+      09:02:40  09:03:40  1:00  reply 2 to 1  Nils  sme     nob          -
+      09:03:42  09:03:47  0:05  chair         Tom   sme     nob          -
+      09:03:47  09:04:30  0:43  reply 3 to 1  Anne  sme     nob          -
+
+    Unavailable passages
+      None.
+
+    Speaking times
+      Who   Speeches  Replies  Time  As chair
+      Tom          0        0  0:00      0:17
+      Anne         1        1  2:31      0:00
+      Nils         0        1  1:00      0:00
+
+    To check
+      From      To        Who  What
+      09:00:12  09:02:30  Tom  taken as left on, but the chair may have been speaking
+      09:02:40  09:02:46  Tom  taken as left on, but the chair may have been speaking
+
+    """
+  with_sample(() => { expect run_budget_debate(rows) == CommandResult { stdout } })
+}
