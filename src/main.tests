@@ -1,7 +1,7 @@
 // These tests run the real main on a simulated machine.
 import server/scenarios { CommandResult, run_command, write_file }
 import ./helpers { cells, csv_of }
-import ./model { Member, Step }
+import ./model { FewRounds, Member, Step }
 import ./printout
 
 const sample: [(Str, [u8])] = embed "../sample/"
@@ -160,19 +160,43 @@ test "a wrong command line or a missing file exits with 2" with scenarios {
   })
 }
 
+// Runs the command on these steps, from one file for each system, and splits its lines into cells.
+fn printed_cells(steps: [Step], per_instant: Int, seconds_apart: Int) -> List<List<Text>> {
+  log = model.log_of(steps, per_instant, seconds_apart)
+  for system in 0..5 {
+    write_file("{system}.csv", csv_of(log.filter(row => model.system_of(row.action) == system)))
+  }
+
+  printed = run_command("-l sme,nob,sma 4.csv 2.csv 1.csv 3.csv 0.csv")
+  expect printed.exit_code == 0 and printed.stderr == ""
+  printed.stdout.lines().map(cells)
+}
+
 test "every printed cell is what the model gives" (rounds: List<(Step, Member)>) with scenarios {
   var steps = model.steps_of(rounds)
   _ = steps.pop()  // With no adjournment, the logs may end in the middle of a speech.
   per_second = each(1, 3)
-  log = model.log_of(steps, per_second)
   scenarios.run(main, autostart: false, () => {
-    for system in 0..5 {
-      write_file("{system}.csv", csv_of(log.filter(row => model.system_of(row.action) == system)))
-    }
+    expect printed_cells(steps, per_second, 1)
+      == printout.expected(model.halls_of(steps, per_second))
+  })
+}
 
-    printed = run_command("-l sme,nob,sma 4.csv 2.csv 1.csv 3.csv 0.csv")
-    expect printed.exit_code == 0 and printed.stderr == ""
-    expect printed.stdout.lines().map(cells) == printout.expected(model.halls_of(steps, per_second))
+// The paces make stretches of just 5 seconds, and of just over.
+test "every printed cell is what the model gives, when both microphones are on for long" (
+  rounds: FewRounds,
+) with scenarios {
+  opening: List<Step> = [
+    :chair(:tom),
+    :recognize(:anne, :speech),
+    :switch_on(:tom),
+    :switch_on(:anne),
+  ]
+  steps = opening + model.with_switches(rounds)
+  (per_instant, seconds_apart) = each((1, 3), (2, 5))
+  scenarios.run(main, autostart: false, () => {
+    expect printed_cells(steps, per_instant, seconds_apart)
+      == printout.expected(model.halls_of(steps, per_instant, seconds_apart))
   })
 }
 

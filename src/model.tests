@@ -217,28 +217,41 @@ fn indexed(entries: [Entry], seconds: Int) -> List<Heard> {
   heard
 }
 
+// The model is slow, so a debate with many seconds between its steps has to be short.
+pub type FewRounds = List<(Step, Member)> where it.size <= 12
+
 // Each round has a switch as well as a step, since little is heard without the microphones.
-pub fn steps_of(rounds: [(Step, Member)]) -> List<Step> {
-  var steps: List<Step> = [:chair(:tom), :recognize(:anne, :speech)]
+pub fn with_switches(rounds: [(Step, Member)]) -> List<Step> {
+  var steps = List<Step>()
   for (step, who) in rounds { steps.append([:toggle(who), step]) }
-  steps + [:adjourn]
+  steps
 }
 
-// The events as they're logged, with `per_second` steps at each instant.
-pub fn log_of(steps: [Step], per_second: Int) -> List<Event> {
+pub fn steps_of(rounds: [(Step, Member)]) -> List<Step> {
+  opening: List<Step> = [:chair(:tom), :recognize(:anne, :speech)]
+  opening + with_switches(rounds) + [:adjourn]
+}
+
+// The events as they're logged, with `per_instant` steps at each instant.
+pub fn log_of(steps: [Step], per_instant: Int, seconds_apart: Int = 1) -> List<Event> {
   var hall = Hall {}, log = List<Event>()
   for at, step in steps {
-    log.push(event(at / per_second, hall.action(step)))
+    log.push(event(at / per_instant * seconds_apart, hall.action(step)))
     hall.step(step)
   }
 
   log
 }
 
-// The hall as each of those instants leaves it.
-pub fn halls_of(steps: [Step], per_second: Int) -> List<Hall> {
+// The hall at each second, from the first of those instants to the last.
+pub fn halls_of(steps: [Step], per_instant: Int, seconds_apart: Int = 1) -> List<Hall> {
   var hall = Hall {}, halls = List<Hall>()
-  for instant in steps.chunks(per_second) {
+  for instant in steps.chunks(per_instant) {
+    while halls.size % seconds_apart != 0 {
+      hall.instant([])
+      halls.push(hall)
+    }
+
     hall.instant(instant)
     halls.push(hall)
   }

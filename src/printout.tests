@@ -161,6 +161,12 @@ fn doubt_row(start: Int, end: Int?, who: Member, what: Str) -> Row {
   [clock(start), end.map(clock) else "-", who.name, what]
 }
 
+// The chair, if whatever they said in this second of a turn wouldn't be counted as theirs.
+fn unheard_chair(hall: Hall) -> Member? {
+  who = try hall.chair
+  if hall.speaker is not none and hall.live.has(who) and hall.heard() != who { who } else { none }
+}
+
 fn doubt_rows(halls: [Hall], lines: [Line]) -> List<Row> {
   var rows = List<Row>()
   last = halls.size - 1
@@ -192,6 +198,12 @@ fn doubt_rows(halls: [Hall], lines: [Line]) -> List<Row> {
 
   if halls[last].heard() is some(who) {
     rows.push(doubt_row(last, none, who, "still had the floor when the logs ended"))
+  }
+
+  for run in List.filled_by(last, at => at).chunks_by(at => unheard_chair(halls[at])) {
+    who = unheard_chair(halls[run[0]]) else continue
+    what = "taken as left on, but the chair may have been speaking"
+    if run.size > 5 { rows.push(doubt_row(run[0], run[0] + run.size, who, what)) }
   }
 
   for at, hall in halls {
