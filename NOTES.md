@@ -2,11 +2,10 @@
 
 ## Open questions
 - **The chair cuts in and forgets to switch off, while the speaker's microphone stays on.** In the log this looks just like a long interruption, so rules 2 and 3 below pull against each other, and rule 2 wins. It counts as an interruption until the chair switches off, the speaker switches on again, or the speaker is recognized again. The index lists it under "To check", unless the chair switches off and the speech goes on. So a chair who notices after four minutes gets a four-minute interruption, with no warning. Should there be a longest interruption instead?
-- **The chair interrupts through a microphone that's already on.** If the chair switched on before the speaker last took the floor, or at the same instant, the log looks just like a microphone left on, so here rule 3 wins. While the speaker's microphone is on, the chair's words count as the speaker's time. While it's off, they're in no entry and aren't checked for gaps. Nothing is listed under "To check". Should a tie go to the chair? Should each speech with the chair's microphone on be listed, though that's every speech if a chair never switches off?
 
 ## Rules that must always hold
 1. The chair's interruption never splits a speech.
-2. The chair's interruption never counts against the speaker's time. (The second open question is the case that a log can't settle.)
+2. The chair's interruption never counts against the speaker's time. One through a microphone that was already on can't be seen in the log, so the stretch is listed under "To check" if it's more than 5 seconds.
 3. A microphone left on never takes the floor from the recognized speaker, even if it's the chair's. (The first open question is the case that a log can't settle.)
 4. A language counts as covered only through an unbroken chain from the floor.
 5. Every passage that was unavailable in a meeting language is listed, and no other is.
@@ -30,4 +29,5 @@
 - Times are the hall's clock, with no zone, and are kept to the millisecond. If the index spans several dates, each time is printed with its date.
 - Nothing is counted after the last event.
 - "To check" lists a member's microphone that was on without recognition, a member who was recognized but never heard, a chair who cut in over the speaker's microphone (unless the chair then switched off and the speech went on), and logs that end while someone has the floor.
+- A stretch in which the chair's microphone is taken as left on isn't broken by what's undone within the same instant, such as an `end` that comes with the next `speech`.
 - Cells may be separated by commas, semicolons, tabs or bars.

@@ -32,6 +32,8 @@ Give it one day's logs, as one or more UTF-8 CSV files with a header row. They'r
 ### Where the log can't say what happened
 A simple rule decides each of these cases, and "To check" points to it. Where the rule was wrong, mend the log and run the command again.
 
+**A chair whose microphone is already on is taken to be silent** once the speaker has begun, and a tie goes to the speaker. Whatever the chair does say then is counted as the speaker's, or in a pause is in no entry. Each unbroken stretch of more than 5 seconds in which a turn is under way and the chair's microphone is on without the floor is listed as `taken as left on, but the chair may have been speaking`. It runs through pauses and from one turn into the next, and ends at a change of chair or at the last event. A shorter one isn't listed. If the chair did speak, add a `mic_off` and then a `mic_on` for the chair where the words begin, and a `mic_off` where they end.
+
 **A `mic_off` or `console_off` for something that isn't on changes no figure.** Each is listed as `switched off, but wasn't on`. If its name was misspelled, the real console is still taken as live and its language as covered, until you correct the name. If a `mic_on` was lost, that part of the speech is missing, until you add the row. A row that only repeats a state is listed too. If both the switching on and the switching off were lost, nothing is.
 
 [NOTES.md](NOTES.md) has the finer points and the open questions.
@@ -50,7 +52,7 @@ The proofs run from the events that were read to the index's entries, for any ev
 
 ### Where the proofs stop
 - **A chair who cuts in and then leaves the microphone on does keep the floor,** so rule 3 in NOTES.md isn't proved for that case, and doesn't hold in it. The log looks just like a long interruption, and the speaker isn't credited with that time. It's listed under "To check", unless the chair ends it by switching off and the speech goes on. This is the first open question in NOTES.md.
-- **A chair who interrupts through a microphone that's already on doesn't get the floor,** and nor does one who switches on at the same instant as the speaker. Rule 2 in NOTES.md doesn't hold in that case: the time is the speaker's for as long as their microphone is on, and there's no warning. This is the second open question.
+- **A chair who interrupts through a microphone that's already on doesn't get the floor,** and nor does one who switches on at the same instant as the speaker. The time is the speaker's for as long as their microphone is on. That it's listed under "To check" is only tested.
 - They begin after the files are read, and end before anything is printed.
 - They're about runs that finish. That the program never crashes isn't proved.
 

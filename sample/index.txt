@@ -29,5 +29,6 @@ Speaking times
   Åsa Joma           1        0  3:30      0:00
 
 To check
-  From      To        Who        What
-  09:07:20  09:08:10  Nils Utsi  microphone on without the floor, so not counted
+  From      To        Who         What
+  09:00:30  09:00:45  Tom Nilsen  taken as left on, but the chair may have been speaking
+  09:07:20  09:08:10  Nils Utsi   microphone on without the floor, so not counted

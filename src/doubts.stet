@@ -3,10 +3,14 @@ import ./events { Event, Person }
 import ./floor { Floor, Turn }
 import ./index { Entry }
 
+// The chair may take this long to switch off, and not be listed.
+const longest_handover = 5s
+
 pub type Concern =
   | no_floor         // A member's microphone was on, but they weren't recognized.
   | never_heard      // A member was recognized, but never had the floor.
   | chair_stayed_on  // The chair cut in, and didn't hand the floor back by switching off.
+  | chair_unheard    // The chair's microphone was on during a turn, without the floor.
   | log_ended        // Someone had the floor at the last event.
   | was_not_on       // A microphone or a console was switched off, but wasn't on.
 
@@ -77,6 +81,34 @@ fn overlap(interruption: Entry) -> Doubt? {
   }
 }
 
+// The chair, if their microphone is taken as left on during a turn.
+fn unheard_chair(hall: Floor) -> Person? {
+  chair = try hall.chair
+  if hall.turn is none or not hall.is_on(chair.person) { return none }
+  if hall.voice()?.person == chair.person { none } else { chair.person }
+}
+
+fn unheard_stretches(log: [Event]) -> List<Doubt> {
+  var found = List<Doubt>()
+  first = log.first() else return found
+  var hall = Floor.new(first.at)
+  for at, event in log[..log.size - 1] {
+    hall.apply(event)
+    (start, end) = (event.at, log[at + 1].at)
+
+    // What holds between two rows of one instant neither begins a stretch nor breaks one.
+    if start == end { continue }
+    person = unheard_chair(hall) else continue
+    if edit found.last() is some(last) and last.person == person and last.end == start {
+      last.end = end
+    } else {
+      found.push(Doubt { concern: :chair_unheard, person, start, end })
+    }
+  }
+
+  found.filter(doubt => doubt.end is some(end) and end - doubt.start > longest_handover)
+}
+
 // Each of these points to a misspelled name, or to a row that was lost.
 fn unmatched_switch_offs(log: [Event]) -> List<Doubt> {
   var found = List<Doubt>(), microphones = Set<Person>(), consoles = Set<Text>()
@@ -109,6 +141,7 @@ pub fn find(log: [Event], entries: [Entry]) -> List<Doubt> {
     if overlap(entry) is some(doubt) { found.push(doubt) }
   }
 
+  found.append(unheard_stretches(log))
   found.append(unmatched_switch_offs(log))
   found.sort_by(doubt => (doubt.start, doubt.person[..]))
   found

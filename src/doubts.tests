@@ -47,13 +47,13 @@ test "a chair who never gives the floor back is pointed out" {
 }
 
 test "a chair who's still on when the speaker takes the floor back is pointed out" {
-  taking_back: List<Event> = each(
-    [event(280, :mic_off("Anne")), event(285, :mic_on("Anne"))],
-    [event(280, :recognize("Anne", :speech))],
+  (taking_back, back): (List<Event>, Int) = each(
+    ([event(280, :mic_off("Anne")), event(285, :mic_on("Anne"))], 285),
+    ([event(280, :recognize("Anne", :speech))], 280),
   )
   ending: List<Event> = [event(300, :mic_off("Anne")), event(310, :mic_off("Tom"))]
   expect during_speech([event(20, :mic_on("Tom"))] + taking_back + ending)
-    == [doubt(:chair_stayed_on, "Tom", 20, 280)]
+    == [doubt(:chair_stayed_on, "Tom", 20, 280), doubt(:chair_unheard, "Tom", back, 310)]
 }
 
 test "a chair who's left on after cutting in during a pause has taken none of the speaker's time" {
@@ -62,7 +62,43 @@ test "a chair who's left on after cutting in during a pause has taken none of th
     event(20, :mic_on("Tom")),
     event(30, :mic_on("Anne")),
     event(60, :mic_off("Anne")),
-  ]).is_empty()
+  ]) == [doubt(:chair_unheard, "Tom", 30, 60)]
+}
+
+test "a chair who's on without the floor is pointed out only after more than 5 seconds" {
+  extra = each(0ms, 1ms)
+  off = Event { at: second(15) + extra, action: :mic_off("Tom") }
+  found = during_speech([event(0, :mic_on("Tom")), off, event(60, :mic_off("Anne"))])
+  expect found.map(doubt => doubt.end) == if extra > 0s { [off.at] } else { [] }
+}
+
+test "an unheard chair's stretch runs through a pause and into the next turn, to the last event" {
+  expect during_speech([
+    event(0, :mic_on("Tom")),
+    event(12, :mic_off("Anne")),
+    event(14, :end("Anne")),
+    event(14, :recognize("Nils", :reply)),
+    event(14, :mic_on("Nils")),
+    event(16, :mic_off("Nils")),
+    event(18, :request("Anne")),
+  ]) == [doubt(:chair_unheard, "Tom", 10, 18)]
+}
+
+test "an unheard chair's stretch ends at a change of chair" {
+  expect during_speech([
+    event(0, :mic_on("Tom")),
+    event(19, :mic_on("Nils")),
+    event(20, :chair("Nils")),
+    event(21, :mic_off("Tom")),
+    event(30, :chair("Nils")),
+    event(40, :adjourn),
+    event(40, :mic_off("Anne")),
+  ]).filter(found => found.concern is :chair_unheard)
+    == [doubt(:chair_unheard, "Tom", 10, 20), doubt(:chair_unheard, "Nils", 20, 40)]
+}
+
+test "a chair who's the recognized speaker has the floor, and raises no doubt" {
+  expect during_speech([event(15, :chair("Anne")), event(60, :mic_off("Anne"))]).is_empty()
 }
 
 test "a log that ends in the middle of a speech is pointed out" {

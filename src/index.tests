@@ -102,7 +102,7 @@ test "a chair who cuts in and leaves the microphone on interrupts until the spea
   expect outline(steps) == [(:speech(1), "Anne", 10, 90, 30), (:interruption(1), "Tom", 20, 70, 50)]
 }
 
-// This is the second open question in NOTES.md. In the log, each looks like a microphone left on.
+// In the log, each looks like a microphone left on.
 test "a chair who switched on no later than the speaker doesn't interrupt" {
   steps = speech("Anne", 0) + mic("Anne", 10, 20) + mic("Anne", 30, 100)
   expect outline(steps + mic("Tom", 30, 90)) == [(:speech(1), "Anne", 10, 100, 80)]
