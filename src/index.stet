@@ -236,6 +236,17 @@ pub fn of_log(log: [Event], languages: [Language]) -> List<Entry> {
     }
   }
 
+  // The chair never takes more than 30 seconds from a live speaker by one switching on.
+  claim every entry in result {
+    every moment: Moment {
+      if entry.holds(moment) and logged.is_speaker_on(logged.until(log, moment)) {
+        entry.kind.number() is not none
+          or logged.on_since(logged.until(log, moment), entry.person()) is some(since)
+            and moment - since < 30s
+      }
+    }
+  }
+
   // An entry's gaps in a language are the moments at which the log gives no chain to it.
   claim every entry in result {
     every position, language in languages {

@@ -200,6 +200,24 @@ test "every printed cell is what the model gives, when both microphones are on f
   })
 }
 
+// The paces end the 30 seconds at an instant that has rows, and between two such instants.
+test "every printed cell is what the model gives, when the chair cuts in and stays on" (
+  rounds: FewRounds,
+) with scenarios {
+  opening: List<Step> = [
+    :chair(:tom),
+    :recognize(:anne, :speech),
+    :switch_on(:anne),
+    :switch_on(:tom),
+  ]
+  steps = opening + model.with_switches(rounds)
+  (per_instant, seconds_apart) = each((1, 15), (1, 16), (3, 30))
+  scenarios.run(main, autostart: false, () => {
+    expect printed_cells(steps, per_instant, seconds_apart)
+      == printout.expected(model.halls_of(steps, per_instant, seconds_apart))
+  })
+}
+
 test "two stray quotes can't hide the speech between them" with scenarios {
   with_sample(() => {
     write_file(

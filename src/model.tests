@@ -31,6 +31,7 @@ pub data Hall {
   is_budget: Bool? = none,
   is_reserved: Bool = false,  // The speaker has begun, or the sitting is adjourned.
   has_chair_cut_in: Bool = false,
+  seconds_cut_in: Int = 0,
   tongues: Map<Member, Tongue> = Map(),
   booths: Map<Booth, (Tongue?, Tongue)> = Map(),
 
@@ -117,7 +118,7 @@ fn Hall.step(edit self, step: Step) {
   }
 }
 
-// Takes steps that are logged at the same time, in the order that NOTES.md gives.
+// Moves on a second, and takes the steps that are logged then, in the order that NOTES.md gives.
 fn Hall.instant(edit self, steps: [Step]) {
   @just_switched_on.clear()
   @just_called.clear()
@@ -137,7 +138,12 @@ fn Hall.instant(edit self, steps: [Step]) {
   // The speaker wins a tie.
   if @chair is some(who) and @just_switched_on.has(who) and not @is_just_reserved {
     @has_chair_cut_in = true
+    @seconds_cut_in = 0
   }
+
+  // After 30 seconds over a live microphone, it's as if the speaker were recognized again.
+  if @seconds_cut_in == 30 and @is_speaker_live() and not @is_speaker_heard() { @reserve() }
+  @seconds_cut_in += 1
 }
 
 pub fn Hall.is_speaker_live(self) -> Bool { @speaker is some((who, _)) and @live.has(who) }
