@@ -1,15 +1,16 @@
 # Notes
 
 ## Open questions
-- **The chair cuts in and forgets to switch off, while the speaker's microphone stays on.** In the log this looks just like a long interruption, so rules 2 and 3 below pull against each other, and rule 2 wins. It counts as an interruption until the chair switches off, the speaker switches on again, or the speaker is recognized again. The index lists it under "To check", unless the chair switches off and the speech goes on. So a chair who notices after four minutes gets a four-minute interruption, with no warning. Should there be a longest interruption instead?
+None.
 
 ## Rules that must always hold
 1. The chair's interruption never splits a speech.
-2. The chair's interruption never counts against the speaker's time. One through a microphone that was already on can't be seen in the log, so the stretch is listed under "To check" if it's more than 5 seconds.
-3. A microphone left on never takes the floor from the recognized speaker, even if it's the chair's. (The first open question is the case that a log can't settle.)
-4. A language counts as covered only through an unbroken chain from the floor.
-5. Every passage that was unavailable in a meeting language is listed, and no other is.
-6. A row that can't be understood stops the run. It never gives an index that's quietly wrong.
+2. Within the chair's 30 seconds (rule 4), an interruption never counts against the speaker's time. One through a microphone that was already on can't be seen in the log, so the stretch is listed under "To check" if it's more than 5 seconds.
+3. A microphone left on never takes the floor from the recognized speaker, even if it's the chair's.
+4. The chair never takes more than 30 seconds from a live speaker by one switching on.
+5. A language counts as covered only through an unbroken chain from the floor.
+6. Every passage that was unavailable in a meeting language is listed, and no other is.
+7. A row that can't be understood stops the run. It never gives an index that's quietly wrong.
 
 ## Other rules
 - If the chair and the speaker switch on at the same instant, the speaker has the floor.
@@ -19,7 +20,8 @@
 - A break in the middle of a speech makes two speeches, since `adjourn` ends the turn.
 - After `adjourn`, the chair is heard again on switching on anew, or after the next `agenda`, `speech` or `reply` row.
 - Recognizing the current speaker again for the same kind of turn continues it, unless an `end` came between. Naming the current item again doesn't end a turn, and nor does an `end` for someone else.
-- A chair who cuts a speaker off is interrupting until they switch off or the turn ends.
+- A chair who cuts a speaker off is interrupting until they switch off, their 30 seconds run out, or the turn ends.
+- The chair's 30 seconds end after all the rows of that instant. So if the speaker switches off just then, the chair keeps the floor, and if the logs end just then, it's the speaker who still had it.
 - A reply answers the latest speech, unless that speech, or a reply since, was on another item. Speeches and replies are numbered together.
 - The chair's words are checked for gaps like anyone's. Silence never is, and no gap is too short to list.
 - Until a person has a `speaks` row, no language counts as covered just because it may have been the one that they spoke.
@@ -28,6 +30,6 @@
 - Names, items and languages match whatever their case, and are printed as they were first written.
 - Times are the hall's clock, with no zone, and are kept to the millisecond. If the index spans several dates, each time is printed with its date.
 - Nothing is counted after the last event.
-- "To check" lists a member's microphone that was on without recognition, a member who was recognized but never heard, a chair who cut in over the speaker's microphone (unless the chair then switched off and the speech went on), and logs that end while someone has the floor.
+- Besides the rows that README.md describes, "To check" lists a member's microphone that was on without recognition, a member who was recognized but never heard, a chair who cut in over the speaker's microphone (unless the chair then switched off and the speech went on), and logs that end while someone has the floor.
 - A stretch in which the chair's microphone is taken as left on isn't broken by what's undone within the same instant, such as an `end` that comes with the next `speech`.
 - Cells may be separated by commas, semicolons, tabs or bars.

@@ -25,18 +25,22 @@ Give it one day's logs, as one or more UTF-8 CSV files with a header row. They'r
 
 ## How it reads them
 - A speech or a reply is all the time that the recognized speaker has the floor in one turn. Pauses with the microphone off don't count.
-- The chair takes the floor by switching on after the speaker has begun. The speaker gets it back when the chair switches off, or by switching on or being recognized again. Nobody else's microphone counts.
+- The chair takes the floor by switching on after the speaker has begun. The speaker gets it back when the chair switches off, by switching on or being recognized again, or after 30 seconds if their own microphone is still on. Nobody else's microphone counts.
 - What the chair says before a speech begins, or after it has finished, is listed as `chair`, and not as an interruption.
 - A language is covered if it's the one being spoken, or if a live console interprets into it from the floor or from a covered language.
 
 ### Where the log can't say what happened
 A simple rule decides each of these cases, and "To check" points to it. Where the rule was wrong, mend the log and run the command again.
 
-**A chair whose microphone is already on is taken to be silent** once the speaker has begun, and a tie goes to the speaker. Whatever the chair does say then is counted as the speaker's, or in a pause is in no entry. Each unbroken stretch of more than 5 seconds in which a turn is under way and the chair's microphone is on without the floor is listed as `taken as left on, but the chair may have been speaking`. It runs through pauses and from one turn into the next, and ends at a change of chair or at the last event. A shorter one isn't listed. If the chair did speak, add a `mic_off` and then a `mic_on` for the chair where the words begin, and a `mic_off` where they end.
+**The chair holds the floor over the speaker's live microphone for 30 seconds at most,** counted from the chair's switching on. The speaker then gets it back, as if recognized again, and the chair's microphone is one that was left on. A repeated `mic_on` doesn't restart the count, but switching off and on does. There's no limit while the speaker's microphone is off. The 30 seconds are listed as `counted as an interruption, but the microphone may have been left on`. This suits a chair who forgot to switch off, and is wrong in two cases:
+- A real interruption that's longer is credited in part to the speaker, who gets all but the first 30 seconds. To put it right, add a `mic_off` for the speaker where it begins, and a `mic_on` where the speech resumes.
+- So is a chair's long remark over the microphone of a speaker who has finished, and its first 30 seconds are called an interruption. To put it right, add an `end` for the speaker where the speech finished.
+
+**A chair whose microphone is already on is taken to be silent** once the speaker has begun, and a tie goes to the speaker. Whatever the chair does say then is counted as the speaker's, or in a pause is in no entry. Each unbroken stretch of more than 5 seconds in which a turn is under way and the chair's microphone is on without the floor is listed as `taken as left on, but the chair may have been speaking`. It runs through pauses and from one turn into the next, and ends at a change of chair or at the last event. A shorter one isn't listed. If the chair did speak, add a `mic_off` for the chair where the stretch begins, and from there on a `mic_on` and a `mic_off` around each thing that they said.
 
 **A `mic_off` or `console_off` for something that isn't on changes no figure.** Each is listed as `switched off, but wasn't on`. If its name was misspelled, the real console is still taken as live and its language as covered, until you correct the name. If a `mic_on` was lost, that part of the speech is missing, until you add the row. A row that only repeats a state is listed too. If both the switching on and the switching off were lost, nothing is.
 
-[NOTES.md](NOTES.md) has the finer points and the open questions.
+[NOTES.md](NOTES.md) has the finer points.
 
 ## What's proved, and what's tested
 The proofs run from the events that were read to the index's entries, for any events. They hold the entries to [src/logged.stet](src/logged.stet), which says what a log means: whose microphone is on, whose turn it is, who has the floor, and which consoles are live.
@@ -44,22 +48,23 @@ The proofs run from the events that were read to the index's entries, for any ev
 ### Proved
 - **Order.** Events apply by time, and within an instant in the order that NOTES.md gives. Sorting them loses none and repeats none.
 - **Nothing is lost or counted twice.** Every moment before the last event at which someone has the floor is in exactly one entry, and no other moment is in any. The entry has the person, the item and the spoken language that the log gives at that moment.
-- **An interruption neither splits a speech nor counts against it.** A speech or a reply is one entry, under the recognized speaker's name, with exactly the moments at which they had the floor in that turn. Its speaking time is the length of those moments. No microphone switch ends a turn, and nor does recognizing its speaker again for the same kind of turn.
-- **The chair gets the floor by switching on,** except in a tie with the speaker or an adjournment. A moment at which the chair has the floor is never in another person's speech.
-- **A microphone left on doesn't take the floor.** Only the recognized speaker or the chair ever has it, and only with their microphone on. While the speaker's is on, they have the floor, unless the chair switched on after both the speaker's call and the speaker's own switch. They get it back when the chair switches off, and by switching on or being recognized again.
+- **An interruption never splits a speech, and while the chair has the floor it doesn't count against it.** A speech or a reply is one entry, under the recognized speaker's name, with exactly the moments at which they had the floor in that turn. Its speaking time is the length of those moments. No microphone switch ends a turn, and nor does recognizing its speaker again for the same kind of turn.
+- **The chair gets the floor by switching on,** except in a tie with the speaker or an adjournment. They keep it until they switch off or leave the chair, the sitting is adjourned, a speaker with a live microphone is recognized, the speaker switches on, or they've had 30 seconds over the speaker's microphone. A moment at which the chair has the floor is never in another person's speech.
+- **The chair never takes more than 30 seconds from a live speaker by one switching on.** If the speaker's microphone is on at a moment in one of the chair's entries, the chair switched on less than 30 seconds before.
+- **A microphone left on doesn't take the floor.** Only the recognized speaker or the chair ever has it, and only with their microphone on. While the speaker's is on, they have the floor, unless the chair switched on in the last 30 seconds, and after both the speaker's call and the speaker's own switch. They get it back when the chair switches off, and by switching on or being recognized again.
 - **A language is covered only through an unbroken chain.** An entry's gaps in a language are exactly its moments at which that language isn't the one spoken, and no chain of live consoles leads to it from the floor. The gaps add up to the time that was missed. Relays that only feed each other cover nothing.
 - **A bad row isn't passed over.** If a file can't be read, or a row is found not to be a valid event, no index is written.
 
 ### Where the proofs stop
-- **A chair who cuts in and then leaves the microphone on does keep the floor,** so rule 3 in NOTES.md isn't proved for that case, and doesn't hold in it. The log looks just like a long interruption, and the speaker isn't credited with that time. It's listed under "To check", unless the chair ends it by switching off and the speech goes on. This is the first open question in NOTES.md.
+- **They're about who has the floor by these rules, and not who was really talking.** A chair who cuts in and forgets to switch off still takes up to 30 seconds, and a longer interruption does count against the speaker. That both are listed under "To check" is only tested.
 - **A chair who interrupts through a microphone that's already on doesn't get the floor,** and nor does one who switches on at the same instant as the speaker. The time is the speaker's for as long as their microphone is on. That it's listed under "To check" is only tested.
 - They begin after the files are read, and end before anything is printed.
 - They're about runs that finish. That the program never crashes isn't proved.
 
 ### Only tested
-- Reading the CSV, telling which rows are valid, matching the spellings of a name, and passing every file's events on to the index.
+- Reading the CSV, refusing a line break in a cell, telling which rows are valid, matching the spellings of a name, and passing every file's events on to the index.
 - Telling an interruption from the chair's other remarks, where one of the chair's entries ends and the next begins, numbering the entries, and matching replies to speeches.
 - Whether a covered language is direct or by relay, and the reason that's given for a gap.
 - The "To check" list, each person's totals, and all of the printed text and figures.
 
-Generated debates, with and without several events at one instant, go through the command as CSV files, and every printed cell is compared with a second-by-second model. They have three people, three languages and three consoles. Fractions of a second and sittings past midnight are printed only in examples. A script runs a day of 20,000 speeches.
+Generated debates, with and without several events at one instant, go through the command as CSV files, and every printed cell is compared with a second-by-second model. They have three people, three languages and three consoles, and some are spaced out to reach the limits of 5 and 30 seconds. Fractions of a second and sittings past midnight are printed only in examples. A script runs a day of 20,000 speeches.

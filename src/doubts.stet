@@ -54,7 +54,7 @@ fn in_log(log: [Event], heard: Set<Turn>) -> List<Doubt> {
   }
 
   for person, start in strays { found.push(Doubt { concern: :no_floor, person, start }) }
-  if hall.voice() is some(voice) {
+  if hall.voice(last.at) is some(voice) {
     found.push(Doubt { concern: :log_ended, person: voice.person, start: last.at })
   }
 
@@ -82,10 +82,10 @@ fn overlap(interruption: Entry) -> Doubt? {
 }
 
 // The chair, if their microphone is taken as left on during a turn.
-fn unheard_chair(hall: Floor) -> Person? {
+fn unheard_chair(hall: Floor, moment: Moment) -> Person? {
   chair = try hall.chair
   if hall.turn is none or not hall.is_on(chair.person) { return none }
-  if hall.voice()?.person == chair.person { none } else { chair.person }
+  if hall.voice(moment)?.person == chair.person { none } else { chair.person }
 }
 
 fn unheard_stretches(log: [Event]) -> List<Doubt> {
@@ -94,11 +94,14 @@ fn unheard_stretches(log: [Event]) -> List<Doubt> {
   var hall = Floor.new(first.at)
   for at, event in log[..log.size - 1] {
     hall.apply(event)
-    (start, end) = (event.at, log[at + 1].at)
+    end = log[at + 1].at
+
+    // Up to a handback, the chair has the floor.
+    start = hall.handback_between(event.at, end) else event.at
 
     // What holds between two rows of one instant neither begins a stretch nor breaks one.
     if start == end { continue }
-    person = unheard_chair(hall) else continue
+    person = unheard_chair(hall, start) else continue
     if edit found.last() is some(last) and last.person == person and last.end == start {
       last.end = end
     } else {

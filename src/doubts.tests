@@ -41,19 +41,33 @@ test "a name that's spelled two ways shows up under both" {
 test "a chair who never gives the floor back is pointed out" {
   expect during_speech([
     event(20, :mic_on("Tom")),
-    event(60, :mic_off("Anne")),
+    event(45, :mic_off("Anne")),
     event(70, :mic_off("Tom")),
-  ]) == [doubt(:chair_stayed_on, "Tom", 20, 60)]
+  ]) == [doubt(:chair_stayed_on, "Tom", 20, 45)]
 }
 
 test "a chair who's still on when the speaker takes the floor back is pointed out" {
   (taking_back, back): (List<Event>, Int) = each(
-    ([event(280, :mic_off("Anne")), event(285, :mic_on("Anne"))], 285),
-    ([event(280, :recognize("Anne", :speech))], 280),
+    ([event(40, :mic_off("Anne")), event(285, :mic_on("Anne"))], 285),
+    ([event(40, :recognize("Anne", :speech))], 40),
   )
   ending: List<Event> = [event(300, :mic_off("Anne")), event(310, :mic_off("Tom"))]
   expect during_speech([event(20, :mic_on("Tom"))] + taking_back + ending)
-    == [doubt(:chair_stayed_on, "Tom", 20, 280), doubt(:chair_unheard, "Tom", back, 310)]
+    == [doubt(:chair_stayed_on, "Tom", 20, 40), doubt(:chair_unheard, "Tom", back, 310)]
+}
+
+test "a chair who runs out of time is pointed out, and so is the rest of the time that they're on" {
+  expect during_speech([
+    event(20, :mic_on("Tom")),
+    event(60, :mic_off("Anne")),
+    event(70, :mic_off("Tom")),
+  ]) == [doubt(:chair_stayed_on, "Tom", 20, 50), doubt(:chair_unheard, "Tom", 50, 70)]
+}
+
+test "a log that ends just as the chair's time runs out ends with the speaker" {
+  (end, person) = each((49, "Tom"), (50, "Anne"), (51, "Anne"))
+  expect during_speech([event(20, :mic_on("Tom")), event(end, :request("Nils"))])
+    == [doubt(:chair_stayed_on, "Tom", 20, min(end, 50)), doubt(:log_ended, person, end, none)]
 }
 
 test "a chair who's left on after cutting in during a pause has taken none of the speaker's time" {
@@ -137,7 +151,7 @@ fn is_credited(entries: [Entry], moment: Moment) -> Bool {
 test "no speaker loses time to a chair who never switches off, unless it's pointed out" (
   rounds: List<(Step, Member)>,
 ) {
-  log = model.log_of(model.steps_of(rounds), 1)
+  log = model.log_of(model.steps_of(rounds), 1, seconds_apart: each(1, 10))
   careful = index.of_log(events.in_order(log), [])
   forgetful_log = events.in_order(with_forgetful_chair(log, each(0, 1, 2, 3) * log.size / 4))
   forgetful = index.of_log(forgetful_log, [])

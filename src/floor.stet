@@ -2,6 +2,9 @@
 import ./events { Action, Event, Person, TurnKind }
 import ./logged
 
+// How long the chair can hold the floor over the speaker's live microphone, by one switching on.
+const longest_interruption = 30s
+
 // A turn lasts from a speaker's recognition until the queue or the agenda moves on.
 pub data Turn { speaker: Person, kind: TurnKind, called_at: Moment }
 
@@ -55,16 +58,32 @@ pub fn Floor.is_chair(self, person: Str) -> Bool {
   @chair is some(chair) and chair.person == person
 }
 
+fn Floor.is_speaker_on(self) -> Bool { @turn is some(turn) and @is_on(turn.speaker) }
+
 fn Floor.is_in_use_by(self, chair: Chair) -> Bool {
+  if @is_recognized(chair.person) { return false }
   since = @microphones.get(chair.person) else return false
   reserved_at = @reserved_at else return true
   since > reserved_at and since >= chair.since
 }
 
-// Returns who has the floor now, if anyone does.
-pub fn Floor.voice(self) -> Voice? {
+// When the chair switched on, if the latest event left them over the speaker's live microphone.
+fn Floor.cut_in_at(self) -> Moment? {
+  chair = try @chair
+  if @is_speaker_on() and @is_in_use_by(chair) { @microphones.get(chair.person) } else { none }
+}
+
+// When the chair's time runs out, if that's between two events. Nothing else changes without one.
+pub fn Floor.handback_between(self, start: Moment, end: Moment) -> Moment? {
+  handback = (try @cut_in_at()) + longest_interruption
+  if start < handback < end { handback } else { none }
+}
+
+// Returns who has the floor at this moment, if anyone does. Every event up to and including the
+// moment should have been applied, and no later one.
+pub fn Floor.voice(self, moment: Moment) -> Voice? {
   claim every log: List<Event> {
-    if @follows(log) { result == logged.voice(log) }
+    if @follows(log) { result == logged.voice(log, moment) }
   }
 
   // Only the recognized speaker and the chair are ever heard, and only through a live microphone.
@@ -77,17 +96,20 @@ pub fn Floor.voice(self) -> Voice? {
       }
   }
 
-  // Only a microphone that was switched on after the speaker had begun can be heard in their place.
+  // Only a microphone that was switched on after the speaker had begun can be heard in their place,
+  // and only for 30 seconds.
   claim if @turn is some(turn) and @microphones.get(turn.speaker) is some(began) {
     result is some(voice)
       and (voice.person == turn.speaker and voice.role is :speaker
         or @microphones.get(voice.person) is some(since)
           and since > began
-          and since > turn.called_at)
+          and since > turn.called_at
+          and moment - since < 30s)
   }
 
-  is_speaker_on = @turn is some(turn) and @is_on(turn.speaker)
-  if @chair is some(chair) and not @is_recognized(chair.person) and @is_in_use_by(chair) {
+  is_speaker_on = @is_speaker_on()
+  is_out_of_time = @cut_in_at() is some(since) and moment - since >= longest_interruption
+  if @chair is some(chair) and @is_in_use_by(chair) and not is_out_of_time {
     return Voice {
       person: chair.person,
       role: if is_speaker_on { :chair_over_speaker } else { :chair },
@@ -98,8 +120,8 @@ pub fn Floor.voice(self) -> Voice? {
   Voice { person: (try @turn).speaker, role: :speaker }
 }
 
-spec fn is_speaking(floor: Floor, person: Person) -> Bool {
-  floor.voice() is some(voice) and voice.role is :speaker and voice.person == person
+spec fn is_speaking(floor: Floor, person: Person, moment: Moment) -> Bool {
+  floor.voice(moment) is some(voice) and voice.role is :speaker and voice.person == person
 }
 
 // Whether an event is a deliberate act that can take the floor from this speaker.
@@ -115,12 +137,29 @@ spec fn may_stop(floor: Floor, event: Event, speaker: Person) -> Bool {
   }
 }
 
-spec fn is_chairing(floor: Floor, person: Person) -> Bool {
-  floor.voice() is some(voice) and voice.role is not :speaker and voice.person == person
+spec fn is_chairing(floor: Floor, person: Person, moment: Moment) -> Bool {
+  floor.voice(moment) is some(voice) and voice.role is not :speaker and voice.person == person
 }
 
-// Whether an event can end what the chair is saying. The passing of time can't, so a chair who cuts
-// in and leaves the microphone on keeps the floor. That's an open question in NOTES.md.
+// The passing of time takes the floor from nobody but a chair who has had 30 seconds over the
+// speaker's live microphone.
+pub proof fn time_stops_only_the_chair(
+  floor: Floor,
+  person: Person,
+  earlier: Moment,
+  later: Moment,
+) {
+  require earlier <= later
+  claim if is_speaking(floor, person, earlier) { is_speaking(floor, person, later) }
+  claim if is_chairing(floor, person, earlier) and not is_chairing(floor, person, later) {
+    floor.microphones.get(person) is some(since)
+      and later - since >= 30s
+      and floor.turn is some(turn)
+      and is_speaking(floor, turn.speaker, later)
+  }
+}
+
+// Whether an event can end what the chair is saying.
 spec fn may_stop_chair(floor: Floor, event: Event, chair: Person) -> Bool {
   match event.action {
     :mic_off(person) => person == chair
@@ -140,8 +179,8 @@ pub fn Floor.apply(edit self, event: Event) {
 
   // A microphone left on never takes the floor from the recognized speaker.
   claim every person: Person {
-    if is_speaking(old self, person) and not may_stop(old self, event, person) {
-      is_speaking(self, person)
+    if is_speaking(old self, person, event.at) and not may_stop(old self, event, person) {
+      is_speaking(self, person, event.at)
     }
   }
 
@@ -149,28 +188,30 @@ pub fn Floor.apply(edit self, event: Event) {
   claim if event.action is :mic_on(person)
       and @is_recognized(person)
       and not (old self).is_on(person) {
-    is_speaking(self, person)
+    is_speaking(self, person, event.at)
   }
 
-  claim if event.action is :recognize(person, _) and @is_on(person) { is_speaking(self, person) }
+  claim if event.action is :recognize(person, _) and @is_on(person) {
+    is_speaking(self, person, event.at)
+  }
 
   // The chair gets the floor by switching on, unless that ties with the speaker or an adjournment.
   claim if event.action is :mic_on(person)
       and old @reserved_at != event.at
       and not (old self).is_on(person) {
-    if @is_chair(person) and not @is_recognized(person) { is_chairing(self, person) }
+    if @is_chair(person) and not @is_recognized(person) { is_chairing(self, person, event.at) }
   }
 
   // None of the chair's words go to the speaker just because something else happened in the hall.
   claim every person: Person {
-    if is_chairing(old self, person) and not may_stop_chair(old self, event, person) {
-      is_chairing(self, person)
+    if is_chairing(old self, person, event.at) and not may_stop_chair(old self, event, person) {
+      is_chairing(self, person, event.at)
     }
   }
 
   // The speaker has the floor again as soon as the chair switches off.
   claim if event.action is :mic_off(person) and @is_chair(person) and @turn is some(turn) {
-    if @is_on(turn.speaker) { is_speaking(self, turn.speaker) }
+    if @is_on(turn.speaker) { is_speaking(self, turn.speaker, event.at) }
   }
 
   // No microphone ends a turn, and nor does recognizing its speaker again after an interruption.
@@ -179,7 +220,13 @@ pub fn Floor.apply(edit self, event: Event) {
     if turn.speaker == person and turn.kind == kind { @turn == turn }
   }
 
+  // The events of the very instant at which the chair's time runs out come before the handback.
+  cut_in_at = @cut_in_at()
   @now = event.at
+  if cut_in_at is some(since) and @now - since > longest_interruption {
+    @reserved_at = since + longest_interruption
+  }
+
   match event.action {
     :mic_on(person) => @switch_on(person)
     :mic_off(person) => _ = @microphones.swap_remove(person)

@@ -4,6 +4,8 @@ const anne_speaks: Voice = Voice { person: "Anne", role: :speaker }
 const tom_chairs: Voice = Voice { person: "Tom", role: :chair }
 const tom_cuts_in: Voice = Voice { person: "Tom", role: :chair_over_speaker }
 
+fn Floor.voice_now(self) -> Voice? { @voice(@now) }
+
 // Applies the actions a second apart, with Tom in the chair and the budget on the agenda.
 fn after(actions: List<Action>) -> Floor {
   var floor = Floor.new(second(0))
@@ -20,39 +22,39 @@ fn in_speech(actions: List<Action>) -> Floor {
 }
 
 test "a speaker needs both recognition and a microphone" {
-  expect after([:request("Anne"), :mic_on("Anne")]).voice() is none
-  expect after([:recognize("Anne", :speech)]).voice() is none
-  expect in_speech([]).voice() == anne_speaks
-  expect after([:mic_on("Anne"), :recognize("Anne", :speech)]).voice() == anne_speaks
+  expect after([:request("Anne"), :mic_on("Anne")]).voice_now() is none
+  expect after([:recognize("Anne", :speech)]).voice_now() is none
+  expect in_speech([]).voice_now() == anne_speaks
+  expect after([:mic_on("Anne"), :recognize("Anne", :speech)]).voice_now() == anne_speaks
 }
 
 test "another member's microphone never has the floor" {
-  expect in_speech([:mic_on("Nils")]).voice() == anne_speaks
-  expect in_speech([:mic_on("Nils"), :mic_off("Anne")]).voice() is none
+  expect in_speech([:mic_on("Nils")]).voice_now() == anne_speaks
+  expect in_speech([:mic_on("Nils"), :mic_off("Anne")]).voice_now() is none
 }
 
 test "the chair interrupts by switching on" {
-  expect in_speech([:mic_on("Tom")]).voice() == tom_cuts_in
-  expect in_speech([:mic_on("Tom"), :mic_off("Anne")]).voice() == tom_chairs
-  expect in_speech([:mic_on("Tom"), :mic_on("Anne")]).voice() == tom_cuts_in
+  expect in_speech([:mic_on("Tom")]).voice_now() == tom_cuts_in
+  expect in_speech([:mic_on("Tom"), :mic_off("Anne")]).voice_now() == tom_chairs
+  expect in_speech([:mic_on("Tom"), :mic_on("Anne")]).voice_now() == tom_cuts_in
 }
 
 test "the speaker gets the floor back" {
-  expect in_speech([:mic_on("Tom"), :mic_off("Tom")]).voice() == anne_speaks
-  expect in_speech([:mic_on("Tom"), :mic_off("Anne"), :mic_on("Anne")]).voice() == anne_speaks
-  expect in_speech([:mic_on("Tom"), :recognize("Anne", :speech)]).voice() == anne_speaks
+  expect in_speech([:mic_on("Tom"), :mic_off("Tom")]).voice_now() == anne_speaks
+  expect in_speech([:mic_on("Tom"), :mic_off("Anne"), :mic_on("Anne")]).voice_now() == anne_speaks
+  expect in_speech([:mic_on("Tom"), :recognize("Anne", :speech)]).voice_now() == anne_speaks
 }
 
 test "the chair's microphone, left on, gives way until the turn is over" {
   var floor = after([:mic_on("Tom"), :recognize("Anne", :speech)])
-  expect floor.voice() == tom_chairs
+  expect floor.voice_now() == tom_chairs
   floor.apply(event(10, :mic_on("Anne")))
   floor.apply(event(11, :mic_on("Tom")))
-  expect floor.voice() == anne_speaks
+  expect floor.voice_now() == anne_speaks
   floor.apply(event(12, :mic_off("Anne")))
-  expect floor.voice() is none
+  expect floor.voice_now() is none
   floor.apply(event(13, :end("Anne")))
-  expect floor.voice() == tom_chairs
+  expect floor.voice_now() == tom_chairs
 }
 
 test "the speaker wins a tie with the chair" {
@@ -60,26 +62,26 @@ test "the speaker wins a tie with the chair" {
   (first, then) = each(("Anne", "Tom"), ("Tom", "Anne"))
   floor.apply(event(10, :mic_on(first)))
   floor.apply(event(10, :mic_on(then)))
-  expect floor.voice() == anne_speaks
+  expect floor.voice_now() == anne_speaks
 }
 
 test "a new chair's microphone, left on, doesn't interrupt" {
-  expect in_speech([:mic_on("Nils"), :chair("Nils")]).voice() == anne_speaks
+  expect in_speech([:mic_on("Nils"), :chair("Nils")]).voice_now() == anne_speaks
 }
 
 test "the chair can be the recognized speaker" {
-  expect after([:recognize("Tom", :speech), :mic_on("Tom")]).voice()
+  expect after([:recognize("Tom", :speech), :mic_on("Tom")]).voice_now()
     == Voice { person: "Tom", role: :speaker }
 }
 
 test "the queue and the agenda end a turn" {
   expect in_speech([each(Action.end("Anne"), :agenda("Fisheries"), :adjourn)]).turn is none
-  expect in_speech([each(Action.end("Nils"), :agenda("Budget"))]).voice() == anne_speaks
+  expect in_speech([each(Action.end("Nils"), :agenda("Budget"))]).voice_now() == anne_speaks
   expect in_speech([:recognize("Anne", :reply)]).turn != in_speech([]).turn
 }
 
 test "a microphone left on isn't heard during an adjournment" {
-  expect after([:mic_on("Tom"), :adjourn]).voice() is none
-  expect after([:mic_on("Tom"), :adjourn, :agenda("Budget")]).voice() == tom_chairs
-  expect after([:adjourn, :mic_on("Tom")]).voice() == tom_chairs
+  expect after([:mic_on("Tom"), :adjourn]).voice_now() is none
+  expect after([:mic_on("Tom"), :adjourn, :agenda("Budget")]).voice_now() == tom_chairs
+  expect after([:adjourn, :mic_on("Tom")]).voice_now() == tom_chairs
 }

@@ -215,7 +215,7 @@ pub fn of_log(log: [Event], languages: [Language]) -> List<Entry> {
       every moment: Moment {
         entry.holds(moment)
           == (logged.is_heard(log, moment)
-            and logged.is_speaking_in(logged.until(log, moment), entry.turn()))
+            and logged.is_speaking_in(logged.until(log, moment), moment, entry.turn()))
       }
     } else {
       entry.is_the_chairs()
@@ -253,7 +253,8 @@ pub fn of_log(log: [Event], languages: [Language]) -> List<Entry> {
       if gaps.find(entry.passages, position) returns found {
         every moment: Moment {
           gaps.is_listed(found, moment)
-            == (entry.holds(moment) and not logged.is_covered(logged.until(log, moment), language))
+            == (entry.holds(moment)
+              and not logged.is_covered(logged.until(log, moment), moment, language))
         }
       }
     }
@@ -263,6 +264,13 @@ pub fn of_log(log: [Event], languages: [Language]) -> List<Entry> {
   entries = build(passages)
   proof same_passages_cover_the_same(entries, passages)
   prove every moment: Moment { passages.count(passage => passage.holds(moment)) <= 1 }
+  prove every entry in entries {
+    if entry.kind.number() is not none {
+      entry.speaking_time().micros() == logged.speaking_micros(log, entry.turn())
+    }
+  } by {
+    if entry.kind.number() is not none { whole_speech_has_its_time(entry, passages) }
+  }
 
   entries
 }

@@ -95,11 +95,48 @@ test "a member who switches off just as they're called hasn't begun" {
   expect outline(steps) == [(:remark, "Tom", 0, 20, 20)]
 }
 
-// This is the first open question in NOTES.md. The log can't tell it from a long interruption.
 test "a chair who cuts in and leaves the microphone on interrupts until the speaker takes it back" {
-  anne = each(mic("Anne", 10, 90) + speech("Anne", 70), mic("Anne", 10, 69) + mic("Anne", 70, 90))
+  anne = each(mic("Anne", 10, 90) + speech("Anne", 40), mic("Anne", 10, 39) + mic("Anne", 40, 90))
   steps = speech("Anne", 0) + anne + at(20, :mic_on("Tom")) + at(95, :adjourn)
-  expect outline(steps) == [(:speech(1), "Anne", 10, 90, 30), (:interruption(1), "Tom", 20, 70, 50)]
+  expect outline(steps) == [(:speech(1), "Anne", 10, 90, 60), (:interruption(1), "Tom", 20, 40, 20)]
+}
+
+test "after 30 seconds the chair's microphone is one that was left on, even in a pause" {
+  steps = speech("Anne", 0) + mic("Anne", 10, 60) + mic("Anne", 70, 90) + mic("Tom", 20, 95)
+  expect outline(steps) == [(:speech(1), "Anne", 10, 90, 40), (:interruption(1), "Tom", 20, 50, 30)]
+}
+
+test "the 30 seconds are counted to the millisecond, and end after that instant's rows" {
+  (pause, tom_has) = each((50s - 1ms, 70s), (50s, 70s), (50s + 1ms, 30s))
+  log = [
+    event(0, :chair("Tom")),
+    event(0, :recognize("Anne", :speech)),
+    event(10, :mic_on("Anne")),
+    event(20, :mic_on("Tom")),
+    Event { at: second(0) + pause, action: :mic_off("Anne") },
+    event(90, :mic_off("Tom")),
+  ]
+  expect of_log(events.in_order(log), []).map(entry => entry.speaking_time())
+    == [10s + max(pause - 50s, 0s), tom_has]
+}
+
+// README.md tells staff to add the rows in the next three tests.
+test "a longer interruption is put right by switching the speaker off for it" {
+  steps = speech("Anne", 0) + mic("Anne", 10, 200) + mic("Tom", 20, 120)
+  expect outline(steps + at(20, :mic_off("Anne")) + at(120, :mic_on("Anne")))
+    == [(:speech(1), "Anne", 10, 200, 90), (:interruption(1), "Tom", 20, 120, 100)]
+}
+
+test "a long remark over a finished speaker's microphone is put right by ending the turn" {
+  steps = speech("Anne", 0) + mic("Anne", 10, 200) + mic("Tom", 62, 160)
+  expect outline(steps + at(60, :end("Anne")))
+    == [(:speech(1), "Anne", 10, 60, 50), (:remark, "Tom", 62, 160, 98)]
+}
+
+test "an interruption through a microphone that was on is put right by switching it anew" {
+  steps = speech("Anne", 0) + mic("Anne", 10, 90) + mic("Tom", 10, 80)
+  expect outline(steps + at(10, :mic_off("Tom")) + mic("Tom", 30, 40))
+    == [(:speech(1), "Anne", 10, 90, 70), (:interruption(1), "Tom", 30, 40, 10)]
 }
 
 // In the log, each looks like a microphone left on.

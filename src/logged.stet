@@ -58,7 +58,9 @@ pub spec fn reserved_at(log: [Event]) -> Moment? {
     :recognize(who, _) if on_since(log, who) is not none => row.at
     :adjourn => row.at
     :agenda(_) if turn(log) is none => none
-    else => if turn(log) == turn(earlier) { reserved_at(earlier) } else { none }
+    _ if turn(log) != turn(earlier) => none
+    _ if cut_in_at(earlier) is some(since) and row.at - since > 30s => since + 30s
+    else => reserved_at(earlier)
   }
 }
 
@@ -74,8 +76,16 @@ pub spec fn is_speaker_on(log: [Event]) -> Bool {
   turn(log) is some(current) and on_since(log, current.speaker) is not none
 }
 
-pub spec fn voice(log: [Event]) -> Voice? {
-  if is_chair_speaking(log) and chair(log) is some(seat) {
+// When the chair switched on, if the last row leaves them speaking over the speaker's microphone.
+pub spec fn cut_in_at(log: [Event]) -> Moment? {
+  seat = chair(log) else return none
+  if is_chair_speaking(log) and is_speaker_on(log) { on_since(log, seat.person) } else { none }
+}
+
+// Who has the floor at a moment, where `log` is the rows that have taken effect by then.
+pub spec fn voice(log: [Event], moment: Moment) -> Voice? {
+  is_in_time = if cut_in_at(log) is some(since) { moment - since < 30s } else { true }
+  if is_chair_speaking(log) and is_in_time and chair(log) is some(seat) {
     Voice {
       person: seat.person,
       role: if is_speaker_on(log) { :chair_over_speaker } else { :chair },
@@ -89,20 +99,24 @@ pub spec fn voice(log: [Event]) -> Voice? {
 
 // Whether someone has the floor at this moment. Nothing is known of the time after the last row.
 pub spec fn is_heard(log: [Event], moment: Moment) -> Bool {
-  log.last() is some(last) and moment < last.at and voice(until(log, moment)) is not none
+  log.last() is some(last) and moment < last.at and voice(until(log, moment), moment) is not none
 }
 
 // Whether the recognized speaker has the floor, in this turn.
-pub spec fn is_speaking_in(log: [Event], own: Turn?) -> Bool {
-  voice(log) is some(heard) and heard.role is :speaker and turn(log) == own
+pub spec fn is_speaking_in(log: [Event], moment: Moment, own: Turn?) -> Bool {
+  voice(log, moment) is some(heard) and heard.role is :speaker and turn(log) == own
 }
 
 // For how many microseconds that's so, between the first row and the last.
 pub spec fn speaking_micros(log: [Event], own: Turn?) -> Int {
   if log.size < 2 { return 0 }
   earlier = log[..log.size - 1]
-  wait = log[log.size - 1].at.micros() - log[log.size - 2].at.micros()
-  speaking_micros(earlier, own) + if is_speaking_in(earlier, own) { wait } else { 0 }
+  (start, end) = (log[log.size - 2].at, log[log.size - 1].at)
+
+  // A speaker who has been interrupted only has what's left after the chair's 30 seconds.
+  from = if cut_in_at(earlier) is some(since) { min(max(since + 30s, start), end) } else { start }
+  speaking_micros(earlier, own)
+    + if is_speaking_in(earlier, from, own) { end.micros() - from.micros() } else { 0 }
 }
 
 pub spec fn language_of(log: [Event], person: Person) -> Language? {
@@ -129,7 +143,7 @@ pub spec fn routings(log: [Event]) -> List<Routing> {
 }
 
 // Whether an unbroken chain leads to this language from whoever has the floor.
-pub spec fn is_covered(log: [Event], language: Language) -> Bool {
-  voice(log) is some(heard)
+pub spec fn is_covered(log: [Event], moment: Moment, language: Language) -> Bool {
+  voice(log, moment) is some(heard)
     and interpretation.is_reachable(language_of(log, heard.person), routings(log), language)
 }

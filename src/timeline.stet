@@ -19,15 +19,20 @@ pub fn Passage.length(self) -> Duration { @end - @start }
 
 pub spec fn Passage.holds(self, moment: Moment) -> Bool { @start <= moment < @end }
 
-// Whether the passage describes the hall as the rows of `log` leave it.
-pub spec fn Passage.is_as_logged(self, log: [Event], languages: [Language]) -> Bool {
-  @voice == logged.voice(log)
+// Whether the passage describes the hall at a moment, as the rows of `log` leave it.
+pub spec fn Passage.is_as_logged(
+  self,
+  log: [Event],
+  moment: Moment,
+  languages: [Language],
+) -> Bool {
+  @voice == logged.voice(log, moment)
     and @turn == logged.turn(log)
     and @item == logged.item(log)
     and @spoken == logged.language_of(log, @voice.person)
     and @receptions.size == languages.size
     and every position, language in languages {
-      @receptions[position].is_covered() == logged.is_covered(log, language)
+      @receptions[position].is_covered() == logged.is_covered(log, moment, language)
     }
 }
 
@@ -63,17 +68,19 @@ fn Hall.apply(edit self, event: Event) {
 }
 
 fn Hall.passage(self, start: Moment, end: Moment, languages: [Language]) -> Passage? {
-  claim every log: List<Event> {
-    if @follows(log) {
+  proved require @floor.handback_between(start, end) is none
+  claim if result is some(passage) { passage.start == start and passage.end == end }
+  claim every log: List<Event>, moment: Moment {
+    if @follows(log) and start <= moment < end {
       if result is some(passage) {
-        passage.start == start and passage.end == end and passage.is_as_logged(log, languages)
+        passage.is_as_logged(log, moment, languages)
       } else {
-        logged.voice(log) is none
+        logged.voice(log, moment) is none
       }
     }
   }
 
-  voice = try @floor.voice()
+  voice = try @floor.voice(start)
   spoken: Language? = @spoken.get(voice.person)
   receptions = interpretation.receptions(spoken, @consoles.values(), languages)
   prove every log: List<Event>, language: Language {
@@ -111,7 +118,7 @@ pub spec fn is_sequence(passages: [Passage]) -> Bool {
 
 pub spec fn Passage.is_true_to(self, log: [Event], languages: [Language]) -> Bool {
   every moment: Moment {
-    if @holds(moment) { @is_as_logged(logged.until(log, moment), languages) }
+    if @holds(moment) { @is_as_logged(logged.until(log, moment), moment, languages) }
   }
 }
 
@@ -185,7 +192,13 @@ pub fn passages(log: [Event], languages: [Language]) -> List<Passage> {
       rows_until(log, at, moment)
     }
 
-    if hall.passage(event.at, end, languages) is some(passage) { found.push(passage) }
+    var start = event.at
+    if hall.floor.handback_between(start, end) is some(handback) {
+      if hall.passage(start, handback, languages) is some(passage) { found.push(passage) }
+      start = handback
+    }
+
+    if hall.passage(start, end, languages) is some(passage) { found.push(passage) }
   }
 
   found

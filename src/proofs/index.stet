@@ -99,3 +99,9 @@ proof fn same_passages_cover_the_same(entries: [Entry], passages: [Passage]) {
     joining_keeps_moments(entries, moment)
   }
 }
+
+proof fn whole_speech_has_its_time(entry: Entry, passages: [Passage]) {
+  require timeline.is_sequence(passages) and entry.is_whole_in(passages)
+  claim entry.speaking_time().micros()
+    == timeline.micros_in(timeline.speaking_in(passages, entry.turn()))
+}
