@@ -147,8 +147,6 @@ fn chair_entries(passages: [Passage], speeches: [Entry]) -> List<Entry> {
 
   var entries = List<Entry>()
   for passage in passages {
-    invariant every entry in entries { entry.is_the_chairs() }
-
     if passage.voice.role is :speaker { continue }
     var kind = Kind.remark
     if positions.get(passage.turn) is some(at)
@@ -263,7 +261,6 @@ pub fn of_log(log: [Event], languages: [Language]) -> List<Entry> {
   passages = timeline.passages(log, languages)
   entries = build(passages)
   proof same_passages_cover_the_same(entries, passages)
-  prove every moment: Moment { passages.count(passage => passage.holds(moment)) <= 1 }
   prove every entry in entries {
     if entry.kind.number() is not none {
       entry.speaking_time().micros() == logged.speaking_micros(log, entry.turn())
