@@ -1,20 +1,26 @@
 # Notes
 
 ## Open questions
-None.
+- A chair who's interrupting is given a seat whose microphone was left on, and the one that they switched on goes off or stops being theirs. Should the interruption end there? For now it goes on, within its 30 seconds, since a person's microphone is on while any of theirs is.
 
 ## Rules that must always hold
 1. The chair's interruption never splits a speech.
 2. Within the chair's 30 seconds (rule 4), an interruption never counts against the speaker's time. One through a microphone that was already on can't be seen in the log, so the stretch is listed under "To check" if it's more than 5 seconds.
-3. A microphone left on never takes the floor from the recognized speaker, even if it's the chair's.
+3. A microphone left on never takes the floor from the recognized speaker, even if it's the chair's or passes to the chair.
 4. The chair never takes more than 30 seconds from a live speaker by one switching on.
 5. A language counts as covered only through an unbroken chain from the floor.
 6. Every passage that was unavailable in a meeting language is listed, and no other is.
 7. A row that can't be understood stops the run. It never gives an index that's quietly wrong.
+8. A microphone counts for one person at most at any moment, and a lectern only for the recognized speaker.
+9. A log with no `seat` or `lectern` row, and a `who` in every switch, gives the same index as before those rows were added.
 
 ## Other rules
 - If the chair and the speaker switch on at the same instant, the speaker has the floor.
 - A `mic_on` for a microphone that's already on changes nothing.
+- Whose a microphone is gets settled after each row. So a speaker whose seat is switched on and off within one instant still loses a lectern that was left on.
+- A second lectern isn't a microphone of the speaker's own, so switching it on doesn't cost them the first.
+- A microphone that becomes a lectern during a turn is the speaker's, even if they used one of their own earlier in that turn. If it was on before the turn, that lasts until one of their own is on.
+- A `seat` or `lectern` row that leaves a microphone with the same person isn't a switching on.
 - If the chair's microphone was left on, a pause in a speech is silence, and not an interruption. Once the turn is over, that microphone counts as the chair speaking.
 - A microphone that's already on when its owner takes the chair doesn't interrupt a speech. One that's switched on at that very instant does.
 - A break in the middle of a speech makes two speeches, since `adjourn` ends the turn.
@@ -26,10 +32,11 @@ None.
 - The chair's words are checked for gaps like anyone's. Silence never is, and no gap is too short to list.
 - Until a person has a `speaks` row, no language counts as covered just because it may have been the one that they spoke.
 - A console that takes relay from the language being spoken hears the floor, so it counts as direct.
-- At one instant, microphones apply first, then the chair, the agenda, the queue, and languages and consoles. Rows of one kind keep the order in which they were given.
-- Names, items and languages match whatever their case, and are printed as they were first written.
+- At one instant, `seat` and `lectern` rows apply first, then microphones, the chair, the agenda, the queue, and languages and consoles. Rows of one kind keep the order in which they were given.
+- Names, microphones, items and languages match whatever their case, and are printed as they were first written.
 - Times are the hall's clock, with no zone, and are kept to the millisecond. If the index spans several dates, each time is printed with its date.
 - Nothing is counted after the last event.
 - Besides the rows that README.md describes, "To check" lists a member's microphone that was on without recognition, a member who was recognized but never heard, a chair who cut in over the speaker's microphone (unless the chair then switched off and the speech went on), and logs that end while someone has the floor.
+- For that list, the chair has switched off when none of their microphones is on any more, even if that's because one changed hands.
 - A stretch in which the chair's microphone is taken as left on isn't broken by what's undone within the same instant, such as an `end` that comes with the next `speech`.
 - Cells may be separated by commas, semicolons, tabs or bars.
