@@ -1,5 +1,5 @@
 // Finds the places where the logs may not tell the whole story, for staff to check by ear.
-import ./events { Event, Person }
+import ./events { Event, Microphone, Person }
 import ./floor { Floor, Turn }
 import ./index { Entry }
 
@@ -14,8 +14,15 @@ pub type Concern =
   | log_ended        // Someone had the floor at the last event.
   | was_not_on       // A microphone or a console was switched off, but wasn't on.
 
-// For a console, `person` is its name.
+// For a console or one of the hall's microphones, `person` is what it's listed under.
 pub data Doubt { concern: Concern, person: Person, start: Moment, end: Moment? = none }
+
+fn label(microphone: Microphone) -> Text {
+  match microphone {
+    :personal(person) => person
+    :named(name) => "mic {name}"
+  }
+}
 
 fn is_stray(hall: Floor, person: Str) -> Bool {
   hall.is_on(person) and not hall.is_recognized(person) and not hall.is_chair(person)
@@ -26,8 +33,9 @@ fn affected(hall: Floor, event: Event) -> List<Person> {
   var people = List<Person>()
   if hall.turn is some(turn) { people.push(turn.speaker) }
   if hall.chair is some(chair) { people.push(chair.person) }
-  if event.action is :mic_on(person) | :mic_off(person) | :chair(person) | :recognize(person, _) {
-    people.push(person)
+  if event.action is :chair(person) | :recognize(person, _) { people.push(person) }
+  if event.action.microphone() is some(microphone) and hall.owner(microphone) is some(owner) {
+    people.push(owner)
   }
 
   people
@@ -64,7 +72,7 @@ fn in_log(log: [Event], heard: Set<Turn>) -> List<Doubt> {
 fn switch_offs(log: [Event]) -> Set<(Person, Moment)> {
   var found = Set<(Person, Moment)>()
   for event in log {
-    if event.action is :mic_off(person) { _ = found.add((person, event.at)) }
+    if event.action is :mic_off(:personal(person)) { _ = found.add((person, event.at)) }
   }
 
   found
@@ -114,16 +122,16 @@ fn unheard_stretches(log: [Event]) -> List<Doubt> {
 
 // Each of these points to a misspelled name, or to a row that was lost.
 fn unmatched_switch_offs(log: [Event]) -> List<Doubt> {
-  var found = List<Doubt>(), microphones = Set<Person>(), consoles = Set<Text>()
+  var found = List<Doubt>(), microphones = Set<Microphone>(), consoles = Set<Text>()
   for event in log {
     match event.action {
-      :mic_on(person) => _ = microphones.add(person)
+      :mic_on(microphone) => _ = microphones.add(microphone)
       :console_on(name, _) => _ = consoles.add(name)
-      :mic_off(name) | :console_off(name) => {
-        edit live = if event.action is :mic_off(_) { microphones } else { consoles }
-        if not live.swap_remove(name) {
-          found.push(Doubt { concern: :was_not_on, person: name, start: event.at })
-        }
+      :mic_off(microphone) => if not microphones.swap_remove(microphone) {
+        found.push(Doubt { concern: :was_not_on, person: label(microphone), start: event.at })
+      }
+      :console_off(name) => if not consoles.swap_remove(name) {
+        found.push(Doubt { concern: :was_not_on, person: name, start: event.at })
       }
       else => {}
     }

@@ -7,7 +7,7 @@ fn during_speech(others: List<Event>) -> List<Doubt> {
   opening: List<Event> = [
     event(0, :chair("Tom")),
     event(10, :recognize("Anne", :speech)),
-    event(10, :mic_on("Anne")),
+    event(10, :mic_on(:personal("Anne"))),
   ]
   log = events.in_order(opening + others)
   find(log, index.of_log(log, []))
@@ -19,100 +19,108 @@ fn doubt(concern: Concern, person: Str, start: Int, end: Int?) -> Doubt {
 
 test "an ordinary interruption raises no doubt" {
   expect during_speech([
-    event(20, :mic_on("Tom")),
-    event(30, :mic_off("Tom")),
-    event(60, :mic_off("Anne")),
+    event(20, :mic_on(:personal("Tom"))),
+    event(30, :mic_off(:personal("Tom"))),
+    event(60, :mic_off(:personal("Anne"))),
   ]).is_empty()
 }
 
 test "a speech that an agenda change cuts short doesn't vanish" {
-  expect during_speech([event(15, :agenda("Budget")), event(60, :mic_off("Anne"))])
+  expect during_speech([event(15, :agenda("Budget")), event(60, :mic_off(:personal("Anne")))])
     == [doubt(:no_floor, "Anne", 15, 60)]
 }
 
 test "a name that's spelled two ways shows up under both" {
   expect during_speech([
-    event(20, :mic_off("Anne")),
+    event(20, :mic_off(:personal("Anne"))),
     event(30, :recognize("Nils", :reply)),
-    event(35, :mic_on("Niels")),
+    event(35, :mic_on(:personal("Niels"))),
   ]) == [doubt(:never_heard, "Nils", 30, none), doubt(:no_floor, "Niels", 35, none)]
 }
 
 test "a chair who never gives the floor back is pointed out" {
   expect during_speech([
-    event(20, :mic_on("Tom")),
-    event(45, :mic_off("Anne")),
-    event(70, :mic_off("Tom")),
+    event(20, :mic_on(:personal("Tom"))),
+    event(45, :mic_off(:personal("Anne"))),
+    event(70, :mic_off(:personal("Tom"))),
   ]) == [doubt(:chair_stayed_on, "Tom", 20, 45)]
 }
 
 test "a chair who's still on when the speaker takes the floor back is pointed out" {
   (taking_back, back): (List<Event>, Int) = each(
-    ([event(40, :mic_off("Anne")), event(285, :mic_on("Anne"))], 285),
+    ([event(40, :mic_off(:personal("Anne"))), event(285, :mic_on(:personal("Anne")))], 285),
     ([event(40, :recognize("Anne", :speech))], 40),
   )
-  ending: List<Event> = [event(300, :mic_off("Anne")), event(310, :mic_off("Tom"))]
-  expect during_speech([event(20, :mic_on("Tom"))] + taking_back + ending)
+  ending: List<Event> = [
+    event(300, :mic_off(:personal("Anne"))),
+    event(310, :mic_off(:personal("Tom"))),
+  ]
+  expect during_speech([event(20, :mic_on(:personal("Tom")))] + taking_back + ending)
     == [doubt(:chair_stayed_on, "Tom", 20, 40), doubt(:chair_unheard, "Tom", back, 310)]
 }
 
 test "a chair who runs out of time is pointed out, and so is the rest of the time that they're on" {
   expect during_speech([
-    event(20, :mic_on("Tom")),
-    event(60, :mic_off("Anne")),
-    event(70, :mic_off("Tom")),
+    event(20, :mic_on(:personal("Tom"))),
+    event(60, :mic_off(:personal("Anne"))),
+    event(70, :mic_off(:personal("Tom"))),
   ]) == [doubt(:chair_stayed_on, "Tom", 20, 50), doubt(:chair_unheard, "Tom", 50, 70)]
 }
 
 test "a log that ends just as the chair's time runs out ends with the speaker" {
   (end, person) = each((49, "Tom"), (50, "Anne"), (51, "Anne"))
-  expect during_speech([event(20, :mic_on("Tom")), event(end, :request("Nils"))])
+  expect during_speech([event(20, :mic_on(:personal("Tom"))), event(end, :request("Nils"))])
     == [doubt(:chair_stayed_on, "Tom", 20, min(end, 50)), doubt(:log_ended, person, end, none)]
 }
 
 test "a chair who's left on after cutting in during a pause has taken none of the speaker's time" {
   expect during_speech([
-    event(20, :mic_off("Anne")),
-    event(20, :mic_on("Tom")),
-    event(30, :mic_on("Anne")),
-    event(60, :mic_off("Anne")),
+    event(20, :mic_off(:personal("Anne"))),
+    event(20, :mic_on(:personal("Tom"))),
+    event(30, :mic_on(:personal("Anne"))),
+    event(60, :mic_off(:personal("Anne"))),
   ]) == [doubt(:chair_unheard, "Tom", 30, 60)]
 }
 
 test "a chair who's on without the floor is pointed out only after more than 5 seconds" {
   extra = each(0ms, 1ms)
-  off = Event { at: second(15) + extra, action: :mic_off("Tom") }
-  found = during_speech([event(0, :mic_on("Tom")), off, event(60, :mic_off("Anne"))])
+  off = Event { at: second(15) + extra, action: :mic_off(:personal("Tom")) }
+  found = during_speech([
+    event(0, :mic_on(:personal("Tom"))),
+    off,
+    event(60, :mic_off(:personal("Anne"))),
+  ])
   expect found.map(doubt => doubt.end) == if extra > 0s { [off.at] } else { [] }
 }
 
 test "an unheard chair's stretch runs through a pause and into the next turn, to the last event" {
   expect during_speech([
-    event(0, :mic_on("Tom")),
-    event(12, :mic_off("Anne")),
+    event(0, :mic_on(:personal("Tom"))),
+    event(12, :mic_off(:personal("Anne"))),
     event(14, :end("Anne")),
     event(14, :recognize("Nils", :reply)),
-    event(14, :mic_on("Nils")),
-    event(16, :mic_off("Nils")),
+    event(14, :mic_on(:personal("Nils"))),
+    event(16, :mic_off(:personal("Nils"))),
     event(18, :request("Anne")),
   ]) == [doubt(:chair_unheard, "Tom", 10, 18)]
 }
 
 test "an unheard chair's stretch ends at a change of chair" {
   expect during_speech([
-    event(0, :mic_on("Tom")),
-    event(19, :mic_on("Nils")),
+    event(0, :mic_on(:personal("Tom"))),
+    event(19, :mic_on(:personal("Nils"))),
     event(20, :chair("Nils")),
-    event(21, :mic_off("Tom")),
+    event(21, :mic_off(:personal("Tom"))),
     event(30, :chair("Nils")),
     event(40, :adjourn),
-    event(40, :mic_off("Anne")),
+    event(40, :mic_off(:personal("Anne"))),
   ]).filter(found => found.concern is :chair_unheard)
     == [doubt(:chair_unheard, "Tom", 10, 20), doubt(:chair_unheard, "Nils", 20, 40)]
 }
 
 test "a chair who's the recognized speaker has the floor, and raises no doubt" {
-  expect during_speech([event(15, :chair("Anne")), event(60, :mic_off("Anne"))]).is_empty()
+  expect during_speech([event(15, :chair("Anne")), event(60, :mic_off(:personal("Anne")))])
+    .is_empty()
 }
 
 test "a log that ends in the middle of a speech is pointed out" {
@@ -122,11 +130,21 @@ test "a log that ends in the middle of a speech is pointed out" {
 test "a microphone and a console of the same name are switched off separately" {
   expect during_speech([
     event(20, :console_on("Nils", Routing { source: :floor, output: "nob" })),
-    event(30, :mic_off("Nils")),
+    event(30, :mic_off(:personal("Nils"))),
     event(40, :console_off("Anne")),
     event(50, :console_off("Nils")),
-    event(60, :mic_off("Anne")),
+    event(60, :mic_off(:personal("Anne"))),
   ]) == [doubt(:was_not_on, "Nils", 30, none), doubt(:was_not_on, "Anne", 40, none)]
+}
+
+test "one of the hall's microphones is switched off separately from a person of the same name" {
+  expect during_speech([
+    event(20, :mic_off(:named("Anne"))),
+    event(30, :mic_on(:named("Nils"))),
+    event(31, :mic_off(:personal("Nils"))),
+    event(32, :mic_off(:named("Nils"))),
+    event(60, :mic_off(:personal("Anne"))),
+  ]) == [doubt(:was_not_on, "mic Anne", 20, none), doubt(:was_not_on, "Nils", 31, none)]
 }
 
 // The same log, if from this row on whoever is in the chair forgets to switch off.
@@ -134,7 +152,10 @@ fn with_forgetful_chair(log: [Event], first_row: Int) -> List<Event> {
   var kept = List<Event>(), chair: Person? = none
   for at, row in log {
     if row.action is :chair(person) { chair = person }
-    if at >= first_row and row.action is :mic_off(person) and chair == person { continue }
+    if at >= first_row and row.action is :mic_off(:personal(person)) and chair == person {
+      continue
+    }
+
     kept.push(row)
   }
 

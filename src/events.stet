@@ -2,6 +2,10 @@
 
 pub type Person = Text
 pub type Language = Text
+pub type MicName = Text
+
+// A switch gives either a person, for a microphone that's always their own, or one of the hall's.
+pub type Microphone = personal(Person) | named(MicName)
 
 pub type TurnKind = speech | reply
 
@@ -12,8 +16,8 @@ pub type Source = floor | relay(Language)
 pub data Routing { source: Source, output: Language }
 
 pub type Action =
-  | mic_on(Person)
-  | mic_off(Person)
+  | mic_on(Microphone)
+  | mic_off(Microphone)
   | chair(Person)
   | agenda(item: Text)
   | adjourn
@@ -24,6 +28,11 @@ pub type Action =
   | speaks(Person, Language)
   | console_on(name: Text, Routing)
   | console_off(name: Text)
+
+// The microphone that a row is about.
+pub fn Action.microphone(self) -> Microphone? {
+  if self is :mic_on(microphone) | :mic_off(microphone) { microphone } else { none }
+}
 
 // `at` is the time on the hall's clock. It has no zone, so it's stored as if it were UTC.
 pub data Event { at: Moment, action: Action }

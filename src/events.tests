@@ -2,7 +2,7 @@ import ./helpers { event }
 
 test "events are put in order of time" {
   early = event(1, :recognize("Anne", :speech))
-  late = event(2, :mic_on("Anne"))
+  late = event(2, :mic_on(:personal("Anne")))
   expect in_order([late, early]) == [early, late]
 }
 
@@ -14,7 +14,7 @@ test "a new item comes before a speech that's logged at the same instant" {
 
 test "one system's rows keep their order within an instant" {
   pairs: List<(Action, Action)> = [
-    (:mic_on("Anne"), :mic_off("Anne")),
+    (:mic_on(:personal("Anne")), :mic_off(:personal("Anne"))),
     (:chair("Tom"), :chair("Nils")),
     (:agenda("Budget"), :adjourn),
     (:recognize("Anne", :speech), :end("Anne")),
@@ -29,7 +29,7 @@ test "one system's rows keep their order within an instant" {
 
 test "at one instant, microphones come first, then the chair, the agenda, the queue and languages" {
   actions: List<Action> = [
-    each(Action.mic_on("Anne"), :mic_off("Anne")),
+    each(Action.mic_on(:personal("Anne")), :mic_off(:personal("Anne"))),
     :chair("Tom"),
     each(Action.agenda("Budget"), :adjourn),
     each(Action.request("Anne"), :withdraw("Anne"), :recognize("Anne", :reply), :end("Anne")),

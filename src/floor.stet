@@ -1,6 +1,7 @@
 // Decides who has the floor, from the microphones, the queue and the agenda.
-import ./events { Action, Event, Person, TurnKind }
+import ./events { Action, Event, Microphone, Person, TurnKind }
 import ./logged
+import ./microphones { Microphones }
 
 // How long the chair can hold the floor over the speaker's live microphone, by one switching on.
 const longest_interruption = 30s
@@ -16,7 +17,7 @@ pub data Chair { person: Person, since: Moment }
 
 pub type Floor {
   now: Moment,
-  microphones: Map<Person, Moment> = Map(),  // Those that are on, and since when.
+  microphones: Microphones,
   pub readonly chair: Chair? = none,
   pub readonly turn: Turn? = none,
   pub readonly item: Text? = none,
@@ -25,17 +26,23 @@ pub type Floor {
   // was on by then, it has merely been left on.
   reserved_at: Moment? = none,
 }
-  claim every _, since in @microphones { since <= @now }
+  claim every microphone: Microphone {
+    if @microphones.on_since(microphone) is some(since) { since <= @now }
+  }
   claim if @chair is some(chair) { chair.since <= @now }
   claim if @reserved_at is some(reserved_at) { reserved_at <= @now }
   claim if @turn is some(turn) { turn.called_at <= @now }
-  claim if @turn is some(turn) and @microphones.get(turn.speaker) is some(since) {
-    @reserved_at is some(reserved_at) and reserved_at >= since and reserved_at >= turn.called_at
+  claim every microphone: Microphone {
+    if @turn is some(turn)
+        and @microphones.user(microphone) == turn.speaker
+        and @microphones.on_since(microphone) is some(since) {
+      @reserved_at is some(reserved_at) and reserved_at >= since and reserved_at >= turn.called_at
+    }
   }
 
 // Whether this is the floor as the rows of `log` leave it.
 pub spec fn Floor.follows(self, log: [Event]) -> Bool {
-  (every person: Person { @microphones.get(person) == logged.on_since(log, person) })
+  @microphones.follows(log)
     and @chair == logged.chair(log)
     and @item == logged.item(log)
     and @turn == logged.turn(log)
@@ -45,10 +52,15 @@ pub spec fn Floor.follows(self, log: [Event]) -> Bool {
 pub fn Floor.new(now: Moment) -> Floor {
   claim result.follows([])
 
-  Floor { now }
+  Floor { now, microphones: Microphones.new() }
 }
 
-pub fn Floor.is_on(self, person: Str) -> Bool { @microphones.has(person) }
+pub fn Floor.owner(self, microphone: Microphone) -> Person? { @microphones.owner(microphone) }
+
+// The person whom a microphone counts for, if it's on and is anyone's.
+pub fn Floor.user(self, microphone: Microphone) -> Person? { @microphones.user(microphone) }
+
+pub fn Floor.is_on(self, person: Str) -> Bool { @microphones.is_on(person) }
 
 pub fn Floor.is_recognized(self, person: Str) -> Bool {
   @turn is some(turn) and turn.speaker == person
@@ -61,16 +73,17 @@ pub fn Floor.is_chair(self, person: Str) -> Bool {
 fn Floor.is_speaker_on(self) -> Bool { @turn is some(turn) and @is_on(turn.speaker) }
 
 fn Floor.is_in_use_by(self, chair: Chair) -> Bool {
-  if @is_recognized(chair.person) { return false }
-  since = @microphones.get(chair.person) else return false
+  if @is_recognized(chair.person) or not @is_on(chair.person) { return false }
   reserved_at = @reserved_at else return true
+  since = @microphones.switched_on_at(chair.person) else return false
   since > reserved_at and since >= chair.since
 }
 
 // When the chair switched on, if the latest event left them over the speaker's live microphone.
 fn Floor.cut_in_at(self) -> Moment? {
   chair = try @chair
-  if @is_speaker_on() and @is_in_use_by(chair) { @microphones.get(chair.person) } else { none }
+  if not @is_in_use_by(chair) or not @is_speaker_on() { return none }
+  @microphones.switched_on_at(chair.person)
 }
 
 // When the chair's time runs out, if that's between two events. Nothing else changes without one.
@@ -98,13 +111,17 @@ pub fn Floor.voice(self, moment: Moment) -> Voice? {
 
   // Only a microphone that was switched on after the speaker had begun can be heard in their place,
   // and only for 30 seconds.
-  claim if @turn is some(turn) and @microphones.get(turn.speaker) is some(began) {
-    result is some(voice)
-      and (voice.person == turn.speaker and voice.role is :speaker
-        or @microphones.get(voice.person) is some(since)
-          and since > began
-          and since > turn.called_at
-          and moment - since < 30s)
+  claim every microphone: Microphone {
+    if @turn is some(turn)
+        and @user(microphone) == turn.speaker
+        and @microphones.on_since(microphone) is some(began) {
+      result is some(voice)
+        and (voice.person == turn.speaker and voice.role is :speaker
+          or @microphones.switched_on_at(voice.person) is some(since)
+            and since > began
+            and since > turn.called_at
+            and moment - since < 30s)
+    }
   }
 
   is_speaker_on = @is_speaker_on()
@@ -127,9 +144,11 @@ spec fn is_speaking(floor: Floor, person: Person, moment: Moment) -> Bool {
 // Whether an event is a deliberate act that can take the floor from this speaker.
 spec fn may_stop(floor: Floor, event: Event, speaker: Person) -> Bool {
   match event.action {
-    :mic_off(person) | :end(person) => person == speaker
-    :mic_on(person) => floor.is_chair(person) and not floor.is_on(person)
-    :chair(person) => floor.microphones.get(person) == event.at
+    :mic_off(microphone) => floor.user(microphone) == speaker
+    :mic_on(microphone) =>
+      floor.owner(microphone) is some(person) and floor.is_chair(person) and not floor.is_on(person)
+    :end(person) => person == speaker
+    :chair(person) => floor.microphones.switched_on_at(person) == event.at
     :recognize(person, _) => person != speaker
     :agenda(item) => floor.item != item
     :adjourn => true
@@ -152,7 +171,7 @@ pub proof fn time_stops_only_the_chair(
   require earlier <= later
   claim if is_speaking(floor, person, earlier) { is_speaking(floor, person, later) }
   claim if is_chairing(floor, person, earlier) and not is_chairing(floor, person, later) {
-    floor.microphones.get(person) is some(since)
+    floor.microphones.switched_on_at(person) is some(since)
       and later - since >= 30s
       and floor.turn is some(turn)
       and is_speaking(floor, turn.speaker, later)
@@ -162,8 +181,10 @@ pub proof fn time_stops_only_the_chair(
 // Whether an event can end what the chair is saying.
 spec fn may_stop_chair(floor: Floor, event: Event, chair: Person) -> Bool {
   match event.action {
-    :mic_off(person) => person == chair
-    :mic_on(person) => floor.is_recognized(person) and not floor.is_on(person)
+    :mic_off(microphone) => floor.user(microphone) == chair
+    :mic_on(microphone) => floor.owner(microphone) is some(person)
+      and floor.is_recognized(person)
+      and floor.user(microphone) is none
     :chair(person) => person != chair
     :recognize(person, _) => floor.is_on(person)
     :adjourn => true
@@ -185,9 +206,10 @@ pub fn Floor.apply(edit self, event: Event) {
   }
 
   // Nor does it keep the floor from a speaker who switches on, or is recognized while on.
-  claim if event.action is :mic_on(person)
+  claim if event.action.microphone() is some(microphone)
+      and @user(microphone) is some(person)
       and @is_recognized(person)
-      and not (old self).is_on(person) {
+      and (old self).user(microphone) != person {
     is_speaking(self, person, event.at)
   }
 
@@ -196,7 +218,8 @@ pub fn Floor.apply(edit self, event: Event) {
   }
 
   // The chair gets the floor by switching on, unless that ties with the speaker or an adjournment.
-  claim if event.action is :mic_on(person)
+  claim if event.action is :mic_on(microphone)
+      and @user(microphone) is some(person)
       and old @reserved_at != event.at
       and not (old self).is_on(person) {
     if @is_chair(person) and not @is_recognized(person) { is_chairing(self, person, event.at) }
@@ -210,7 +233,8 @@ pub fn Floor.apply(edit self, event: Event) {
   }
 
   // The speaker has the floor again as soon as the chair switches off.
-  claim if event.action is :mic_off(person) and @is_chair(person) and @turn is some(turn) {
+  claim if event.action is :mic_off(microphone) { @user(microphone) is none }
+  claim if @chair is some(chair) and not @is_on(chair.person) and @turn is some(turn) {
     if @is_on(turn.speaker) { is_speaking(self, turn.speaker, event.at) }
   }
 
@@ -228,8 +252,7 @@ pub fn Floor.apply(edit self, event: Event) {
   }
 
   match event.action {
-    :mic_on(person) => @switch_on(person)
-    :mic_off(person) => _ = @microphones.swap_remove(person)
+    :mic_on(microphone) | :mic_off(microphone) => @change(microphone, event)
     :chair(person) => if not @is_chair(person) { @chair = Chair { person, since: @now } }
     :agenda(item) => @take_up(item)
     :adjourn => {
@@ -242,11 +265,14 @@ pub fn Floor.apply(edit self, event: Event) {
   }
 }
 
-fn Floor.switch_on(edit self, person: Str) {
-  // A log may repeat a microphone's state, and that mustn't pass for a new switch.
-  if @is_on(person) { return }
-  if @is_recognized(person) { @reserved_at = @now }
-  @microphones[person] = @now
+// Applies a row about this microphone. The speaker takes the floor with any that comes on for them.
+fn Floor.change(edit self, microphone: Microphone, event: Event) {
+  user_before = @user(microphone)
+  @microphones.apply(event)
+  turn = @turn else return
+  if @microphones.user(microphone) == turn.speaker and user_before != turn.speaker {
+    @reserved_at = @now
+  }
 }
 
 fn Floor.recognize(edit self, person: Str, kind: TurnKind) {

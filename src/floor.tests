@@ -17,41 +17,49 @@ fn after(actions: List<Action>) -> Floor {
 
 // The same, once Anne has begun a speech.
 fn in_speech(actions: List<Action>) -> Floor {
-  start: List<Action> = [:recognize("Anne", :speech), :mic_on("Anne")]
+  start: List<Action> = [:recognize("Anne", :speech), :mic_on(:personal("Anne"))]
   after(start + actions)
 }
 
 test "a speaker needs both recognition and a microphone" {
-  expect after([:request("Anne"), :mic_on("Anne")]).voice_now() is none
+  expect after([:request("Anne"), :mic_on(:personal("Anne"))]).voice_now() is none
   expect after([:recognize("Anne", :speech)]).voice_now() is none
   expect in_speech([]).voice_now() == anne_speaks
-  expect after([:mic_on("Anne"), :recognize("Anne", :speech)]).voice_now() == anne_speaks
+  expect after([:mic_on(:personal("Anne")), :recognize("Anne", :speech)]).voice_now() == anne_speaks
 }
 
 test "another member's microphone never has the floor" {
-  expect in_speech([:mic_on("Nils")]).voice_now() == anne_speaks
-  expect in_speech([:mic_on("Nils"), :mic_off("Anne")]).voice_now() is none
+  expect in_speech([:mic_on(:personal("Nils"))]).voice_now() == anne_speaks
+  expect in_speech([:mic_on(:personal("Nils")), :mic_off(:personal("Anne"))]).voice_now() is none
 }
 
 test "the chair interrupts by switching on" {
-  expect in_speech([:mic_on("Tom")]).voice_now() == tom_cuts_in
-  expect in_speech([:mic_on("Tom"), :mic_off("Anne")]).voice_now() == tom_chairs
-  expect in_speech([:mic_on("Tom"), :mic_on("Anne")]).voice_now() == tom_cuts_in
+  expect in_speech([:mic_on(:personal("Tom"))]).voice_now() == tom_cuts_in
+  expect in_speech([:mic_on(:personal("Tom")), :mic_off(:personal("Anne"))]).voice_now()
+    == tom_chairs
+  expect in_speech([:mic_on(:personal("Tom")), :mic_on(:personal("Anne"))]).voice_now()
+    == tom_cuts_in
 }
 
 test "the speaker gets the floor back" {
-  expect in_speech([:mic_on("Tom"), :mic_off("Tom")]).voice_now() == anne_speaks
-  expect in_speech([:mic_on("Tom"), :mic_off("Anne"), :mic_on("Anne")]).voice_now() == anne_speaks
-  expect in_speech([:mic_on("Tom"), :recognize("Anne", :speech)]).voice_now() == anne_speaks
+  expect in_speech([:mic_on(:personal("Tom")), :mic_off(:personal("Tom"))]).voice_now()
+    == anne_speaks
+  expect in_speech([
+    :mic_on(:personal("Tom")),
+    :mic_off(:personal("Anne")),
+    :mic_on(:personal("Anne")),
+  ]).voice_now() == anne_speaks
+  expect in_speech([:mic_on(:personal("Tom")), :recognize("Anne", :speech)]).voice_now()
+    == anne_speaks
 }
 
 test "the chair's microphone, left on, gives way until the turn is over" {
-  var floor = after([:mic_on("Tom"), :recognize("Anne", :speech)])
+  var floor = after([:mic_on(:personal("Tom")), :recognize("Anne", :speech)])
   expect floor.voice_now() == tom_chairs
-  floor.apply(event(10, :mic_on("Anne")))
-  floor.apply(event(11, :mic_on("Tom")))
+  floor.apply(event(10, :mic_on(:personal("Anne"))))
+  floor.apply(event(11, :mic_on(:personal("Tom"))))
   expect floor.voice_now() == anne_speaks
-  floor.apply(event(12, :mic_off("Anne")))
+  floor.apply(event(12, :mic_off(:personal("Anne"))))
   expect floor.voice_now() is none
   floor.apply(event(13, :end("Anne")))
   expect floor.voice_now() == tom_chairs
@@ -60,17 +68,17 @@ test "the chair's microphone, left on, gives way until the turn is over" {
 test "the speaker wins a tie with the chair" {
   var floor = after([:recognize("Anne", :speech)])
   (first, then) = each(("Anne", "Tom"), ("Tom", "Anne"))
-  floor.apply(event(10, :mic_on(first)))
-  floor.apply(event(10, :mic_on(then)))
+  floor.apply(event(10, :mic_on(:personal(first))))
+  floor.apply(event(10, :mic_on(:personal(then))))
   expect floor.voice_now() == anne_speaks
 }
 
 test "a new chair's microphone, left on, doesn't interrupt" {
-  expect in_speech([:mic_on("Nils"), :chair("Nils")]).voice_now() == anne_speaks
+  expect in_speech([:mic_on(:personal("Nils")), :chair("Nils")]).voice_now() == anne_speaks
 }
 
 test "the chair can be the recognized speaker" {
-  expect after([:recognize("Tom", :speech), :mic_on("Tom")]).voice_now()
+  expect after([:recognize("Tom", :speech), :mic_on(:personal("Tom"))]).voice_now()
     == Voice { person: "Tom", role: :speaker }
 }
 
@@ -81,7 +89,7 @@ test "the queue and the agenda end a turn" {
 }
 
 test "a microphone left on isn't heard during an adjournment" {
-  expect after([:mic_on("Tom"), :adjourn]).voice_now() is none
-  expect after([:mic_on("Tom"), :adjourn, :agenda("Budget")]).voice_now() == tom_chairs
-  expect after([:adjourn, :mic_on("Tom")]).voice_now() == tom_chairs
+  expect after([:mic_on(:personal("Tom")), :adjourn]).voice_now() is none
+  expect after([:mic_on(:personal("Tom")), :adjourn, :agenda("Budget")]).voice_now() == tom_chairs
+  expect after([:adjourn, :mic_on(:personal("Tom"))]).voice_now() == tom_chairs
 }

@@ -239,7 +239,7 @@ pub fn of_log(log: [Event], languages: [Language]) -> List<Entry> {
     every moment: Moment {
       if entry.holds(moment) and logged.is_speaker_on(logged.until(log, moment)) {
         entry.kind.number() is not none
-          or logged.on_since(logged.until(log, moment), entry.person()) is some(since)
+          or logged.switched_on_at(logged.until(log, moment), entry.person()) is some(since)
             and moment - since < 30s
       }
     }

@@ -16,7 +16,7 @@ fn outline(steps: List<(Int, Action)>) -> List<(Kind, Text, Int, Int, Int)> {
 }
 
 fn mic(person: Str, on: Int, off: Int) -> List<(Int, Action)> {
-  [(on, :mic_on(person)), (off, :mic_off(person))]
+  [(on, :mic_on(:personal(person))), (off, :mic_off(:personal(person)))]
 }
 
 fn at(seconds: Int, take action: Action) -> List<(Int, Action)> { [(seconds, action)] }
@@ -97,7 +97,7 @@ test "a member who switches off just as they're called hasn't begun" {
 
 test "a chair who cuts in and leaves the microphone on interrupts until the speaker takes it back" {
   anne = each(mic("Anne", 10, 90) + speech("Anne", 40), mic("Anne", 10, 39) + mic("Anne", 40, 90))
-  steps = speech("Anne", 0) + anne + at(20, :mic_on("Tom")) + at(95, :adjourn)
+  steps = speech("Anne", 0) + anne + at(20, :mic_on(:personal("Tom"))) + at(95, :adjourn)
   expect outline(steps) == [(:speech(1), "Anne", 10, 90, 60), (:interruption(1), "Tom", 20, 40, 20)]
 }
 
@@ -111,10 +111,10 @@ test "the 30 seconds are counted to the millisecond, and end after that instant'
   log = [
     event(0, :chair("Tom")),
     event(0, :recognize("Anne", :speech)),
-    event(10, :mic_on("Anne")),
-    event(20, :mic_on("Tom")),
-    Event { at: second(0) + pause, action: :mic_off("Anne") },
-    event(90, :mic_off("Tom")),
+    event(10, :mic_on(:personal("Anne"))),
+    event(20, :mic_on(:personal("Tom"))),
+    Event { at: second(0) + pause, action: :mic_off(:personal("Anne")) },
+    event(90, :mic_off(:personal("Tom"))),
   ]
   expect of_log(events.in_order(log), []).map(entry => entry.speaking_time())
     == [10s + max(pause - 50s, 0s), tom_has]
@@ -123,7 +123,7 @@ test "the 30 seconds are counted to the millisecond, and end after that instant'
 // README.md tells staff to add the rows in the next three tests.
 test "a longer interruption is put right by switching the speaker off for it" {
   steps = speech("Anne", 0) + mic("Anne", 10, 200) + mic("Tom", 20, 120)
-  expect outline(steps + at(20, :mic_off("Anne")) + at(120, :mic_on("Anne")))
+  expect outline(steps + at(20, :mic_off(:personal("Anne"))) + at(120, :mic_on(:personal("Anne"))))
     == [(:speech(1), "Anne", 10, 200, 90), (:interruption(1), "Tom", 20, 120, 100)]
 }
 
@@ -135,7 +135,7 @@ test "a long remark over a finished speaker's microphone is put right by ending 
 
 test "an interruption through a microphone that was on is put right by switching it anew" {
   steps = speech("Anne", 0) + mic("Anne", 10, 90) + mic("Tom", 10, 80)
-  expect outline(steps + at(10, :mic_off("Tom")) + mic("Tom", 30, 40))
+  expect outline(steps + at(10, :mic_off(:personal("Tom"))) + mic("Tom", 30, 40))
     == [(:speech(1), "Anne", 10, 90, 70), (:interruption(1), "Tom", 30, 40, 10)]
 }
 

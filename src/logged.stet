@@ -1,6 +1,6 @@
 // What a log says about the hall, for claims to hold the program to. Each function looks back from
 // the log's last row for the row that settles one question. None of this is built or run.
-import ./events { Event, Language, Person, Routing }
+import ./events { Event, Language, Microphone, Person, Routing }
 import ./floor { Chair, Turn, Voice }
 import ./interpretation
 
@@ -9,15 +9,37 @@ pub spec fn until(log: [Event], moment: Moment) -> List<Event> {
   log.filter(row => row.at <= moment)
 }
 
-// When this person's microphone was switched on, if it still is.
-pub spec fn on_since(log: [Event], person: Person) -> Moment? {
+// When this microphone was switched on, if it still is.
+pub spec fn on_since(log: [Event], microphone: Microphone) -> Moment? {
   row = log.last() else return none
-  before = on_since(log[..log.size - 1], person)
+  before = on_since(log[..log.size - 1], microphone)
   match row.action {
-    :mic_on(who) if who == person and before is none => row.at
-    :mic_off(who) if who == person => none
+    :mic_on(which) if which == microphone and before is none => row.at
+    :mic_off(which) if which == microphone => none
     else => before
   }
+}
+
+// Whether a microphone is on, and is this person's.
+pub spec fn counts_for(log: [Event], microphone: Microphone, person: Person) -> Bool {
+  on_since(log, microphone) is not none and microphone == :personal(person)
+}
+
+pub spec fn is_on(log: [Event], person: Person) -> Bool {
+  counts_for(log, :personal(person), person)
+}
+
+// When this person switched on, if they're still on.
+pub spec fn switched_on_at(log: [Event], person: Person) -> Moment? {
+  on_since(log, :personal(person))
+}
+
+// Whether the last row leaves this microphone counting for the speaker, when it didn't before.
+pub spec fn comes_on_for_speaker(log: [Event], microphone: Microphone) -> Bool {
+  log.size > 0
+    and turn(log) is some(current)
+    and counts_for(log, microphone, current.speaker)
+    and not counts_for(log[..log.size - 1], microphone, current.speaker)
 }
 
 pub spec fn chair(log: [Event]) -> Chair? {
@@ -54,8 +76,8 @@ pub spec fn reserved_at(log: [Event]) -> Moment? {
   row = log.last() else return none
   earlier = log[..log.size - 1]
   match row.action {
-    :mic_on(who) if turn(log)?.speaker == who and on_since(earlier, who) is none => row.at
-    :recognize(who, _) if on_since(log, who) is not none => row.at
+    :mic_on(microphone) if comes_on_for_speaker(log, microphone) => row.at
+    :recognize(who, _) if is_on(log, who) => row.at
     :adjourn => row.at
     :agenda(_) if turn(log) is none => none
     _ if turn(log) != turn(earlier) => none
@@ -68,18 +90,24 @@ pub spec fn reserved_at(log: [Event]) -> Moment? {
 pub spec fn is_chair_speaking(log: [Event]) -> Bool {
   chair(log) is some(seat)
     and turn(log)?.speaker != seat.person
-    and on_since(log, seat.person) is some(since)
-    and (if reserved_at(log) is some(reserved) { since > reserved and since >= seat.since })
+    and is_on(log, seat.person)
+    and if reserved_at(log) is some(reserved) {
+      switched_on_at(log, seat.person) is some(since) and since > reserved and since >= seat.since
+    }
 }
 
 pub spec fn is_speaker_on(log: [Event]) -> Bool {
-  turn(log) is some(current) and on_since(log, current.speaker) is not none
+  turn(log) is some(current) and is_on(log, current.speaker)
 }
 
 // When the chair switched on, if the last row leaves them speaking over the speaker's microphone.
 pub spec fn cut_in_at(log: [Event]) -> Moment? {
   seat = chair(log) else return none
-  if is_chair_speaking(log) and is_speaker_on(log) { on_since(log, seat.person) } else { none }
+  if is_chair_speaking(log) and is_speaker_on(log) {
+    switched_on_at(log, seat.person)
+  } else {
+    none
+  }
 }
 
 // Who has the floor at a moment, where `log` is the rows that have taken effect by then.

@@ -2,23 +2,29 @@
 import csv
 import time
 import unicode
-import ./events { Action, Routing, Event, Source }
+import ./events { Action, Routing, Event, Microphone, Source }
 
 // Gives each name one spelling, the first that was seen, so that the rest of the program can
 // compare names with ==. Systems differ in case, and in whether á is one character or two.
-pub type Spellings { by_key: Map<Text, Text> }
-
-pub fn Spellings.new() -> Spellings { Spellings { by_key: Map() } }
-
-pub fn Spellings.usual(edit self, name: Str) -> Text {
-  @by_key.get_or_insert(unicode.name_key(name), unicode.trim(name))
+pub type Spellings {
+  by_key: Map<Text, Text>,
+  microphones: Map<Text, Text>,  // These are apart, so that none lends its spelling to a person.
 }
+
+pub fn Spellings.new() -> Spellings { Spellings { by_key: Map(), microphones: Map() } }
+
+fn first_seen(edit by_key: Map<Text, Text>, name: Str) -> Text {
+  by_key.get_or_insert(unicode.name_key(name), unicode.trim(name))
+}
+
+pub fn Spellings.usual(edit self, name: Str) -> Text { first_seen(edit @by_key, name) }
 
 pub type Problem =
   | not_csv(csv.ErrorKind)
   | line_break
   | missing_column(Text)
   | missing_cell(column: Text)
+  | no_microphone
   | bad_time(Text)
   | unknown_event(Text)
   | floor_as_language
@@ -29,6 +35,7 @@ pub fn Problem.message(self) -> Text {
     :line_break => "a quoted cell runs on past the end of the line"
     :missing_column(name) => "there's no column called \"{name}\""
     :missing_cell(column) => "this row needs a value under \"{column}\""
+    :no_microphone => "this row needs a value under \"who\" or \"mic\""
     :bad_time(text) => "\"{text}\" isn't a time like 2027-01-07 09:30:00"
     :unknown_event(name) => "\"{name}\" isn't a known event"
     :floor_as_language => "\"floor\" can be a source, but not a language"
@@ -57,6 +64,20 @@ fn cell(row: csv.Reader, column: Str) -> Text {
 
 fn who(row: csv.Reader, edit spellings: Spellings) -> Text { spellings.usual(cell(row, "who")) }
 
+fn mic(row: csv.Reader, edit spellings: Spellings) -> Text {
+  first_seen(edit spellings.microphones, cell(row, "mic"))
+}
+
+fn has_cell(row: csv.Reader, column: Str) -> Bool {
+  row.get(column) is some(text) and not unicode.trim(text).is_empty()
+}
+
+fn switched(row: csv.Reader, edit spellings: Spellings) -> Microphone {
+  if not row.names.has("mic") or has_cell(row, "who") { return :personal(who(row, edit spellings)) }
+  if not has_cell(row, "mic") { fail Problem.no_microphone }
+  :named(mic(row, edit spellings))
+}
+
 fn language(row: csv.Reader, edit spellings: Spellings) -> Text {
   name = cell(row, "language")
   if means_floor(name) { fail Problem.floor_as_language }
@@ -71,8 +92,8 @@ fn source(row: csv.Reader, edit spellings: Spellings) -> Source {
 fn parse_action(row: csv.Reader, edit spellings: Spellings) -> Action {
   name = cell(row, "event")
   match name.lower_ascii() {
-    "mic_on" => :mic_on(who(row, edit spellings))
-    "mic_off" => :mic_off(who(row, edit spellings))
+    "mic_on" => :mic_on(switched(row, edit spellings))
+    "mic_off" => :mic_off(switched(row, edit spellings))
     "chair" => :chair(who(row, edit spellings))
     "agenda" => :agenda(spellings.usual(cell(row, "item")))
     "adjourn" => :adjourn

@@ -12,8 +12,8 @@ fn parsed(text: Str) -> List<Event> {
 fn action(row: Str) -> Action { parsed("{header}2027-01-07 09:00:00,{row}\n")[0].action }
 
 test "each kind of row is read" {
-  expect action("mic_on,Anne,,,") == :mic_on("Anne")
-  expect action("mic_off,Anne,,,") == :mic_off("Anne")
+  expect action("mic_on,Anne,,,") == :mic_on(:personal("Anne"))
+  expect action("mic_off,Anne,,,") == :mic_off(:personal("Anne"))
   expect action("chair,Tom,,,") == :chair("Tom")
   expect action(`agenda,,,,"Budget, part 2"`) == :agenda("Budget, part 2")
   expect action("adjourn,,,,") == :adjourn
@@ -30,15 +30,44 @@ test "each kind of row is read" {
   expect action("console_off,2,,,") == :console_off("2")
 }
 
+// Parses rows that are given without their times, under these columns.
+fn actions(columns: Str, rows: [Str]) -> List<Action> {
+  lines = rows.map(row => "2027-01-07 09:00:00,{row}\n").join("")
+  parsed("time,event,{columns}\n{lines}").map(row => copy row.action)
+}
+
+test "a switch may give a microphone in place of a person, but a person comes first" {
+  expect actions("mic", ["mic_on,7", "mic_off, 7 "])
+    == [:mic_on(:named("7")), :mic_off(:named("7"))]
+  expect actions("who,mic", ["mic_on,Anne,7", "mic_off,\u{a0},7"])
+    == [:mic_on(:personal("Anne")), :mic_off(:named("7"))]
+}
+
+test "a switch with neither is refused" {
+  name = each("mic_on", "mic_off")
+  expect actions("who,mic", ["{name},, "]) fails BadLog { line: 2, problem: :no_microphone }
+  expect actions("mic", ["{name},"]) fails BadLog { line: 2, problem: :no_microphone }
+}
+
+test "microphones match whatever their case, and are spelled apart from people and ignored cells" {
+  expect actions("who,mic", ["mic_on,Tom,ÅSA", "mic_on,,åsa", "mic_on,Åsa,", "mic_off,,ÅSA"]) == [
+    :mic_on(:personal("Tom")),
+    :mic_on(:named("åsa")),
+    :mic_on(:personal("Åsa")),
+    :mic_off(:named("åsa")),
+  ]
+}
+
 test "a spreadsheet's export is read, with its own columns in its own order" {
   text = "\u{feff}Seat;Who;Event;Time\r\n4;Sara, Anne;mic_on;2027-01-07 09:00:05\r\n;;;\r\n"
-  expect parsed(text) == [event(5, :mic_on("Sara, Anne"))]
+  expect parsed(text) == [event(5, :mic_on(:personal("Sara, Anne")))]
 }
 
 test "a name is the same whatever its case, and however its accents are stored" {
   text =
     "time,event,who\n2027-01-07 09:00:00,mic_on,Máret\n2027-01-07 09:00:01,mic_off,MA\u{301}RET"
-  expect parsed(text) == [event(0, :mic_on("Máret")), event(1, :mic_off("Máret"))]
+  expect parsed(text)
+    == [event(0, :mic_on(:personal("Máret"))), event(1, :mic_off(:personal("Máret")))]
 }
 
 // A relay whose source were spelled its own way would pass for a broken one.
@@ -112,8 +141,8 @@ test "a line break in any cell is refused on its row's line, and the same cell w
   log = model.log_of(model.steps_of(rounds), 1)
   var rows: List<List<Text>> =
     csv_of(log).lines().map(line => "{line}, ".split(',').map(t => copy t))
-  rows.insert(2, List.filled(7, ""))
-  (row, column) = (Int(place) / 7 % rows.size, Int(place) % 7)
+  rows.insert(2, List.filled(8, ""))
+  (row, column) = (Int(place) / 8 % rows.size, Int(place) % 8)
   (separator, ending) = (each(",", ";"), each("\n", "\r\n"))
   value = copy rows[row][column]
 

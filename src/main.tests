@@ -138,6 +138,16 @@ test "a bad row stops the run, wherever it is in whichever file" with scenarios 
   })
 }
 
+test "a switch that names neither a person nor a microphone stops the run" with scenarios {
+  with_sample(() => {
+    write_file("log.csv", "time,event,who,mic\n2027-01-07 09:00:10,mic_off,,\n")
+    expect run_command("-l sme log.csv") == CommandResult {
+      exit_code: 1,
+      stderr: "speeches: log.csv:2: this row needs a value under \"who\" or \"mic\"\n",
+    }
+  })
+}
+
 test "a language that's named twice counts once" with scenarios {
   with_sample(() => {
     expect run_command("-l sme,nob,SME,sma agenda.csv consoles.csv microphones.csv queue.csv")

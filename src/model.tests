@@ -45,9 +45,13 @@ pub data Hall {
 
 fn Hall.action(self, step: Step) -> Action {
   match step {
-    :toggle(who) => if @live.has(who) { :mic_off(who.name) } else { :mic_on(who.name) }
-    :switch_on(who) => :mic_on(who.name)
-    :switch_off(who) => :mic_off(who.name)
+    :toggle(who) => if @live.has(who) {
+      :mic_off(:personal(who.name))
+    } else {
+      :mic_on(:personal(who.name))
+    }
+    :switch_on(who) => :mic_on(:personal(who.name))
+    :switch_off(who) => :mic_off(:personal(who.name))
     :chair(who) => :chair(who.name)
     :recognize(who, kind) => :recognize(who.name, kind)
     :end(who) => :end(who.name)

@@ -9,8 +9,8 @@ fn speech_with(others: List<Event>) -> Text {
     event(0, :chair("Tom")),
     event(0, :speaks("Anne", "sme")),
     event(0, :recognize("Anne", :speech)),
-    event(0, :mic_on("Anne")),
-    event(60, :mic_off("Anne")),
+    event(0, :mic_on(:personal("Anne"))),
+    event(60, :mic_off(:personal("Anne"))),
   ]
   languages: List<Text> = ["sme", "nob"]
   write(index.of_log(events.in_order(speech + others), languages), [], languages)
@@ -34,8 +34,10 @@ test "the time that a language missed is the sum of its gaps" {
 }
 
 test "a language can miss all of a speech that has a pause or an interruption in it" {
-  (stop, resume) =
-    each((Action.mic_off("Anne"), Action.mic_on("Anne")), (:mic_on("Tom"), :mic_off("Tom")))
+  (stop, resume) = each(
+    (Action.mic_off(:personal("Anne")), Action.mic_on(:personal("Anne"))),
+    (:mic_on(:personal("Tom")), :mic_off(:personal("Tom"))),
+  )
   text = speech_with([event(20, stop), event(30, resume)])
   expect first_entry(text, "Time") == "0:50"
   expect first_entry(text, "Unavailable") == "nob all"

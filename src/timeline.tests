@@ -7,8 +7,8 @@ fn heard_in_nob(others: List<Event>) -> List<(Moment, Moment, Reception)> {
   speech: List<Event> = [
     event(0, :speaks("Anne", "sme")),
     event(0, :recognize("Anne", :speech)),
-    event(10, :mic_on("Anne")),
-    event(60, :mic_off("Anne")),
+    event(10, :mic_on(:personal("Anne"))),
+    event(60, :mic_off(:personal("Anne"))),
   ]
   passages(events.in_order(speech + others), ["nob"])
     .map(passage => (passage.start, passage.end, passage.receptions[0]))
@@ -44,8 +44,8 @@ test "the floor's language is that of whoever is heard" {
   expect heard_in_nob([
     event(0, :chair("Tom")),
     event(0, :speaks("Tom", "nob")),
-    event(20, :mic_on("Tom")),
-    event(30, :mic_off("Tom")),
+    event(20, :mic_on(:personal("Tom"))),
+    event(30, :mic_off(:personal("Tom"))),
     event(40, :speaks("Anne", "nob")),
   ]).map(((_, _, reception)) => reception)
     == [:no_interpreter, :original, :no_interpreter, :original]
