@@ -33,7 +33,10 @@ fn affected(hall: Floor, event: Event) -> List<Person> {
   var people = List<Person>()
   if hall.turn is some(turn) { people.push(turn.speaker) }
   if hall.chair is some(chair) { people.push(chair.person) }
-  if event.action is :chair(person) | :recognize(person, _) { people.push(person) }
+  if event.action is :seat(_, person) | :chair(person) | :recognize(person, _) {
+    people.push(person)
+  }
+
   if event.action.microphone() is some(microphone) and hall.owner(microphone) is some(owner) {
     people.push(owner)
   }
@@ -69,10 +72,20 @@ fn in_log(log: [Event], heard: Set<Turn>) -> List<Doubt> {
   found
 }
 
+// Each time that the last of a chair's microphones went off, or stopped being theirs.
 fn switch_offs(log: [Event]) -> Set<(Person, Moment)> {
   var found = Set<(Person, Moment)>()
+  first = log.first() else return found
+  var hall = Floor.new(first.at)
   for event in log {
-    if event.action is :mic_off(:personal(person)) { _ = found.add((person, event.at)) }
+    was_on = hall.chair is some(chair) and hall.is_on(chair.person)
+    hall.apply(event)
+    if was_on
+        and event.action.microphone() is not none
+        and hall.chair is some(chair)
+        and not hall.is_on(chair.person) {
+      _ = found.add((chair.person, event.at))
+    }
   }
 
   found

@@ -16,6 +16,7 @@ pub type Source = floor | relay(Language)
 pub data Routing { source: Source, output: Language }
 
 pub type Action =
+  | seat(MicName, Person)
   | mic_on(Microphone)
   | mic_off(Microphone)
   | chair(Person)
@@ -31,7 +32,11 @@ pub type Action =
 
 // The microphone that a row is about.
 pub fn Action.microphone(self) -> Microphone? {
-  if self is :mic_on(microphone) | :mic_off(microphone) { microphone } else { none }
+  match self {
+    :seat(name, _) => :named(name)
+    :mic_on(microphone) | :mic_off(microphone) => microphone
+    else => none
+  }
 }
 
 // `at` is the time on the hall's clock. It has no zone, so it's stored as if it were UTC.
@@ -42,22 +47,25 @@ pub data Event { at: Moment, action: Action }
 // they keep their order.
 fn rank(action: Action) -> Int {
   match action {
-    :mic_on(_) | :mic_off(_) => 0
-    :chair(_) => 1
-    :agenda(_) | :adjourn => 2
-    :request(_) | :withdraw(_) | :recognize(_, _) | :end(_) => 3
-    :speaks(_, _) | :console_on(_, _) | :console_off(_) => 4
+    :seat(_, _) => 0
+    :mic_on(_) | :mic_off(_) => 1
+    :chair(_) => 2
+    :agenda(_) | :adjourn => 3
+    :request(_) | :withdraw(_) | :recognize(_, _) | :end(_) => 4
+    :speaks(_, _) | :console_on(_, _) | :console_off(_) => 5
   }
 }
 
 // The order that NOTES.md gives for one instant, said without `rank`.
 spec fn applies_before(one: Action, other: Action) -> Bool {
+  is_plan = other is :seat(_, _)
   is_microphone = other is :mic_on(_) | :mic_off(_)
   is_language = other is :speaks(_, _) | :console_on(_, _) | :console_off(_)
   is_queue = other is :request(_) | :withdraw(_) | :recognize(_, _) | :end(_)
   match one {
-    :mic_on(_) | :mic_off(_) => not is_microphone
-    :chair(_) => not is_microphone and other is not :chair(_)
+    :seat(_, _) => not is_plan
+    :mic_on(_) | :mic_off(_) => not is_plan and not is_microphone
+    :chair(_) => not is_plan and not is_microphone and other is not :chair(_)
     :agenda(_) | :adjourn => is_queue or is_language
     :request(_) | :withdraw(_) | :recognize(_, _) | :end(_) => is_language
     :speaks(_, _) | :console_on(_, _) | :console_off(_) => false

@@ -14,6 +14,7 @@ test "a new item comes before a speech that's logged at the same instant" {
 
 test "one system's rows keep their order within an instant" {
   pairs: List<(Action, Action)> = [
+    (:seat("7", "Anne"), :seat("7", "Nils")),
     (:mic_on(:personal("Anne")), :mic_off(:personal("Anne"))),
     (:chair("Tom"), :chair("Nils")),
     (:agenda("Budget"), :adjourn),
@@ -27,8 +28,9 @@ test "one system's rows keep their order within an instant" {
   }
 }
 
-test "at one instant, microphones come first, then the chair, the agenda, the queue and languages" {
+test "at one instant, seats come first, then microphones, chair, agenda, queue and languages" {
   actions: List<Action> = [
+    :seat("7", "Anne"),
     each(Action.mic_on(:personal("Anne")), :mic_off(:personal("Anne"))),
     :chair("Tom"),
     each(Action.agenda("Budget"), :adjourn),

@@ -144,6 +144,8 @@ spec fn is_speaking(floor: Floor, person: Person, moment: Moment) -> Bool {
 // Whether an event is a deliberate act that can take the floor from this speaker.
 spec fn may_stop(floor: Floor, event: Event, speaker: Person) -> Bool {
   match event.action {
+    :seat(name, person) if person == speaker => floor.microphones.on_since(:named(name)) is none
+    :seat(name, _) => floor.user(:named(name)) == speaker
     :mic_off(microphone) => floor.user(microphone) == speaker
     :mic_on(microphone) =>
       floor.owner(microphone) is some(person) and floor.is_chair(person) and not floor.is_on(person)
@@ -181,6 +183,12 @@ pub proof fn time_stops_only_the_chair(
 // Whether an event can end what the chair is saying.
 spec fn may_stop_chair(floor: Floor, event: Event, chair: Person) -> Bool {
   match event.action {
+    :seat(name, person) => floor.user(:named(name)) == chair and person != chair
+      or if floor.microphones.on_since(:named(name)) is none {
+        person == chair
+      } else {
+        floor.is_recognized(person)
+      }
     :mic_off(microphone) => floor.user(microphone) == chair
     :mic_on(microphone) => floor.owner(microphone) is some(person)
       and floor.is_recognized(person)
@@ -239,7 +247,7 @@ pub fn Floor.apply(edit self, event: Event) {
   }
 
   // No microphone ends a turn, and nor does recognizing its speaker again after an interruption.
-  claim if event.action is :mic_on(_) | :mic_off(_) | :chair(_) { @turn == old @turn }
+  claim if event.action.microphone() is not none or event.action is :chair(_) { @turn == old @turn }
   claim if event.action is :recognize(person, kind) and old @turn is some(turn) {
     if turn.speaker == person and turn.kind == kind { @turn == turn }
   }
@@ -252,6 +260,7 @@ pub fn Floor.apply(edit self, event: Event) {
   }
 
   match event.action {
+    :seat(name, _) => @change(:named(name), event)
     :mic_on(microphone) | :mic_off(microphone) => @change(microphone, event)
     :chair(person) => if not @is_chair(person) { @chair = Chair { person, since: @now } }
     :agenda(item) => @take_up(item)

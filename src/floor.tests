@@ -93,3 +93,46 @@ test "a microphone left on isn't heard during an adjournment" {
   expect after([:mic_on(:personal("Tom")), :adjourn, :agenda("Budget")]).voice_now() == tom_chairs
   expect after([:adjourn, :mic_on(:personal("Tom"))]).voice_now() == tom_chairs
 }
+
+fn on(name: Str) -> Action { :mic_on(:named(name)) }
+
+fn off(name: Str) -> Action { :mic_off(:named(name)) }
+
+// Anne has been recognized. She sits at microphone 7, and Tom at 1.
+fn seated(actions: List<Action>) -> Floor {
+  start: List<Action> = [:seat("1", "Tom"), :seat("7", "Anne"), :recognize("Anne", :speech)]
+  after(start + actions)
+}
+
+test "a seat's microphone is its occupant's, until they move or someone else sits there" {
+  expect seated([on("7")]).voice_now() == anne_speaks
+  expect seated([on("7"), :seat("7", "Anne")]).voice_now() == anne_speaks
+  expect seated([on("7"), each(Action.seat("7", "Nils"), :seat("8", "Anne"))]).voice_now() is none
+  expect seated([on("Anne")]).voice_now() is none
+}
+
+test "the speaker takes the floor back with a second microphone, or by being given a live one" {
+  expect seated([on("7"), on("1")]).voice_now() == tom_cuts_in
+  expect seated([on("7"), on("1"), :mic_on(:personal("Anne"))]).voice_now() == anne_speaks
+  expect seated([on("8"), on("7"), on("1"), :seat("8", "Anne")]).voice_now() == anne_speaks
+  expect seated([on("7"), on("1"), :seat("7", "Anne")]).voice_now() == tom_cuts_in
+}
+
+test "for the chair, only the first microphone to come on is a switching on" {
+  expect seated([on("1"), on("7"), :mic_on(:personal("Tom"))]).voice_now() == anne_speaks
+  floor = seated([on("7"), on("1"), :mic_on(:personal("Tom")), off("1")])
+  expect floor.voice(second(5) + 30s - 1ms) == tom_cuts_in
+  expect floor.voice(second(5) + 30s) == anne_speaks
+}
+
+test "a live microphone that passes to the chair is one that was left on" {
+  expect seated([on("7"), on("1"), off("1"), on("8"), :seat("8", "Tom")]).voice_now() == anne_speaks
+  expect seated([on("7"), :seat("7", "Tom")]).voice_now() is none
+  expect seated([on("7"), :seat("7", "Tom"), :end("Anne")]).voice_now() == tom_chairs
+}
+
+test "a chair who moves to a live seat while interrupting has the rest of the same 30 seconds" {
+  floor = seated([on("7"), on("1"), on("8"), :seat("8", "Tom")])
+  expect floor.voice(second(5) + 30s - 1ms) == tom_cuts_in
+  expect floor.voice(second(5) + 30s) == anne_speaks
+}

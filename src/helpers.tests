@@ -14,6 +14,7 @@ pub fn cells(line: Str) -> List<Text> {
 // An event's cells under the headings event, who, item, source, language and mic.
 fn action_cells(action: Action) -> Text {
   match action {
+    :seat(mic, who) => "seat,{who},,,,{mic}"
     :mic_on(:personal(who)) => "mic_on,{who},,,,"
     :mic_on(:named(mic)) => "mic_on,,,,,{mic}"
     :mic_off(:personal(who)) => "mic_off,{who},,,,"

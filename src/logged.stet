@@ -1,6 +1,6 @@
 // What a log says about the hall, for claims to hold the program to. Each function looks back from
 // the log's last row for the row that settles one question. None of this is built or run.
-import ./events { Event, Language, Microphone, Person, Routing }
+import ./events { Event, Language, MicName, Microphone, Person, Routing }
 import ./floor { Chair, Turn, Voice }
 import ./interpretation
 
@@ -20,18 +20,35 @@ pub spec fn on_since(log: [Event], microphone: Microphone) -> Moment? {
   }
 }
 
+pub spec fn seat(log: [Event], person: Person) -> MicName? {
+  row = log.last() else return none
+  before = seat(log[..log.size - 1], person)
+  match row.action {
+    :seat(name, who) if who == person => name
+    :seat(name, _) if before == name => none
+    else => before
+  }
+}
+
 // Whether a microphone is on, and is this person's.
 pub spec fn counts_for(log: [Event], microphone: Microphone, person: Person) -> Bool {
-  on_since(log, microphone) is not none and microphone == :personal(person)
+  on_since(log, microphone) is not none and match microphone {
+    :personal(who) => who == person
+    :named(name) => seat(log, person) == name
+  }
 }
 
 pub spec fn is_on(log: [Event], person: Person) -> Bool {
-  counts_for(log, :personal(person), person)
+  any microphone: Microphone { counts_for(log, microphone, person) }
 }
 
-// When this person switched on, if they're still on.
+// When this person switched on the first of their microphones, if one has been on ever since.
 pub spec fn switched_on_at(log: [Event], person: Person) -> Moment? {
-  on_since(log, :personal(person))
+  row = log.last() else return none
+  earlier = log[..log.size - 1]
+  if not is_on(log, person) { return none }
+  if is_on(earlier, person) { return switched_on_at(earlier, person) }
+  if row.action is :mic_on(_) { row.at } else { none }
 }
 
 // Whether the last row leaves this microphone counting for the speaker, when it didn't before.
@@ -77,6 +94,7 @@ pub spec fn reserved_at(log: [Event]) -> Moment? {
   earlier = log[..log.size - 1]
   match row.action {
     :mic_on(microphone) if comes_on_for_speaker(log, microphone) => row.at
+    :seat(name, _) if comes_on_for_speaker(log, :named(name)) => row.at
     :recognize(who, _) if is_on(log, who) => row.at
     :adjourn => row.at
     :agenda(_) if turn(log) is none => none
@@ -88,11 +106,13 @@ pub spec fn reserved_at(log: [Event]) -> Moment? {
 
 // Whether the chair's microphone is on, and hasn't merely been left on.
 pub spec fn is_chair_speaking(log: [Event]) -> Bool {
-  chair(log) is some(seat)
-    and turn(log)?.speaker != seat.person
-    and is_on(log, seat.person)
+  chair(log) is some(chairing)
+    and turn(log)?.speaker != chairing.person
+    and is_on(log, chairing.person)
     and if reserved_at(log) is some(reserved) {
-      switched_on_at(log, seat.person) is some(since) and since > reserved and since >= seat.since
+      switched_on_at(log, chairing.person) is some(since)
+        and since > reserved
+        and since >= chairing.since
     }
 }
 
@@ -102,9 +122,9 @@ pub spec fn is_speaker_on(log: [Event]) -> Bool {
 
 // When the chair switched on, if the last row leaves them speaking over the speaker's microphone.
 pub spec fn cut_in_at(log: [Event]) -> Moment? {
-  seat = chair(log) else return none
+  chairing = chair(log) else return none
   if is_chair_speaking(log) and is_speaker_on(log) {
-    switched_on_at(log, seat.person)
+    switched_on_at(log, chairing.person)
   } else {
     none
   }
@@ -113,9 +133,9 @@ pub spec fn cut_in_at(log: [Event]) -> Moment? {
 // Who has the floor at a moment, where `log` is the rows that have taken effect by then.
 pub spec fn voice(log: [Event], moment: Moment) -> Voice? {
   is_in_time = if cut_in_at(log) is some(since) { moment - since < 30s } else { true }
-  if is_chair_speaking(log) and is_in_time and chair(log) is some(seat) {
+  if is_chair_speaking(log) and is_in_time and chair(log) is some(chairing) {
     Voice {
-      person: seat.person,
+      person: chairing.person,
       role: if is_speaker_on(log) { :chair_over_speaker } else { :chair },
     }
   } else if is_speaker_on(log) and turn(log) is some(current) {

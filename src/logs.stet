@@ -92,6 +92,7 @@ fn source(row: csv.Reader, edit spellings: Spellings) -> Source {
 fn parse_action(row: csv.Reader, edit spellings: Spellings) -> Action {
   name = cell(row, "event")
   match name.lower_ascii() {
+    "seat" => :seat(mic(row, edit spellings), who(row, edit spellings))
     "mic_on" => :mic_on(switched(row, edit spellings))
     "mic_off" => :mic_off(switched(row, edit spellings))
     "chair" => :chair(who(row, edit spellings))

@@ -49,6 +49,13 @@ test "a switch with neither is refused" {
   expect actions("mic", ["{name},"]) fails BadLog { line: 2, problem: :no_microphone }
 }
 
+test "a seat needs both a microphone and a person" {
+  expect actions("who,mic", ["seat,Anne,7"]) == [:seat("7", "Anne")]
+  expect actions("who,mic", ["seat,,7"]) fails BadLog { line: 2, problem: :missing_cell("who") }
+  expect actions("who,mic", ["seat,Anne,"]) fails BadLog { line: 2, problem: :missing_cell("mic") }
+  expect actions("who", ["seat,Anne"]) fails BadLog { line: 2, problem: :missing_column("mic") }
+}
+
 test "microphones match whatever their case, and are spelled apart from people and ignored cells" {
   expect actions("who,mic", ["mic_on,Tom,ÅSA", "mic_on,,åsa", "mic_on,Åsa,", "mic_off,,ÅSA"]) == [
     :mic_on(:personal("Tom")),

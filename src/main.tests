@@ -1,7 +1,7 @@
 // These tests run the real main on a simulated machine.
 import server/scenarios { CommandResult, run_command, write_file }
 import ./helpers { cells, csv_of }
-import ./model { FewRounds, Member, Step }
+import ./model { FewRounds, FewSeatedRounds, Member, Mic, SeatedRound, Step }
 import ./printout
 
 const sample: [(Str, [u8])] = embed "../sample/"
@@ -173,11 +173,11 @@ test "a wrong command line or a missing file exits with 2" with scenarios {
 // Runs the command on these steps, from one file for each system, and splits its lines into cells.
 fn printed_cells(steps: [Step], per_instant: Int, seconds_apart: Int) -> List<List<Text>> {
   log = model.log_of(steps, per_instant, seconds_apart)
-  for system in 0..5 {
+  for system in 0..6 {
     write_file("{system}.csv", csv_of(log.filter(row => model.system_of(row.action) == system)))
   }
 
-  printed = run_command("-l sme,nob,sma 4.csv 2.csv 1.csv 3.csv 0.csv")
+  printed = run_command("-l sme,nob,sma 4.csv 2.csv 1.csv 3.csv 0.csv 5.csv")
   expect printed.exit_code == 0 and printed.stderr == ""
   printed.stdout.lines().map(cells)
 }
@@ -222,6 +222,36 @@ test "every printed cell is what the model gives, when the chair cuts in and sta
   ]
   steps = opening + model.with_switches(rounds)
   (per_instant, seconds_apart) = each((1, 15), (1, 16), (3, 30))
+  scenarios.run(main, autostart: false, () => {
+    expect printed_cells(steps, per_instant, seconds_apart)
+      == printout.expected(model.halls_of(steps, per_instant, seconds_apart))
+  })
+}
+
+const seated_opening: List<Step> = [
+  :seat(:one, :tom),
+  :seat(:two, :anne),
+  :chair(:tom),
+  :recognize(:anne, :speech),
+]
+
+test "every printed cell is what the model gives, in a hall that logs by seat" (
+  rounds: List<(SeatedRound, Mic)>,
+) with scenarios {
+  steps = seated_opening + model.seated_steps(rounds)
+  per_second = each(1, 2, 4)
+  scenarios.run(main, autostart: false, () => {
+    expect printed_cells(steps, per_second, 1)
+      == printout.expected(model.halls_of(steps, per_second))
+  })
+}
+
+// The paces reach the limits of 5 and 30 seconds, and go just past them.
+test "every printed cell is what the model gives, when a hall's microphones are on for long" (
+  rounds: FewSeatedRounds,
+) with scenarios {
+  steps = seated_opening + model.seated_steps(rounds)
+  (per_instant, seconds_apart) = each((1, 3), (2, 5), (1, 15), (2, 16))
   scenarios.run(main, autostart: false, () => {
     expect printed_cells(steps, per_instant, seconds_apart)
       == printout.expected(model.halls_of(steps, per_instant, seconds_apart))

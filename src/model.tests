@@ -9,6 +9,7 @@ import ./index { Entry, Kind }
 pub type Member = anne | nils | tom
 pub type Tongue = sme | nob | sma
 pub type Booth = left | middle | right
+pub type Mic = one | two | three
 
 pub type Step =
   | toggle(Member)
@@ -22,9 +23,16 @@ pub type Step =
   | speaks(Member, Tongue)
   | console_on(Booth, source: Tongue?, output: Tongue)
   | console_off(Booth)
+  | seat(Mic, Member)
+  | toggle_mic(Mic)
+  | mic_on(Mic)
+  | mic_off(Mic)
 
 pub data Hall {
-  live: List<Member> = [],
+  personal_on: List<Member> = [],
+  mics_on: List<Mic> = [],
+  seats: Map<Mic, Member> = Map(),
+  live: List<Member> = [],  // Those with any microphone on.
   chair: Member? = none,
   speaker: (Member, TurnKind)? = none,
   turn: Int = 0,
@@ -37,6 +45,7 @@ pub data Hall {
 
   // What happened in the latest instant.
   just_switched_on: List<Member> = [],
+  just_went_off: List<Member> = [],
   just_called: List<(Member, TurnKind)> = [],
   is_just_reserved: Bool = false,
   just_off_again: List<Text> = [],  // What was switched off, though it wasn't on.
@@ -45,7 +54,7 @@ pub data Hall {
 
 fn Hall.action(self, step: Step) -> Action {
   match step {
-    :toggle(who) => if @live.has(who) {
+    :toggle(who) => if @personal_on.has(who) {
       :mic_off(:personal(who.name))
     } else {
       :mic_on(:personal(who.name))
@@ -63,6 +72,10 @@ fn Hall.action(self, step: Step) -> Action {
       :console_on(booth.name, Routing { source, output: output.name })
     }
     :console_off(booth) => :console_off(booth.name)
+    :seat(mic, who) => :seat(mic.name, who.name)
+    :toggle_mic(mic) => @action(if @mics_on.has(mic) { :mic_off(mic) } else { :mic_on(mic) })
+    :mic_on(mic) => :mic_on(:named(mic.name))
+    :mic_off(mic) => :mic_off(:named(mic.name))
   }
 }
 
@@ -84,15 +97,47 @@ fn Hall.next_turn(edit self, speaker: (Member, TurnKind)?) {
   @is_reserved = false
 }
 
-fn Hall.step(edit self, step: Step) {
-  match step {
-    :toggle(who) | :switch_off(who) if @live.has(who) => @live.retain(other => other != who)
-    :switch_off(who) => @just_off_again.push(who.name)
-    :toggle(who) | :switch_on(who) => if not @live.has(who) {
-      @live.push(who)
-      @just_switched_on.push(who)
-      if @is_speaker(who) { @reserve() }
+pub fn Hall.owner(self, mic: Mic) -> Member? { @seats.get(mic) }
+
+// The hall's microphones that are on, and are this member's.
+fn Hall.mics_of(self, who: Member) -> List<Mic> { @mics_on.filter(mic => @owner(mic) == who) }
+
+// Works out who is on, after a step that may have changed it.
+fn Hall.settle(edit self, before: Hall, is_switch: Bool) {
+  @live = Member.all.filter(who => @personal_on.has(who) or not @mics_of(who).is_empty())
+  for who in Member.all {
+    if before.live.has(who) and not @live.has(who) { @just_went_off.push(who) }
+    if @live.has(who) and not before.live.has(who) {
+      if is_switch { @just_switched_on.push(who) }
+      if @chair == who { @has_chair_cut_in = false }
     }
+
+    has_another = @personal_on.has(who) and not before.personal_on.has(who)
+      or @mics_of(who).any(mic => not before.mics_of(who).has(mic))
+    if has_another and @is_speaker(who) { @reserve() }
+  }
+}
+
+fn Step.is_plan(self) -> Bool { self is :seat(_, _) }
+
+fn Step.is_switch(self) -> Bool {
+  self is :toggle(_) | :switch_on(_) | :switch_off(_) | :toggle_mic(_) | :mic_on(_) | :mic_off(_)
+}
+
+fn Hall.step(edit self, step: Step) {
+  before = copy self
+  match step {
+    :seat(mic, who) => {
+      @seats.retain((_, other) => other != who)
+      @seats[mic] = who
+    }
+    :toggle(who) | :switch_off(who) if @personal_on.has(who) =>
+      @personal_on.retain(other => other != who)
+    :switch_off(who) => @just_off_again.push(who.name)
+    :toggle(who) | :switch_on(who) => _ = @personal_on.push_unique(who)
+    :toggle_mic(mic) | :mic_off(mic) if @mics_on.has(mic) => @mics_on.retain(other => other != mic)
+    :mic_off(mic) => @just_off_again.push("mic {mic.name}")
+    :toggle_mic(mic) | :mic_on(mic) => _ = @mics_on.push_unique(mic)
     :chair(who) => if @chair != who {
       @chair = who
       @has_chair_cut_in = false
@@ -120,16 +165,20 @@ fn Hall.step(edit self, step: Step) {
       @just_off_again.push(booth.name)
     }
   }
+
+  @settle(before, step.is_switch())
 }
 
 // Moves on a second, and takes the steps that are logged then, in the order that NOTES.md gives.
 fn Hall.instant(edit self, steps: [Step]) {
   @just_switched_on.clear()
+  @just_went_off.clear()
   @just_called.clear()
   @just_off_again.clear()
   @is_just_reserved = false
   @still_stray = Member.all.filter(who => @is_stray(who))
-  ordered = steps.filter(step => step is :toggle(_) | :switch_on(_) | :switch_off(_))
+  ordered = steps.filter(step => step.is_plan())
+    + steps.filter(step => step.is_switch())
     + steps.filter(step => step is :chair(_))
     + steps.filter(step => step is :agenda(_) | :adjourn)
     + steps.filter(step => step is :recognize(_, _) | :end(_))
@@ -237,6 +286,25 @@ pub fn with_switches(rounds: [(Step, Member)]) -> List<Step> {
   steps
 }
 
+// The same for a hall that logs by seat, in which most rounds are about microphones or turns.
+pub type SeatedRound = switch(Mic) | seat(Mic, Member) | call(Member) | other(Step)
+pub type FewSeatedRounds = List<(SeatedRound, Mic)> where it.size <= 12
+
+pub fn seated_steps(rounds: [(SeatedRound, Mic)]) -> List<Step> {
+  var steps = List<Step>()
+  for (round, switched) in rounds {
+    steps.push(:toggle_mic(switched))
+    steps.push(match round {
+      :switch(mic) => :toggle_mic(mic)
+      :seat(mic, who) => :seat(mic, who)
+      :call(who) => :recognize(who, :speech)
+      :other(step) => step
+    })
+  }
+
+  steps
+}
+
 pub fn steps_of(rounds: [(Step, Member)]) -> List<Step> {
   opening: List<Step> = [:chair(:tom), :recognize(:anne, :speech)]
   opening + with_switches(rounds) + [:adjourn]
@@ -293,6 +361,7 @@ pub fn system_of(action: Action) -> Int {
     :request(_) | :withdraw(_) | :recognize(_, _) | :end(_) => 2
     :speaks(_, _) => 3
     :console_on(_, _) | :console_off(_) => 4
+    :seat(_, _) => 5
   }
 }
 

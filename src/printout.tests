@@ -188,8 +188,7 @@ fn doubt_rows(halls: [Hall], lines: [Line]) -> List<Row> {
   for line in lines {
     if not line.is_chairs() { continue }
     at = line.seconds.last_where(second => halls[second].is_speaker_live()) else continue
-    after = halls[line.end()]
-    stays_on = after.live.has(line.who) and not after.just_switched_on.has(line.who)
+    stays_on = not halls[line.end()].just_went_off.has(line.who)
     goes_on = halls[at..last].any(hall => hall.turn == halls[at].turn and hall.is_speaker_heard())
     if goes_on and not stays_on { continue }
     what = "counted as an interruption, but the microphone may have been left on"
