@@ -17,6 +17,7 @@ pub data Routing { source: Source, output: Language }
 
 pub type Action =
   | seat(MicName, Person)
+  | lectern(MicName)
   | mic_on(Microphone)
   | mic_off(Microphone)
   | chair(Person)
@@ -33,7 +34,7 @@ pub type Action =
 // The microphone that a row is about.
 pub fn Action.microphone(self) -> Microphone? {
   match self {
-    :seat(name, _) => :named(name)
+    :seat(name, _) | :lectern(name) => :named(name)
     :mic_on(microphone) | :mic_off(microphone) => microphone
     else => none
   }
@@ -47,7 +48,7 @@ pub data Event { at: Moment, action: Action }
 // they keep their order.
 fn rank(action: Action) -> Int {
   match action {
-    :seat(_, _) => 0
+    :seat(_, _) | :lectern(_) => 0
     :mic_on(_) | :mic_off(_) => 1
     :chair(_) => 2
     :agenda(_) | :adjourn => 3
@@ -58,12 +59,12 @@ fn rank(action: Action) -> Int {
 
 // The order that NOTES.md gives for one instant, said without `rank`.
 spec fn applies_before(one: Action, other: Action) -> Bool {
-  is_plan = other is :seat(_, _)
+  is_plan = other is :seat(_, _) | :lectern(_)
   is_microphone = other is :mic_on(_) | :mic_off(_)
   is_language = other is :speaks(_, _) | :console_on(_, _) | :console_off(_)
   is_queue = other is :request(_) | :withdraw(_) | :recognize(_, _) | :end(_)
   match one {
-    :seat(_, _) => not is_plan
+    :seat(_, _) | :lectern(_) => not is_plan
     :mic_on(_) | :mic_off(_) => not is_plan and not is_microphone
     :chair(_) => not is_plan and not is_microphone and other is not :chair(_)
     :agenda(_) | :adjourn => is_queue or is_language

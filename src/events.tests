@@ -15,6 +15,7 @@ test "a new item comes before a speech that's logged at the same instant" {
 test "one system's rows keep their order within an instant" {
   pairs: List<(Action, Action)> = [
     (:seat("7", "Anne"), :seat("7", "Nils")),
+    (:seat("7", "Anne"), :lectern("7")),
     (:mic_on(:personal("Anne")), :mic_off(:personal("Anne"))),
     (:chair("Tom"), :chair("Nils")),
     (:agenda("Budget"), :adjourn),
@@ -30,7 +31,7 @@ test "one system's rows keep their order within an instant" {
 
 test "at one instant, seats come first, then microphones, chair, agenda, queue and languages" {
   actions: List<Action> = [
-    :seat("7", "Anne"),
+    each(Action.seat("7", "Anne"), :lectern("L")),
     each(Action.mic_on(:personal("Anne")), :mic_off(:personal("Anne"))),
     :chair("Tom"),
     each(Action.agenda("Budget"), :adjourn),

@@ -34,7 +34,7 @@ pub type Floor {
   claim if @turn is some(turn) { turn.called_at <= @now }
   claim every microphone: Microphone {
     if @turn is some(turn)
-        and @microphones.user(microphone) == turn.speaker
+        and @microphones.user(microphone, @turn) == turn.speaker
         and @microphones.on_since(microphone) is some(since) {
       @reserved_at is some(reserved_at) and reserved_at >= since and reserved_at >= turn.called_at
     }
@@ -55,12 +55,14 @@ pub fn Floor.new(now: Moment) -> Floor {
   Floor { now, microphones: Microphones.new() }
 }
 
-pub fn Floor.owner(self, microphone: Microphone) -> Person? { @microphones.owner(microphone) }
+pub fn Floor.owner(self, microphone: Microphone) -> Person? {
+  @microphones.owner(microphone, @turn)
+}
 
 // The person whom a microphone counts for, if it's on and is anyone's.
-pub fn Floor.user(self, microphone: Microphone) -> Person? { @microphones.user(microphone) }
+pub fn Floor.user(self, microphone: Microphone) -> Person? { @microphones.user(microphone, @turn) }
 
-pub fn Floor.is_on(self, person: Str) -> Bool { @microphones.is_on(person) }
+pub fn Floor.is_on(self, person: Str) -> Bool { @microphones.is_on(person, @turn) }
 
 pub fn Floor.is_recognized(self, person: Str) -> Bool {
   @turn is some(turn) and turn.speaker == person
@@ -189,12 +191,14 @@ spec fn may_stop_chair(floor: Floor, event: Event, chair: Person) -> Bool {
       } else {
         floor.is_recognized(person)
       }
+    :lectern(name) => floor.microphones.on_since(:named(name)) is not none
     :mic_off(microphone) => floor.user(microphone) == chair
     :mic_on(microphone) => floor.owner(microphone) is some(person)
       and floor.is_recognized(person)
       and floor.user(microphone) is none
     :chair(person) => person != chair
-    :recognize(person, _) => floor.is_on(person)
+    :recognize(person, kind) =>
+      floor.microphones.is_on(person, Turn { speaker: person, kind, called_at: event.at })
     :adjourn => true
     else => false
   }
@@ -260,7 +264,7 @@ pub fn Floor.apply(edit self, event: Event) {
   }
 
   match event.action {
-    :seat(name, _) => @change(:named(name), event)
+    :seat(name, _) | :lectern(name) => @change(:named(name), event)
     :mic_on(microphone) | :mic_off(microphone) => @change(microphone, event)
     :chair(person) => if not @is_chair(person) { @chair = Chair { person, since: @now } }
     :agenda(item) => @take_up(item)
@@ -279,16 +283,19 @@ fn Floor.change(edit self, microphone: Microphone, event: Event) {
   user_before = @user(microphone)
   @microphones.apply(event)
   turn = @turn else return
-  if @microphones.user(microphone) == turn.speaker and user_before != turn.speaker {
+  if @microphones.user(microphone, turn) == turn.speaker and user_before != turn.speaker {
     @reserved_at = @now
   }
 }
 
 fn Floor.recognize(edit self, person: Str, kind: TurnKind) {
   is_same_turn = @turn is some(turn) and turn.speaker == person and turn.kind == kind
-  if not is_same_turn { @release() }
-  if @is_on(person) { @reserved_at = @now }
-  if not is_same_turn { @turn = Turn { speaker: person, kind, called_at: @now } }
+  if not is_same_turn {
+    @release()
+    @turn = Turn { speaker: person, kind, called_at: @now }
+  }
+
+  if @microphones.is_on(person, @turn) { @reserved_at = @now }
 }
 
 fn Floor.take_up(edit self, item: Str) {

@@ -98,9 +98,14 @@ fn on(name: Str) -> Action { :mic_on(:named(name)) }
 
 fn off(name: Str) -> Action { :mic_off(:named(name)) }
 
-// Anne has been recognized. She sits at microphone 7, and Tom at 1.
+// Anne has been recognized. She sits at microphone 7, and Tom at 1. L is a lectern.
 fn seated(actions: List<Action>) -> Floor {
-  start: List<Action> = [:seat("1", "Tom"), :seat("7", "Anne"), :recognize("Anne", :speech)]
+  start: List<Action> = [
+    :seat("1", "Tom"),
+    :seat("7", "Anne"),
+    :lectern("L"),
+    :recognize("Anne", :speech),
+  ]
   after(start + actions)
 }
 
@@ -121,8 +126,8 @@ test "the speaker takes the floor back with a second microphone, or by being giv
 test "for the chair, only the first microphone to come on is a switching on" {
   expect seated([on("1"), on("7"), :mic_on(:personal("Tom"))]).voice_now() == anne_speaks
   floor = seated([on("7"), on("1"), :mic_on(:personal("Tom")), off("1")])
-  expect floor.voice(second(5) + 30s - 1ms) == tom_cuts_in
-  expect floor.voice(second(5) + 30s) == anne_speaks
+  expect floor.voice(second(6) + 30s - 1ms) == tom_cuts_in
+  expect floor.voice(second(6) + 30s) == anne_speaks
 }
 
 test "a live microphone that passes to the chair is one that was left on" {
@@ -133,6 +138,24 @@ test "a live microphone that passes to the chair is one that was left on" {
 
 test "a chair who moves to a live seat while interrupting has the rest of the same 30 seconds" {
   floor = seated([on("7"), on("1"), on("8"), :seat("8", "Tom")])
-  expect floor.voice(second(5) + 30s - 1ms) == tom_cuts_in
-  expect floor.voice(second(5) + 30s) == anne_speaks
+  expect floor.voice(second(6) + 30s - 1ms) == tom_cuts_in
+  expect floor.voice(second(6) + 30s) == anne_speaks
+}
+
+test "a lectern is the recognized speaker's, and nobody's between turns" {
+  expect seated([on("L")]).voice_now() == anne_speaks
+  expect seated([on("L"), :recognize("Nils", :reply)]).voice_now()?.person == "Nils"
+  expect seated([on("L"), :end("Anne")]).owner(:named("L")) is none
+}
+
+test "a lectern is shared until a seat row names it, and a seat until a lectern row does" {
+  expect seated([on("L"), :seat("L", "Nils")]).voice_now() is none
+  expect seated([on("1"), :lectern("1")]).voice_now() == anne_speaks
+  expect seated([on("1"), :lectern("1"), :end("Anne")]).voice_now() is none
+}
+
+test "a row that leaves a microphone with the speaker doesn't take the floor back" {
+  expect seated([on("L"), on("1"), each(Action.lectern("L"), :seat("L", "Anne"))]).voice_now()
+    == tom_cuts_in
+  expect seated([on("7"), on("1"), :lectern("7")]).voice_now() == tom_cuts_in
 }

@@ -15,6 +15,7 @@ pub fn cells(line: Str) -> List<Text> {
 fn action_cells(action: Action) -> Text {
   match action {
     :seat(mic, who) => "seat,{who},,,,{mic}"
+    :lectern(mic) => "lectern,,,,,{mic}"
     :mic_on(:personal(who)) => "mic_on,{who},,,,"
     :mic_on(:named(mic)) => "mic_on,,,,,{mic}"
     :mic_off(:personal(who)) => "mic_off,{who},,,,"

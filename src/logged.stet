@@ -25,16 +25,32 @@ pub spec fn seat(log: [Event], person: Person) -> MicName? {
   before = seat(log[..log.size - 1], person)
   match row.action {
     :seat(name, who) if who == person => name
-    :seat(name, _) if before == name => none
+    :seat(name, _) | :lectern(name) if before == name => none
     else => before
   }
+}
+
+pub spec fn is_lectern(log: [Event], name: MicName) -> Bool {
+  row = log.last() else return false
+  match row.action {
+    :lectern(which) if which == name => true
+    :seat(which, _) if which == name => false
+    else => is_lectern(log[..log.size - 1], name)
+  }
+}
+
+// Whether this person's seat or personal microphone is on.
+pub spec fn is_own_on(log: [Event], person: Person) -> Bool {
+  on_since(log, :personal(person)) is not none
+    or seat(log, person) is some(name) and on_since(log, :named(name)) is not none
 }
 
 // Whether a microphone is on, and is this person's.
 pub spec fn counts_for(log: [Event], microphone: Microphone, person: Person) -> Bool {
   on_since(log, microphone) is not none and match microphone {
     :personal(who) => who == person
-    :named(name) => seat(log, person) == name
+    :named(name) =>
+      seat(log, person) == name or is_lectern(log, name) and turn(log)?.speaker == person
   }
 }
 
@@ -42,12 +58,12 @@ pub spec fn is_on(log: [Event], person: Person) -> Bool {
   any microphone: Microphone { counts_for(log, microphone, person) }
 }
 
-// When this person switched on the first of their microphones, if one has been on ever since.
+// When this person switched on the first of their own microphones, if one has been on ever since.
 pub spec fn switched_on_at(log: [Event], person: Person) -> Moment? {
   row = log.last() else return none
   earlier = log[..log.size - 1]
-  if not is_on(log, person) { return none }
-  if is_on(earlier, person) { return switched_on_at(earlier, person) }
+  if not is_own_on(log, person) { return none }
+  if is_own_on(earlier, person) { return switched_on_at(earlier, person) }
   if row.action is :mic_on(_) { row.at } else { none }
 }
 
@@ -94,7 +110,7 @@ pub spec fn reserved_at(log: [Event]) -> Moment? {
   earlier = log[..log.size - 1]
   match row.action {
     :mic_on(microphone) if comes_on_for_speaker(log, microphone) => row.at
-    :seat(name, _) if comes_on_for_speaker(log, :named(name)) => row.at
+    :seat(name, _) | :lectern(name) if comes_on_for_speaker(log, :named(name)) => row.at
     :recognize(who, _) if is_on(log, who) => row.at
     :adjourn => row.at
     :agenda(_) if turn(log) is none => none

@@ -93,6 +93,7 @@ fn parse_action(row: csv.Reader, edit spellings: Spellings) -> Action {
   name = cell(row, "event")
   match name.lower_ascii() {
     "seat" => :seat(mic(row, edit spellings), who(row, edit spellings))
+    "lectern" => :lectern(mic(row, edit spellings))
     "mic_on" => :mic_on(switched(row, edit spellings))
     "mic_off" => :mic_off(switched(row, edit spellings))
     "chair" => :chair(who(row, edit spellings))

@@ -56,6 +56,14 @@ test "a seat needs both a microphone and a person" {
   expect actions("who", ["seat,Anne"]) fails BadLog { line: 2, problem: :missing_column("mic") }
 }
 
+test "a lectern needs a microphone" {
+  expect actions("mic", ["lectern,L"]) == [:lectern("L")]
+  expect actions("who,mic", ["lectern,Anne,"]) fails BadLog {
+    line: 2,
+    problem: :missing_cell("mic"),
+  }
+}
+
 test "microphones match whatever their case, and are spelled apart from people and ignored cells" {
   expect actions("who,mic", ["mic_on,Tom,ÅSA", "mic_on,,åsa", "mic_on,Åsa,", "mic_off,,ÅSA"]) == [
     :mic_on(:personal("Tom")),

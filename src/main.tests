@@ -28,6 +28,25 @@ fn run_budget_debate(rows: Str) -> CommandResult {
   run_command("-l sme,nob log.csv")
 }
 
+// The same debate, with Nils too, in a hall with three seats and a lectern.
+fn run_seated_debate(rows: Str) -> CommandResult {
+  opening = """
+    time,event,who,item,source,language,mic
+    2027-01-07 09:00:00,chair,Tom,,,,
+    2027-01-07 09:00:00,agenda,,Budget,,,
+    2027-01-07 09:00:00,speaks,Tom,,,sme,
+    2027-01-07 09:00:00,speaks,Anne,,,sme,
+    2027-01-07 09:00:00,speaks,Nils,,,sme,
+    2027-01-07 09:00:00,console_on,north,,floor,nob,
+    2027-01-07 09:00:00,seat,Tom,,,,1
+    2027-01-07 09:00:00,seat,Anne,,,,7
+    2027-01-07 09:00:00,seat,Nils,,,,8
+    2027-01-07 09:00:00,lectern,,,,,L
+    """
+  write_file("log.csv", "{opening}\n{rows}\n")
+  run_command("-l sme,nob log.csv")
+}
+
 test "the sample day, with its files in any order" with scenarios {
   files = each(
     "agenda.csv consoles.csv microphones.csv queue.csv",
@@ -139,11 +158,32 @@ test "a bad row stops the run, wherever it is in whichever file" with scenarios 
 }
 
 test "a switch that names neither a person nor a microphone stops the run" with scenarios {
+  rows = """
+    time,event,who,mic
+    2027-01-07 09:00:00,seat,Anne,7
+    2027-01-07 09:00:05,mic_on,,7
+    2027-01-07 09:00:10,mic_off,,
+    """
   with_sample(() => {
-    write_file("log.csv", "time,event,who,mic\n2027-01-07 09:00:10,mic_off,,\n")
+    write_file("log.csv", rows)
     expect run_command("-l sme log.csv") == CommandResult {
       exit_code: 1,
-      stderr: "speeches: log.csv:2: this row needs a value under \"who\" or \"mic\"\n",
+      stderr: "speeches: log.csv:4: this row needs a value under \"who\" or \"mic\"\n",
+    }
+  })
+}
+
+test "a seat with nobody in it stops the run" with scenarios {
+  rows = """
+    time,event,who,mic
+    2027-01-07 09:00:00,lectern,,L
+    2027-01-07 09:00:00,seat,,7
+    """
+  with_sample(() => {
+    write_file("log.csv", rows)
+    expect run_command("-l sme log.csv") == CommandResult {
+      exit_code: 1,
+      stderr: "speeches: log.csv:3: this row needs a value under \"who\"\n",
     }
   })
 }
@@ -231,6 +271,7 @@ test "every printed cell is what the model gives, when the chair cuts in and sta
 const seated_opening: List<Step> = [
   :seat(:one, :tom),
   :seat(:two, :anne),
+  :lectern(:three),
   :chair(:tom),
   :recognize(:anne, :speech),
 ]
@@ -488,4 +529,114 @@ test "a repeated mic_on doesn't restart the 30 seconds, and a gap is shared out 
 
     """
   with_sample(() => { expect run_budget_debate(rows) == CommandResult { stdout } })
+}
+
+test "a hall's own log is read with a seating plan, from a file that comes after it"
+    with scenarios {
+  mics = """
+    time,event,mic
+    2027-01-07 09:00:00,mic_on,1
+    2027-01-07 09:00:10,mic_off,1
+    2027-01-07 09:00:20,mic_on,l
+    2027-01-07 09:01:00,mic_on,1
+    2027-01-07 09:01:10,mic_off,1
+    2027-01-07 09:02:00,mic_on,8
+    2027-01-07 09:02:04,mic_off,8
+    2027-01-07 09:03:20,mic_off,l
+    2027-01-07 09:03:40,mic_on,l
+    2027-01-07 09:05:40,mic_off,l
+    2027-01-07 09:05:50,mic_on,7
+    2027-01-07 09:06:50,mic_off,7
+    """
+  debate = """
+    time,event,who,item,source,language
+    2027-01-07 09:00:00,chair,Tom,,,
+    2027-01-07 09:00:00,agenda,,Budget,,
+    2027-01-07 09:00:00,speaks,Tom,,,sme
+    2027-01-07 09:00:00,speaks,Anne,,,sme
+    2027-01-07 09:00:00,speaks,Nils,,,sme
+    2027-01-07 09:00:00,console_on,north,,floor,nob
+    2027-01-07 09:00:10,speech,Anne,,,
+    2027-01-07 09:03:25,speech,Nils,,,
+    2027-01-07 09:05:45,reply,Anne,,,
+    2027-01-07 09:07:00,adjourn,,,,
+    """
+  seats = """
+    time,event,mic,who
+    2027-01-07 09:00:00,seat,1,Tom
+    2027-01-07 09:00:00,seat,7,Anne
+    2027-01-07 09:00:00,seat,8,Nils
+    2027-01-07 09:00:00,lectern,L,
+    """
+  stdout = """
+    Index of the debate, 2027-01-07
+    Meeting languages: sme, nob
+
+    Item: Budget
+      From      To        Time  Entry              Who   Spoken  Interpreted  Unavailable
+      09:00:00  09:00:10  0:10  chair              Tom   sme     nob          -
+      09:00:20  09:03:20  2:50  speech 1           Anne  sme     nob          -
+      09:01:00  09:01:10  0:10  interruption in 1  Tom   sme     nob          -
+      09:03:40  09:05:40  2:00  speech 2           Nils  sme     nob          -
+      09:05:50  09:06:50  1:00  reply 3 to 2       Anne  sme     nob          -
+
+    Unavailable passages
+      None.
+
+    Speaking times
+      Who   Speeches  Replies  Time  As chair
+      Tom          0        0  0:00      0:20
+      Anne         1        1  3:50      0:00
+      Nils         1        0  2:00      0:00
+
+    To check
+      From      To        Who   What
+      09:02:00  09:02:04  Nils  microphone on without the floor, so not counted
+
+    """
+  with_sample(() => {
+    write_file("mics.csv", mics)
+    write_file("debate.csv", debate)
+    write_file("seats.csv", seats)
+    expect run_command("-l sme,nob mics.csv debate.csv seats.csv") == CommandResult { stdout }
+  })
+}
+
+test "moving between seat and lectern makes one speech, and takes the floor back" with scenarios {
+  rows = """
+    2027-01-07 09:00:05,mic_on,,,,,7
+    2027-01-07 09:00:10,speech,Anne,,,,
+    2027-01-07 09:00:10,mic_on,,,,,L
+    2027-01-07 09:00:30,mic_off,,,,,7
+    2027-01-07 09:01:00,mic_on,,,,,1
+    2027-01-07 09:01:08,mic_on,,,,,7
+    2027-01-07 09:01:10,mic_off,,,,,1
+    2027-01-07 09:01:20,mic_off,,,,,L
+    2027-01-07 09:02:10,mic_off,,,,,7
+    2027-01-07 09:02:15,adjourn,,,,,
+    """
+  stdout = """
+    Index of the debate, 2027-01-07
+    Meeting languages: sme, nob
+
+    Item: Budget
+      From      To        Time  Entry              Who   Spoken  Interpreted  Unavailable
+      09:00:10  09:02:10  1:52  speech 1           Anne  sme     nob          -
+      09:01:00  09:01:08  0:08  interruption in 1  Tom   sme     nob          -
+
+    Unavailable passages
+      None.
+
+    Speaking times
+      Who   Speeches  Replies  Time  As chair
+      Anne         1        0  1:52      0:00
+      Tom          0        0  0:00      0:08
+
+    To check
+      From      To        Who   What
+      09:00:05  09:00:10  Anne  microphone on without the floor, so not counted
+      09:01:00  09:01:08  Tom   counted as an interruption, but the microphone may have been left on
+
+    """
+  with_sample(() => { expect run_seated_debate(rows) == CommandResult { stdout } })
 }

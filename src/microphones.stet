@@ -1,11 +1,13 @@
 // Keeps track of which microphones are on, and whose they are.
 import ./events { Event, MicName, Microphone, Person }
+import ./floor { Turn }
 import ./logged
 
 pub type Microphones {
   on: Map<Microphone, Moment> = Map(),  // Those that are on, and since when.
   seats: Map<Person, MicName> = Map(),
   occupants: Map<MicName, Person> = Map(),
+  lecterns: Set<MicName> = Set(),
 
   // When each person last went from none of their own to one, if they did that with a switch.
   switched_on: Map<Person, Moment> = Map(),
@@ -13,11 +15,13 @@ pub type Microphones {
   claim every person: Person, name: MicName {
     (@seats.get(person) == name) == (@occupants.get(name) == person)
   }
+  claim every name in @lecterns { not @occupants.has(name) }
 
 // Whether these are the microphones as the rows of `log` leave them.
 pub spec fn Microphones.follows(self, log: [Event]) -> Bool {
   (every microphone: Microphone { @on_since(microphone) == logged.on_since(log, microphone) })
     and (every person: Person { @seats.get(person) == logged.seat(log, person) })
+    and (every name: MicName { @lecterns.has(name) == logged.is_lectern(log, name) })
     and (every person: Person {
       @switched_on_at(person) == logged.switched_on_at(log, person)
     })
@@ -27,30 +31,38 @@ pub fn Microphones.new() -> Microphones { Microphones {} }
 
 pub fn Microphones.on_since(self, microphone: Microphone) -> Moment? { @on.get(microphone) }
 
-pub fn Microphones.owner(self, microphone: Microphone) -> Person? {
+pub fn Microphones.owner(self, microphone: Microphone, turn: Turn?) -> Person? {
   match microphone {
     :personal(person) => person
+    :named(name) if @lecterns.has(name) => turn?.speaker
     :named(name) => @occupants.get(name)
   }
 }
 
 // A microphone's owner, if it's on.
-pub fn Microphones.user(self, microphone: Microphone) -> Person? {
-  if @on.has(microphone) { @owner(microphone) } else { none }
+pub fn Microphones.user(self, microphone: Microphone, turn: Turn?) -> Person? {
+  if @on.has(microphone) { @owner(microphone, turn) } else { none }
 }
 
-pub fn Microphones.is_on(self, person: Str) -> Bool {
+// Whether this person's seat or personal microphone is on.
+fn Microphones.is_own_on(self, person: Str) -> Bool {
   @on.has(:personal(person)) or @seats.get(person) is some(name) and @on.has(:named(name))
 }
 
-// When this person switched on, if they're still on. Being given a live microphone doesn't count.
+pub fn Microphones.is_on(self, person: Str, turn: Turn?) -> Bool {
+  @is_own_on(person) or @lecterns.any(name => @user(:named(name), turn) == person)
+}
+
+// When this person switched on the first of their own, if one has been on ever since. Being given a
+// live microphone isn't a switching on.
 pub fn Microphones.switched_on_at(self, person: Str) -> Moment? {
-  if @is_on(person) { @switched_on.get(person) } else { none }
+  if @is_own_on(person) { @switched_on.get(person) } else { none }
 }
 
 pub fn Microphones.apply(edit self, event: Event) {
   match event.action {
     :seat(name, person) => @seat(name, person)
+    :lectern(name) => @share(name)
     :mic_on(microphone) => @switch_on(microphone, event.at)
     :mic_off(microphone) => _ = @on.swap_remove(microphone)
     else => {}
@@ -60,13 +72,26 @@ pub fn Microphones.apply(edit self, event: Event) {
 fn Microphones.switch_on(edit self, microphone: Microphone, now: Moment) {
   // A log may repeat a microphone's state, and that mustn't pass for a new switch.
   if @on.has(microphone) { return }
-  if @owner(microphone) is some(person) and not @is_on(person) { @switched_on[person] = now }
+  if @owner(microphone, turn: none) is some(person) and not @is_own_on(person) {
+    @switched_on[person] = now
+  }
+
   @on[microphone] = now
 }
 
 fn Microphones.seat(edit self, name: MicName, person: Person) {
-  if not @is_on(person) { _ = @switched_on.swap_remove(person) }
-  if @occupants.swap_remove(name) is some(occupant) { _ = @seats.swap_remove(occupant) }
+  if not @is_own_on(person) { _ = @switched_on.swap_remove(person) }
+  @vacate(name)
+  _ = @lecterns.swap_remove(name)
   if @seats.put(person, name) is some(earlier) { _ = @occupants.swap_remove(earlier) }
   @occupants[name] = person
+}
+
+fn Microphones.share(edit self, name: MicName) {
+  @vacate(name)
+  _ = @lecterns.add(name)
+}
+
+fn Microphones.vacate(edit self, name: MicName) {
+  if @occupants.swap_remove(name) is some(occupant) { _ = @seats.swap_remove(occupant) }
 }

@@ -24,6 +24,7 @@ pub type Step =
   | console_on(Booth, source: Tongue?, output: Tongue)
   | console_off(Booth)
   | seat(Mic, Member)
+  | lectern(Mic)
   | toggle_mic(Mic)
   | mic_on(Mic)
   | mic_off(Mic)
@@ -32,6 +33,7 @@ pub data Hall {
   personal_on: List<Member> = [],
   mics_on: List<Mic> = [],
   seats: Map<Mic, Member> = Map(),
+  lecterns: List<Mic> = [],
   live: List<Member> = [],  // Those with any microphone on.
   chair: Member? = none,
   speaker: (Member, TurnKind)? = none,
@@ -73,6 +75,7 @@ fn Hall.action(self, step: Step) -> Action {
     }
     :console_off(booth) => :console_off(booth.name)
     :seat(mic, who) => :seat(mic.name, who.name)
+    :lectern(mic) => :lectern(mic.name)
     :toggle_mic(mic) => @action(if @mics_on.has(mic) { :mic_off(mic) } else { :mic_on(mic) })
     :mic_on(mic) => :mic_on(:named(mic.name))
     :mic_off(mic) => :mic_off(:named(mic.name))
@@ -97,7 +100,9 @@ fn Hall.next_turn(edit self, speaker: (Member, TurnKind)?) {
   @is_reserved = false
 }
 
-pub fn Hall.owner(self, mic: Mic) -> Member? { @seats.get(mic) }
+pub fn Hall.owner(self, mic: Mic) -> Member? {
+  if @lecterns.has(mic) { (try @speaker).0 } else { @seats.get(mic) }
+}
 
 // The hall's microphones that are on, and are this member's.
 fn Hall.mics_of(self, who: Member) -> List<Mic> { @mics_on.filter(mic => @owner(mic) == who) }
@@ -118,7 +123,7 @@ fn Hall.settle(edit self, before: Hall, is_switch: Bool) {
   }
 }
 
-fn Step.is_plan(self) -> Bool { self is :seat(_, _) }
+fn Step.is_plan(self) -> Bool { self is :seat(_, _) | :lectern(_) }
 
 fn Step.is_switch(self) -> Bool {
   self is :toggle(_) | :switch_on(_) | :switch_off(_) | :toggle_mic(_) | :mic_on(_) | :mic_off(_)
@@ -130,6 +135,11 @@ fn Hall.step(edit self, step: Step) {
     :seat(mic, who) => {
       @seats.retain((_, other) => other != who)
       @seats[mic] = who
+      @lecterns.retain(other => other != mic)
+    }
+    :lectern(mic) => {
+      _ = @seats.swap_remove(mic)
+      _ = @lecterns.push_unique(mic)
     }
     :toggle(who) | :switch_off(who) if @personal_on.has(who) =>
       @personal_on.retain(other => other != who)
@@ -148,7 +158,7 @@ fn Hall.step(edit self, step: Step) {
         _ = @just_called.push_unique((who, kind))
       }
 
-      if @live.has(who) { @reserve() }
+      if @personal_on.has(who) or not @mics_of(who).is_empty() { @reserve() }
     }
     :end(who) => if @is_speaker(who) { @next_turn(none) }
     :agenda(is_budget) => {
@@ -287,7 +297,7 @@ pub fn with_switches(rounds: [(Step, Member)]) -> List<Step> {
 }
 
 // The same for a hall that logs by seat, in which most rounds are about microphones or turns.
-pub type SeatedRound = switch(Mic) | seat(Mic, Member) | call(Member) | other(Step)
+pub type SeatedRound = switch(Mic) | seat(Mic, Member) | lectern(Mic) | call(Member) | other(Step)
 pub type FewSeatedRounds = List<(SeatedRound, Mic)> where it.size <= 12
 
 pub fn seated_steps(rounds: [(SeatedRound, Mic)]) -> List<Step> {
@@ -297,6 +307,7 @@ pub fn seated_steps(rounds: [(SeatedRound, Mic)]) -> List<Step> {
     steps.push(match round {
       :switch(mic) => :toggle_mic(mic)
       :seat(mic, who) => :seat(mic, who)
+      :lectern(mic) => :lectern(mic)
       :call(who) => :recognize(who, :speech)
       :other(step) => step
     })
@@ -361,7 +372,7 @@ pub fn system_of(action: Action) -> Int {
     :request(_) | :withdraw(_) | :recognize(_, _) | :end(_) => 2
     :speaks(_, _) => 3
     :console_on(_, _) | :console_off(_) => 4
-    :seat(_, _) => 5
+    :seat(_, _) | :lectern(_) => 5
   }
 }
 
