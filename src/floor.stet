@@ -269,7 +269,7 @@ pub fn Floor.apply(edit self, event: Event) {
     :chair(person) => if not @is_chair(person) { @chair = Chair { person, since: @now } }
     :agenda(item) => @take_up(item)
     :adjourn => {
-      @turn = none
+      @release()
       @reserved_at = @now
     }
     :recognize(person, kind) => @recognize(person, kind)
@@ -283,6 +283,7 @@ fn Floor.change(edit self, microphone: Microphone, event: Event) {
   user_before = @user(microphone)
   @microphones.apply(event)
   turn = @turn else return
+  @microphones.give_up_lecterns(turn)
   if @microphones.user(microphone, turn) == turn.speaker and user_before != turn.speaker {
     @reserved_at = @now
   }
@@ -292,7 +293,9 @@ fn Floor.recognize(edit self, person: Str, kind: TurnKind) {
   is_same_turn = @turn is some(turn) and turn.speaker == person and turn.kind == kind
   if not is_same_turn {
     @release()
-    @turn = Turn { speaker: person, kind, called_at: @now }
+    turn = Turn { speaker: person, kind, called_at: @now }
+    @microphones.give_up_lecterns(turn)
+    @turn = turn
   }
 
   if @microphones.is_on(person, @turn) { @reserved_at = @now }
@@ -307,4 +310,5 @@ fn Floor.take_up(edit self, item: Str) {
 fn Floor.release(edit self) {
   @turn = none
   @reserved_at = none
+  @microphones.end_turn()
 }

@@ -159,3 +159,39 @@ test "a row that leaves a microphone with the speaker doesn't take the floor bac
     == tom_cuts_in
   expect seated([on("7"), on("1"), :lectern("7")]).voice_now() == tom_cuts_in
 }
+
+// Anne leaves the lectern on, and Nils is called to reply. He sits at microphone 8.
+fn replying(actions: List<Action>) -> Floor {
+  start: List<Action> = [:seat("8", "Nils"), on("L"), :recognize("Nils", :reply)]
+  seated(start + actions)
+}
+
+test "a lectern that was left on is the speaker's only until a microphone of their own is on" {
+  expect replying([]).owner(:named("L")) == "Nils"
+  expect replying([on("8"), off("8")]).voice_now() is none
+  expect replying([:mic_on(:personal("Nils"))]).owner(:named("L")) is none
+  expect replying([on("9"), :seat("9", "Nils")]).owner(:named("L")) is none
+  expect replying([on("7"), :recognize("Anne", :reply)]).owner(:named("L")) is none
+  expect replying([:lectern("M"), on("M")]).owner(:named("L")) == "Nils"
+}
+
+test "it's nobody's until it's switched off and on, or another turn begins" {
+  given_up: List<Action> = [on("8"), off("8")]
+  repeat = each(on("L"), :lectern("L"), :recognize("Nils", :reply))
+  expect replying(given_up + [repeat]).voice_now() is none
+  expect replying(given_up + [off("L"), on("L"), on("8"), off("8")]).voice_now()?.person == "Nils"
+  expect replying(given_up + [:recognize("Nils", :speech)]).voice_now()?.person == "Nils"
+}
+
+test "a lectern that's switched on at the instant of the recognition wasn't left on" {
+  (switched_at, owner): (Int, Text?) = each((19, none), (20, "Nils"))
+  var floor = seated([:seat("8", "Nils")])
+  floor.apply(event(switched_at, on("L")))
+  floor.apply(event(20, :recognize("Nils", :reply)))
+  floor.apply(event(21, on("8")))
+  expect floor.owner(:named("L")) == owner
+}
+
+test "a speaker whose seat is made a lectern goes on being heard" {
+  expect replying([on("7"), :recognize("Anne", :reply), :lectern("7")]).voice_now() == anne_speaks
+}

@@ -45,12 +45,24 @@ pub spec fn is_own_on(log: [Event], person: Person) -> Bool {
     or seat(log, person) is some(name) and on_since(log, :named(name)) is not none
 }
 
+// Whether this is a lectern that was on before the turn began, and the speaker has since had a
+// microphone of their own on.
+pub spec fn is_given_up(log: [Event], name: MicName) -> Bool {
+  if log.size == 0 { return false }
+  earlier = log[..log.size - 1]
+  is_lectern(log, name)
+    and turn(log) is some(current)
+    and on_since(log, :named(name)) is some(since)
+    and since < current.called_at
+    and (is_own_on(log, current.speaker) or turn(earlier) == current and is_given_up(earlier, name))
+}
+
 // Whether a microphone is on, and is this person's.
 pub spec fn counts_for(log: [Event], microphone: Microphone, person: Person) -> Bool {
   on_since(log, microphone) is not none and match microphone {
     :personal(who) => who == person
-    :named(name) =>
-      seat(log, person) == name or is_lectern(log, name) and turn(log)?.speaker == person
+    :named(name) => seat(log, person) == name
+      or is_lectern(log, name) and turn(log)?.speaker == person and not is_given_up(log, name)
   }
 }
 

@@ -8,6 +8,7 @@ pub type Microphones {
   seats: Map<Person, MicName> = Map(),
   occupants: Map<MicName, Person> = Map(),
   lecterns: Set<MicName> = Set(),
+  given_up: Set<MicName> = Set(),  // Lecterns that were left on, and that this speaker isn't using.
 
   // When each person last went from none of their own to one, if they did that with a switch.
   switched_on: Map<Person, Moment> = Map(),
@@ -16,12 +17,14 @@ pub type Microphones {
     (@seats.get(person) == name) == (@occupants.get(name) == person)
   }
   claim every name in @lecterns { not @occupants.has(name) }
+  claim every name in @given_up { @lecterns.has(name) }
 
 // Whether these are the microphones as the rows of `log` leave them.
 pub spec fn Microphones.follows(self, log: [Event]) -> Bool {
   (every microphone: Microphone { @on_since(microphone) == logged.on_since(log, microphone) })
     and (every person: Person { @seats.get(person) == logged.seat(log, person) })
     and (every name: MicName { @lecterns.has(name) == logged.is_lectern(log, name) })
+    and (every name: MicName { @given_up.has(name) == logged.is_given_up(log, name) })
     and (every person: Person {
       @switched_on_at(person) == logged.switched_on_at(log, person)
     })
@@ -34,6 +37,7 @@ pub fn Microphones.on_since(self, microphone: Microphone) -> Moment? { @on.get(m
 pub fn Microphones.owner(self, microphone: Microphone, turn: Turn?) -> Person? {
   match microphone {
     :personal(person) => person
+    :named(name) if @given_up.has(name) => none
     :named(name) if @lecterns.has(name) => turn?.speaker
     :named(name) => @occupants.get(name)
   }
@@ -64,10 +68,21 @@ pub fn Microphones.apply(edit self, event: Event) {
     :seat(name, person) => @seat(name, person)
     :lectern(name) => @share(name)
     :mic_on(microphone) => @switch_on(microphone, event.at)
-    :mic_off(microphone) => _ = @on.swap_remove(microphone)
+    :mic_off(microphone) => @switch_off(microphone)
     else => {}
   }
 }
+
+// Replies often come from the seats while the lectern stays on. So a speaker with a microphone of
+// their own on gives up each lectern that was on before their turn.
+pub fn Microphones.give_up_lecterns(edit self, turn: Turn) {
+  if not @is_own_on(turn.speaker) { return }
+  for name in @lecterns {
+    if @on.get(:named(name)) is some(since) and since < turn.called_at { _ = @given_up.add(name) }
+  }
+}
+
+pub fn Microphones.end_turn(edit self) { @given_up.clear() }
 
 fn Microphones.switch_on(edit self, microphone: Microphone, now: Moment) {
   // A log may repeat a microphone's state, and that mustn't pass for a new switch.
@@ -79,10 +94,16 @@ fn Microphones.switch_on(edit self, microphone: Microphone, now: Moment) {
   @on[microphone] = now
 }
 
+fn Microphones.switch_off(edit self, microphone: Microphone) {
+  _ = @on.swap_remove(microphone)
+  if microphone is :named(name) { _ = @given_up.swap_remove(name) }
+}
+
 fn Microphones.seat(edit self, name: MicName, person: Person) {
   if not @is_own_on(person) { _ = @switched_on.swap_remove(person) }
   @vacate(name)
   _ = @lecterns.swap_remove(name)
+  _ = @given_up.swap_remove(name)
   if @seats.put(person, name) is some(earlier) { _ = @occupants.swap_remove(earlier) }
   @occupants[name] = person
 }

@@ -34,6 +34,8 @@ pub data Hall {
   mics_on: List<Mic> = [],
   seats: Map<Mic, Member> = Map(),
   lecterns: List<Mic> = [],
+  left_on: List<Mic> = [],  // On before the instant at which the turn began, and ever since.
+  given_up: List<Mic> = [],
   live: List<Member> = [],  // Those with any microphone on.
   chair: Member? = none,
   speaker: (Member, TurnKind)? = none,
@@ -47,6 +49,7 @@ pub data Hall {
 
   // What happened in the latest instant.
   just_switched_on: List<Member> = [],
+  just_on_mics: List<Mic> = [],
   just_went_off: List<Member> = [],
   just_called: List<(Member, TurnKind)> = [],
   is_just_reserved: Bool = false,
@@ -97,10 +100,13 @@ fn Hall.reserve(edit self) {
 fn Hall.next_turn(edit self, speaker: (Member, TurnKind)?) {
   @speaker = speaker
   @turn += 1
+  @left_on = @mics_on.filter(mic => not @just_on_mics.has(mic))
+  @given_up.clear()
   @is_reserved = false
 }
 
 pub fn Hall.owner(self, mic: Mic) -> Member? {
+  if @given_up.has(mic) { return none }
   if @lecterns.has(mic) { (try @speaker).0 } else { @seats.get(mic) }
 }
 
@@ -109,6 +115,11 @@ fn Hall.mics_of(self, who: Member) -> List<Mic> { @mics_on.filter(mic => @owner(
 
 // Works out who is on, after a step that may have changed it.
 fn Hall.settle(edit self, before: Hall, is_switch: Bool) {
+  @just_on_mics.append(@mics_on.filter(mic => not before.mics_on.has(mic)))
+  @left_on = @left_on.filter(mic => @mics_on.has(mic))
+  has_own_on = @speaker is some((who, _))
+    and (@personal_on.has(who) or @mics_on.any(mic => @seats.get(mic) == who))
+  @given_up = @lecterns.filter(mic => @left_on.has(mic) and (has_own_on or @given_up.has(mic)))
   @live = Member.all.filter(who => @personal_on.has(who) or not @mics_of(who).is_empty())
   for who in Member.all {
     if before.live.has(who) and not @live.has(who) { @just_went_off.push(who) }
@@ -182,6 +193,7 @@ fn Hall.step(edit self, step: Step) {
 // Moves on a second, and takes the steps that are logged then, in the order that NOTES.md gives.
 fn Hall.instant(edit self, steps: [Step]) {
   @just_switched_on.clear()
+  @just_on_mics.clear()
   @just_went_off.clear()
   @just_called.clear()
   @just_off_again.clear()
