@@ -1,9 +1,9 @@
 // Finds the places where the logs may not tell the whole story, for staff to check by ear.
-import ./events { Event, Microphone, Person }
+import ./events { Event, MicName, Microphone, Person }
 import ./floor { Floor, Turn }
 import ./index { Entry }
 
-// The chair may take this long to switch off, and not be listed.
+// The chair, or a microphone that's nobody's, may take this long to go off, and not be listed.
 const longest_handover = 5s
 
 pub type Concern =
@@ -11,6 +11,7 @@ pub type Concern =
   | never_heard      // A member was recognized, but never had the floor.
   | chair_stayed_on  // The chair cut in, and didn't hand the floor back by switching off.
   | chair_unheard    // The chair's microphone was on during a turn, without the floor.
+  | no_owner         // One of the hall's microphones was on, but was nobody's.
   | log_ended        // Someone had the floor at the last event.
   | was_not_on       // A microphone or a console was switched off, but wasn't on.
 
@@ -23,6 +24,8 @@ fn label(microphone: Microphone) -> Text {
     :named(name) => "mic {name}"
   }
 }
+
+fn Doubt.outlasts_handover(self) -> Bool { @end is some(end) and end - @start > longest_handover }
 
 fn is_stray(hall: Floor, person: Str) -> Bool {
   hall.is_on(person) and not hall.is_recognized(person) and not hall.is_chair(person)
@@ -130,7 +133,51 @@ fn unheard_stretches(log: [Event]) -> List<Doubt> {
     }
   }
 
-  found.filter(doubt => doubt.end is some(end) and end - doubt.start > longest_handover)
+  found.filter(doubt => doubt.outlasts_handover())
+}
+
+// Whether a microphone is on and nobody's. That's usual for a lectern while someone has the floor.
+fn is_unowned(hall: Floor, name: MicName, moment: Moment) -> Bool {
+  hall.microphones.on_since(:named(name)) is not none
+    and hall.owner(:named(name)) is none
+    and not (hall.microphones.lecterns.has(name) and hall.voice(moment) is not none)
+}
+
+fn unowned(name: MicName, start: Moment, end: Moment) -> Doubt {
+  Doubt { concern: :no_owner, person: label(:named(name)), start, end }
+}
+
+fn unowned_stretches(log: [Event]) -> List<Doubt> {
+  var found = List<Doubt>()
+  last = log.last() else return found
+  var hall = Floor.new(log[0].at), starts = Map<MicName, Moment>()
+
+  // The microphones that an instant's rows may have changed. Any number of others may be on.
+  var changed = List<MicName>()
+  for at, event in log[..log.size - 1] {
+    if event.action.microphone() is some(:named(name)) { changed.push(name) }
+    if event.action is :seat(_, person) and hall.microphones.seats.get(person) is some(earlier) {
+      changed.push(earlier)
+    }
+
+    hall.apply(event)
+
+    // What holds between two rows of one instant neither begins a stretch nor breaks one.
+    if log[at + 1].at == event.at { continue }
+    changed.append(hall.microphones.lecterns.keys())
+    for name in changed {
+      if is_unowned(hall, name, event.at) {
+        _ = starts.get_or_insert(name, event.at)
+      } else if starts.swap_remove(name) is some(start) {
+        found.push(unowned(name, start, event.at))
+      }
+    }
+
+    changed.clear()
+  }
+
+  for name, start in starts { found.push(unowned(name, start, last.at)) }
+  found.filter(doubt => doubt.outlasts_handover())
 }
 
 // Each of these points to a misspelled name, or to a row that was lost.
@@ -166,6 +213,7 @@ pub fn find(log: [Event], entries: [Entry]) -> List<Doubt> {
   }
 
   found.append(unheard_stretches(log))
+  found.append(unowned_stretches(log))
   found.append(unmatched_switch_offs(log))
   found.sort_by(doubt => (doubt.start, doubt.person[..]))
   found

@@ -147,6 +147,38 @@ test "one of the hall's microphones is switched off separately from a person of 
   ]) == [doubt(:was_not_on, "mic Anne", 20, none), doubt(:was_not_on, "Nils", 31, none)]
 }
 
+test "a microphone that's nobody's is pointed out only after more than 5 seconds" {
+  extra = each(0ms, 1ms)
+  off = Event { at: second(25) + extra, action: :mic_off(:named("9")) }
+  found =
+    during_speech([event(20, :mic_on(:named("9"))), off, event(60, :mic_off(:personal("Anne")))])
+  expect found.map(doubt => doubt.end) == if extra > 0s { [off.at] } else { [] }
+}
+
+test "its stretch isn't broken by what's undone within an instant, and ends at the last event" {
+  expect during_speech([
+    event(20, :mic_on(:named("9"))),
+    event(24, :mic_off(:named("9"))),
+    event(24, :mic_on(:named("9"))),
+    event(28, :seat("9", "Nils")),
+    event(28, :seat("8", "Nils")),
+    event(32, :mic_off(:personal("Anne"))),
+  ]) == [doubt(:no_owner, "mic 9", 20, 32)]
+}
+
+test "a chair whose microphone goes to someone else has switched off, unless they have another" {
+  interruption: List<Event> = [
+    event(0, :seat("1", "Tom")),
+    event(20, :mic_on(:named("1"))),
+    event(30, :lectern("1")),
+    event(32, :mic_off(:named("1"))),
+    event(60, :mic_off(:personal("Anne"))),
+  ]
+  expect during_speech(interruption).is_empty()
+  expect during_speech(interruption + [event(25, :mic_on(:personal("Tom")))])
+    == [doubt(:chair_stayed_on, "Tom", 20, 30), doubt(:chair_unheard, "Tom", 30, 60)]
+}
+
 // The same log, if from this row on whoever is in the chair forgets to switch off.
 fn with_forgetful_chair(log: [Event], first_row: Int) -> List<Event> {
   var kept = List<Event>(), chair: Person? = none

@@ -17,7 +17,7 @@ pub data Chair { person: Person, since: Moment }
 
 pub type Floor {
   now: Moment,
-  microphones: Microphones,
+  pub readonly microphones: Microphones,
   pub readonly chair: Chair? = none,
   pub readonly turn: Turn? = none,
   pub readonly item: Text? = none,

@@ -640,3 +640,173 @@ test "moving between seat and lectern makes one speech, and takes the floor back
     """
   with_sample(() => { expect run_seated_debate(rows) == CommandResult { stdout } })
 }
+
+test "a lectern stays on through replies from the seats" with scenarios {
+  rows = """
+    2027-01-07 09:00:10,speech,Anne,,,,
+    2027-01-07 09:00:20,mic_on,,,,,L
+    2027-01-07 09:03:20,reply,Nils,,,,
+    2027-01-07 09:03:23,mic_on,,,,,8
+    2027-01-07 09:04:10,mic_off,,,,,8
+    2027-01-07 09:04:15,reply,Anne,,,,
+    2027-01-07 09:05:00,reply,Nils,,,,
+    2027-01-07 09:05:00,mic_on,,,,,8
+    2027-01-07 09:05:30,mic_off,,,,,8
+    2027-01-07 09:05:40,end,Nils,,,,
+    2027-01-07 09:05:50,mic_on,,,,,1
+    2027-01-07 09:06:10,mic_off,,,,,1
+    2027-01-07 09:06:16,mic_off,,,,,L
+    2027-01-07 09:06:20,adjourn,,,,,
+    """
+  stdout = """
+    Index of the debate, 2027-01-07
+    Meeting languages: sme, nob
+
+    Item: Budget
+      From      To        Time  Entry         Who   Spoken  Interpreted  Unavailable
+      09:00:20  09:03:20  3:00  speech 1      Anne  sme     nob          -
+      09:03:20  09:04:10  0:50  reply 2 to 1  Nils  sme     nob          -
+      09:04:15  09:05:00  0:45  reply 3 to 1  Anne  sme     nob          -
+      09:05:00  09:05:30  0:30  reply 4 to 1  Nils  sme     nob          -
+      09:05:50  09:06:10  0:20  chair         Tom   sme     nob          -
+
+    Unavailable passages
+      None.
+
+    Speaking times
+      Who   Speeches  Replies  Time  As chair
+      Anne         1        1  3:45      0:00
+      Nils         0        2  1:20      0:00
+      Tom          0        0  0:00      0:20
+
+    To check
+      From      To        Who    What
+      09:05:30  09:05:50  mic L  on, but nobody's, so not counted
+      09:06:10  09:06:16  mic L  on, but nobody's, so not counted
+
+    """
+  with_sample(() => { expect run_seated_debate(rows) == CommandResult { stdout } })
+}
+
+test "a substitute takes over a live seat, and leaves it on" with scenarios {
+  rows = """
+    2027-01-07 09:00:00,speaks,Åsa,,,sme,
+    2027-01-07 09:00:10,speech,Åsa,,,,
+    2027-01-07 09:00:12,mic_on,,,,,7
+    2027-01-07 09:00:20,seat,Åsa,,,,7
+    2027-01-07 09:01:20,seat,Åsa,,,,9
+    2027-01-07 09:01:30,mic_on,,,,,9
+    2027-01-07 09:02:30,mic_off,,,,,9
+    2027-01-07 09:02:35,adjourn,,,,,
+    2027-01-07 09:02:40,mic_off,,,,,7
+    """
+  stdout = """
+    Index of the debate, 2027-01-07
+    Meeting languages: sme, nob
+
+    Item: Budget
+      From      To        Time  Entry     Who  Spoken  Interpreted  Unavailable
+      09:00:20  09:02:30  2:00  speech 1  Åsa  sme     nob          -
+
+    Unavailable passages
+      None.
+
+    Speaking times
+      Who  Speeches  Replies  Time  As chair
+      Åsa         1        0  2:00      0:00
+
+    To check
+      From      To        Who    What
+      09:00:12  09:00:20  Anne   microphone on without the floor, so not counted
+      09:01:20  09:02:40  mic 7  on, but nobody's, so not counted
+
+    """
+  with_sample(() => { expect run_seated_debate(rows) == CommandResult { stdout } })
+}
+
+test "a live microphone that passes to the chair doesn't interrupt" with scenarios {
+  rows = """
+    2027-01-07 09:00:10,speech,Anne,,,,
+    2027-01-07 09:00:10,mic_on,,,,,L
+    2027-01-07 09:01:00,mic_on,,,,,8
+    2027-01-07 09:01:10,seat,Tom,,,,8
+    2027-01-07 09:01:20,mic_off,,,,,8
+    2027-01-07 09:01:50,mic_on,,,,,1
+    2027-01-07 09:02:00,chair,Nils,,,,
+    2027-01-07 09:02:00,seat,Nils,,,,1
+    2027-01-07 09:02:20,mic_off,,,,,1
+    2027-01-07 09:02:30,mic_on,,,,,1
+    2027-01-07 09:02:40,mic_off,,,,,1
+    2027-01-07 09:03:10,mic_off,,,,,L
+    2027-01-07 09:03:15,adjourn,,,,,
+    """
+  stdout = """
+    Index of the debate, 2027-01-07
+    Meeting languages: sme, nob
+
+    Item: Budget
+      From      To        Time  Entry              Who   Spoken  Interpreted  Unavailable
+      09:00:10  09:03:10  2:50  speech 1           Anne  sme     nob          -
+      09:02:30  09:02:40  0:10  interruption in 1  Nils  sme     nob          -
+
+    Unavailable passages
+      None.
+
+    Speaking times
+      Who   Speeches  Replies  Time  As chair
+      Anne         1        0  2:50      0:00
+      Nils         0        0  0:00      0:10
+
+    To check
+      From      To        Who    What
+      09:01:00  09:01:10  Nils   microphone on without the floor, so not counted
+      09:01:10  09:01:20  Tom    taken as left on, but the chair may have been speaking
+      09:01:50  09:02:00  mic 1  on, but nobody's, so not counted
+      09:02:00  09:02:20  Nils   taken as left on, but the chair may have been speaking
+
+    """
+  with_sample(() => { expect run_seated_debate(rows) == CommandResult { stdout } })
+}
+
+test "a switch that names a person is of a separate microphone" with scenarios {
+  rows = """
+    2027-01-07 09:00:10,speech,Anne,,,,
+    2027-01-07 09:00:10,mic_on,Anne,,,,8
+    2027-01-07 09:00:30,mic_on,,,,,12
+    2027-01-07 09:00:36,mic_off,,,,,12
+    2027-01-07 09:00:40,mic_off,,,,,7
+    2027-01-07 09:00:50,mic_on,,,,,12
+    2027-01-07 09:00:55,mic_off,,,,,12
+    2027-01-07 09:01:10,mic_off,Anne,,,,
+    2027-01-07 09:01:15,speech,Nils,,,,
+    2027-01-07 09:01:20,mic_on,,,,,L
+    2027-01-07 09:01:50,mic_off,Nils,,,,
+    2027-01-07 09:02:20,mic_off,,,,,L
+    2027-01-07 09:02:25,adjourn,,,,,
+    """
+  stdout = """
+    Index of the debate, 2027-01-07
+    Meeting languages: sme, nob
+
+    Item: Budget
+      From      To        Time  Entry     Who   Spoken  Interpreted  Unavailable
+      09:00:10  09:01:10  1:00  speech 1  Anne  sme     nob          -
+      09:01:20  09:02:20  1:00  speech 2  Nils  sme     nob          -
+
+    Unavailable passages
+      None.
+
+    Speaking times
+      Who   Speeches  Replies  Time  As chair
+      Anne         1        0  1:00      0:00
+      Nils         1        0  1:00      0:00
+
+    To check
+      From      To        Who     What
+      09:00:30  09:00:36  mic 12  on, but nobody's, so not counted
+      09:00:40  -         mic 7   switched off, but wasn't on
+      09:01:50  -         Nils    switched off, but wasn't on
+
+    """
+  with_sample(() => { expect run_seated_debate(rows) == CommandResult { stdout } })
+}

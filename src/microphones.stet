@@ -5,9 +5,9 @@ import ./logged
 
 pub type Microphones {
   on: Map<Microphone, Moment> = Map(),  // Those that are on, and since when.
-  seats: Map<Person, MicName> = Map(),
+  pub readonly seats: Map<Person, MicName> = Map(),
   occupants: Map<MicName, Person> = Map(),
-  lecterns: Set<MicName> = Set(),
+  pub readonly lecterns: Set<MicName> = Set(),
   given_up: Set<MicName> = Set(),  // Lecterns that were left on, and that this speaker isn't using.
 
   // When each person last went from none of their own to one, if they did that with a switch.

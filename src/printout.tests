@@ -1,7 +1,7 @@
 // Works out what should be printed, cell by cell, by counting the model's seconds. It uses none of
 // the program's functions. The test that compares the two is in main.tests.
 import ./index { Kind }
-import ./model { Hall, Member, Tongue }
+import ./model { Hall, Member, Mic, Tongue }
 
 type Row = List<Text>
 
@@ -167,6 +167,12 @@ fn unheard_chair(hall: Hall) -> Member? {
   if hall.speaker is not none and hall.live.has(who) and hall.heard() != who { who } else { none }
 }
 
+// Whether this second counts toward a stretch in which the microphone is on and nobody's.
+fn is_nobodys(hall: Hall, mic: Mic) -> Bool {
+  if hall.lecterns.has(mic) and hall.heard() is not none { return false }
+  hall.mics_on.has(mic) and hall.owner(mic) is none
+}
+
 fn doubt_rows(halls: [Hall], lines: [Line]) -> List<Row> {
   var rows = List<Row>()
   last = halls.size - 1
@@ -203,6 +209,14 @@ fn doubt_rows(halls: [Hall], lines: [Line]) -> List<Row> {
     who = unheard_chair(halls[run[0]]) else continue
     what = "taken as left on, but the chair may have been speaking"
     if run.size > 5 { rows.push(doubt_row(run[0], run[0] + run.size, who, what)) }
+  }
+
+  for mic in Mic.all {
+    for run in List.filled_by(last, at => at).chunks_by(at => is_nobodys(halls[at], mic)) {
+      if run.size <= 5 or not is_nobodys(halls[run[0]], mic) { continue }
+      what = "on, but nobody's, so not counted"
+      rows.push([clock(run[0]), clock(run[0] + run.size), "mic {mic.name}", what])
+    }
   }
 
   for at, hall in halls {

@@ -186,6 +186,7 @@ table concern_text(concern: Concern) -> Str {
   :never_heard     => "recognized, but never heard"
   :chair_stayed_on => "counted as an interruption, but the microphone may have been left on"
   :chair_unheard   => "taken as left on, but the chair may have been speaking"
+  :no_owner        => "on, but nobody's, so not counted"
   :log_ended       => "still had the floor when the logs ended"
   :was_not_on      => "switched off, but wasn't on"
 }
