@@ -2,6 +2,7 @@
 import ./events { Event, MicName, Microphone, Person }
 import ./floor { Floor, Turn }
 import ./index { Entry }
+import ./microphones { Microphones }
 
 // The chair, or a microphone that's nobody's, may take this long to go off, and not be listed.
 const longest_handover = 5s
@@ -28,7 +29,7 @@ fn label(microphone: Microphone) -> Text {
 fn Doubt.outlasts_handover(self) -> Bool { @end is some(end) and end - @start > longest_handover }
 
 fn is_stray(hall: Floor, person: Str) -> Bool {
-  hall.is_on(person) and not hall.is_recognized(person) and not hall.is_chair(person)
+  not hall.is_recognized(person) and not hall.is_chair(person) and hall.is_on(person)
 }
 
 // The people whose standing an event may change. Any number of other microphones may be on.
@@ -75,19 +76,17 @@ fn in_log(log: [Event], heard: Set<Turn>) -> List<Doubt> {
   found
 }
 
-// Each time that the last of a chair's microphones went off, or stopped being theirs.
+// Each time that the last of a chair's own microphones went off, or stopped being theirs.
 fn switch_offs(log: [Event]) -> Set<(Person, Moment)> {
   var found = Set<(Person, Moment)>()
-  first = log.first() else return found
-  var hall = Floor.new(first.at)
+  var hall = Microphones.new(), chair: Person? = none
   for event in log {
-    was_on = hall.chair is some(chair) and hall.is_on(chair.person)
+    if event.action is :chair(person) { chair = person }
+    if event.action.microphone() is none { continue }
+    was_on = chair is some(person) and hall.is_own_on(person)
     hall.apply(event)
-    if was_on
-        and event.action.microphone() is not none
-        and hall.chair is some(chair)
-        and not hall.is_on(chair.person) {
-      _ = found.add((chair.person, event.at))
+    if was_on and chair is some(person) and not hall.is_own_on(person) {
+      _ = found.add((person, event.at))
     }
   }
 
@@ -149,7 +148,7 @@ fn unowned(name: MicName, start: Moment, end: Moment) -> Doubt {
 
 fn unowned_stretches(log: [Event]) -> List<Doubt> {
   var found = List<Doubt>()
-  last = log.last() else return found
+  if not log.any(event => event.action is :mic_on(:named(_))) { return found }
   var hall = Floor.new(log[0].at), starts = Map<MicName, Moment>()
 
   // The microphones that an instant's rows may have changed. Any number of others may be on.
@@ -176,7 +175,7 @@ fn unowned_stretches(log: [Event]) -> List<Doubt> {
     changed.clear()
   }
 
-  for name, start in starts { found.push(unowned(name, start, last.at)) }
+  for name, start in starts { found.push(unowned(name, start, log[log.size - 1].at)) }
   found.filter(doubt => doubt.outlasts_handover())
 }
 

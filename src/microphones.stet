@@ -10,9 +10,13 @@ pub type Microphones {
   pub readonly lecterns: Set<MicName> = Set(),
   given_up: Set<MicName> = Set(),  // Lecterns that were left on, and that this speaker isn't using.
 
-  // When each person last went from none of their own to one, if they did that with a switch.
-  switched_on: Map<Person, Moment> = Map(),
+  // The people whose seat or personal microphone is on, each with their `switched_on_at`.
+  own_on: Map<Person, Moment?> = Map(),
 }
+  claim every person: Person {
+    @own_on.has(person)
+      == (@on.has(:personal(person)) or @seats.get(person) is some(name) and @on.has(:named(name)))
+  }
   claim every person: Person, name: MicName {
     (@seats.get(person) == name) == (@occupants.get(name) == person)
   }
@@ -48,10 +52,7 @@ pub fn Microphones.user(self, microphone: Microphone, turn: Turn?) -> Person? {
   if @on.has(microphone) { @owner(microphone, turn) } else { none }
 }
 
-// Whether this person's seat or personal microphone is on.
-fn Microphones.is_own_on(self, person: Str) -> Bool {
-  @on.has(:personal(person)) or @seats.get(person) is some(name) and @on.has(:named(name))
-}
+pub fn Microphones.is_own_on(self, person: Str) -> Bool { @own_on.has(person) }
 
 pub fn Microphones.is_on(self, person: Str, turn: Turn?) -> Bool {
   @is_own_on(person) or @lecterns.any(name => @user(:named(name), turn) == person)
@@ -59,9 +60,7 @@ pub fn Microphones.is_on(self, person: Str, turn: Turn?) -> Bool {
 
 // When this person switched on the first of their own, if one has been on ever since. Being given a
 // live microphone isn't a switching on.
-pub fn Microphones.switched_on_at(self, person: Str) -> Moment? {
-  if @is_own_on(person) { @switched_on.get(person) } else { none }
-}
+pub fn Microphones.switched_on_at(self, person: Str) -> Moment? { try @own_on.get(person) }
 
 pub fn Microphones.apply(edit self, event: Event) {
   match event.action {
@@ -87,25 +86,31 @@ pub fn Microphones.end_turn(edit self) { @given_up.clear() }
 fn Microphones.switch_on(edit self, microphone: Microphone, now: Moment) {
   // A log may repeat a microphone's state, and that mustn't pass for a new switch.
   if @on.has(microphone) { return }
-  if @owner(microphone, turn: none) is some(person) and not @is_own_on(person) {
-    @switched_on[person] = now
-  }
-
+  if @owner(microphone, turn: none) is some(person) { _ = @own_on.get_or_insert(person, now) }
   @on[microphone] = now
 }
 
 fn Microphones.switch_off(edit self, microphone: Microphone) {
+  owner = @owner(microphone, turn: none)
   _ = @on.swap_remove(microphone)
   if microphone is :named(name) { _ = @given_up.swap_remove(name) }
+  person = owner else return
+  is_seat_on = @seats.get(person) is some(name) and @on.has(:named(name))
+  if not is_seat_on and not @on.has(:personal(person)) { _ = @own_on.swap_remove(person) }
 }
 
 fn Microphones.seat(edit self, name: MicName, person: Person) {
-  if not @is_own_on(person) { _ = @switched_on.swap_remove(person) }
+  if @seats.get(person) == name { return }
   @vacate(name)
   _ = @lecterns.swap_remove(name)
   _ = @given_up.swap_remove(name)
   if @seats.put(person, name) is some(earlier) { _ = @occupants.swap_remove(earlier) }
   @occupants[name] = person
+  if @on.has(:named(name)) {
+    _ = @own_on.get_or_insert(person, none)
+  } else if not @on.has(:personal(person)) {
+    _ = @own_on.swap_remove(person)
+  }
 }
 
 fn Microphones.share(edit self, name: MicName) {
@@ -114,5 +119,7 @@ fn Microphones.share(edit self, name: MicName) {
 }
 
 fn Microphones.vacate(edit self, name: MicName) {
-  if @occupants.swap_remove(name) is some(occupant) { _ = @seats.swap_remove(occupant) }
+  occupant = @occupants.swap_remove(name) else return
+  _ = @seats.swap_remove(occupant)
+  if not @on.has(:personal(occupant)) { _ = @own_on.swap_remove(occupant) }
 }
