@@ -29,6 +29,9 @@ pub type Floor {
   claim every microphone: Microphone {
     if @microphones.on_since(microphone) is some(since) { since <= @now }
   }
+  claim every person: Person {
+    if @microphones.switched_on_at(person) is some(since) { since <= @now }
+  }
   claim if @chair is some(chair) { chair.since <= @now }
   claim if @reserved_at is some(reserved_at) { reserved_at <= @now }
   claim if @turn is some(turn) { turn.called_at <= @now }
@@ -62,10 +65,18 @@ pub fn Floor.owner(self, microphone: Microphone) -> Person? {
 // The person whom a microphone counts for, if it's on and is anyone's.
 pub fn Floor.user(self, microphone: Microphone) -> Person? { @microphones.user(microphone, @turn) }
 
-pub fn Floor.is_on(self, person: Str) -> Bool { @microphones.is_on(person, @turn) }
+pub fn Floor.is_on(self, person: Str) -> Bool {
+  claim if not @is_recognized(person) { result == @microphones.is_own_on(person) }
+
+  @microphones.is_on(person, @turn)
+}
 
 pub fn Floor.is_recognized(self, person: Str) -> Bool {
   @turn is some(turn) and turn.speaker == person
+}
+
+fn Floor.is_turn_of(self, person: Str, kind: TurnKind) -> Bool {
+  @turn is some(turn) and turn.speaker == person and turn.kind == kind
 }
 
 pub fn Floor.is_chair(self, person: Str) -> Bool {
@@ -83,6 +94,10 @@ fn Floor.is_in_use_by(self, chair: Chair) -> Bool {
 
 // When the chair switched on, if the latest event left them over the speaker's live microphone.
 fn Floor.cut_in_at(self) -> Moment? {
+  claim every log: List<Event> {
+    if @follows(log) { result == logged.cut_in_at(log) }
+  }
+
   chair = try @chair
   if not @is_in_use_by(chair) or not @is_speaker_on() { return none }
   @microphones.switched_on_at(chair.person)
@@ -145,10 +160,7 @@ spec fn is_speaking(floor: Floor, person: Person, moment: Moment) -> Bool {
 
 // Whether an event is a deliberate act that can take the floor from this speaker.
 spec fn may_stop(floor: Floor, event: Event, speaker: Person) -> Bool {
-  match event.action {
-    :seat(name, person) if person == speaker => floor.microphones.on_since(:named(name)) is none
-    :seat(name, _) => floor.user(:named(name)) == speaker
-    :mic_off(microphone) => floor.user(microphone) == speaker
+  floor.microphones.may_silence(event, speaker, floor.turn) or match event.action {
     :mic_on(microphone) =>
       floor.owner(microphone) is some(person) and floor.is_chair(person) and not floor.is_on(person)
     :end(person) => person == speaker
@@ -184,24 +196,15 @@ pub proof fn time_stops_only_the_chair(
 
 // Whether an event can end what the chair is saying.
 spec fn may_stop_chair(floor: Floor, event: Event, chair: Person) -> Bool {
-  match event.action {
-    :seat(name, person) => floor.user(:named(name)) == chair and person != chair
-      or if floor.microphones.on_since(:named(name)) is none {
-        person == chair
-      } else {
-        floor.is_recognized(person)
-      }
-    :lectern(name) => floor.microphones.on_since(:named(name)) is not none
-    :mic_off(microphone) => floor.user(microphone) == chair
-    :mic_on(microphone) => floor.owner(microphone) is some(person)
-      and floor.is_recognized(person)
-      and floor.user(microphone) is none
-    :chair(person) => person != chair
-    :recognize(person, kind) =>
-      floor.microphones.is_on(person, Turn { speaker: person, kind, called_at: event.at })
-    :adjourn => true
-    else => false
-  }
+  floor.microphones.may_silence(event, chair, floor.turn)
+    or floor.turn is some(turn) and floor.microphones.may_give(event, turn.speaker, turn)
+    or match event.action {
+      :chair(person) => person != chair
+      :recognize(person, kind) => floor.is_on(person)
+        or not floor.is_turn_of(person, kind) and floor.microphones.has_live_lectern()
+      :adjourn => true
+      else => false
+    }
 }
 
 pub fn Floor.apply(edit self, event: Event) {
@@ -280,6 +283,72 @@ pub fn Floor.apply(edit self, event: Event) {
 
 // Applies a row about this microphone. The speaker takes the floor with any that comes on for them.
 fn Floor.change(edit self, microphone: Microphone, event: Event) {
+  proved require event.at == @now and event.action.microphone() == microphone
+  claim every log: List<Event> {
+    if log.last() == event
+        and (old @microphones).follows(log[..log.size - 1])
+        and @turn == logged.turn(log[..log.size - 1]) {
+      @microphones.follows(log)
+    }
+  }
+
+  claim every log: List<Event> {
+    if log.last() == event
+        and (old @microphones).follows(log[..log.size - 1])
+        and @microphones.follows(log)
+        and @turn == logged.turn(log[..log.size - 1]) {
+      @reserved_at
+        == if logged.comes_on_for_speaker(log, microphone) { @now } else { old @reserved_at }
+    }
+  } by {
+    if log.size > 0
+        and (old @microphones).follows(log[..log.size - 1])
+        and @microphones.follows(log) {
+      microphones.users_are_as_logged(old @microphones, log[..log.size - 1])
+      microphones.users_are_as_logged(@microphones, log)
+    }
+  }
+
+  claim identical(self, Floor { ..old self, microphones: @microphones, reserved_at: @reserved_at })
+  claim if @turn is some(turn)
+      and @user(microphone) == turn.speaker
+      and (old self).user(microphone) != turn.speaker {
+    @reserved_at == @now and (old @microphones).may_give(event, turn.speaker, turn)
+  } else {
+    @reserved_at == old @reserved_at
+  }
+
+  claim every other: Microphone {
+    if @turn is some(turn)
+        and @user(other) == turn.speaker
+        and (old self).user(other) != turn.speaker {
+      other == microphone
+    }
+  }
+
+  claim if event.action is :mic_off(_) { @user(microphone) is none }
+  claim every person: Person {
+    if (old self).is_on(person) and not (old @microphones).may_silence(event, person, @turn) {
+      @is_on(person)
+    }
+  }
+
+  claim every person: Person {
+    if @microphones.is_own_on(person) and (old @microphones).is_own_on(person) {
+      @microphones.switched_on_at(person) == (old @microphones).switched_on_at(person)
+    }
+  }
+
+  claim every person: Person {
+    if @microphones.is_own_on(person) and not (old @microphones).is_own_on(person) {
+      if event.action is :mic_on(_) {
+        @microphones.switched_on_at(person) == @now and (old self).owner(microphone) == person
+      } else {
+        @microphones.switched_on_at(person) is none
+      }
+    }
+  }
+
   user_before = @user(microphone)
   @microphones.apply(event)
   turn = @turn else return
@@ -290,12 +359,41 @@ fn Floor.change(edit self, microphone: Microphone, event: Event) {
 }
 
 fn Floor.recognize(edit self, person: Str, kind: TurnKind) {
-  is_same_turn = @turn is some(turn) and turn.speaker == person and turn.kind == kind
-  if not is_same_turn {
-    @release()
+  claim every log: List<Event> {
+    if log.last() == Event { at: @now, action: :recognize(person, kind) }
+        and (old @microphones).follows(log[..log.size - 1])
+        and old @turn == logged.turn(log[..log.size - 1]) {
+      @microphones.follows(log)
+    }
+  }
+
+  claim every log: List<Event> {
+    if @microphones.follows(log) and @turn == logged.turn(log) {
+      @is_on(person) == logged.is_on(log, person)
+    }
+  }
+
+  claim @now == old @now and @chair == old @chair and @item == old @item
+  claim every other: Person {
+    @microphones.is_own_on(other) == (old @microphones).is_own_on(other)
+      and @microphones.switched_on_at(other) == (old @microphones).switched_on_at(other)
+  }
+
+  claim if (old self).is_turn_of(person, kind) {
+    @turn == old @turn
+      and @is_on(person) == (old self).is_on(person)
+      and @reserved_at == if @is_on(person) { @now } else { old @reserved_at }
+  } else {
+    @turn == Turn { speaker: person, kind, called_at: @now }
+      and @is_on(person) == ((old self).is_on(person) or (old @microphones).has_live_lectern())
+      and @reserved_at == if @is_on(person) { @now } else { none }
+  }
+
+  if not @is_turn_of(person, kind) {
     turn = Turn { speaker: person, kind, called_at: @now }
-    @microphones.give_up_lecterns(turn)
+    @microphones.begin_turn(turn)
     @turn = turn
+    @reserved_at = none
   }
 
   if @microphones.is_on(person, @turn) { @reserved_at = @now }

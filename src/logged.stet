@@ -160,7 +160,7 @@ pub spec fn cut_in_at(log: [Event]) -> Moment? {
 
 // Who has the floor at a moment, where `log` is the rows that have taken effect by then.
 pub spec fn voice(log: [Event], moment: Moment) -> Voice? {
-  is_in_time = if cut_in_at(log) is some(since) { moment - since < 30s } else { true }
+  is_in_time = not is_speaker_on(log) or cut_in_at(log) is some(since) and moment - since < 30s
   if is_chair_speaking(log) and is_in_time and chair(log) is some(chairing) {
     Voice {
       person: chairing.person,

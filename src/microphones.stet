@@ -21,17 +21,55 @@ pub type Microphones {
     (@seats.get(person) == name) == (@occupants.get(name) == person)
   }
   claim every name in @lecterns { not @occupants.has(name) }
-  claim every name in @given_up { @lecterns.has(name) }
+  claim every name in @given_up { @lecterns.has(name) and @on.has(:named(name)) }
 
-// Whether these are the microphones as the rows of `log` leave them.
-pub spec fn Microphones.follows(self, log: [Event]) -> Bool {
+// Whether these are the switches and the seating plan as the rows of `log` leave them.
+pub spec fn Microphones.follows_rows(self, log: [Event]) -> Bool {
   (every microphone: Microphone { @on_since(microphone) == logged.on_since(log, microphone) })
     and (every person: Person { @seats.get(person) == logged.seat(log, person) })
     and (every name: MicName { @lecterns.has(name) == logged.is_lectern(log, name) })
-    and (every name: MicName { @given_up.has(name) == logged.is_given_up(log, name) })
     and (every person: Person {
       @switched_on_at(person) == logged.switched_on_at(log, person)
     })
+}
+
+// The same, and for the lecterns that were given up, which also depend on the turn.
+pub spec fn Microphones.follows(self, log: [Event]) -> Bool {
+  @follows_rows(log)
+    and every name: MicName { @given_up.has(name) == logged.is_given_up(log, name) }
+}
+
+// The same, but for the lecterns that the log's last row is the first to give up.
+pub spec fn Microphones.awaits_giving_up(self, log: [Event]) -> Bool {
+  log.size > 0
+    and logged.turn(log) == logged.turn(log[..log.size - 1])
+    and @follows_rows(log)
+    and every name: MicName {
+      @given_up.has(name)
+        == (logged.is_given_up(log[..log.size - 1], name) and logged.is_given_up(log, name))
+    }
+}
+
+// A row that isn't about a microphone changes no switch and no seat.
+proof fn other_rows_change_nothing(hall: Microphones, log: [Event]) {
+  require log.last() is some(row) and row.action.microphone() is none
+  require hall.follows_rows(log[..log.size - 1])
+
+  about hall.follows_rows(log)
+  claim hall.follows_rows(log)
+}
+
+// Each microphone counts for the person whom the log gives it to, and for nobody else.
+pub proof fn users_are_as_logged(hall: Microphones, log: [Event]) {
+  require hall.follows(log)
+  claim every microphone: Microphone, person: Person {
+    (hall.user(microphone, logged.turn(log)) == person)
+      == logged.counts_for(log, microphone, person)
+  }
+
+  claim every person: Person {
+    hall.is_on(person, logged.turn(log)) == logged.is_on(log, person)
+  }
 }
 
 pub fn Microphones.new() -> Microphones { Microphones {} }
@@ -55,6 +93,13 @@ pub fn Microphones.user(self, microphone: Microphone, turn: Turn?) -> Person? {
 pub fn Microphones.is_own_on(self, person: Str) -> Bool { @own_on.has(person) }
 
 pub fn Microphones.is_on(self, person: Str, turn: Turn?) -> Bool {
+  claim result == any microphone: Microphone { @user(microphone, turn) == person }
+
+  prove if @on.has(:personal(person)) { @user(:personal(person), turn) == person }
+  prove if @seats.get(person) is some(name) and @on.has(:named(name)) {
+    @user(:named(name), turn) == person
+  }
+
   @is_own_on(person) or @lecterns.any(name => @user(:named(name), turn) == person)
 }
 
@@ -62,7 +107,93 @@ pub fn Microphones.is_on(self, person: Str, turn: Turn?) -> Bool {
 // live microphone isn't a switching on.
 pub fn Microphones.switched_on_at(self, person: Str) -> Moment? { try @own_on.get(person) }
 
+spec fn Microphones.is_only_one_on(
+  self,
+  microphone: Microphone,
+  person: Person,
+  turn: Turn?,
+) -> Bool {
+  every other: Microphone { (@user(other, turn) == person) == (other == microphone) }
+}
+
+// Whether a row can make a microphone count for this person that didn't before.
+pub spec fn Microphones.may_give(self, event: Event, person: Person, turn: Turn?) -> Bool {
+  match event.action {
+    :seat(name, who) => who == person and @on_since(:named(name)) is not none
+    :lectern(name) => turn?.speaker == person and @on_since(:named(name)) is not none
+    :mic_on(microphone) => @owner(microphone, turn) == person and @on_since(microphone) is none
+    else => false
+  }
+}
+
+// Whether a row can leave this person, who is on, with no microphone on.
+pub spec fn Microphones.may_silence(self, event: Event, person: Person, turn: Turn?) -> Bool {
+  match event.action {
+    :seat(name, who) if who == person => @on_since(:named(name)) is none
+    :seat(name, _) => @is_only_one_on(:named(name), person, turn)
+    :lectern(name) => turn?.speaker != person and @is_only_one_on(:named(name), person, turn)
+    :mic_off(microphone) => @is_only_one_on(microphone, person, turn)
+    else => false
+  }
+}
+
+// Applies a row that's about a microphone, apart from what `give_up_lecterns` then does.
 pub fn Microphones.apply(edit self, event: Event) {
+  claim every log: List<Event> {
+    if log.last() == event and (old self).follows_rows(log[..log.size - 1]) { @follows_rows(log) }
+  }
+
+  claim every log: List<Event> {
+    if log.last() == event
+        and event.action.microphone() is not none
+        and (old self).follows(log[..log.size - 1]) {
+      @awaits_giving_up(log) and (if logged.turn(log) is none { @follows(log) })
+    }
+  }
+
+  claim if event.action is :mic_off(microphone) { @on_since(microphone) is none }
+  claim every microphone: Microphone {
+    if @on_since(microphone) is some(since) {
+      since == ((old self).on_since(microphone) else event.at)
+    }
+  }
+
+  claim every name: MicName {
+    @given_up.has(name)
+      == ((old @given_up).has(name) and @lecterns.has(name) and @on_since(:named(name)) is not none)
+  }
+
+  // Only a switch is a switching on, and only for someone who had nothing of their own on.
+  claim every person: Person {
+    if @is_own_on(person) and (old self).is_own_on(person) {
+      @switched_on_at(person) == (old self).switched_on_at(person)
+    }
+  }
+
+  claim every person: Person {
+    if @is_own_on(person) and not (old self).is_own_on(person) {
+      if event.action is :mic_on(microphone) {
+        @switched_on_at(person) == event.at and (old self).owner(microphone, turn: none) == person
+      } else {
+        @switched_on_at(person) is none
+      }
+    }
+  }
+
+  // A row gives nobody any microphone but the one that it's about.
+  claim every microphone: Microphone, turn: Turn? {
+    if @user(microphone, turn) is some(person) and (old self).user(microphone, turn) != person {
+      event.action.microphone() == microphone and (old self).may_give(event, person, turn)
+    }
+  }
+
+  // A person is on for as long as any of their microphones is.
+  claim every person: Person, turn: Turn? {
+    if (old self).is_on(person, turn) and not (old self).may_silence(event, person, turn) {
+      @is_on(person, turn)
+    }
+  }
+
   match event.action {
     :seat(name, person) => @seat(name, person)
     :lectern(name) => @share(name)
@@ -75,10 +206,50 @@ pub fn Microphones.apply(edit self, event: Event) {
 // Replies often come from the seats while the lectern stays on. So a speaker with a microphone of
 // their own on gives up each lectern that was on before their turn.
 pub fn Microphones.give_up_lecterns(edit self, turn: Turn) {
-  if not @is_own_on(turn.speaker) { return }
-  for name in @lecterns {
-    if @on.get(:named(name)) is some(since) and since < turn.called_at { _ = @given_up.add(name) }
+  claim identical(self, Microphones { ..old self, given_up: @given_up })
+  claim every log: List<Event> {
+    if (old self).awaits_giving_up(log) and logged.turn(log) == turn { @follows(log) }
   }
+
+  claim every person: Person { @is_on(person, turn) == (old self).is_on(person, turn) }
+  claim every microphone: Microphone {
+    if @user(microphone, turn) is some(person) { (old self).user(microphone, turn) == person }
+  }
+
+  claim every name: MicName {
+    @given_up.has(name)
+      == ((old @given_up).has(name)
+        or @lecterns.has(name)
+          and @is_own_on(turn.speaker)
+          and @on_since(:named(name)) is some(since)
+          and since < turn.called_at)
+  }
+
+  if not @is_own_on(turn.speaker) { return }
+  left_on =
+    @lecterns.filter(name => @on.get(:named(name)) is some(since) and since < turn.called_at)
+  @given_up.add_all(left_on)
+}
+
+pub spec fn Microphones.has_live_lectern(self) -> Bool {
+  any name in @lecterns { @on_since(:named(name)) is not none }
+}
+
+pub fn Microphones.begin_turn(edit self, turn: Turn) {
+  claim identical(self, Microphones { ..old self, given_up: @given_up })
+  claim @is_on(turn.speaker, turn) == (@is_own_on(turn.speaker) or @has_live_lectern())
+  claim every log: List<Event> {
+    if log.last() is some(row)
+        and row.action is :recognize(_, _)
+        and logged.turn(log) == turn
+        and logged.turn(log[..log.size - 1]) != turn
+        and (old self).follows_rows(log[..log.size - 1]) {
+      @follows(log)
+    }
+  }
+
+  @end_turn()
+  @give_up_lecterns(turn)
 }
 
 pub fn Microphones.end_turn(edit self) { @given_up.clear() }
