@@ -223,3 +223,59 @@ pub spec fn is_covered(log: [Event], moment: Moment, language: Language) -> Bool
   voice(log, moment) is some(heard)
     and interpretation.is_reachable(language_of(log, heard.person), routings(log), language)
 }
+
+// A microphone counts for one person at most, and a lectern only for the recognized speaker.
+pub proof fn no_microphone_counts_twice(
+  log: [Event],
+  microphone: Microphone,
+  one: Person,
+  other: Person,
+) {
+  require counts_for(log, microphone, one)
+  claim if counts_for(log, microphone, other) { one == other }
+  claim if microphone is :named(name) and is_lectern(log, name) { turn(log)?.speaker == one }
+
+  if microphone is :named(name) {
+    seat_has_one_occupant(log, name, one, other)
+    seat_has_one_occupant(log, name, other, one)
+  }
+}
+
+proof fn seat_has_one_occupant(log: [Event], name: MicName, one: Person, other: Person) {
+  claim if seat(log, one) == name {
+    not is_lectern(log, name) and (one == other or seat(log, other) != name)
+  }
+}
+
+// Whether this row switches on a microphone that was already the person's, while they had none of
+// their own on.
+pub spec fn is_switching_on(log: [Event], at: Int, person: Person) -> Bool {
+  0 <= at < log.size
+    and log[at].action is :mic_on(microphone)
+    and not is_own_on(log[..at], person)
+    and match microphone {
+      :personal(who) => who == person
+      :named(name) => seat(log[..at], person) == name
+    }
+}
+
+// A microphone that was left on never passes for a switching on, whoever it's given to.
+pub proof fn only_a_switch_switches_on(log: [Event], person: Person) {
+  claim if switched_on_at(log, person) is some(since) {
+    any at in 0..log.size { log[at].at == since and is_switching_on(log, at, person) }
+  }
+
+  if log.size > 0 { only_a_switch_switches_on(log[..log.size - 1], person) }
+}
+
+// If every switch gives a person and there's no seating plan, each person has just one microphone.
+pub proof fn plain_log_is_read_by_person(log: [Event], person: Person) {
+  require every row in log { row.action.microphone() is not some(:named(_)) }
+  claim is_on(log, person) == (on_since(log, :personal(person)) is not none)
+  claim switched_on_at(log, person) == on_since(log, :personal(person))
+
+  prove every name: MicName { on_since(log, :named(name)) is none }
+  prove counts_for(log, :personal(person), person) == (on_since(log, :personal(person)) is not none)
+
+  if log.size > 0 { plain_log_is_read_by_person(log[..log.size - 1], person) }
+}
