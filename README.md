@@ -12,7 +12,9 @@ Give it one day's logs, as one or more UTF-8 CSV files with a header row. They'r
 
 | `event` | Its columns | Meaning |
 |-|-|-|
-| `mic_on`, `mic_off` | `who` | A person's microphone is switched. |
+| `mic_on`, `mic_off` | `who` or `mic` | A microphone is switched. `mic` names one of the hall's. With a `who`, it's a separate one that's always that person's own, and `mic` is ignored. |
+| `seat` | `mic`, `who` | This microphone is this person's own from now on. Whoever sat there loses it, and the person's earlier seat becomes nobody's. |
+| `lectern` | `mic` | This microphone is shared, until a `seat` row names it. There may be several. |
 | `chair` | `who` | This person takes the chair. |
 | `agenda` | `item` | An item is taken up. A new one ends the speaker's turn. |
 | `adjourn` | | A break begins, or the day ends. This ends the turn too. |
@@ -23,6 +25,43 @@ Give it one day's logs, as one or more UTF-8 CSV files with a header row. They'r
 | `console_on` | `who`, `source`, `language` | The console `who` is live, interpreting into `language`. `source` is `floor`, or for relay the language that it listens to. Log it again when either changes. |
 | `console_off` | `who` | The console is off or muted. |
 
+### Seats and lecterns
+If the hall logs which microphone was switched, give that log as it is, with a seating plan. In this plan, [seats.csv](sample/by_seat/seats.csv), a substitute takes over seat 8:
+
+    time,event,mic,who
+    2027-01-07 09:00:00,seat,1,Tom Nilsen
+    2027-01-07 09:00:00,seat,7,Máret Sara
+    2027-01-07 09:00:00,seat,8,Nils Utsi
+    2027-01-07 09:00:00,lectern,L,
+    2027-01-07 09:09:00,seat,8,Åsa Joma
+
+In this log, [microphones.csv](sample/by_seat/microphones.csv), the lectern stays on through a reply from that seat:
+
+    time,event,mic
+    2027-01-07 09:00:00,mic_on,1
+    2027-01-07 09:00:20,mic_off,1
+    2027-01-07 09:00:30,mic_on,L
+    2027-01-07 09:06:05,mic_on,8
+    2027-01-07 09:07:10,mic_off,8
+    2027-01-07 09:08:25,mic_off,L
+    2027-01-07 09:09:15,mic_on,8
+    2027-01-07 09:12:45,mic_off,8
+
+With the sample day's other logs, they give [sample/by_seat/index.txt](sample/by_seat/index.txt):
+
+    tmp/main --languages sme,nob,sma sample/by_seat/*.csv sample/agenda.csv sample/consoles.csv sample/queue.csv
+
+- A microphone is nobody's until a `seat` or `lectern` row names it. Those rows apply first at their instant, and one that repeats what's already so changes nothing. Microphones' names are separate from people's.
+- A lectern is the recognized speaker's while a turn is under way, and nobody's between turns. If it was switched on before the instant at which the turn began, it's theirs only until a microphone of their own is on. It's then nobody's, until it's switched off and on or another turn begins.
+- A person's microphone is on while any of theirs is, so moving from seat to lectern makes one speech. The speaker takes the floor back by switching on any of theirs. For the chair, only the first to come on is a switching on.
+- A microphone that changes hands while it's on is off for its old owner, and on for its new one. For the speaker, that's a switching on. For the chair it never is: it's like one that was already on when they took the chair.
+- Each unbroken stretch of more than 5 seconds in which a microphone is on and nobody's is listed under "To check", as `mic NAME` and `on, but nobody's, so not counted`. For a lectern, only time in which nobody has the floor counts.
+
+The log can't say who stood at a lectern, which leaves three limits:
+- **A lectern that's left on counts from the recognition,** even if the member hasn't reached it. To put it right, add a `mic_off` for the lectern at the recognition, and a `mic_on` where they begin.
+- **If a recognition wasn't logged, the lectern's time may go to the previous speaker with no warning.** To put it right, add the `speech` or `reply` row.
+- **A speaker at a lectern that was left on loses it if their seat comes on by accident,** so nothing is counted once the seat goes off. To put it right, add a `mic_off` and then a `mic_on` for the lectern, both at the time when the seat came on.
+
 ## How it reads them
 - A speech or a reply is all the time that the recognized speaker has the floor in one turn. Pauses with the microphone off don't count.
 - The chair takes the floor by switching on after the speaker has begun. The speaker gets it back when the chair switches off, by switching on or being recognized again, or after 30 seconds if their own microphone is still on. Nobody else's microphone counts.
@@ -30,7 +69,7 @@ Give it one day's logs, as one or more UTF-8 CSV files with a header row. They'r
 - A language is covered if it's the one being spoken, or if a live console interprets into it from the floor or from a covered language.
 
 ### Where the log can't say what happened
-A simple rule decides each of these cases, and "To check" points to it. Where the rule was wrong, mend the log and run the command again.
+A simple rule decides each of these cases, and "To check" points to it. Where the rule was wrong, mend the log and run the command again. If the hall logs by seat, give the switches that you add a `mic` and no `who`, for each microphone that the person was using.
 
 **The chair holds the floor over the speaker's live microphone for 30 seconds at most,** counted from the chair's switching on. The speaker then gets it back, as if recognized again, and the chair's microphone is one that was left on. A repeated `mic_on` doesn't restart the count, but switching off and on does. There's no limit while the speaker's microphone is off. The 30 seconds are listed as `counted as an interruption, but the microphone may have been left on`. This suits a chair who forgot to switch off, and is wrong in two cases:
 - A real interruption that's longer is credited in part to the speaker, who gets all but the first 30 seconds. To put it right, add a `mic_off` for the speaker where it begins, and a `mic_on` where the speech resumes.
@@ -38,26 +77,30 @@ A simple rule decides each of these cases, and "To check" points to it. Where th
 
 **A chair whose microphone is already on is taken to be silent** once the speaker has begun, and a tie goes to the speaker. Whatever the chair does say then is counted as the speaker's, or in a pause is in no entry. Each unbroken stretch of more than 5 seconds in which a turn is under way and the chair's microphone is on without the floor is listed as `taken as left on, but the chair may have been speaking`. It runs through pauses and from one turn into the next, and ends at a change of chair or at the last event. A shorter one isn't listed. If the chair did speak, add a `mic_off` for the chair where the stretch begins, and from there on a `mic_on` and a `mic_off` around each thing that they said.
 
-**A `mic_off` or `console_off` for something that isn't on changes no figure.** Each is listed as `switched off, but wasn't on`. If its name was misspelled, the real console is still taken as live and its language as covered, until you correct the name. If a `mic_on` was lost, that part of the speech is missing, until you add the row. A row that only repeats a state is listed too. If both the switching on and the switching off were lost, nothing is.
+**A `mic_off` or `console_off` for something that isn't on changes no figure.** Each is listed as `switched off, but wasn't on`, under `mic NAME` if the row gave only a `mic`. If its name was misspelled, the real console is still taken as live and its language as covered, until you correct the name. If a `mic_on` was lost, that part of the speech is missing, until you add the row. A row that only repeats a state is listed too. If both the switching on and the switching off were lost, nothing is.
 
 [NOTES.md](NOTES.md) has the finer points.
 
 ## What's proved, and what's tested
-The proofs run from the events that were read to the index's entries, for any events. They hold the entries to [src/logged.stet](src/logged.stet), which says what a log means: whose microphone is on, whose turn it is, who has the floor, and which consoles are live.
+The proofs run from the events that were read to the index's entries, for any events. They hold the entries to [src/logged.stet](src/logged.stet), which says what a log means: which microphones are on and whose they are, whose turn it is, who has the floor, and which consoles are live.
 
 ### Proved
 - **Order.** Events apply by time, and within an instant in the order that NOTES.md gives. Sorting them loses none and repeats none.
 - **Nothing is lost or counted twice.** Every moment before the last event at which someone has the floor is in exactly one entry, and no other moment is in any. The entry has the person, the item and the spoken language that the log gives at that moment.
-- **An interruption never splits a speech, and while the chair has the floor it doesn't count against it.** A speech or a reply is one entry, under the recognized speaker's name, with exactly the moments at which they had the floor in that turn. Its speaking time is the length of those moments. No microphone switch ends a turn, and nor does recognizing its speaker again for the same kind of turn.
-- **The chair gets the floor by switching on,** except in a tie with the speaker or an adjournment. They keep it until they switch off or leave the chair, the sitting is adjourned, a speaker with a live microphone is recognized, the speaker switches on, or they've had 30 seconds over the speaker's microphone. A moment at which the chair has the floor is never in another person's speech.
+- **A microphone counts for one person at most at any moment, and a lectern only for the recognized speaker.** A person is on while any of theirs is, and "the speaker's microphone" and "the chair's" mean that below.
+- **An interruption never splits a speech, and while the chair has the floor it doesn't count against it.** A speech or a reply is one entry, under the recognized speaker's name, with exactly the moments at which they had the floor in that turn. Its speaking time is the length of those moments. No switch, `seat` or `lectern` row ends a turn, and nor does recognizing its speaker again for the same kind of turn.
+- **The chair gets the floor by switching on** the first of their microphones, except in a tie with the speaker or an adjournment. They keep it until they have none on or leave the chair, the sitting is adjourned, a speaker with a live microphone or lectern is recognized, the speaker switches one on, a live one is made the speaker's seat or a lectern during a turn, or they've had 30 seconds over the speaker's microphone. A moment at which the chair has the floor is never in another person's speech.
 - **The chair never takes more than 30 seconds from a live speaker by one switching on.** If the speaker's microphone is on at a moment in one of the chair's entries, the chair switched on less than 30 seconds before.
-- **A microphone left on doesn't take the floor.** Only the recognized speaker or the chair ever has it, and only with their microphone on. While the speaker's is on, they have the floor, unless the chair switched on in the last 30 seconds, and after both the speaker's call and the speaker's own switch. They get it back when the chair switches off, and by switching on or being recognized again.
+- **A microphone left on doesn't take the floor.** Only the recognized speaker or the chair ever has it, and only with their microphone on. While the speaker's is on, they have the floor, unless the chair switched on in the last 30 seconds, and after both the speaker's call and the speaker's own switch. They get it back when the chair has none on, by switching on or being given any live microphone, and by being recognized again.
+- **That holds for one that passes to the chair.** A chair's switching on is always a `mic_on` row for a microphone that was already their own, at a time when none of their own was on.
+- **A log with no `seat` or `lectern` row, and a `who` in every switch, is read by person.** Each is on, and has switched on, just when their own switches say.
 - **A language is covered only through an unbroken chain.** An entry's gaps in a language are exactly its moments at which that language isn't the one spoken, and no chain of live consoles leads to it from the floor. The gaps add up to the time that was missed. Relays that only feed each other cover nothing.
 - **A bad row isn't passed over.** If a file can't be read, or a row is found not to be a valid event, no index is written.
 
 ### Where the proofs stop
 - **They're about who has the floor by these rules, and not who was really talking.** A chair who cuts in and forgets to switch off still takes up to 30 seconds, and a longer interruption does count against the speaker. That both are listed under "To check" is only tested.
 - **A chair who interrupts through a microphone that's already on doesn't get the floor,** and nor does one who switches on at the same instant as the speaker. The time is the speaker's for as long as their microphone is on. That it's listed under "To check" is only tested.
+- **A microphone that passes to a chair who's already interrupting keeps them on,** even if the one that they switched on then goes off. They still have only the same 30 seconds.
 - They begin after the files are read, and end before anything is printed.
 - They're about runs that finish. That the program never crashes isn't proved.
 
@@ -65,6 +108,7 @@ The proofs run from the events that were read to the index's entries, for any ev
 - Reading the CSV, refusing a line break in a cell, telling which rows are valid, matching the spellings of a name, and passing every file's events on to the index.
 - Telling an interruption from the chair's other remarks, where one of the chair's entries ends and the next begins, numbering the entries, and matching replies to speeches.
 - Whether a covered language is direct or by relay, and the reason that's given for a gap.
+- That a log by person prints the same index as before there were seats.
 - The "To check" list, each person's totals, and all of the printed text and figures.
 
-Generated debates, with and without several events at one instant, go through the command as CSV files, and every printed cell is compared with a second-by-second model. They have three people, three languages and three consoles, and some are spaced out to reach the limits of 5 and 30 seconds. Fractions of a second and sittings past midnight are printed only in examples. A script runs a day of 20,000 speeches.
+Generated debates, with and without several events at one instant, go through the command as CSV files, and every printed cell is compared with a second-by-second model. They have three people, three of the hall's microphones, three languages and three consoles, and some are spaced out to reach the limits of 5 and 30 seconds. Fractions of a second and sittings past midnight are printed only in examples. Scripts run a day of 20,000 speeches, by person and by seat.

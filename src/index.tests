@@ -148,3 +148,35 @@ test "a chair who switched on no later than the speaker doesn't interrupt" {
   expect outline(steps + mic("Tom", 0, 90))
     == [(:remark, "Tom", 0, 10, 10), (:speech(1), "Anne", 10, 100, 80)]
 }
+
+fn hall_mic(name: Str, on: Int, off: Int) -> List<(Int, Action)> {
+  [(on, :mic_on(:named(name))), (off, :mic_off(:named(name)))]
+}
+
+// Anne speaks at the lectern, which stays on until second 100. Nils sits at microphone 8.
+fn at_lectern() -> List<(Int, Action)> {
+  at(0, :lectern("L")) + at(0, :seat("8", "Nils")) + speech("Anne", 0) + hall_mic("L", 10, 100)
+}
+
+fn lectern_off_and_on(off: Int, on: Int) -> List<(Int, Action)> {
+  [(off, :mic_off(:named("L"))), (on, :mic_on(:named("L")))]
+}
+
+// README.md gives the next three limits, and tells staff to add these rows.
+test "a lectern that's left on counts from the recognition, unless it's switched off for the walk" {
+  steps = at_lectern() + speech("Nils", 50)
+  expect outline(steps)[1] == (:speech(2), "Nils", 50, 100, 50)
+  expect outline(steps + lectern_off_and_on(50, 65))[1] == (:speech(2), "Nils", 65, 100, 35)
+}
+
+test "the lectern stays the previous speaker's until the missing recognition is added" {
+  expect outline(at_lectern()) == [(:speech(1), "Anne", 10, 100, 90)]
+  expect outline(at_lectern() + reply("Nils", 50))
+    == [(:speech(1), "Anne", 10, 50, 40), (:reply(2, 1), "Nils", 50, 100, 50)]
+}
+
+test "a lectern that's lost to an accident at the seat is put right by switching it anew" {
+  steps = at_lectern() + speech("Nils", 50) + hall_mic("8", 60, 62)
+  expect outline(steps)[1] == (:speech(2), "Nils", 50, 62, 12)
+  expect outline(steps + lectern_off_and_on(60, 60))[1] == (:speech(2), "Nils", 50, 100, 50)
+}

@@ -6,6 +6,7 @@ import ./printout
 
 const sample: [(Str, [u8])] = embed "../sample/"
 const sample_index: [u8] = embed "../sample/index.txt"
+const by_seat_index: [u8] = embed "../sample/by_seat/index.txt"
 
 fn with_sample(scene: fn()) { scenarios.run(main, autostart: false, files: sample, scene) }
 
@@ -55,6 +56,14 @@ test "the sample day, with its files in any order" with scenarios {
   with_sample(() => {
     expect run_command("--languages sme,nob,sma {files}")
       == CommandResult { stdout: sample_index.utf8_lossy() }
+  })
+}
+
+test "the sample day, by seat" with scenarios {
+  files = "by_seat/microphones.csv by_seat/seats.csv agenda.csv consoles.csv queue.csv"
+  with_sample(() => {
+    expect run_command("--languages sme,nob,sma {files}")
+      == CommandResult { stdout: by_seat_index.utf8_lossy() }
   })
 }
 
