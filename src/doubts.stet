@@ -136,10 +136,10 @@ fn unheard_stretches(log: [Event]) -> List<Doubt> {
 }
 
 // Whether a microphone is on and nobody's. That's usual for a lectern while someone has the floor.
-fn is_unowned(hall: Floor, name: MicName, moment: Moment) -> Bool {
+fn is_unowned(hall: Floor, name: MicName, is_anyone_heard: Bool) -> Bool {
   hall.microphones.on_since(:named(name)) is not none
     and hall.owner(:named(name)) is none
-    and not (hall.microphones.lecterns.has(name) and hall.voice(moment) is not none)
+    and not (is_anyone_heard and hall.microphones.lecterns.has(name))
 }
 
 fn unowned(name: MicName, start: Moment, end: Moment) -> Doubt {
@@ -164,8 +164,9 @@ fn unowned_stretches(log: [Event]) -> List<Doubt> {
     // What holds between two rows of one instant neither begins a stretch nor breaks one.
     if log[at + 1].at == event.at { continue }
     changed.append(hall.microphones.lecterns.keys())
+    is_anyone_heard = hall.voice(event.at) is not none
     for name in changed {
-      if is_unowned(hall, name, event.at) {
+      if is_unowned(hall, name, is_anyone_heard) {
         _ = starts.get_or_insert(name, event.at)
       } else if starts.swap_remove(name) is some(start) {
         found.push(unowned(name, start, event.at))

@@ -100,7 +100,8 @@ pub fn Microphones.is_on(self, person: Str, turn: Turn?) -> Bool {
     @user(:named(name), turn) == person
   }
 
-  @is_own_on(person) or @lecterns.any(name => @user(:named(name), turn) == person)
+  @is_own_on(person)
+    or turn?.speaker == person and @lecterns.any(name => @user(:named(name), turn) == person)
 }
 
 // When this person switched on the first of their own, if one has been on ever since. Being given a
