@@ -275,7 +275,6 @@ pub proof fn plain_log_is_read_by_person(log: [Event], person: Person) {
   claim switched_on_at(log, person) == on_since(log, :personal(person))
 
   prove every name: MicName { on_since(log, :named(name)) is none }
-  prove counts_for(log, :personal(person), person) == (on_since(log, :personal(person)) is not none)
 
   if log.size > 0 { plain_log_is_read_by_person(log[..log.size - 1], person) }
 }
