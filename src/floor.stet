@@ -326,6 +326,10 @@ fn Floor.change(edit self, microphone: Microphone, event: Event) {
     }
   }
 
+  claim if @turn is some(turn) and not (old @microphones).may_give(event, turn.speaker, turn) {
+    @reserved_at == old @reserved_at and (if @is_speaker_on() { (old self).is_speaker_on() })
+  }
+
   claim if event.action is :mic_off(_) { @user(microphone) is none }
   claim every person: Person {
     if (old self).is_on(person) and not (old @microphones).may_silence(event, person, @turn) {
