@@ -1,18 +1,20 @@
 # Notes
 
 ## Open questions
-- A chair who's interrupting is given a seat whose microphone was left on, and the one that they switched on goes off or stops being theirs. Should the interruption end there? For now it goes on, within its 30 seconds, since a person's microphone is on while any of theirs is.
+- South takes relay from north by name. North is off, or has no chain from the floor, but the language that it was last set to is being spoken or comes from another console. Is south's language covered? The ticket reads south as listening to that language, which would cover it. But south listens to north's booth, so its chain is broken, and rule 5 outranks the ticket. For now the passage is listed as unavailable, with `relay from north, which had no chain from the floor`. If such consoles really do fall back on the language's channel, it should count as covered.
 
 ## Rules that must always hold
 1. The chair's interruption never splits a speech.
 2. Within the chair's 30 seconds (rule 4), an interruption never counts against the speaker's time. One through a microphone that was already on can't be seen in the log, so the stretch is listed under "To check" if it's more than 5 seconds.
 3. A microphone left on never takes the floor from the recognized speaker, even if it's the chair's or passes to the chair.
 4. The chair never takes more than 30 seconds from a live speaker by one switching on.
-5. A language counts as covered only through an unbroken chain from the floor.
+5. A language counts as covered only through an unbroken chain from the floor. For a console that takes relay by name, the chain has to run through the console that it names.
 6. Every passage that was unavailable in a meeting language is listed, and no other is.
 7. A row that can't be understood stops the run. It never gives an index that's quietly wrong.
 8. A microphone counts for one person at most at any moment, and a lectern only for the recognized speaker.
 9. A log with no `seat` or `lectern` row, and a `who` in every switch, gives the same index as before those rows were added.
+10. A console that takes relay by name follows the other's change of language at that very instant, whatever the order of their rows.
+11. A log in which every `console_on` has a `source` gives the same index as before there was a `relay` column.
 
 ## Other rules
 - If the chair and the speaker switch on at the same instant, the speaker has the floor.
@@ -23,6 +25,7 @@
 - A `seat` or `lectern` row that leaves a microphone with the same person isn't a switching on.
 - If the chair's microphone was left on, a pause in a speech is silence, and not an interruption. Once the turn is over, that microphone counts as the chair speaking.
 - A microphone that's already on when its owner takes the chair doesn't interrupt a speech. One that's switched on at that very instant does.
+- A chair who's interrupting, and is given a seat whose microphone was left on, goes on interrupting within the same 30 seconds, even if the one that they switched on goes off or stops being theirs.
 - A break in the middle of a speech makes two speeches, since `adjourn` ends the turn.
 - After `adjourn`, the chair is heard again on switching on anew, or after the next `agenda`, `speech` or `reply` row.
 - Recognizing the current speaker again for the same kind of turn continues it, unless an `end` came between. Naming the current item again doesn't end a turn, and nor does an `end` for someone else.
@@ -31,9 +34,10 @@
 - A reply answers the latest speech, unless that speech, or a reply since, was on another item. Speeches and replies are numbered together.
 - The chair's words are checked for gaps like anyone's. Silence never is, and no gap is too short to list.
 - Until a person has a `speaks` row, no language counts as covered just because it may have been the one that they spoke.
-- A console that takes relay from the language being spoken hears the floor, so it counts as direct.
+- A console that takes relay from the language being spoken hears the floor, so it counts as direct. So does one that names a console which has a chain and interprets into that language.
+- `relay` is always a console's name, even if it's `floor` or a language. A console that names itself, or is in a ring of names, covers nothing, and isn't a mistake in the log.
 - At one instant, `seat` and `lectern` rows apply first, then microphones, the chair, the agenda, the queue, and languages and consoles. Rows of one kind keep the order in which they were given.
-- Names, microphones, items and languages match whatever their case, and are printed as they were first written.
+- Names, consoles, microphones, items and languages match whatever their case, and are printed as they were first written. For a console, that may be under `relay`.
 - Times are the hall's clock, with no zone, and are kept to the millisecond. If the index spans several dates, each time is printed with its date.
 - Nothing is counted after the last event.
 - Besides the rows that README.md describes, "To check" lists a member's microphone that was on without recognition, a member who was recognized but never heard, a chair who cut in over the speaker's microphone (unless the chair then switched off and the speech went on), and logs that end while someone has the floor.
