@@ -9,8 +9,8 @@ pub type Microphone = personal(Person) | named(MicName)
 
 pub type TurnKind = speech | reply
 
-// What an interpreter listens to: the floor, or another interpreter's channel.
-pub type Source = floor | relay(Language)
+// What an interpreter listens to: the floor, a language's channel, or another console by its name.
+pub type Source = floor | relay(Language) | console(name: Text)
 
 // How a live interpreter console is set.
 pub data Routing { source: Source, output: Language }

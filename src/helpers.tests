@@ -11,34 +11,35 @@ pub fn cells(line: Str) -> List<Text> {
   line.split_text("  ").filter(cell => not cell.is_blank()).map(cell => copy cell.trim())
 }
 
-// An event's cells under the headings event, who, item, source, language and mic.
+// An event's cells under the headings event, who, item, source, language, mic and relay.
 fn action_cells(action: Action) -> Text {
   match action {
-    :seat(mic, who) => "seat,{who},,,,{mic}"
-    :lectern(mic) => "lectern,,,,,{mic}"
-    :mic_on(:personal(who)) => "mic_on,{who},,,,"
-    :mic_on(:named(mic)) => "mic_on,,,,,{mic}"
-    :mic_off(:personal(who)) => "mic_off,{who},,,,"
-    :mic_off(:named(mic)) => "mic_off,,,,,{mic}"
-    :chair(who) => "chair,{who},,,,"
-    :agenda(item) => "agenda,,{item},,,"
-    :adjourn => "adjourn,,,,,"
-    :request(who) => "request,{who},,,,"
-    :withdraw(who) => "withdraw,{who},,,,"
-    :recognize(who, kind) => "{kind.name},{who},,,,"
-    :end(who) => "end,{who},,,,"
-    :speaks(who, language) => "speaks,{who},,,{language},"
+    :seat(mic, who) => "seat,{who},,,,{mic},"
+    :lectern(mic) => "lectern,,,,,{mic},"
+    :mic_on(:personal(who)) => "mic_on,{who},,,,,"
+    :mic_on(:named(mic)) => "mic_on,,,,,{mic},"
+    :mic_off(:personal(who)) => "mic_off,{who},,,,,"
+    :mic_off(:named(mic)) => "mic_off,,,,,{mic},"
+    :chair(who) => "chair,{who},,,,,"
+    :agenda(item) => "agenda,,{item},,,,"
+    :adjourn => "adjourn,,,,,,"
+    :request(who) => "request,{who},,,,,"
+    :withdraw(who) => "withdraw,{who},,,,,"
+    :recognize(who, kind) => "{kind.name},{who},,,,,"
+    :end(who) => "end,{who},,,,,"
+    :speaks(who, language) => "speaks,{who},,,{language},,"
     :console_on(name, routing) => match routing.source {
-      :floor => "console_on,{name},,floor,{routing.output},"
-      :relay(source) => "console_on,{name},,{source},{routing.output},"
+      :floor => "console_on,{name},,floor,{routing.output},,"
+      :relay(source) => "console_on,{name},,{source},{routing.output},,"
+      :console(other) => "console_on,{name},,,{routing.output},,{other}"
     }
-    :console_off(name) => "console_off,{name},,,,"
+    :console_off(name) => "console_off,{name},,,,,"
   }
 }
 
 // Writes events as a log. Their names mustn't need quotes.
 pub fn csv_of(log: [Event]) -> Text {
-  var text = "time,event,who,item,source,language,mic\n"
+  var text = "time,event,who,item,source,language,mic,relay\n"
   for row in log {
     text.add("{time.format(row.at).trim_suffix("Z")},{action_cells(row.action)}\n")
   }

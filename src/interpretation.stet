@@ -1,8 +1,12 @@
 // Follows interpretation from the floor to each language's channel.
 import ./events { Language, Routing, Source }
 
-// How a language's listeners get what's said, or why they don't.
-pub type Reception = original | direct | relay(Language) | no_interpreter | broken_relay(Language)
+// The consoles that are live, by name.
+pub type Consoles = Map<Text, Routing>
+
+// How a language's listeners get what's said, or why they don't. A broken relay is from a language,
+// or from the console that was named.
+pub type Reception = original | direct | relay(Language) | no_interpreter | broken_relay(Text)
 
 pub fn Reception.is_covered(self) -> Bool {
   match self {
@@ -11,120 +15,180 @@ pub fn Reception.is_covered(self) -> Bool {
   }
 }
 
-// Whether a chain of at most `links` live consoles leads from the floor to this language.
-spec fn has_chain(spoken: Language?, consoles: [Routing], language: Language, links: Int) -> Bool {
+// Whether a chain of at most `links` live consoles leads from the floor to this source.
+spec fn has_chain(
+  spoken: Language?,
+  consoles: SpecMap<Text, Routing>,
+  source: Source,
+  links: Int,
+) -> Bool {
   decreases max(links, 0)
 
-  if spoken == language { return true }
-  if links <= 0 { return false }
-  any console in consoles {
-    console.output == language and match console.source {
-      :floor => true
-      :relay(source) => has_chain(spoken, consoles, source, links - 1)
-    }
+  match source {
+    :floor => true
+    :relay(language) => spoken == language
+      or links > 0 and any _, console in consoles {
+        console.output == language and has_chain(spoken, consoles, console.source, links - 1)
+      }
+    :console(name) => links > 0
+      and consoles.get(name) is some(console)
+      and has_chain(spoken, consoles, console.source, links - 1)
   }
 }
 
 // Unlike a plain Int, this has no limit.
 spec data Length { links: Int }
 
-pub spec fn is_reachable(spoken: Language?, consoles: [Routing], language: Language) -> Bool {
-  any length: Length { has_chain(spoken, consoles, language, length.links) }
+pub spec fn is_reachable(
+  spoken: Language?,
+  consoles: SpecMap<Text, Routing>,
+  source: Source,
+) -> Bool {
+  any length: Length { has_chain(spoken, consoles, source, length.links) }
 }
 
 // Whether every console that has something to listen to is counted.
 spec fn is_complete(
   spoken: Language?,
-  consoles: [Routing],
+  consoles: Consoles,
+  named: Map<Text, Language>,
   covered: Map<Language, Reception>,
 ) -> Bool {
-  (if spoken is some(language) { covered.has(language) }) and every console in consoles {
+  (if spoken is some(language) { covered.has(language) }) and every _, console in consoles {
     match console.source {
       :floor => covered.has(console.output)
       :relay(source) => not covered.has(source) or covered.has(console.output)
+      :console(name) => if named.get(name) is some(source) {
+        not covered.has(source) or covered.has(console.output)
+      }
     }
   }
 }
 
 proof fn no_chain_is_missed(
   spoken: Language?,
-  consoles: [Routing],
+  consoles: Consoles,
+  named: Map<Text, Language>,
   covered: Map<Language, Reception>,
   language: Language,
   links: Int,
 ) {
-  require is_complete(spoken, consoles, covered)
-  claim if has_chain(spoken, consoles, language, links) { covered.has(language) }
+  require is_complete(spoken, consoles, named, covered)
+  claim if has_chain(spoken, SpecMap.of(consoles), :relay(language), links) {
+    covered.has(language)
+  }
+
   decreases max(links, 0)
 
   if links > 0 {
-    prove every console in consoles {
-      if console.source is :relay(source) and has_chain(spoken, consoles, source, links - 1) {
-        covered.has(source)
-      }
+    prove every source: Language {
+      if has_chain(spoken, SpecMap.of(consoles), :relay(source), links - 1) { covered.has(source) }
     } by {
-      if console.source is :relay(source) {
-        no_chain_is_missed(spoken, consoles, covered, source, links - 1)
+      no_chain_is_missed(spoken, consoles, named, covered, source, links - 1)
+    }
+  }
+}
+
+// The sources that have a chain from the floor.
+fn chained_sources(spoken: Language?, consoles: Consoles) -> Set<Source> {
+  var chained = Set.of([Source.floor])
+  if spoken is some(language) { _ = chained.add(:relay(language)) }
+  loop {
+    var has_grown = false
+    for name, console in consoles {
+      if chained.has(console.source) and chained.add(:console(name)) {
+        _ = chained.add(:relay(console.output))
+        has_grown = true
       }
     }
+
+    if not has_grown { return chained }
+  }
+}
+
+// What a console that's named as a relay passes on, by that name. One that's off or has no chain
+// passes nothing on, even if its language is covered some other way.
+fn named_relays(spoken: Language?, consoles: Consoles) -> Map<Text, Language> {
+  var relays = Map<Text, Language>()
+  if not consoles.any((_, console) => console.source is :console(_)) { return relays }
+  chained = chained_sources(spoken, consoles)
+  for name, console in consoles {
+    if chained.has(console.source) { relays[name] = console.output }
+  }
+
+  relays
+}
+
+// The language that a console takes relay from, if any.
+fn language_heard(source: Source, named: Map<Text, Language>) -> read Language? {
+  match source {
+    :floor => none
+    :relay(language) => language
+    :console(name) => named.get(name)
   }
 }
 
 // The channel of the language that's spoken carries the floor itself.
-fn hears_floor(source: Source, spoken: Language?) -> Bool {
-  match source {
-    :floor => true
-    :relay(language) => spoken == language
-  }
+fn hears_floor(source: Source, spoken: Language?, named: Map<Text, Language>) -> Bool {
+  source is :floor or language_heard(source, named) is some(language) and spoken == language
 }
 
-spec fn is_sound(
-  spoken: Language?,
-  consoles: [Routing],
-  covered: Map<Language, Reception>,
-) -> Bool {
+spec fn is_sound(spoken: Language?, consoles: Consoles, covered: Map<Language, Reception>) -> Bool {
   every language, reception in covered {
-    reception.is_covered() and is_reachable(spoken, consoles, language)
+    reception.is_covered() and is_reachable(spoken, SpecMap.of(consoles), :relay(language))
   }
 }
 
-proof fn chain_reaches(spoken: Language?, consoles: [Routing], language: Language, length: Length) {
-  require has_chain(spoken, consoles, language, length.links)
-  claim is_reachable(spoken, consoles, language)
+proof fn chain_reaches(
+  spoken: Language?,
+  consoles: SpecMap<Text, Routing>,
+  source: Source,
+  length: Length,
+) {
+  require has_chain(spoken, consoles, source, length.links)
+  claim is_reachable(spoken, consoles, source)
 }
 
-proof fn chain_extends(spoken: Language?, consoles: [Routing], source: Language, output: Language) {
-  require is_reachable(spoken, consoles, source)
-  require consoles.has(Routing { source: :relay(source), output })
-  claim is_reachable(spoken, consoles, output)
+proof fn chain_extends(spoken: Language?, consoles: SpecMap<Text, Routing>, console: Routing) {
+  require is_reachable(spoken, consoles, console.source)
+  require any _, other in consoles { other == console }
+  claim is_reachable(spoken, consoles, :relay(console.output))
 
   prove every length: Length {
-    if has_chain(spoken, consoles, source, length.links) { is_reachable(spoken, consoles, output) }
+    if has_chain(spoken, consoles, console.source, length.links) {
+      is_reachable(spoken, consoles, :relay(console.output))
+    }
   } by {
-    chain_reaches(spoken, consoles, output, Length { links: max(length.links, 0) + 1 })
+    chain_reaches(spoken, consoles, :relay(console.output), Length {
+      links: max(length.links, 0) + 1,
+    })
   }
 }
 
 // Spreads outward from the floor, so consoles that only feed each other are never reached.
-fn covered_languages(spoken: Language?, consoles: [Routing]) -> Map<Language, Reception> {
+fn covered_languages(
+  spoken: Language?,
+  consoles: Consoles,
+  named: Map<Text, Language>,
+) -> Map<Language, Reception> {
   claim is_sound(spoken, consoles, result)
-  claim is_complete(spoken, consoles, result)
+  claim is_complete(spoken, consoles, named, result)
 
   var covered = Map<Language, Reception>()
   if spoken is some(language) {
-    proof chain_reaches(spoken, consoles, language, Length { links: 0 })
+    proof chain_reaches(spoken, SpecMap.of(consoles), :relay(language), Length { links: 0 })
     covered[language] = :original
   }
 
-  for index, console in consoles {
+  for _, console in consoles {
     invariant is_sound(spoken, consoles, covered)
     invariant if spoken is some(language) { covered.has(language) }
-    invariant every done in consoles[..index] {
-      if done.source is :floor { covered.has(done.output) }
+    invariant every name, done in consoles {
+      if not _rest.has(name) and done.source is :floor { covered.has(done.output) }
     }
 
-    if hears_floor(console.source, spoken) and not covered.has(console.output) {
-      proof chain_reaches(spoken, consoles, console.output, Length { links: 1 })
+    if hears_floor(console.source, spoken, named) and not covered.has(console.output) {
+      proof chain_extends(spoken, SpecMap.of(consoles), console)
       covered[console.output] = :direct
     }
   }
@@ -134,35 +198,42 @@ fn covered_languages(spoken: Language?, consoles: [Routing]) -> Map<Language, Re
     invariant is_sound(spoken, consoles, covered)
     invariant every language, _ in heard_directly { covered.has(language) }
 
-    (source, output) = next_relay(consoles, covered) else return covered
-    proof chain_extends(spoken, consoles, source, output)
+    (source, output) = next_relay(consoles, named, covered) else return covered
     covered[output] = :relay(source)
   }
 }
 
 // Finds a console that takes a covered language into one that isn't covered yet.
-fn next_relay(consoles: [Routing], covered: Map<Language, Reception>) -> (Language, Language)? {
+fn next_relay(
+  consoles: Consoles,
+  named: Map<Text, Language>,
+  covered: Map<Language, Reception>,
+) -> (Language, Language)? {
   claim if result is some((source, output)) {
-    covered.has(source) and consoles.has(Routing { source: :relay(source), output })
+    covered.has(source) and any _, console in consoles {
+      language_heard(console.source, named) == source and console.output == output
+    }
   } else {
-    every console in consoles {
-      if console.source is :relay(source) and covered.has(source) { covered.has(console.output) }
+    every _, console in consoles {
+      if language_heard(console.source, named) is some(source) and covered.has(source) {
+        covered.has(console.output)
+      }
     }
   }
 
-  for console in consoles {
-    :relay(source) = console.source else continue
+  for _, console in consoles {
+    source = language_heard(console.source, named) else continue
     if covered.has(source) and not covered.has(console.output) { return (source, console.output) }
   }
 
   none
 }
 
-fn why_missing(consoles: [Routing], language: Language) -> Reception {
+fn why_missing(consoles: Consoles, language: Language) -> Reception {
   claim not result.is_covered()
 
-  for console in consoles {
-    if console.output == language and console.source is :relay(source) {
+  for _, console in consoles {
+    if console.output == language and console.source is :relay(source) | :console(source) {
       return :broken_relay(source)
     }
   }
@@ -171,24 +242,21 @@ fn why_missing(consoles: [Routing], language: Language) -> Reception {
 }
 
 // Returns the reception in each of the meeting's languages. `spoken` is the floor's language, if
-// that's known, and `consoles` are those that are live.
-pub fn receptions(
-  spoken: Language?,
-  consoles: [Routing],
-  languages: [Language],
-) -> List<Reception> {
+// that's known.
+pub fn receptions(spoken: Language?, consoles: Consoles, languages: [Language]) -> List<Reception> {
   claim result.size == languages.size
 
   // A language counts as covered exactly when an unbroken chain leads to it from the floor.
   claim every index, language in languages {
-    result[index].is_covered() == is_reachable(spoken, consoles, language)
+    result[index].is_covered() == is_reachable(spoken, SpecMap.of(consoles), :relay(language))
   }
 
-  covered = covered_languages(spoken, consoles)
+  named = named_relays(spoken, consoles)
+  covered = covered_languages(spoken, consoles, named)
   prove every language: Language, links: Int {
-    if has_chain(spoken, consoles, language, links) { covered.has(language) }
+    if has_chain(spoken, SpecMap.of(consoles), :relay(language), links) { covered.has(language) }
   } by {
-    no_chain_is_missed(spoken, consoles, covered, language, links)
+    no_chain_is_missed(spoken, consoles, named, covered, language, links)
   }
 
   languages.map(language => covered.get(language) else why_missing(consoles, language))
@@ -196,42 +264,40 @@ pub fn receptions(
 
 proof fn chain_ignores_order(
   spoken: Language?,
-  one: [Routing],
-  other: [Routing],
-  language: Language,
+  one: SpecMap<Text, Routing>,
+  other: SpecMap<Text, Routing>,
+  source: Source,
   links: Int,
 ) {
-  require every console in one { other.has(console) }
-  claim if has_chain(spoken, one, language, links) { has_chain(spoken, other, language, links) }
+  require one == other
+  claim if has_chain(spoken, one, source, links) { has_chain(spoken, other, source, links) }
   decreases max(links, 0)
 
   if links > 0 {
-    prove every source: Language {
-      if has_chain(spoken, one, source, links - 1) { has_chain(spoken, other, source, links - 1) }
+    prove every nearer: Source {
+      if has_chain(spoken, one, nearer, links - 1) { has_chain(spoken, other, nearer, links - 1) }
     } by {
-      chain_ignores_order(spoken, one, other, source, links - 1)
+      chain_ignores_order(spoken, one, other, nearer, links - 1)
     }
   }
 }
 
 pub proof fn reach_ignores_order(
   spoken: Language?,
-  one: [Routing],
-  other: [Routing],
-  language: Language,
+  one: SpecMap<Text, Routing>,
+  other: SpecMap<Text, Routing>,
+  source: Source,
 ) {
-  require every console in one { other.has(console) }
-  require every console in other { one.has(console) }
-  claim is_reachable(spoken, one, language) == is_reachable(spoken, other, language)
+  require one == other
+  claim is_reachable(spoken, one, source) == is_reachable(spoken, other, source)
 
   prove every length: Length {
-    has_chain(spoken, one, language, length.links)
-      == has_chain(spoken, other, language, length.links)
+    has_chain(spoken, one, source, length.links) == has_chain(spoken, other, source, length.links)
   } by {
-    chain_ignores_order(spoken, one, other, language, length.links)
+    chain_ignores_order(spoken, one, other, source, length.links)
 
     // And the other way round.
-    chain_ignores_order(spoken, other, one, language, length.links)
+    chain_ignores_order(spoken, other, one, source, length.links)
   }
 }
 
@@ -239,19 +305,23 @@ pub proof fn reach_ignores_order(
 // consoles feed each other.
 pub proof fn loops_cover_nothing(
   spoken: Language?,
-  consoles: [Routing],
-  language: Language,
+  consoles: SpecMap<Text, Routing>,
+  source: Source,
   links: Int,
 ) {
-  require every console in consoles { console.source is :relay(source) and spoken != source }
-  claim has_chain(spoken, consoles, language, links) == (spoken == language)
+  require every _, console in consoles { not is_floor(console.source, spoken) }
+  claim has_chain(spoken, consoles, source, links) == is_floor(source, spoken)
   decreases max(links, 0)
 
   if links > 0 {
-    prove every source: Language {
-      has_chain(spoken, consoles, source, links - 1) == (spoken == source)
+    prove every nearer: Source {
+      has_chain(spoken, consoles, nearer, links - 1) == is_floor(nearer, spoken)
     } by {
-      loops_cover_nothing(spoken, consoles, source, links - 1)
+      loops_cover_nothing(spoken, consoles, nearer, links - 1)
     }
   }
+}
+
+spec fn is_floor(source: Source, spoken: Language?) -> Bool {
+  source is :floor or source is :relay(language) and spoken == language
 }

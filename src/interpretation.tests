@@ -4,38 +4,83 @@ fn from_floor(output: Str) -> Routing { Routing { source: :floor, output } }
 
 fn relayed(source: Str, output: Str) -> Routing { Routing { source: :relay(source), output } }
 
+// Numbers the consoles, where their names don't matter.
+fn unnamed(routings: [Routing]) -> Consoles {
+  var consoles = Consoles()
+  for number, routing in routings { consoles["{number}"] = routing }
+  consoles
+}
+
 test "the language that's spoken needs no interpreter" {
-  expect receptions("sme", [], languages)
+  expect receptions("sme", unnamed([]), languages)
     == [:original, :no_interpreter, :no_interpreter, :no_interpreter]
-  expect receptions("sme", [relayed("sma", "sme")], ["sme"]) == [:original]
+  expect receptions("sme", unnamed([relayed("sma", "sme")]), ["sme"]) == [:original]
 }
 
 test "a relay is followed however the consoles are ordered" {
   consoles = [relayed("sma", "smj"), relayed("nob", "sma"), from_floor("nob")]
-  expect receptions("sme", consoles, languages)
+  expect receptions("sme", unnamed(consoles), languages)
     == [:original, :direct, :relay("nob"), :relay("sma")]
 }
 
 test "a break takes out everything after it" {
-  expect receptions("sme", [relayed("sma", "smj"), relayed("nob", "sma")], languages)
+  expect receptions("sme", unnamed([relayed("sma", "smj"), relayed("nob", "sma")]), languages)
     == [:original, :no_interpreter, :broken_relay("nob"), :broken_relay("sma")]
 }
 
 test "a loop of relays covers nothing" {
   consoles = [relayed("sma", "nob"), relayed("nob", "sma"), relayed("smj", "smj")]
-  expect receptions("sme", consoles, languages)
+  expect receptions("sme", unnamed(consoles), languages)
     == [:original, :broken_relay("sma"), :broken_relay("nob"), :broken_relay("smj")]
 }
 
 test "the spoken language's channel carries the floor" {
-  expect receptions("nob", [relayed("nob", "sma")], ["sma"]) == [:direct]
+  expect receptions("nob", unnamed([relayed("nob", "sma")]), ["sma"]) == [:direct]
 }
 
 test "one good console is enough" {
-  expect receptions("sme", [relayed("smj", "nob"), from_floor("nob")], ["nob"]) == [:direct]
+  expect receptions("sme", unnamed([relayed("smj", "nob"), from_floor("nob")]), ["nob"])
+    == [:direct]
 }
 
 test "if the floor's language is unknown, only interpreters count" {
-  expect receptions(none, [from_floor("nob"), relayed("sme", "sma")], languages)
+  expect receptions(none, unnamed([from_floor("nob"), relayed("sme", "sma")]), languages)
     == [:no_interpreter, :direct, :broken_relay("sme"), :no_interpreter]
+}
+
+fn relayed_by_name(name: Str, output: Str) -> Routing { Routing { source: :console(name), output } }
+
+// What Southern Sámi's listeners get from a console that names north, beside these others.
+fn south_with(spoken: Language?, others: List<(Text, Routing)>) -> Reception {
+  consoles = Map.of_pairs([("south", relayed_by_name("north", "sma"))] + others)
+  receptions(spoken, consoles, ["sma"])[0]
+}
+
+test "a console that names another takes relay from that one's language" {
+  expect south_with("sme", [("north", from_floor("nob"))]) == :relay("nob")
+  expect south_with(none, [("north", from_floor("sme"))]) == :relay("sme")
+  expect south_with("nob", [("north", from_floor("nob"))]) == :direct
+}
+
+test "the console that's named may take relay itself, in either way" {
+  north = each(relayed("fin", "nob"), relayed_by_name("west", "nob"))
+  expect south_with("sme", [("north", north), ("west", from_floor("fin"))]) == :relay("nob")
+  expect south_with("sme", [("north", north)]) == :broken_relay("north")
+}
+
+test "a named console with no chain passes nothing on, though its language is covered" {
+  north = each(
+    relayed("fin", "nob"),
+    relayed("sma", "nob"),
+    relayed_by_name("east", "nob"),
+    relayed_by_name("north", "nob"),
+    relayed_by_name("south", "nob"),
+  )
+  expect south_with("sme", [("north", north), ("west", from_floor("nob"))])
+    == :broken_relay("north")
+  expect south_with("nob", [("north", north)]) == :broken_relay("north")
+}
+
+test "a console's name isn't a language" {
+  expect south_with("north", [("west", from_floor("north"))]) == :broken_relay("north")
 }

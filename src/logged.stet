@@ -201,27 +201,24 @@ pub spec fn language_of(log: [Event], person: Person) -> Language? {
   language_of(log[..log.size - 1], person)
 }
 
-pub spec data LiveConsole { name: Text, routing: Routing }
-
-pub spec fn live_consoles(log: [Event]) -> List<LiveConsole> {
-  row = log.last() else return []
+pub spec fn live_consoles(log: [Event]) -> SpecMap<Text, Routing> {
+  row = log.last() else return SpecMap<Text, Routing>()
   before = live_consoles(log[..log.size - 1])
   match row.action {
-    :console_on(name, routing) =>
-      before.filter(other => other.name != name) + [LiveConsole { name, routing }]
-    :console_off(name) => before.filter(other => other.name != name)
+    :console_on(name, routing) => before.with_entry(name, routing)
+    :console_off(name) => before.without(name)
     else => before
   }
-}
-
-pub spec fn routings(log: [Event]) -> List<Routing> {
-  live_consoles(log).map(console => console.routing)
 }
 
 // Whether an unbroken chain leads to this language from whoever has the floor.
 pub spec fn is_covered(log: [Event], moment: Moment, language: Language) -> Bool {
   voice(log, moment) is some(heard)
-    and interpretation.is_reachable(language_of(log, heard.person), routings(log), language)
+    and interpretation.is_reachable(
+      language_of(log, heard.person),
+      live_consoles(log),
+      :relay(language),
+    )
 }
 
 // A microphone counts for one person at most, and a lectern only for the recognized speaker.

@@ -156,8 +156,8 @@ test "a line break in any cell is refused on its row's line, and the same cell w
   log = model.log_of(model.steps_of(rounds), 1)
   var rows: List<List<Text>> =
     csv_of(log).lines().map(line => "{line}, ".split(',').map(t => copy t))
-  rows.insert(2, List.filled(8, ""))
-  (row, column) = (Int(place) / 8 % rows.size, Int(place) % 8)
+  rows.insert(2, List.filled(9, ""))
+  (row, column) = (Int(place) / 9 % rows.size, Int(place) % 9)
   (separator, ending) = (each(",", ";"), each("\n", "\r\n"))
   value = copy rows[row][column]
 

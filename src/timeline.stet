@@ -1,7 +1,7 @@
 // Replays the events, and cuts the day into passages.
-import ./events { Event, Language, Person, Routing }
+import ./events { Event, Language, Person }
 import ./floor { Floor, Turn, Voice }
-import ./interpretation { Reception }
+import ./interpretation { Consoles, Reception }
 import ./logged
 
 // A stretch of time in which someone has the floor, and nothing in the hall changes.
@@ -36,21 +36,12 @@ pub spec fn Passage.is_as_logged(
     }
 }
 
-type Hall {
-  floor: Floor,
-  spoken: Map<Person, Language> = Map(),
-  consoles: Map<Text, Routing> = Map(),  // Those that are live.
-}
+type Hall { floor: Floor, spoken: Map<Person, Language> = Map(), consoles: Consoles = Map() }
 
 spec fn Hall.follows(self, log: [Event]) -> Bool {
   @floor.follows(log)
     and (every person: Person { @spoken.get(person) == logged.language_of(log, person) })
-    and (every console in logged.live_consoles(log) {
-      @consoles.get(console.name) == console.routing
-    })
-    and every name, routing in @consoles {
-      logged.live_consoles(log).has(logged.LiveConsole { name, routing })
-    }
+    and SpecMap.of(@consoles) == logged.live_consoles(log)
 }
 
 fn Hall.apply(edit self, event: Event) {
@@ -82,14 +73,19 @@ fn Hall.passage(self, start: Moment, end: Moment, languages: [Language]) -> Pass
 
   voice = try @floor.voice(start)
   spoken: Language? = @spoken.get(voice.person)
-  receptions = interpretation.receptions(spoken, @consoles.values(), languages)
+  receptions = interpretation.receptions(spoken, @consoles, languages)
   prove every log: List<Event>, language: Language {
     if @follows(log) {
-      interpretation.is_reachable(spoken, @consoles.values(), language)
-        == interpretation.is_reachable(spoken, logged.routings(log), language)
+      interpretation.is_reachable(spoken, SpecMap.of(@consoles), :relay(language))
+        == interpretation.is_reachable(spoken, logged.live_consoles(log), :relay(language))
     }
   } by {
-    interpretation.reach_ignores_order(spoken, @consoles.values(), logged.routings(log), language)
+    interpretation.reach_ignores_order(
+      spoken,
+      SpecMap.of(@consoles),
+      logged.live_consoles(log),
+      :relay(language),
+    )
   }
 
   Passage { start, end, voice, turn: @floor.turn, item: @floor.item, spoken, receptions }

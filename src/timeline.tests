@@ -1,3 +1,4 @@
+import ./events { Action, Routing }
 import ./helpers { event, second }
 
 const nob_from_floor: Routing = Routing { source: :floor, output: "nob" }
@@ -38,6 +39,21 @@ test "a console that changes its output leaves its old channel" {
     event(0, :console_on("1", nob_from_floor)),
     event(30, :console_on("1", Routing { source: :floor, output: "sma" })),
   ]) == [(second(10), second(30), :direct), (second(30), second(60), :no_interpreter)]
+}
+
+test "relay by name follows a change of language at that instant, whatever the order of the rows" {
+  follower = Action.console_on("2", Routing { source: :console("1"), output: "nob" })
+  var rows: List<Event> = [
+    event(0, :console_on("1", Routing { source: :floor, output: "fin" })),
+    event(30, :console_off("1")),
+    event(30, :console_on("1", Routing { source: :floor, output: "sma" })),
+  ]
+
+  // The row that's repeated at the change makes no difference.
+  if each(false, true) { rows.insert(each(1, 2, 3), event(30, follower)) }
+  rows.insert(each(0, 1), event(0, follower))
+  expect heard_in_nob(rows)
+    == [(second(10), second(30), :relay("fin")), (second(30), second(60), :relay("sma"))]
 }
 
 test "the floor's language is that of whoever is heard" {
