@@ -25,6 +25,7 @@ pub type Problem =
   | missing_column(Text)
   | missing_cell(column: Text)
   | no_microphone
+  | no_source
   | bad_time(Text)
   | unknown_event(Text)
   | floor_as_language
@@ -36,6 +37,7 @@ pub fn Problem.message(self) -> Text {
     :missing_column(name) => "there's no column called \"{name}\""
     :missing_cell(column) => "this row needs a value under \"{column}\""
     :no_microphone => "this row needs a value under \"who\" or \"mic\""
+    :no_source => "this row needs a value under \"source\" or \"relay\""
     :bad_time(text) => "\"{text}\" isn't a time like 2027-01-07 09:30:00"
     :unknown_event(name) => "\"{name}\" isn't a known event"
     :floor_as_language => "\"floor\" can be a source, but not a language"
@@ -85,6 +87,11 @@ fn language(row: csv.Reader, edit spellings: Spellings) -> Text {
 }
 
 fn source(row: csv.Reader, edit spellings: Spellings) -> Source {
+  if row.names.has("relay") and not has_cell(row, "source") {
+    if not has_cell(row, "relay") { fail Problem.no_source }
+    return :console(spellings.usual(cell(row, "relay")))
+  }
+
   name = cell(row, "source")
   if means_floor(name) { :floor } else { :relay(spellings.usual(name)) }
 }

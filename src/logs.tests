@@ -73,6 +73,52 @@ test "microphones match whatever their case, and are spelled apart from people a
   ]
 }
 
+fn listens_to(take source: Source) -> Action {
+  :console_on("south", Routing { source, output: "sma" })
+}
+
+test "a console may name another in place of a source, but a source comes first" {
+  expect actions("who,language,relay", [
+    "console_on,south,sma, north ",
+    "console_on,south,sma,NORTH",
+  ]) == [listens_to(:console("north")), listens_to(:console("north"))]
+  expect actions("who,language,source,relay", [
+    "console_on,south,sma,\u{a0},north",
+    "console_on,south,sma,floor,north",
+    "console_on,south,sma,nob,north",
+    "console_on,south,sma,,floor",
+  ])
+    == [
+      listens_to(:console("north")),
+      listens_to(:floor),
+      listens_to(:relay("nob")),
+      listens_to(:console("floor")),
+    ]
+}
+
+test "a console with neither is refused" {
+  expect actions("who,language,source,relay", ["console_on,south,sma,, "]) fails BadLog {
+    line: 2,
+    problem: :no_source,
+  }
+
+  expect actions("who,language,relay", ["console_on,south,sma,"]) fails BadLog {
+    line: 2,
+    problem: :no_source,
+  }
+
+  expect actions("who,language", ["console_on,south,sma"]) fails BadLog {
+    line: 2,
+    problem: :missing_column("source"),
+  }
+}
+
+test "a relay that's ignored lends its spelling to nothing" {
+  rows = ["console_on,south,sma,floor,NORTH", "chair,Tom,,,NORTH", "console_off,north,,,"]
+  expect actions("who,language,source,relay", rows)
+    == [listens_to(:floor), :chair("Tom"), :console_off("north")]
+}
+
 test "a spreadsheet's export is read, with its own columns in its own order" {
   text = "\u{feff}Seat;Who;Event;Time\r\n4;Sara, Anne;mic_on;2027-01-07 09:00:05\r\n;;;\r\n"
   expect parsed(text) == [event(5, :mic_on(:personal("Sara, Anne")))]
