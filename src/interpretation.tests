@@ -84,3 +84,51 @@ test "a named console with no chain passes nothing on, though its language is co
 test "a console's name isn't a language" {
   expect south_with("north", [("west", from_floor("north"))]) == :broken_relay("north")
 }
+
+// Six consoles and five languages are enough for routes to compete, as they can't in the model.
+type Booth = Int where 0 <= it < 6
+type Tongue = Int where 0 <= it < 5
+type Feed = floor | channel(Tongue) | booth(Booth)
+
+// Whether a console is live and has a chain, found by walking back toward the floor.
+fn is_fed(spoken: Language?, consoles: Consoles, name: Text, take passed: List<Text> = []) -> Bool {
+  console = consoles.get(name) else return false
+  if passed.has(name) { return false }
+  passed.push(name)
+  match console.source {
+    :floor => true
+    :relay(language) => spoken == language or consoles.any((other, routing) => {
+      routing.output == language and is_fed(spoken, consoles, other, passed)
+    })
+    :console(other) => is_fed(spoken, consoles, other, passed)
+  }
+}
+
+test "naming a console that has a chain is the same as giving its language" (
+  settings: List<(Booth, Feed, Tongue)>,
+  heard: Tongue?,
+) {
+  spoken: Language? = heard.map(tongue => "{tongue}")
+  var by_name = Consoles()
+  for (booth, feed, tongue) in settings {
+    by_name["booth {booth}"] = match feed {
+      :floor => from_floor("{tongue}")
+      :channel(source) => relayed("{source}", "{tongue}")
+      :booth(other) => relayed_by_name("booth {other}", "{tongue}")
+    }
+  }
+
+  // Any other name is left as that of a language which nobody gives.
+  var by_language = Consoles()
+  for name, console in by_name {
+    by_language[name] = match console.source {
+      :console(other) if is_fed(spoken, by_name, other) =>
+        relayed(by_name[other].output, console.output)
+      :console(other) => relayed(other, console.output)
+      else => console
+    }
+  }
+
+  all: List<Text> = List.filled_by(5, tongue => "{tongue}")
+  expect receptions(spoken, by_name, all) == receptions(spoken, by_language, all)
+}

@@ -1,7 +1,7 @@
 // These tests run the real main on a simulated machine.
 import server/scenarios { CommandResult, run_command, write_file }
 import ./helpers { cells, csv_of }
-import ./model { FewRounds, FewSeatedRounds, Member, Mic, SeatedRound, Step }
+import ./model { BoothRound, FewRounds, FewSeatedRounds, Member, Mic, SeatedRound, Step }
 import ./printout
 
 const sample: [(Str, [u8])] = embed "../sample/"
@@ -318,6 +318,17 @@ test "every printed cell is what the model gives, when a hall's microphones are 
   scenarios.run(main, autostart: false, () => {
     expect printed_cells(steps, per_instant, seconds_apart)
       == printout.expected(model.halls_of(steps, per_instant, seconds_apart))
+  })
+}
+
+test "every printed cell is what the model gives, when consoles take relay by name" (
+  rounds: List<BoothRound>,
+) with scenarios {
+  steps = model.booth_steps(rounds)
+  per_second = each(1, 2, 3)
+  scenarios.run(main, autostart: false, () => {
+    expect printed_cells(steps, per_second, 1)
+      == printout.expected(model.halls_of(steps, per_second))
   })
 }
 

@@ -11,6 +11,8 @@ pub type Tongue = sme | nob | sma
 pub type Booth = left | middle | right
 pub type Mic = one | two | three
 
+pub type Feed = floor | channel(Tongue) | booth(Booth)
+
 pub type Step =
   | toggle(Member)
   | switch_on(Member)
@@ -21,7 +23,7 @@ pub type Step =
   | agenda(is_budget: Bool)
   | adjourn
   | speaks(Member, Tongue)
-  | console_on(Booth, source: Tongue?, output: Tongue)
+  | console_on(Booth, Feed, output: Tongue)
   | console_off(Booth)
   | seat(Mic, Member)
   | lectern(Mic)
@@ -45,7 +47,7 @@ pub data Hall {
   has_chair_cut_in: Bool = false,
   seconds_cut_in: Int = 0,
   tongues: Map<Member, Tongue> = Map(),
-  booths: Map<Booth, (Tongue?, Tongue)> = Map(),
+  booths: Map<Booth, (Feed, Tongue)> = Map(),
 
   // What happened in the latest instant.
   just_switched_on: List<Member> = [],
@@ -72,8 +74,13 @@ fn Hall.action(self, step: Step) -> Action {
     :agenda(is_budget) => :agenda("{is_budget}")
     :adjourn => :adjourn
     :speaks(who, tongue) => :speaks(who.name, tongue.name)
-    :console_on(booth, relay, output) => {
-      source: Source = if relay is some(tongue) { :relay(tongue.name) } else { :floor }
+    :console_on(booth, feed, output) => {
+      source: Source = match feed {
+        :floor => :floor
+        :channel(tongue) => :relay(tongue.name)
+        :booth(other) => :console(other.name)
+      }
+
       :console_on(booth.name, Routing { source, output: output.name })
     }
     :console_off(booth) => :console_off(booth.name)
@@ -181,7 +188,7 @@ fn Hall.step(edit self, step: Step) {
       @reserve()
     }
     :speaks(who, tongue) => @tongues[who] = tongue
-    :console_on(booth, source, output) => @booths[booth] = (source, output)
+    :console_on(booth, feed, output) => @booths[booth] = (feed, output)
     :console_off(booth) => if @booths.swap_remove(booth) is none {
       @just_off_again.push(booth.name)
     }
@@ -235,10 +242,18 @@ pub fn Hall.is_speaker_heard(self) -> Bool { @heard() is some(who) and @is_speak
 
 // Walks back from a listener toward the floor.
 pub fn Hall.reaches(self, who: Member, tongue: Tongue, hops: Int) -> Bool {
-  if @tongues.get(who) == tongue { return true }
-  hops > 0 and @booths.values().any(((source, output)) => {
-    output == tongue and (if source is some(relay) { @reaches(who, relay, hops - 1) } else { true })
-  })
+  @tongues.get(who) == tongue
+    or @booths.any((booth, setting) => setting.1 == tongue and @is_fed(who, booth, hops))
+}
+
+// The same from a booth. One that's off has nothing to give, whatever it was last set to.
+pub fn Hall.is_fed(self, who: Member, booth: Booth, hops: Int) -> Bool {
+  (feed, _) = @booths.get(booth) else return false
+  hops > 0 and match feed {
+    :floor => true
+    :channel(tongue) => @reaches(who, tongue, hops - 1)
+    :booth(other) => @is_fed(who, other, hops - 1)
+  }
 }
 
 // What the index should call the given second, in which someone is heard.
@@ -326,6 +341,27 @@ pub fn seated_steps(rounds: [(SeatedRound, Mic)]) -> List<Step> {
   }
 
   steps
+}
+
+// Anne speaks all through these rounds, while her language and the booths change.
+pub type BoothRound =
+  | from_floor(Booth, Tongue)
+  | by_name(Booth, named: Booth, Tongue)
+  | any_way(Booth, Feed, Tongue)
+  | off(Booth)
+  | speaks(Tongue)
+
+pub fn booth_steps(rounds: [BoothRound]) -> List<Step> {
+  opening: List<Step> = [:recognize(:anne, :speech), :switch_on(:anne)]
+  changes: List<Step> = rounds.map(round => match round {
+    :from_floor(booth, output) => Step.console_on(booth, :floor, output)
+    :by_name(booth, named, output) => :console_on(booth, :booth(named), output)
+    :any_way(booth, feed, output) => :console_on(booth, feed, output)
+    :off(booth) => :console_off(booth)
+    :speaks(tongue) => :speaks(:anne, tongue)
+  })
+
+  opening + changes + [:adjourn]
 }
 
 pub fn steps_of(rounds: [(Step, Member)]) -> List<Step> {

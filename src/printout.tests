@@ -50,18 +50,31 @@ fn listed(items: [Text], separator: Str) -> Text {
   if distinct.is_empty() { "-" } else { distinct.join(separator) }
 }
 
-// What the consoles that interpret into a language listen to. The floor is none.
-fn sources(hall: Hall, tongue: Tongue) -> List<Tongue?> {
-  hall.booths.values().filter(((_, output)) => output == tongue).map(((source, _)) => source)
+// The languages that the booths which interpret into this one listen to. The floor is none.
+fn sources(hall: Hall, who: Member, tongue: Tongue) -> List<Tongue?> {
+  var heard = List<Tongue?>()
+  for _, (feed, output) in hall.booths {
+    if output != tongue { continue }
+    match feed {
+      :floor => heard.push(none)
+      :channel(other) => heard.push(other)
+      :booth(other) => if hall.is_fed(who, other, 3) { heard.push(hall.booths[other].1) }
+    }
+  }
+
+  heard
 }
 
 // Three booths are too few for two relays to compete, so there's one right answer.
 fn route(hall: Hall, who: Member, tongue: Tongue) -> Text? {
   spoken = hall.tongues.get(who)
   if spoken == tongue or not hall.reaches(who, tongue, 3) { return none }
-  if sources(hall, tongue).any(source => source is none or source == spoken) { return "direct" }
+  if sources(hall, who, tongue).any(source => source is none or source == spoken) {
+    return "direct"
+  }
+
   relay = Tongue.all.first_where(other => {
-    other != tongue and sources(hall, tongue).has(other) and hall.reaches(who, other, 3)
+    other != tongue and sources(hall, who, tongue).has(other) and hall.reaches(who, other, 3)
   })
 
   "via {(try relay).name}"
@@ -69,8 +82,13 @@ fn route(hall: Hall, who: Member, tongue: Tongue) -> Text? {
 
 fn why_missed(hall: Hall, who: Member, tongue: Tongue) -> Text? {
   if hall.reaches(who, tongue, 3) { return none }
-  [some(relay), ..] = sources(hall, tongue) else return "no interpreter was on"
-  "relay from {relay.name}, which had no chain from the floor"
+  name = match hall.booths.values().first_where(((_, output)) => output == tongue) {
+    some((:channel(other), _)) => other.name
+    some((:booth(other), _)) => other.name
+    else => return "no interpreter was on"
+  }
+
+  "relay from {name}, which had no chain from the floor"
 }
 
 fn entry_row(halls: [Hall], line: Line) -> Row {
