@@ -47,6 +47,170 @@ pub spec fn is_reachable(
   any length: Length { has_chain(spoken, consoles, source, length.links) }
 }
 
+proof fn chain_reaches(
+  spoken: Language?,
+  consoles: SpecMap<Text, Routing>,
+  source: Source,
+  length: Length,
+) {
+  require has_chain(spoken, consoles, source, length.links)
+  claim is_reachable(spoken, consoles, source)
+}
+
+proof fn chain_extends(
+  spoken: Language?,
+  consoles: SpecMap<Text, Routing>,
+  name: Text,
+  console: Routing,
+) {
+  require consoles.get(name) == console and is_reachable(spoken, consoles, console.source)
+  claim is_reachable(spoken, consoles, :console(name))
+  claim is_reachable(spoken, consoles, :relay(console.output))
+
+  prove every length: Length {
+    if has_chain(spoken, consoles, console.source, length.links) {
+      is_reachable(spoken, consoles, :console(name))
+        and is_reachable(spoken, consoles, :relay(console.output))
+    }
+  } by {
+    spec longer = Length { links: max(length.links, 0) + 1 }
+    chain_reaches(spoken, consoles, :console(name), longer)
+    chain_reaches(spoken, consoles, :relay(console.output), longer)
+  }
+}
+
+// Whether every console that listens to one of these sources leads only to others of them.
+spec fn is_closed(spoken: Language?, consoles: Consoles, chained: Set<Source>) -> Bool {
+  chained.has(:floor)
+    and (if spoken is some(language) { chained.has(:relay(language)) })
+    and every name, console in consoles {
+      if chained.has(console.source) {
+        chained.has(:console(name)) and chained.has(:relay(console.output))
+      }
+    }
+}
+
+proof fn no_source_is_missed(
+  spoken: Language?,
+  consoles: Consoles,
+  chained: Set<Source>,
+  source: Source,
+  links: Int,
+) {
+  require is_closed(spoken, consoles, chained)
+  claim if has_chain(spoken, SpecMap.of(consoles), source, links) { chained.has(source) }
+  decreases max(links, 0)
+
+  if links > 0 {
+    prove every nearer: Source {
+      if has_chain(spoken, SpecMap.of(consoles), nearer, links - 1) { chained.has(nearer) }
+    } by {
+      no_source_is_missed(spoken, consoles, chained, nearer, links - 1)
+    }
+  }
+}
+
+// The sources that have a chain from the floor.
+fn chained_sources(spoken: Language?, consoles: Consoles) -> Set<Source> {
+  claim every source in result { is_reachable(spoken, SpecMap.of(consoles), source) }
+  claim is_closed(spoken, consoles, result)
+
+  var chained = Set.of([Source.floor])
+  proof chain_reaches(spoken, SpecMap.of(consoles), :floor, Length { links: 0 })
+  if spoken is some(language) {
+    proof chain_reaches(spoken, SpecMap.of(consoles), :relay(language), Length { links: 0 })
+    _ = chained.add(:relay(language))
+  }
+
+  loop {
+    invariant every source in chained { is_reachable(spoken, SpecMap.of(consoles), source) }
+    invariant chained.has(:floor) and if spoken is some(language) { chained.has(:relay(language)) }
+    invariant every name, console in consoles {
+      if chained.has(:console(name)) { chained.has(:relay(console.output)) }
+    }
+
+    var has_grown = false
+    for name, console in consoles {
+      invariant every source in chained { is_reachable(spoken, SpecMap.of(consoles), source) }
+      invariant chained.has(:floor)
+        and if spoken is some(language) { chained.has(:relay(language)) }
+      invariant every other, routing in consoles {
+        if chained.has(:console(other)) { chained.has(:relay(routing.output)) }
+      }
+
+      invariant has_grown or every other, routing in consoles {
+        if not _rest.has(other) and chained.has(routing.source) { chained.has(:console(other)) }
+      }
+
+      if chained.has(console.source) and chained.add(:console(name)) {
+        proof chain_extends(spoken, SpecMap.of(consoles), name, console)
+        _ = chained.add(:relay(console.output))
+        has_grown = true
+      }
+    }
+
+    if not has_grown { return chained }
+  }
+}
+
+// Whether `named` has the language of each console that's named and has a chain, and of none that
+// has no chain.
+spec fn passes_on(spoken: Language?, consoles: Consoles, named: Map<Text, Language>) -> Bool {
+  (every name, language in named {
+    consoles.get(name)?.output == language
+      and is_reachable(spoken, SpecMap.of(consoles), :console(name))
+  })
+    and every _, console in consoles {
+      if console.source is :console(name)
+          and is_reachable(spoken, SpecMap.of(consoles), console.source) {
+        named.has(name)
+      }
+    }
+}
+
+// What a console that's named as a relay passes on, by that name. One that's off or has no chain
+// passes nothing on, even if its language is covered some other way.
+fn named_relays(spoken: Language?, consoles: Consoles) -> Map<Text, Language> {
+  claim passes_on(spoken, consoles, result)
+
+  var relays = Map<Text, Language>()
+  if not consoles.any((_, console) => console.source is :console(_)) { return relays }
+  chained = chained_sources(spoken, consoles)
+  prove every source: Source, links: Int {
+    if has_chain(spoken, SpecMap.of(consoles), source, links) { chained.has(source) }
+  } by {
+    no_source_is_missed(spoken, consoles, chained, source, links)
+  }
+
+  for name, console in consoles {
+    invariant every other, language in relays {
+      consoles.get(other)?.output == language and chained.has(:console(other))
+    }
+
+    invariant every other, routing in consoles {
+      if not _rest.has(other) and chained.has(routing.source) { relays.has(other) }
+    }
+
+    if chained.has(console.source) { relays[name] = console.output }
+  }
+
+  relays
+}
+
+// The language that a console takes relay from, if any.
+fn language_heard(source: Source, named: Map<Text, Language>) -> read Language? {
+  match source {
+    :floor => none
+    :relay(language) => language
+    :console(name) => named.get(name)
+  }
+}
+
+// The channel of the language that's spoken carries the floor itself.
+fn hears_floor(source: Source, spoken: Language?, named: Map<Text, Language>) -> Bool {
+  source is :floor or language_heard(source, named) is some(language) and spoken == language
+}
+
 // Whether every console that has something to listen to is counted.
 spec fn is_complete(
   spoken: Language?,
@@ -73,7 +237,7 @@ proof fn no_chain_is_missed(
   language: Language,
   links: Int,
 ) {
-  require is_complete(spoken, consoles, named, covered)
+  require passes_on(spoken, consoles, named) and is_complete(spoken, consoles, named, covered)
   claim if has_chain(spoken, SpecMap.of(consoles), :relay(language), links) {
     covered.has(language)
   }
@@ -89,79 +253,9 @@ proof fn no_chain_is_missed(
   }
 }
 
-// The sources that have a chain from the floor.
-fn chained_sources(spoken: Language?, consoles: Consoles) -> Set<Source> {
-  var chained = Set.of([Source.floor])
-  if spoken is some(language) { _ = chained.add(:relay(language)) }
-  loop {
-    var has_grown = false
-    for name, console in consoles {
-      if chained.has(console.source) and chained.add(:console(name)) {
-        _ = chained.add(:relay(console.output))
-        has_grown = true
-      }
-    }
-
-    if not has_grown { return chained }
-  }
-}
-
-// What a console that's named as a relay passes on, by that name. One that's off or has no chain
-// passes nothing on, even if its language is covered some other way.
-fn named_relays(spoken: Language?, consoles: Consoles) -> Map<Text, Language> {
-  var relays = Map<Text, Language>()
-  if not consoles.any((_, console) => console.source is :console(_)) { return relays }
-  chained = chained_sources(spoken, consoles)
-  for name, console in consoles {
-    if chained.has(console.source) { relays[name] = console.output }
-  }
-
-  relays
-}
-
-// The language that a console takes relay from, if any.
-fn language_heard(source: Source, named: Map<Text, Language>) -> read Language? {
-  match source {
-    :floor => none
-    :relay(language) => language
-    :console(name) => named.get(name)
-  }
-}
-
-// The channel of the language that's spoken carries the floor itself.
-fn hears_floor(source: Source, spoken: Language?, named: Map<Text, Language>) -> Bool {
-  source is :floor or language_heard(source, named) is some(language) and spoken == language
-}
-
 spec fn is_sound(spoken: Language?, consoles: Consoles, covered: Map<Language, Reception>) -> Bool {
   every language, reception in covered {
     reception.is_covered() and is_reachable(spoken, SpecMap.of(consoles), :relay(language))
-  }
-}
-
-proof fn chain_reaches(
-  spoken: Language?,
-  consoles: SpecMap<Text, Routing>,
-  source: Source,
-  length: Length,
-) {
-  require has_chain(spoken, consoles, source, length.links)
-  claim is_reachable(spoken, consoles, source)
-}
-
-proof fn chain_extends(spoken: Language?, consoles: SpecMap<Text, Routing>, console: Routing) {
-  require is_reachable(spoken, consoles, console.source)
-  require any _, other in consoles { other == console }
-  claim is_reachable(spoken, consoles, :relay(console.output))
-
-  prove every length: Length {
-    if has_chain(spoken, consoles, console.source, length.links) {
-      is_reachable(spoken, consoles, :relay(console.output))
-    }
-  } by {
-    chain_reaches(spoken, consoles, :relay(console.output), Length {
-      links: max(length.links, 0) + 1,
-    })
   }
 }
 
@@ -171,6 +265,7 @@ fn covered_languages(
   consoles: Consoles,
   named: Map<Text, Language>,
 ) -> Map<Language, Reception> {
+  proved require passes_on(spoken, consoles, named)
   claim is_sound(spoken, consoles, result)
   claim is_complete(spoken, consoles, named, result)
 
@@ -180,15 +275,15 @@ fn covered_languages(
     covered[language] = :original
   }
 
-  for _, console in consoles {
+  for name, console in consoles {
     invariant is_sound(spoken, consoles, covered)
     invariant if spoken is some(language) { covered.has(language) }
-    invariant every name, done in consoles {
-      if not _rest.has(name) and done.source is :floor { covered.has(done.output) }
+    invariant every other, done in consoles {
+      if not _rest.has(other) and done.source is :floor { covered.has(done.output) }
     }
 
     if hears_floor(console.source, spoken, named) and not covered.has(console.output) {
-      proof chain_extends(spoken, SpecMap.of(consoles), console)
+      proof chain_extends(spoken, SpecMap.of(consoles), name, console)
       covered[console.output] = :direct
     }
   }
@@ -199,6 +294,14 @@ fn covered_languages(
     invariant every language, _ in heard_directly { covered.has(language) }
 
     (source, output) = next_relay(consoles, named, covered) else return covered
+    prove every name, console in consoles {
+      if is_reachable(spoken, SpecMap.of(consoles), console.source) {
+        is_reachable(spoken, SpecMap.of(consoles), :relay(console.output))
+      }
+    } by {
+      chain_extends(spoken, SpecMap.of(consoles), name, console)
+    }
+
     covered[output] = :relay(source)
   }
 }
@@ -251,12 +354,27 @@ pub fn receptions(spoken: Language?, consoles: Consoles, languages: [Language]) 
     result[index].is_covered() == is_reachable(spoken, SpecMap.of(consoles), :relay(language))
   }
 
+  // Nobody is told that they had interpretation from a booth that was listening to a dead one.
+  claim every index, language in languages {
+    if result[index].is_covered() and spoken != language {
+      any _, console in consoles {
+        console.output == language and if console.source is :console(name) { consoles.has(name) }
+      }
+    }
+  }
+
   named = named_relays(spoken, consoles)
   covered = covered_languages(spoken, consoles, named)
-  prove every language: Language, links: Int {
-    if has_chain(spoken, SpecMap.of(consoles), :relay(language), links) { covered.has(language) }
+  prove every language: Language, length: Length {
+    if has_chain(spoken, SpecMap.of(consoles), :relay(language), length.links) {
+      covered.has(language)
+    }
   } by {
-    no_chain_is_missed(spoken, consoles, named, covered, language, links)
+    no_chain_is_missed(spoken, consoles, named, covered, language, length.links)
+  }
+
+  prove every language: Language {
+    covered.has(language) == is_reachable(spoken, SpecMap.of(consoles), :relay(language))
   }
 
   languages.map(language => covered.get(language) else why_missing(consoles, language))
