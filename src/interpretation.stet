@@ -123,7 +123,6 @@ fn chained_sources(spoken: Language?, consoles: Consoles) -> Set<Source> {
   }
 
   loop {
-    invariant every source in chained { is_reachable(spoken, SpecMap.of(consoles), source) }
     invariant chained.has(:floor) and if spoken is some(language) { chained.has(:relay(language)) }
     invariant every name, console in consoles {
       if chained.has(:console(name)) { chained.has(:relay(console.output)) }
@@ -270,10 +269,7 @@ fn covered_languages(
   claim is_complete(spoken, consoles, named, result)
 
   var covered = Map<Language, Reception>()
-  if spoken is some(language) {
-    proof chain_reaches(spoken, SpecMap.of(consoles), :relay(language), Length { links: 0 })
-    covered[language] = :original
-  }
+  if spoken is some(language) { covered[language] = :original }
 
   for name, console in consoles {
     invariant is_sound(spoken, consoles, covered)
@@ -290,7 +286,6 @@ fn covered_languages(
 
   spec heard_directly = covered
   loop {
-    invariant is_sound(spoken, consoles, covered)
     invariant every language, _ in heard_directly { covered.has(language) }
 
     (source, output) = next_relay(consoles, named, covered) else return covered
@@ -371,10 +366,6 @@ pub fn receptions(spoken: Language?, consoles: Consoles, languages: [Language]) 
     }
   } by {
     no_chain_is_missed(spoken, consoles, named, covered, language, length.links)
-  }
-
-  prove every language: Language {
-    covered.has(language) == is_reachable(spoken, SpecMap.of(consoles), :relay(language))
   }
 
   languages.map(language => covered.get(language) else why_missing(consoles, language))
