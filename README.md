@@ -22,7 +22,7 @@ Give it one day's logs, as one or more UTF-8 CSV files with a header row. They'r
 | `end` | `who` | This person's turn is over. |
 | `request`, `withdraw` | `who` | Someone joins or leaves the queue. Neither changes the index. |
 | `speaks` | `who`, `language` | This person speaks this language from now on. |
-| `console_on` | `who`, `source`, `language` | The console `who` is live, interpreting into `language`. `source` is `floor`, or for relay the language that it listens to. Log it again when either changes. |
+| `console_on` | `who`, `source` or `relay`, `language` | The console `who` is live, interpreting into `language`. `source` is `floor`, or for relay the language that it listens to. `relay` names the console that it listens to, and is ignored if there's a `source`. Log it again when any of these changes. |
 | `console_off` | `who` | The console is off or muted. |
 
 ### Seats and lecterns
@@ -62,11 +62,30 @@ The log can't say who stood at a lectern, which leaves three limits:
 - **If a recognition wasn't logged, the lectern's time may go to the previous speaker with no warning.** To put it right, add the `speech` or `reply` row.
 - **A speaker at a lectern that was left on loses it if their seat comes on by accident,** so nothing is counted once the seat goes off. To put it right, add a `mic_off` and then a `mic_on` for the lectern, both at the time when the seat came on.
 
+### Relay from a console by its name
+If a console logs which booth it listens to, put that booth's name under `relay`. In this log, [consoles.csv](sample/by_name/consoles.csv), north turns round four times, and one row does for south:
+
+    time,event,who,source,relay,language
+    2027-01-07 09:00:00,console_on,north,floor,,sme
+    2027-01-07 09:00:00,console_on,south,,north,sma
+    2027-01-07 09:00:30,console_on,north,floor,,nob
+    2027-01-07 09:06:08,console_on,north,floor,,sme
+    2027-01-07 09:07:22,console_on,north,floor,,nob
+    2027-01-07 09:08:55,console_on,north,floor,,sme
+
+With the sample day's other logs, it gives [sample/by_name/index.txt](sample/by_name/index.txt), which has `sma via nob` and `sma via sme` in turn:
+
+    tmp/main --languages sme,nob,sma sample/by_name/consoles.csv sample/agenda.csv sample/microphones.csv sample/queue.csv
+
+- South takes relay from whichever language north is interpreting into, until south's own next `console_on` or `console_off`. North may take relay itself, in either way.
+- A row needs a `source` or a `relay`. A file whose rows all give `relay` needs no `source` column.
+- **South gets nothing while north is off, has never been on, or has no chain from the floor,** even if north's last language is being spoken or comes from another console. The reason that's given is `relay from north, which had no chain from the floor`, and a misspelled name shows up the same way. If south did listen to something else then, add a `console_on` for south that says so.
+
 ## How it reads them
 - A speech or a reply is all the time that the recognized speaker has the floor in one turn. Pauses with the microphone off don't count.
 - The chair takes the floor by switching on after the speaker has begun. The speaker gets it back when the chair switches off, by switching on or being recognized again, or after 30 seconds if their own microphone is still on. Nobody else's microphone counts.
 - What the chair says before a speech begins, or after it has finished, is listed as `chair`, and not as an interruption.
-- A language is covered if it's the one being spoken, or if a live console interprets into it from the floor or from a covered language.
+- A language is covered if it's the one being spoken, or if a live console interprets into it from the floor, from a covered language, or by name from a live console that has such a chain itself.
 
 ### Where the log can't say what happened
 A simple rule decides each of these cases, and "To check" points to it. Where the rule was wrong, mend the log and run the command again. If the hall logs by seat, give the switches that you add a `mic` and no `who`, for each microphone that the person was using.
@@ -94,7 +113,7 @@ The proofs run from the events that were read to the index's entries, for any ev
 - **A microphone left on doesn't take the floor.** Only the recognized speaker or the chair ever has it, and only with their microphone on. While the speaker's is on, they have the floor, unless the chair switched on in the last 30 seconds, and after both the speaker's call and the speaker's own switch. They get it back when the chair has none on, by switching on or being given any live microphone, and by being recognized again.
 - **That holds for one that passes to the chair.** A chair's switching on is always a `mic_on` row for a microphone that was already their own, at a time when none of their own was on.
 - **A log with no `seat` or `lectern` row, and a `who` in every switch, is read by person.** Each is on, and has switched on, just when their own switches say.
-- **A language is covered only through an unbroken chain.** An entry's gaps in a language are exactly its moments at which that language isn't the one spoken, and no chain of live consoles leads to it from the floor. The gaps add up to the time that was missed. Relays that only feed each other cover nothing.
+- **A language is covered only through an unbroken chain.** An entry's gaps in a language are exactly its moments at which that language isn't the one spoken, and no chain of live consoles leads to it from the floor. The gaps add up to the time that was missed. A chain through a console that takes relay by name has to run through the one that it names, as all the rows of that instant leave it. Relays that only feed each other cover nothing.
 - **A bad row isn't passed over.** If a file can't be read, or a row is found not to be a valid event, no index is written.
 
 ### Where the proofs stop
@@ -107,8 +126,8 @@ The proofs run from the events that were read to the index's entries, for any ev
 ### Only tested
 - Reading the CSV, refusing a line break in a cell, telling which rows are valid, matching the spellings of a name, and passing every file's events on to the index.
 - Telling an interruption from the chair's other remarks, where one of the chair's entries ends and the next begins, numbering the entries, and matching replies to speeches.
-- Whether a covered language is direct or by relay, and the reason that's given for a gap.
-- That a log by person prints the same index as before there were seats.
+- Whether a covered language is direct or by relay, which language it's `via`, and the reason that's given for a gap. That includes the `via` changing at the instant when a named console turns round.
+- That a log by person prints the same index as before there were seats, and a log by `source` the same as before there was `relay`.
 - The "To check" list, each person's totals, and all of the printed text and figures.
 
-Generated debates, with and without several events at one instant, go through the command as CSV files, and every printed cell is compared with a second-by-second model. They have three people, three of the hall's microphones, three languages and three consoles, and some are spaced out to reach the limits of 5 and 30 seconds. Fractions of a second and sittings past midnight are printed only in examples. Scripts run a day of 20,000 speeches, by person and by seat.
+Generated debates, with and without several events at one instant, go through the command as CSV files, and every printed cell is compared with a second-by-second model. They have three people, three of the hall's microphones, three languages and three consoles, and some are spaced out to reach the limits of 5 and 30 seconds. Fractions of a second and sittings past midnight are printed only in examples. With up to six generated consoles, naming one that has a chain is compared with giving its language. Scripts run a day of 20,000 speeches, by person, by seat and through a chain of 22 consoles.

@@ -7,6 +7,7 @@ import ./printout
 const sample: [(Str, [u8])] = embed "../sample/"
 const sample_index: [u8] = embed "../sample/index.txt"
 const by_seat_index: [u8] = embed "../sample/by_seat/index.txt"
+const by_name_index: [u8] = embed "../sample/by_name/index.txt"
 
 fn with_sample(scene: fn()) { scenarios.run(main, autostart: false, files: sample, scene) }
 
@@ -77,6 +78,14 @@ test "the sample day, by seat" with scenarios {
   with_sample(() => {
     expect run_command("--languages sme,nob,sma {files}")
       == CommandResult { stdout: by_seat_index.utf8_lossy() }
+  })
+}
+
+test "the sample day, with relay by name" with scenarios {
+  files = "by_name/consoles.csv agenda.csv microphones.csv queue.csv"
+  with_sample(() => {
+    expect run_command("--languages sme,nob,sma {files}")
+      == CommandResult { stdout: by_name_index.utf8_lossy() }
   })
 }
 
