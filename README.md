@@ -105,29 +105,36 @@ The proofs run from the events that were read to the index's entries, for any ev
 
 ### Proved
 - **Order.** Events apply by time, and within an instant in the order that NOTES.md gives. Sorting them loses none and repeats none.
-- **Nothing is lost or counted twice.** Every moment before the last event at which someone has the floor is in exactly one entry, and no other moment is in any. The entry has the person, the item and the spoken language that the log gives at that moment.
+- **Nobody's time on the floor is lost or counted twice.** Every moment before the last event at which someone has the floor is in exactly one entry, and no other moment is in any. The entry has the person, the item and the spoken language that the log gives at that moment.
 - **A microphone counts for one person at most at any moment, and a lectern only for the recognized speaker.** A person is on while any of theirs is, and "the speaker's microphone" and "the chair's" mean that below.
-- **An interruption never splits a speech, and while the chair has the floor it doesn't count against it.** A speech or a reply is one entry, under the recognized speaker's name, with exactly the moments at which they had the floor in that turn. Its speaking time is the length of those moments. No switch, `seat` or `lectern` row ends a turn, and nor does recognizing its speaker again for the same kind of turn.
-- **The chair gets the floor by switching on** the first of their microphones, except in a tie with the speaker or an adjournment. They keep it until they have none on or leave the chair, the sitting is adjourned, a speaker with a live microphone or lectern is recognized, the speaker switches one on, a live one is made the speaker's seat or a lectern during a turn, or they've had 30 seconds over the speaker's microphone. A moment at which the chair has the floor is never in another person's speech.
+- **An interruption never splits a speech, and the time for which the chair has the floor never counts against it.** A speech or a reply is one entry, under the recognized speaker's name. It has exactly the moments at which they had the floor in that turn, and its speaking time is their length. No switch, `seat` or `lectern` row ends a turn, and nor does recognizing its speaker again for the same kind of turn.
+- **The chair gets the floor by switching on** the first of their microphones, unless the speaker takes the floor or the sitting is adjourned at that very instant. They can lose it only when:
+  - they have no microphone on, they leave the chair, or the sitting is adjourned
+  - the speaker switches a microphone on, or is given a seat or a lectern that's on
+  - someone is recognized while their microphone or a lectern is on
+  - 30 seconds have passed since they switched on, and the speaker's microphone is on.
 - **The chair never takes more than 30 seconds from a live speaker by one switching on.** If the speaker's microphone is on at a moment in one of the chair's entries, the chair switched on less than 30 seconds before.
-- **A microphone left on doesn't take the floor.** Only the recognized speaker or the chair ever has it, and only with their microphone on. While the speaker's is on, they have the floor, unless the chair switched on in the last 30 seconds, and after both the speaker's call and the speaker's own switch. They get it back when the chair has none on, by switching on or being given any live microphone, and by being recognized again.
-- **That holds for one that passes to the chair.** A chair's switching on is always a `mic_on` row for a microphone that was already their own, at a time when none of their own was on.
-- **A log with no `seat` or `lectern` row, and a `who` in every switch, is read by person.** Each is on, and has switched on, just when their own switches say.
+- **A microphone left on doesn't take the floor.** Only the recognized speaker or the chair ever has it, and only with their microphone on. A speaker whose microphone is on has the floor, unless the chair switched on less than 30 seconds ago, when the speaker was already recognized and on. The speaker gets it back sooner if the chair switches off, or by switching on, being given a live microphone or being recognized again.
+- **Giving the chair a live microphone never counts as switching on.** Only a `mic_on` row does, for a microphone that was already their own, at a time when none of their own was on.
+- **A log with no `seat` or `lectern` row, and a `who` in every switch, is read by person.** Only a person's own `mic_on` and `mic_off` rows decide whether they're on, and since when.
 - **A language is covered only through an unbroken chain.** An entry's gaps in a language are exactly its moments at which that language isn't the one spoken, and no chain of live consoles leads to it from the floor. The gaps add up to the time that was missed. A chain through a console that takes relay by name has to run through the one that it names, as all the rows of that instant leave it. Relays that only feed each other cover nothing.
-- **A bad row isn't passed over.** If a file can't be read, or a row is found not to be a valid event, no index is written.
+- **No index is written if a file can't be read, or a row is found not to be a valid event.** Finding every bad row is only tested.
 
 ### Where the proofs stop
-- **They're about who has the floor by these rules, and not who was really talking.** A chair who cuts in and forgets to switch off still takes up to 30 seconds, and a longer interruption does count against the speaker. That both are listed under "To check" is only tested.
-- **A chair who interrupts through a microphone that's already on doesn't get the floor,** and nor does one who switches on at the same instant as the speaker. The time is the speaker's for as long as their microphone is on. That it's listed under "To check" is only tested.
+- **They take the log at its word.** A console is live until a row says otherwise, even if its log was cut short. A misspelled name in an `end`, `speaks` or `console_on` row can make a speech too long or hide a gap, with no warning.
+- **They're about who has the floor by these rules, and not who was really talking.** A chair who cuts in and forgets to switch off still takes up to 30 seconds, and a longer interruption does count against the speaker.
+- **After `adjourn`, the chair's words can be lost with no warning.** Until the next `agenda`, `speech` or `reply` row, a chair has the floor only by switching on anew while in the chair. So closing words through a microphone that stayed on are in no entry, and aren't checked for gaps. The same goes for a new chair who switches on just before their `chair` row, which is a bug ([REVIEWS.md](REVIEWS.md)).
+- **A chair who interrupts through a microphone that's already on doesn't get the floor,** and nor does one who switches on at the same instant as the speaker. The time is the speaker's for as long as their microphone is on.
 - **A microphone that passes to a chair who's already interrupting keeps them on,** even if the one that they switched on then goes off. They still have only the same 30 seconds.
-- They begin after the files are read, and end before anything is printed.
+- Apart from the rule about bad rows, they begin after the files are read. They end before anything is printed.
 - They're about runs that finish. That the program never crashes isn't proved.
 
 ### Only tested
-- Reading the CSV, refusing a line break in a cell, telling which rows are valid, matching the spellings of a name, and passing every file's events on to the index.
+- Reading every row of the CSV, refusing broken CSV or a line break in a cell, telling which rows are valid, matching the spellings of a name, and passing every file's events on to the index.
 - Telling an interruption from the chair's other remarks, where one of the chair's entries ends and the next begins, numbering the entries, and matching replies to speeches.
 - Whether a covered language is direct or by relay, which language it's `via`, and the reason that's given for a gap. That includes the `via` changing at the instant when a named console turns round.
 - That a log by person prints the same index as before there were seats, and a log by `source` the same as before there was `relay`.
-- The "To check" list, each person's totals, and all of the printed text and figures.
+- The "To check" list, including its warnings about a chair's microphone that may have been left on.
+- Each person's totals, and all of the printed text and figures.
 
 Generated debates, with and without several events at one instant, go through the command as CSV files, and every printed cell is compared with a second-by-second model. They have three people, three of the hall's microphones, three languages and three consoles, and some are spaced out to reach the limits of 5 and 30 seconds. Fractions of a second and sittings past midnight are printed only in examples. With up to six generated consoles, naming one that has a chain is compared with giving its language. Scripts run a day of 20,000 speeches, by person, by seat and through a chain of 22 consoles.
