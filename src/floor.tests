@@ -142,6 +142,20 @@ test "a chair who moves to a live seat while interrupting has the rest of the sa
   expect floor.voice(second(6) + 30s) == anne_speaks
 }
 
+test "in a break, a microphone that came on in it is heard once it's the chair's" {
+  expect seated([:adjourn, on("7"), :chair("Anne")]).voice_now()?.person == "Anne"
+  expect seated([:adjourn, on("7"), :seat("7", "Tom")]).voice_now() == tom_chairs
+  expect seated([:adjourn, on("L"), :seat("L", "Tom")]).voice_now() == tom_chairs
+  expect seated([:adjourn, on("7"), :adjourn, :chair("Anne")]).voice_now() is none
+}
+
+test "a microphone that stayed on into a break neither silences the chair nor keeps them heard" {
+  own = Microphone.personal("Tom")
+  expect seated([on("1"), :adjourn, :mic_on(own)]).voice_now() == tom_chairs
+  expect seated([on("1"), :adjourn, :mic_on(own), :mic_off(own)]).voice_now() is none
+  expect seated([on("7"), :adjourn, on("1"), :seat("7", "Tom")]).voice_now() is none
+}
+
 test "a lectern is the recognized speaker's, and nobody's between turns" {
   expect seated([on("L")]).voice_now() == anne_speaks
   expect seated([on("L"), :recognize("Nils", :reply)]).voice_now()?.person == "Nils"

@@ -62,6 +62,22 @@ fn run_relayed_debate(rows: Str, languages: Str = "sme,nob,sma") -> CommandResul
   run_command("-l {languages} log.csv")
 }
 
+// Tom chairs a debate on the budget, which goes into Norwegian. Only Eva doesn't speak North Sámi.
+fn run_sitting(rows: Str) -> CommandResult {
+  opening = """
+    time,event,who,item,source,language,mic
+    2027-01-07 09:00:00,chair,Tom,,,,
+    2027-01-07 09:00:00,agenda,,Budget,,,
+    2027-01-07 09:00:00,speaks,Tom,,,sme,
+    2027-01-07 09:00:00,speaks,Anne,,,sme,
+    2027-01-07 09:00:00,speaks,Nils,,,sme,
+    2027-01-07 09:00:00,speaks,Eva,,,nob,
+    2027-01-07 09:00:00,console_on,north,,floor,nob,
+    """
+  write_file("log.csv", "{opening}\n{rows}\n")
+  run_command("-l sme,nob log.csv")
+}
+
 test "the sample day, with its files in any order" with scenarios {
   files = each(
     "agenda.csv consoles.csv microphones.csv queue.csv",
@@ -1109,4 +1125,41 @@ test "a console that names one that's off has no chain, though that one's langua
 
     """
   with_sample(() => { expect run_relayed_debate(rows) == CommandResult { stdout } })
+}
+
+test "a new chair who switches on in a break, just before taking the chair, is heard"
+    with scenarios {
+  rows = """
+    2027-01-07 09:00:10,speech,Anne,,,,
+    2027-01-07 09:00:10,mic_on,Anne,,,,
+    2027-01-07 09:02:10,mic_off,Anne,,,,
+    2027-01-07 12:00:00,adjourn,,,,,
+    2027-01-07 13:00:00,mic_on,Eva,,,,
+    2027-01-07 13:00:02,chair,Eva,,,,
+    2027-01-07 13:05:00,mic_off,Eva,,,,
+    """
+  stdout = """
+    Index of the debate, 2027-01-07
+    Meeting languages: sme, nob
+
+    Item: Budget
+      From      To        Time  Entry     Who   Spoken  Interpreted  Unavailable
+      09:00:10  09:02:10  2:00  speech 1  Anne  sme     nob          -
+      13:00:02  13:05:00  4:58  chair     Eva   nob     -            sme all
+
+    Unavailable passages
+      From      To        Time  Language  Entry  Who  Why
+      13:00:02  13:05:00  4:58  sme       chair  Eva  no interpreter was on
+
+    Speaking times
+      Who   Speeches  Replies  Time  As chair
+      Anne         1        0  2:00      0:00
+      Eva          0        0  0:00      4:58
+
+    To check
+      From      To        Who  What
+      13:00:00  13:00:02  Eva  microphone on without the floor, so not counted
+
+    """
+  with_sample(() => { expect run_sitting(rows) == CommandResult { stdout } })
 }
