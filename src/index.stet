@@ -245,6 +245,18 @@ pub fn of_log(log: [Event], languages: [Language]) -> List<Entry> {
     }
   }
 
+  // In a break, the chair's words are in the index whenever they come through a microphone that was
+  // switched on in it. One that stayed on from before gives nobody any time.
+  claim every moment: Moment, person: Person {
+    if log.last() is some(last)
+        and moment < last.at
+        and logged.adjourned_at(logged.until(log, moment)) is some(adjourned) {
+      (any entry in result { entry.holds(moment) and entry.person() == person })
+        == (logged.chair(logged.until(log, moment))?.person == person
+          and logged.is_on_after(logged.until(log, moment), person, adjourned))
+    }
+  }
+
   // An entry's gaps in a language are the moments at which the log gives no chain to it.
   claim every entry in result {
     every position, language in languages {

@@ -116,6 +116,25 @@ pub spec fn turn(log: [Event]) -> Turn? {
   }
 }
 
+// When the break began, if one is under way.
+pub spec fn adjourned_at(log: [Event]) -> Moment? {
+  row = log.last() else return none
+  match row.action {
+    :adjourn => row.at
+    :agenda(_) | :recognize(_, _) => none
+    else => adjourned_at(log[..log.size - 1])
+  }
+}
+
+// Whether one of this person's microphones is on, and was switched on later than this moment.
+pub spec fn is_on_after(log: [Event], person: Person, moment: Moment) -> Bool {
+  any microphone: Microphone {
+    counts_for(log, microphone, person)
+      and on_since(log, microphone) is some(since)
+      and since > moment
+  }
+}
+
 // When the speaker last took the floor in this turn, or when the break began.
 pub spec fn reserved_at(log: [Event]) -> Moment? {
   row = log.last() else return none

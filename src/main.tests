@@ -1,7 +1,9 @@
 // These tests run the real main on a simulated machine.
 import server/scenarios { CommandResult, run_command, write_file }
 import ./helpers { cells, csv_of }
-import ./model { BoothRound, FewRounds, FewSeatedRounds, Member, Mic, SeatedRound, Step }
+import ./model {
+  BoothRound, FewBreakRounds, FewRounds, FewSeatedRounds, Member, Mic, SeatedRound, Step,
+}
 import ./printout
 
 const sample: [(Str, [u8])] = embed "../sample/"
@@ -340,6 +342,17 @@ test "every printed cell is what the model gives, when a hall's microphones are 
 ) with scenarios {
   steps = seated_opening + model.seated_steps(rounds)
   (per_instant, seconds_apart) = each((1, 3), (2, 5), (1, 15), (2, 16))
+  scenarios.run(main, autostart: false, () => {
+    expect printed_cells(steps, per_instant, seconds_apart)
+      == printout.expected(model.halls_of(steps, per_instant, seconds_apart))
+  })
+}
+
+// The paces make ties with the adjournment, and stretches of just 5 seconds and of just over.
+test "every printed cell is what the model gives, in a break" (rounds: FewBreakRounds)
+    with scenarios {
+  steps = seated_opening + model.break_steps(rounds)
+  (per_instant, seconds_apart) = each((1, 3), (2, 5), (3, 6))
   scenarios.run(main, autostart: false, () => {
     expect printed_cells(steps, per_instant, seconds_apart)
       == printout.expected(model.halls_of(steps, per_instant, seconds_apart))

@@ -43,7 +43,10 @@ pub data Hall {
   speaker: (Member, TurnKind)? = none,
   turn: Int = 0,
   is_budget: Bool? = none,
-  is_reserved: Bool = false,  // The speaker has begun, or the sitting is adjourned.
+  is_in_break: Bool = false,
+  stayed_personal: List<Member> = [],  // On at the latest adjournment, and ever since.
+  stayed_mics: List<Mic> = [],
+  is_reserved: Bool = false,  // The speaker has begun.
   has_chair_cut_in: Bool = false,
   seconds_cut_in: Int = 0,
   tongues: Map<Member, Tongue> = Map(),
@@ -110,6 +113,7 @@ fn Hall.next_turn(edit self, speaker: (Member, TurnKind)?) {
   @left_on = @mics_on.filter(mic => not @just_on_mics.has(mic))
   @given_up.clear()
   @is_reserved = false
+  @is_in_break = false
 }
 
 pub fn Hall.owner(self, mic: Mic) -> Member? {
@@ -124,6 +128,8 @@ fn Hall.mics_of(self, who: Member) -> List<Mic> { @mics_on.filter(mic => @owner(
 fn Hall.settle(edit self, before: Hall, is_switch: Bool) {
   @just_on_mics.append(@mics_on.filter(mic => not before.mics_on.has(mic)))
   @left_on = @left_on.filter(mic => @mics_on.has(mic))
+  @stayed_personal = @stayed_personal.filter(who => @personal_on.has(who))
+  @stayed_mics = @stayed_mics.filter(mic => @mics_on.has(mic))
   has_own_on = @speaker is some((who, _))
     and (@personal_on.has(who) or @mics_on.any(mic => @seats.get(mic) == who))
   @given_up = @lecterns.filter(mic => @left_on.has(mic) and (has_own_on or @given_up.has(mic)))
@@ -185,7 +191,9 @@ fn Hall.step(edit self, step: Step) {
     }
     :adjourn => {
       @next_turn(none)
-      @reserve()
+      @is_in_break = true
+      @stayed_personal = @personal_on
+      @stayed_mics = @mics_on
     }
     :speaks(who, tongue) => @tongues[who] = tongue
     :console_on(booth, feed, output) => @booths[booth] = (feed, output)
@@ -231,6 +239,13 @@ fn Hall.instant(edit self, steps: [Step]) {
 pub fn Hall.is_speaker_live(self) -> Bool { @speaker is some((who, _)) and @live.has(who) }
 
 pub fn Hall.heard(self) -> Member? {
+  if @is_in_break {
+    who = try @chair
+    has_new_one = @personal_on.has(who) and not @stayed_personal.has(who)
+      or @mics_of(who).any(mic => not @stayed_mics.has(mic))
+    return if has_new_one { who } else { none }
+  }
+
   if @chair is some(who) and @live.has(who) and not @is_speaker(who) {
     if @has_chair_cut_in or not @is_reserved { return who }
   }
@@ -336,6 +351,27 @@ pub fn seated_steps(rounds: [(SeatedRound, Mic)]) -> List<Step> {
       :seat(mic, who) => :seat(mic, who)
       :lectern(mic) => :lectern(mic)
       :call(who) => :recognize(who, :speech)
+      :other(step) => step
+    })
+  }
+
+  steps
+}
+
+// Most of these rounds fall in a break, while the chair and the microphones change hands.
+pub type BreakRound = switch(Member) | seat(Mic, Member) | chair(Member) | adjourn | other(Step)
+pub type FewBreakRounds = List<(BreakRound, Mic)> where it.size <= 12
+
+pub fn break_steps(rounds: [(BreakRound, Mic)]) -> List<Step> {
+  var steps = List<Step>()
+  for at, (round, switched) in rounds {
+    steps.push(:toggle_mic(switched))
+    if at == 1 { steps.push(:adjourn) }
+    steps.push(match round {
+      :switch(who) => :toggle(who)
+      :seat(mic, who) => :seat(mic, who)
+      :chair(who) => :chair(who)
+      :adjourn => :adjourn
       :other(step) => step
     })
   }
