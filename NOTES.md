@@ -12,9 +12,11 @@
 6. Every passage that was unavailable in a meeting language is listed, and no other is.
 7. A row that can't be understood stops the run. It never gives an index that's quietly wrong.
 8. A microphone counts for one person at most at any moment, and a lectern only for the recognized speaker.
-9. A log with no `seat` or `lectern` row, and a `who` in every switch, gives the same index as before those rows were added.
+9. A log with no `seat` or `lectern` row, and a `who` in every switch, gives the same index as before those rows were added, except in a break.
 10. A console that takes relay by name follows the other's change of language at that very instant, whatever the order of their rows.
-11. A log in which every `console_on` has a `source` gives the same index as before there was a `relay` column.
+11. A log in which every `console_on` has a `source` gives the same index as before there was a `relay` column, except in a break.
+12. A microphone that stays on from before a break gives nobody time in it.
+13. The rule for breaks changes nothing about who has the floor outside one.
 
 ## Other rules
 - If the chair and the speaker switch on at the same instant, the speaker has the floor.
@@ -27,7 +29,7 @@
 - A microphone that's already on when its owner takes the chair doesn't interrupt a speech. One that's switched on at that very instant does.
 - A chair who's interrupting, and is given a seat whose microphone was left on, goes on interrupting within the same 30 seconds, even if the one that they switched on goes off or stops being theirs.
 - A break in the middle of a speech makes two speeches, since `adjourn` ends the turn.
-- After `adjourn`, the chair is heard again on switching on anew, or after the next `agenda`, `speech` or `reply` row.
+- A second `adjourn` starts the break again, so a microphone that's on by then has stayed on from before it. Once a break is over, a chair whose microphone stayed on is heard again.
 - Recognizing the current speaker again for the same kind of turn continues it, unless an `end` came between. Naming the current item again doesn't end a turn, and nor does an `end` for someone else.
 - A chair who cuts a speaker off is interrupting until they switch off, their 30 seconds run out, or the turn ends.
 - The chair's 30 seconds end after all the rows of that instant. So if the speaker switches off just then, the chair keeps the floor, and if the logs end just then, it's the speaker who still had it.

@@ -55,6 +55,7 @@ With the sample day's other logs, they give [sample/by_seat/index.txt](sample/by
 - A lectern is the recognized speaker's while a turn is under way, and nobody's between turns. If it was switched on before the instant at which the turn began, it's theirs only until a microphone of their own is on. It's then nobody's, until it's switched off and on or another turn begins.
 - A person's microphone is on while any of theirs is, so moving from seat to lectern makes one speech. The speaker takes the floor back by switching on any of theirs. For the chair, only the first to come on is a switching on.
 - A microphone that changes hands while it's on is off for its old owner, and on for its new one. For the speaker, that's a switching on. For the chair it never is: it's like one that was already on when they took the chair.
+- In a break, all that matters for the chair is when each of their microphones came on, as "How it reads them" says.
 - Each unbroken stretch of more than 5 seconds in which a microphone is on and nobody's is listed under "To check", as `mic NAME` and `on, but nobody's, so not counted`. For a lectern, only time in which nobody has the floor counts.
 
 The log can't say who stood at a lectern, which leaves three limits:
@@ -85,6 +86,7 @@ With the sample day's other logs, it gives [sample/by_name/index.txt](sample/by_
 - A speech or a reply is all the time that the recognized speaker has the floor in one turn. Pauses with the microphone off don't count.
 - The chair takes the floor by switching on after the speaker has begun. The speaker gets it back when the chair switches off, by switching on or being recognized again, or after 30 seconds if their own microphone is still on. Nobody else's microphone counts.
 - What the chair says before a speech begins, or after it has finished, is listed as `chair`, and not as an interruption.
+- A break runs from the latest `adjourn` to the next `agenda`, `speech` or `reply` row. In it, the chair has the floor exactly while one of their microphones is on and was switched on later than the `adjourn`, whoever's it was then and whoever was in the chair.
 - A language is covered if it's the one being spoken, or if a live console interprets into it from the floor, from a covered language, or by name from a live console that has such a chain itself.
 
 ### Where the log can't say what happened
@@ -112,10 +114,12 @@ The proofs run from the events that were read to the index's entries, for any ev
   - they have no microphone on, they leave the chair, or the sitting is adjourned
   - the speaker switches a microphone on, or is given a seat or a lectern that's on
   - someone is recognized while their microphone or a lectern is on
-  - 30 seconds have passed since they switched on, and the speaker's microphone is on.
+  - 30 seconds have passed since they switched on, and the speaker's microphone is on
+  - in a break, they're left with only microphones that stayed on from before it.
+- **In a break, the index has the chair exactly while one of their microphones is on and was switched on later than the `adjourn`,** and has nobody else. So a microphone that stays on from before a break gives nobody time in it.
 - **The chair never takes more than 30 seconds from a live speaker by one switching on.** If the speaker's microphone is on at a moment in one of the chair's entries, the chair switched on less than 30 seconds before.
 - **A microphone left on doesn't take the floor.** Only the recognized speaker or the chair ever has it, and only with their microphone on. A speaker whose microphone is on has the floor, unless the chair switched on less than 30 seconds ago, when the speaker was already recognized and on. The speaker gets it back sooner if the chair switches off, or by switching on, being given a live microphone or being recognized again.
-- **Giving the chair a live microphone never counts as switching on.** Only a `mic_on` row does, for a microphone that was already their own, at a time when none of their own was on.
+- **In a turn, giving the chair a live microphone never counts as switching on.** Only a `mic_on` row does, for a microphone that was already their own, at a time when none of their own was on.
 - **A log with no `seat` or `lectern` row, and a `who` in every switch, is read by person.** Only a person's own `mic_on` and `mic_off` rows decide whether they're on, and since when.
 - **A language is covered only through an unbroken chain.** An entry's gaps in a language are exactly its moments at which that language isn't the one spoken, and no chain of live consoles leads to it from the floor. The gaps add up to the time that was missed. A chain through a console that takes relay by name has to run through the one that it names, as all the rows of that instant leave it. Relays that only feed each other cover nothing.
 - **No index is written if a file can't be read, or a row is found not to be a valid event.** Finding every bad row is only tested.
@@ -123,7 +127,7 @@ The proofs run from the events that were read to the index's entries, for any ev
 ### Where the proofs stop
 - **They take the log at its word.** A console is live until a row says otherwise, even if its log was cut short. A misspelled name in an `end`, `speaks` or `console_on` row can make a speech too long or hide a gap, with no warning.
 - **They're about who has the floor by these rules, and not who was really talking.** A chair who cuts in and forgets to switch off still takes up to 30 seconds, and a longer interruption does count against the speaker.
-- **After `adjourn`, the chair's words can be lost with no warning.** Until the next `agenda`, `speech` or `reply` row, a chair has the floor only by switching on anew while in the chair. So closing words through a microphone that stayed on are in no entry, and aren't checked for gaps. The same goes for a new chair who switches on just before their `chair` row, which is a bug ([REVIEWS.md](REVIEWS.md)).
+- **After `adjourn`, the chair's words can be lost with no warning.** Closing words through a microphone that stayed on are in no entry, and aren't checked for gaps.
 - **A chair who interrupts through a microphone that's already on doesn't get the floor,** and nor does one who switches on at the same instant as the speaker. The time is the speaker's for as long as their microphone is on.
 - **A microphone that passes to a chair who's already interrupting keeps them on,** even if the one that they switched on then goes off. They still have only the same 30 seconds.
 - Apart from the rule about bad rows, they begin after the files are read. They end before anything is printed.
@@ -133,7 +137,7 @@ The proofs run from the events that were read to the index's entries, for any ev
 - Reading every row of the CSV, refusing broken CSV or a line break in a cell, telling which rows are valid, matching the spellings of a name, and passing every file's events on to the index.
 - Telling an interruption from the chair's other remarks, where one of the chair's entries ends and the next begins, numbering the entries, and matching replies to speeches.
 - Whether a covered language is direct or by relay, which language it's `via`, and the reason that's given for a gap. That includes the `via` changing at the instant when a named console turns round.
-- That a log by person prints the same index as before there were seats, and a log by `source` the same as before there was `relay`.
+- That a log by person prints the same index as before there were seats, and a log by `source` the same as before there was `relay`, apart from what NOTES.md's rules 9 and 11 except.
 - The "To check" list, including its warnings about a chair's microphone that may have been left on.
 - Each person's totals, and all of the printed text and figures.
 

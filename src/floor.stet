@@ -22,9 +22,10 @@ pub type Floor {
   pub readonly turn: Turn? = none,
   pub readonly item: Text? = none,
 
-  // When the speaker last took the floor, or the sitting was adjourned. If the chair's microphone
-  // was on by then, it has merely been left on.
+  // When the speaker last took the floor. If the chair's microphone was on by then, it has merely
+  // been left on.
   reserved_at: Moment? = none,
+  adjourned_at: Moment? = none,  // When the break began, if one is under way.
 }
   claim every microphone: Microphone {
     if @microphones.on_since(microphone) is some(since) { since <= @now }
@@ -35,6 +36,7 @@ pub type Floor {
   claim if @chair is some(chair) { chair.since <= @now }
   claim if @reserved_at is some(reserved_at) { reserved_at <= @now }
   claim if @turn is some(turn) { turn.called_at <= @now }
+  claim if @adjourned_at is some(adjourned_at) { adjourned_at <= @now and @turn is none }
   claim every microphone: Microphone {
     if @turn is some(turn)
         and @microphones.user(microphone, @turn) == turn.speaker
@@ -50,6 +52,7 @@ pub spec fn Floor.follows(self, log: [Event]) -> Bool {
     and @item == logged.item(log)
     and @turn == logged.turn(log)
     and @reserved_at == logged.reserved_at(log)
+    and @adjourned_at == logged.adjourned_at(log)
 }
 
 pub fn Floor.new(now: Moment) -> Floor {
@@ -87,6 +90,10 @@ fn Floor.is_speaker_on(self) -> Bool { @turn is some(turn) and @is_on(turn.speak
 
 fn Floor.is_in_use_by(self, chair: Chair) -> Bool {
   if @is_recognized(chair.person) or not @is_on(chair.person) { return false }
+  if @adjourned_at is some(adjourned_at) {
+    return @microphones.is_own_on_after(chair.person, adjourned_at)
+  }
+
   reserved_at = @reserved_at else return true
   since = @microphones.switched_on_at(chair.person) else return false
   since > reserved_at and since >= chair.since
@@ -194,11 +201,13 @@ pub proof fn time_stops_only_the_chair(
   }
 }
 
-// Whether an event can end what the chair is saying.
+// Whether an event can end what the chair is saying. In a break, that's also by leaving them with
+// only a microphone that stayed on from before.
 spec fn may_stop_chair(floor: Floor, event: Event, chair: Person) -> Bool {
   floor.microphones.may_silence(event, chair, floor.turn)
     or floor.turn is some(turn) and floor.microphones.may_give(event, turn.speaker, turn)
     or match event.action {
+      :seat(_, _) | :lectern(_) | :mic_off(_) => floor.adjourned_at is not none
       :chair(person) => person != chair
       :recognize(person, kind) => floor.is_on(person)
         or not floor.is_turn_of(person, kind) and floor.microphones.has_live_lectern()
@@ -236,6 +245,7 @@ pub fn Floor.apply(edit self, event: Event) {
   claim if event.action is :mic_on(microphone)
       and @user(microphone) is some(person)
       and old @reserved_at != event.at
+      and old @adjourned_at != event.at
       and not (old self).is_on(person) {
     if @is_chair(person) and not @is_recognized(person) { is_chairing(self, person, event.at) }
   }
@@ -273,7 +283,7 @@ pub fn Floor.apply(edit self, event: Event) {
     :agenda(item) => @take_up(item)
     :adjourn => {
       @release()
-      @reserved_at = @now
+      @adjourned_at = @now
     }
     :recognize(person, kind) => @recognize(person, kind)
     :end(person) => if @is_recognized(person) { @release() }
@@ -377,7 +387,7 @@ fn Floor.recognize(edit self, person: Str, kind: TurnKind) {
     }
   }
 
-  claim @now == old @now and @chair == old @chair and @item == old @item
+  claim @now == old @now and @chair == old @chair and @item == old @item and @adjourned_at is none
   claim every other: Person {
     @microphones.is_own_on(other) == (old @microphones).is_own_on(other)
       and @microphones.switched_on_at(other) == (old @microphones).switched_on_at(other)
@@ -398,6 +408,7 @@ fn Floor.recognize(edit self, person: Str, kind: TurnKind) {
     @microphones.begin_turn(turn)
     @turn = turn
     @reserved_at = none
+    @adjourned_at = none
   }
 
   if @microphones.is_on(person, @turn) { @reserved_at = @now }
@@ -412,5 +423,6 @@ fn Floor.take_up(edit self, item: Str) {
 fn Floor.release(edit self) {
   @turn = none
   @reserved_at = none
+  @adjourned_at = none
   @microphones.end_turn()
 }

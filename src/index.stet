@@ -281,5 +281,23 @@ pub fn of_log(log: [Event], languages: [Language]) -> List<Entry> {
     if entry.kind.number() is not none { whole_speech_has_its_time(entry, passages) }
   }
 
+  prove every moment: Moment, person: Person {
+    if log.last() is some(last)
+        and moment < last.at
+        and logged.adjourned_at(logged.until(log, moment)) is some(adjourned) {
+      (any entry in entries { entry.holds(moment) and entry.person() == person })
+        == (logged.chair(logged.until(log, moment))?.person == person
+          and logged.is_on_after(logged.until(log, moment), person, adjourned))
+    }
+  } by {
+    logged.only_the_chair_is_heard_in_a_break(logged.until(log, moment), moment, person)
+    counted_moment_has_an_entry(entries, moment)
+    prove every entry in entries {
+      if entry.holds(moment) {
+        logged.voice(logged.until(log, moment), moment)?.person == entry.person()
+      }
+    }
+  }
+
   entries
 }

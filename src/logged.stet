@@ -135,7 +135,7 @@ pub spec fn is_on_after(log: [Event], person: Person, moment: Moment) -> Bool {
   }
 }
 
-// When the speaker last took the floor in this turn, or when the break began.
+// When the speaker last took the floor in this turn.
 pub spec fn reserved_at(log: [Event]) -> Moment? {
   row = log.last() else return none
   earlier = log[..log.size - 1]
@@ -143,8 +143,7 @@ pub spec fn reserved_at(log: [Event]) -> Moment? {
     :mic_on(microphone) if comes_on_for_speaker(log, microphone) => row.at
     :seat(name, _) | :lectern(name) if comes_on_for_speaker(log, :named(name)) => row.at
     :recognize(who, _) if is_on(log, who) => row.at
-    :adjourn => row.at
-    :agenda(_) if turn(log) is none => none
+    :adjourn | :agenda(_) if turn(log) is none => none
     _ if turn(log) != turn(earlier) => none
     _ if cut_in_at(earlier) is some(since) and row.at - since > 30s => since + 30s
     else => reserved_at(earlier)
@@ -156,7 +155,9 @@ pub spec fn is_chair_speaking(log: [Event]) -> Bool {
   chair(log) is some(chairing)
     and turn(log)?.speaker != chairing.person
     and is_on(log, chairing.person)
-    and if reserved_at(log) is some(reserved) {
+    and if adjourned_at(log) is some(adjourned) {
+      is_on_after(log, chairing.person, adjourned)
+    } else if reserved_at(log) is some(reserved) {
       switched_on_at(log, chairing.person) is some(since)
         and since > reserved
         and since >= chairing.since
@@ -262,6 +263,18 @@ proof fn seat_has_one_occupant(log: [Event], name: MicName, one: Person, other: 
     not is_lectern(log, name) and (one == other or seat(log, other) != name)
   }
 }
+
+pub proof fn only_the_chair_is_heard_in_a_break(log: [Event], moment: Moment, person: Person) {
+  claim if adjourned_at(log) is some(adjourned) {
+    turn(log) is none
+      and (voice(log, moment)?.person == person)
+        == (chair(log)?.person == person and is_on_after(log, person, adjourned))
+  }
+
+  no_turn_in_a_break(log)
+}
+
+proof fn no_turn_in_a_break(log: [Event]) { claim adjourned_at(log) is none or turn(log) is none }
 
 // Whether this row switches on a microphone that was already the person's, while they had none of
 // their own on.

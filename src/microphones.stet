@@ -92,6 +92,13 @@ pub fn Microphones.user(self, microphone: Microphone, turn: Turn?) -> Person? {
 
 pub fn Microphones.is_own_on(self, person: Str) -> Bool { @own_on.has(person) }
 
+// Whether one of this person's own is on, and came on later than this moment, whoever's it was
+// then.
+pub fn Microphones.is_own_on_after(self, person: Str, moment: Moment) -> Bool {
+  @on.get(:personal(person)) is some(since) and since > moment
+    or @seats.get(person) is some(name) and @on.get(:named(name)) is some(since) and since > moment
+}
+
 pub fn Microphones.is_on(self, person: Str, turn: Turn?) -> Bool {
   claim result == any microphone: Microphone { @user(microphone, turn) == person }
 

@@ -105,3 +105,11 @@ proof fn whole_speech_has_its_time(entry: Entry, passages: [Passage]) {
   claim entry.speaking_time().micros()
     == timeline.micros_in(timeline.speaking_in(passages, entry.turn()))
 }
+
+proof fn counted_moment_has_an_entry(entries: [Entry], moment: Moment) {
+  claim times_counted(entries, moment) == 0 or any entry in entries { entry.holds(moment) }
+
+  if entries.size > 0 {
+    counted_moment_has_an_entry(entries[..entries.size - 1], moment)
+  }
+}
