@@ -1,7 +1,7 @@
 # Notes
 
 ## Open questions
-- South takes relay from north by name. North is off, or has no chain from the floor, but the language that it was last set to is being spoken or comes from another console. Is south's language covered? The ticket reads south as listening to that language, which would cover it. But south listens to north's booth, so its chain is broken, and rule 5 outranks the ticket. For now the passage is listed as unavailable, with `relay from north, which had no chain from the floor`. If such consoles really do fall back on the language's channel, it should count as covered.
+None.
 
 ## Rules that must always hold
 1. The chair's interruption never splits a speech.
