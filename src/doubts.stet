@@ -2,6 +2,7 @@
 import ./events { Event, MicName, Microphone, Person }
 import ./floor { Floor, Turn }
 import ./index { Entry }
+import ./logged
 import ./microphones { Microphones }
 
 // The chair, or a microphone that's nobody's, may take this long to go off, and not be listed.
@@ -111,7 +112,33 @@ fn unheard_chair(hall: Floor, moment: Moment) -> Person? {
   if hall.voice(moment)?.person == chair.person { none } else { chair.person }
 }
 
+// Whether the chair's microphone is on without the floor all through a stretch of over 5 seconds.
+spec fn is_long_unheard(log: [Event], person: Person, start: Moment, end: Moment) -> Bool {
+  end - start > 5s and log.last() is some(last) and end <= last.at and every moment: Moment {
+    if start <= moment < end { logged.is_chair_unheard(log, moment, person) }
+  }
+}
+
+spec fn Doubt.lists_unheard(self, person: Person, start: Moment, end: Moment) -> Bool {
+  @concern is :chair_unheard
+    and @person == person
+    and @start <= start
+    and @end is some(to)
+    and end <= to
+}
+
 fn unheard_stretches(log: [Event]) -> List<Doubt> {
+  proved require events.is_chronological(log)
+  claim every person: Person, start: Moment, end: Moment {
+    if is_long_unheard(log, person, start, end) {
+      any doubt in result { doubt.lists_unheard(person, start, end) }
+    }
+  }
+
+  claim every doubt in result {
+    doubt.end is some(end) and is_long_unheard(log, doubt.person, doubt.start, end)
+  }
+
   var found = List<Doubt>()
   first = log.first() else return found
   var hall = Floor.new(first.at)
@@ -202,6 +229,15 @@ fn unmatched_switch_offs(log: [Event]) -> List<Doubt> {
 
 // `log` must be in order, and `entries` must be its index.
 pub fn find(log: [Event], entries: [Entry]) -> List<Doubt> {
+  proved require events.is_chronological(log)
+
+  // More than 5 seconds of what the chair says never go missing without a warning.
+  claim every person: Person, start: Moment, end: Moment {
+    if is_long_unheard(log, person, start, end) {
+      any doubt in result { doubt.lists_unheard(person, start, end) }
+    }
+  }
+
   speeches = entries.filter(entry => entry.kind.number() is not none)
   var found = in_log(log, Set.of(speeches.filter_map(speech => speech.turn())))
   switched_off = switch_offs(log)

@@ -198,6 +198,12 @@ pub spec fn is_heard(log: [Event], moment: Moment) -> Bool {
   log.last() is some(last) and moment < last.at and voice(until(log, moment), moment) is not none
 }
 
+// Whether this person is in the chair at this moment, with a microphone on but without the floor.
+pub spec fn is_chair_unheard(log: [Event], moment: Moment, person: Person) -> Bool {
+  rows = until(log, moment)
+  chair(rows)?.person == person and is_on(rows, person) and voice(rows, moment)?.person != person
+}
+
 // Whether the recognized speaker has the floor, in this turn.
 pub spec fn is_speaking_in(log: [Event], moment: Moment, own: Turn?) -> Bool {
   voice(log, moment) is some(heard) and heard.role is :speaker and turn(log) == own

@@ -179,10 +179,10 @@ fn doubt_row(start: Int, end: Int?, who: Member, what: Str) -> Row {
   [clock(start), end.map(clock) else "-", who.name, what]
 }
 
-// The chair, if whatever they said in this second of a turn wouldn't be counted as theirs.
+// The chair, if whatever they said in this second wouldn't be counted as theirs.
 fn unheard_chair(hall: Hall) -> Member? {
   who = try hall.chair
-  if hall.speaker is not none and hall.live.has(who) and hall.heard() != who { who } else { none }
+  if hall.live.has(who) and hall.heard() != who { who } else { none }
 }
 
 // Whether this second counts toward a stretch in which the microphone is on and nobody's.
