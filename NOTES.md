@@ -16,7 +16,8 @@ None.
 10. A console that takes relay by name follows the other's change of language at that very instant, whatever the order of their rows.
 11. A log in which every `console_on` has a `source` gives the same index as before there was a `relay` column, except in a break.
 12. A microphone that stays on from before a break gives nobody time in it.
-13. The rule for breaks changes nothing about who has the floor outside one.
+13. Each stretch of more than 5 seconds in which the chair's microphone is on without the floor is listed under "To check".
+14. The rule for breaks changes nothing about who has the floor outside one.
 
 ## Other rules
 - If the chair and the speaker switch on at the same instant, the speaker has the floor.

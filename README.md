@@ -96,7 +96,7 @@ A simple rule decides each of these cases, and "To check" points to it. Where th
 - A real interruption that's longer is credited in part to the speaker, who gets all but the first 30 seconds. To put it right, add a `mic_off` for the speaker where it begins, and a `mic_on` where the speech resumes.
 - So is a chair's long remark over the microphone of a speaker who has finished, and its first 30 seconds are called an interruption. To put it right, add an `end` for the speaker where the speech finished.
 
-**A chair whose microphone is already on is taken to be silent** once the speaker has begun, and a tie goes to the speaker. Whatever the chair does say then is counted as the speaker's, or in a pause is in no entry. Each unbroken stretch of more than 5 seconds in which a turn is under way and the chair's microphone is on without the floor is listed as `taken as left on, but the chair may have been speaking`. It runs through pauses and from one turn into the next, and ends at a change of chair or at the last event. A shorter one isn't listed. If the chair did speak, add a `mic_off` for the chair where the stretch begins, and from there on a `mic_on` and a `mic_off` around each thing that they said.
+**A chair whose microphone is already on is taken to be silent** once the speaker has begun, and a tie goes to the speaker. Whatever the chair does say then is counted as the speaker's, or in a pause is in no entry. In a break, the same goes for a microphone that stayed on from before it, or came on at the very instant of the `adjourn`. So closing words through it are in no entry, and aren't checked for gaps. Each unbroken stretch of more than 5 seconds in which the chair's microphone is on without the floor is listed as `taken as left on, but the chair may have been speaking`. It runs through pauses, from one turn into the next and between a turn and a break, and ends at a change of chair or at the last event. A shorter one isn't listed. If the chair did speak, add a `mic_off` for the chair where the stretch begins, and from there on a `mic_on` and a `mic_off` around each thing that they said. A `mic_on` at the very time of an `adjourn`, or of the speaker's taking the floor, loses the tie, so put it a millisecond later, as in `12:00:00.001`.
 
 **A `mic_off` or `console_off` for something that isn't on changes no figure.** Each is listed as `switched off, but wasn't on`, under `mic NAME` if the row gave only a `mic`. If its name was misspelled, the real console is still taken as live and its language as covered, until you correct the name. If a `mic_on` was lost, that part of the speech is missing, until you add the row. A row that only repeats a state is listed too. If both the switching on and the switching off were lost, nothing is.
 
@@ -127,7 +127,7 @@ The proofs run from the events that were read to the index's entries, for any ev
 ### Where the proofs stop
 - **They take the log at its word.** A console is live until a row says otherwise, even if its log was cut short. A misspelled name in an `end`, `speaks` or `console_on` row can make a speech too long or hide a gap, with no warning.
 - **They're about who has the floor by these rules, and not who was really talking.** A chair who cuts in and forgets to switch off still takes up to 30 seconds, and a longer interruption does count against the speaker.
-- **After `adjourn`, the chair's words can be lost with no warning.** Closing words through a microphone that stayed on are in no entry, and aren't checked for gaps.
+- **The chair's closing words after `adjourn` are in no entry,** if they come through a microphone that stayed on. They're listed under "To check" only if that lasts more than 5 seconds.
 - **A chair who interrupts through a microphone that's already on doesn't get the floor,** and nor does one who switches on at the same instant as the speaker. The time is the speaker's for as long as their microphone is on.
 - **A microphone that passes to a chair who's already interrupting keeps them on,** even if the one that they switched on then goes off. They still have only the same 30 seconds.
 - Apart from the rule about bad rows, they begin after the files are read. They end before anything is printed.

@@ -12,7 +12,7 @@ pub type Concern =
   | no_floor         // A member's microphone was on, but they weren't recognized.
   | never_heard      // A member was recognized, but never had the floor.
   | chair_stayed_on  // The chair cut in, and didn't hand the floor back by switching off.
-  | chair_unheard    // The chair's microphone was on during a turn, without the floor.
+  | chair_unheard    // The chair's microphone was on without the floor.
   | no_owner         // One of the hall's microphones was on, but was nobody's.
   | log_ended        // Someone had the floor at the last event.
   | was_not_on       // A microphone or a console was switched off, but wasn't on.
@@ -105,10 +105,10 @@ fn overlap(interruption: Entry) -> Doubt? {
   }
 }
 
-// The chair, if their microphone is taken as left on during a turn.
+// The chair, if their microphone is taken as left on.
 fn unheard_chair(hall: Floor, moment: Moment) -> Person? {
   chair = try hall.chair
-  if hall.turn is none or not hall.is_on(chair.person) { return none }
+  if not hall.is_on(chair.person) { return none }
   if hall.voice(moment)?.person == chair.person { none } else { chair.person }
 }
 
