@@ -103,7 +103,7 @@ A simple rule decides each of these cases, and "To check" points to it. Where th
 [NOTES.md](NOTES.md) has the finer points.
 
 ## What's proved, and what's tested
-The proofs run from the events that were read to the index's entries, for any events. They hold the entries to [src/logged.stet](src/logged.stet), which says what a log means: which microphones are on and whose they are, whose turn it is, who has the floor, and which consoles are live.
+The proofs run from the events that were read to the index's entries and one kind of warning, for any events. They hold the entries to [src/logged.stet](src/logged.stet), which says what a log means: which microphones are on and whose they are, whose turn it is, who has the floor, and which consoles are live.
 
 ### Proved
 - **Order.** Events apply by time, and within an instant in the order that NOTES.md gives. Sorting them loses none and repeats none.
@@ -120,6 +120,7 @@ The proofs run from the events that were read to the index's entries, for any ev
 - **The chair never takes more than 30 seconds from a live speaker by one switching on.** If the speaker's microphone is on at a moment in one of the chair's entries, the chair switched on less than 30 seconds before.
 - **A microphone left on doesn't take the floor.** Only the recognized speaker or the chair ever has it, and only with their microphone on. A speaker whose microphone is on has the floor, unless the chair switched on less than 30 seconds ago, when the speaker was already recognized and on. The speaker gets it back sooner if the chair switches off, or by switching on, being given a live microphone or being recognized again.
 - **In a turn, giving the chair a live microphone never counts as switching on.** Only a `mic_on` row does, for a microphone that was already their own, at a time when none of their own was on.
+- **Each stretch of more than 5 seconds in which the chair's microphone is on without the floor is in one row of the "To check" list,** under their name. A stretch is one chair's, and ends at the last event at the latest. Printing the row is only tested.
 - **A log with no `seat` or `lectern` row, and a `who` in every switch, is read by person.** Only a person's own `mic_on` and `mic_off` rows decide whether they're on, and since when.
 - **A language is covered only through an unbroken chain.** An entry's gaps in a language are exactly its moments at which that language isn't the one spoken, and no chain of live consoles leads to it from the floor. The gaps add up to the time that was missed. A chain through a console that takes relay by name has to run through the one that it names, as all the rows of that instant leave it. Relays that only feed each other cover nothing.
 - **No index is written if a file can't be read, or a row is found not to be a valid event.** Finding every bad row is only tested.
@@ -138,7 +139,7 @@ The proofs run from the events that were read to the index's entries, for any ev
 - Telling an interruption from the chair's other remarks, where one of the chair's entries ends and the next begins, numbering the entries, and matching replies to speeches.
 - Whether a covered language is direct or by relay, which language it's `via`, and the reason that's given for a gap. That includes the `via` changing at the instant when a named console turns round.
 - That a log by person prints the same index as before there were seats, and a log by `source` the same as before there was `relay`, apart from what NOTES.md's rules 9 and 11 except.
-- The "To check" list, including its warnings about a chair's microphone that may have been left on.
+- The rest of the "To check" list, including its warning about an interruption through a microphone that may have been left on.
 - Each person's totals, and all of the printed text and figures.
 
 Generated debates, with and without several events at one instant, go through the command as CSV files, and every printed cell is compared with a second-by-second model. They have three people, three of the hall's microphones, three languages and three consoles, and some are spaced out to reach the limits of 5 and 30 seconds. Fractions of a second and sittings past midnight are printed only in examples. With up to six generated consoles, naming one that has a chain is compared with giving its language. Scripts run a day of 20,000 speeches, by person, by seat and through a chain of 22 consoles.

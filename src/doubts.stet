@@ -1,9 +1,12 @@
 // Finds the places where the logs may not tell the whole story, for staff to check by ear.
+part proofs/doubts
+
 import ./events { Event, MicName, Microphone, Person }
 import ./floor { Floor, Turn }
 import ./index { Entry }
 import ./logged
 import ./microphones { Microphones }
+import ./timeline
 
 // The chair, or a microphone that's nobody's, may take this long to go off, and not be listed.
 const longest_handover = 5s
@@ -143,11 +146,28 @@ fn unheard_stretches(log: [Event]) -> List<Doubt> {
   first = log.first() else return found
   var hall = Floor.new(first.at)
   for at, event in log[..log.size - 1] {
+    invariant hall.follows(log[..at])
+    invariant are_unbroken_stretches(found, log[at].at)
+    invariant every person: Person, moment: Moment {
+      (moment < log[at].at and logged.is_chair_unheard(log, moment, person))
+        == any doubt in found { doubt.holds(person, moment) }
+    }
+
     hall.apply(event)
     end = log[at + 1].at
 
     // Up to a handback, the chair has the floor.
     start = hall.handback_between(event.at, end) else event.at
+    prove hall.follows(log[..at + 1])
+    prove every person: Person, moment: Moment {
+      if event.at <= moment < end {
+        logged.is_chair_unheard(log, moment, person)
+          == (start <= moment and unheard_chair(hall, start) == person)
+      }
+    } by {
+      timeline.rows_until(log, at, moment)
+      microphones.users_are_as_logged(hall.microphones, log[..at + 1])
+    }
 
     // What holds between two rows of one instant neither begins a stretch nor breaks one.
     if start == end { continue }
@@ -157,6 +177,14 @@ fn unheard_stretches(log: [Event]) -> List<Doubt> {
     } else {
       found.push(Doubt { concern: :chair_unheard, person, start, end })
     }
+  }
+
+  prove every person: Person, start: Moment, end: Moment {
+    if is_long_unheard(log, person, start, end) {
+      any doubt in found { doubt.lists_unheard(person, start, end) }
+    }
+  } by {
+    one_row_has_the_whole_stretch(found, log[log.size - 1].at, person, start, end)
   }
 
   found.filter(doubt => doubt.outlasts_handover())

@@ -91,7 +91,7 @@ fn Hall.passage(self, start: Moment, end: Moment, languages: [Language]) -> Pass
   Passage { start, end, voice, turn: @floor.turn, item: @floor.item, spoken, receptions }
 }
 
-proof fn rows_until(log: [Event], at: Int, moment: Moment) {
+pub proof fn rows_until(log: [Event], at: Int, moment: Moment) {
   require events.is_chronological(log)
   require 0 <= at < log.size - 1 and log[at].at <= moment < log[at + 1].at
   claim identical(logged.until(log, moment), log[..at + 1])
