@@ -2,7 +2,7 @@
 import server/scenarios { CommandResult, run_command, write_file }
 import ./helpers { cells, csv_of }
 import ./model {
-  BoothRound, FewBreakRounds, FewRounds, FewSeatedRounds, Member, Mic, SeatedRound, Step,
+  BoothRound, FewBreakRounds, FewRounds, FewSeatedRounds, Member, Mic, NameRound, SeatedRound, Step,
 }
 import ./printout
 
@@ -356,6 +356,18 @@ test "every printed cell is what the model gives, in a break" (rounds: FewBreakR
   scenarios.run(main, autostart: false, () => {
     expect printed_cells(steps, per_instant, seconds_apart)
       == printout.expected(model.halls_of(steps, per_instant, seconds_apart))
+  })
+}
+
+test "every printed cell is what the model gives, when rows name people who take no part" (
+  before: List<NameRound>,
+  after: List<NameRound>,
+) with scenarios {
+  steps = model.name_steps(before, after)
+  per_second = each(1, 3)
+  scenarios.run(main, autostart: false, () => {
+    expect printed_cells(steps, per_second, 1)
+      == printout.expected(model.halls_of(steps, per_second))
   })
 }
 

@@ -51,6 +51,7 @@ pub data Hall {
   seconds_cut_in: Int = 0,
   tongues: Map<Member, Tongue> = Map(),
   booths: Map<Booth, (Feed, Tongue)> = Map(),
+  known: List<Member> = [],  // Those who have had the chair, a seat, a turn or a switch.
 
   // What happened in the latest instant.
   just_switched_on: List<Member> = [],
@@ -59,6 +60,7 @@ pub data Hall {
   just_called: List<(Member, TurnKind)> = [],
   is_just_reserved: Bool = false,
   just_off_again: List<Text> = [],  // What was switched off, though it wasn't on.
+  just_named: List<Member> = [],    // Once for each `end` or `speaks`.
   still_stray: List<Member> = [],   // Those who were stray all through it.
 }
 
@@ -156,6 +158,13 @@ fn Step.is_switch(self) -> Bool {
 fn Hall.step(edit self, step: Step) {
   before = copy self
   match step {
+    :chair(who) | :seat(_, who) | :recognize(who, _) => _ = @known.push_unique(who)
+    :toggle(who) | :switch_on(who) | :switch_off(who) => _ = @known.push_unique(who)
+    :end(who) | :speaks(who, _) => @just_named.push(who)
+    else => {}
+  }
+
+  match step {
     :seat(mic, who) => {
       @seats.retain((_, other) => other != who)
       @seats[mic] = who
@@ -212,6 +221,7 @@ fn Hall.instant(edit self, steps: [Step]) {
   @just_went_off.clear()
   @just_called.clear()
   @just_off_again.clear()
+  @just_named.clear()
   @is_just_reserved = false
   @still_stray = Member.all.filter(who => @is_stray(who))
   ordered = steps.filter(step => step.is_plan())
@@ -377,6 +387,23 @@ pub fn break_steps(rounds: [(BreakRound, Mic)]) -> List<Step> {
   }
 
   steps
+}
+
+// Most of these rounds name a member, who may be in no other row.
+pub type NameRound = end(Member) | speaks(Member, Tongue) | other(Step)
+
+// The steps come before, at and after the start of Anne's speech.
+pub fn name_steps(before: [NameRound], after: [NameRound]) -> List<Step> {
+  speech: List<Step> = [:recognize(:anne, :speech), :switch_on(:anne)]
+  before.map(round => round.step()) + speech + after.map(round => round.step())
+}
+
+fn NameRound.step(self) -> Step {
+  match self {
+    :end(who) => :end(who)
+    :speaks(who, tongue) => :speaks(who, tongue)
+    :other(step) => step
+  }
 }
 
 // Anne speaks all through these rounds, while her language and the booths change.

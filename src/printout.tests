@@ -243,6 +243,14 @@ fn doubt_rows(halls: [Hall], lines: [Line]) -> List<Row> {
     }
   }
 
+  for at, hall in halls {
+    if not lines.any(line => line.seconds[0] < at) { continue }
+    for who in hall.just_named {
+      if halls[last].known.has(who) { continue }
+      rows.push(doubt_row(at, none, who, "unknown name, so the row changed nothing"))
+    }
+  }
+
   rows.sorted_by(row => (row[0][..], row[2][..]))
 }
 
