@@ -12,9 +12,9 @@ None.
 6. Every passage that was unavailable in a meeting language is listed, and no other is.
 7. A row that can't be understood stops the run. It never gives an index that's quietly wrong.
 8. A microphone counts for one person at most at any moment, and a lectern only for the recognized speaker.
-9. A log with no `seat` or `lectern` row, and a `who` in every switch, gives the same index as before those rows were added, except in a break.
+9. A log with no `seat` or `lectern` row, and a `who` in every switch, gives the same index as before those rows were added, except in a break and for warnings about unknown names.
 10. A console that takes relay by name follows the other's change of language at that very instant, whatever the order of their rows.
-11. A log in which every `console_on` has a `source` gives the same index as before there was a `relay` column, except in a break.
+11. A log in which every `console_on` has a `source` gives the same index as before there was a `relay` column, except in a break and for warnings about unknown names.
 12. A microphone that stays on from before a break gives nobody time in it.
 13. Each stretch of more than 5 seconds in which the chair's microphone is on without the floor is listed under "To check".
 14. The rule for breaks changes nothing about who has the floor outside one.

@@ -100,6 +100,8 @@ A simple rule decides each of these cases, and "To check" points to it. Where th
 
 **A `mic_off` or `console_off` for something that isn't on changes no figure.** Each is listed as `switched off, but wasn't on`, under `mic NAME` if the row gave only a `mic`. If its name was misspelled, the real console is still taken as live and its language as covered, until you correct the name. If a `mic_on` was lost, that part of the speech is missing, until you add the row. A row that only repeats a state is listed too. If both the switching on and the switching off were lost, nothing is.
 
+**An `end` or `speaks` row with a misspelled name changes no figure,** so a speech may run on too long, or a gap be hidden, until you correct the name. Each one whose `who` is in no `chair`, `seat`, `speech`, `reply`, `mic_on` or `mic_off` row, earlier or later, is listed as `unknown name, so the row changed nothing`. Only rows later than the start of the first entry are listed, since the day's list of languages may name members who never speak. With no entry, none is.
+
 [NOTES.md](NOTES.md) has the finer points.
 
 ## What's proved, and what's tested
@@ -126,7 +128,7 @@ The proofs run from the events that were read to the index's entries and one kin
 - **No index is written if a file can't be read, or a row is found not to be a valid event.** Finding every bad row is only tested.
 
 ### Where the proofs stop
-- **They take the log at its word.** A console is live until a row says otherwise, even if its log was cut short. A misspelled name in an `end`, `speaks` or `console_on` row can make a speech too long or hide a gap, with no warning.
+- **They take the log at its word.** A console is live until a row says otherwise, even if its log was cut short. A misspelled name in a `console_on` row can hide a gap, with no warning. So can one in a `speaks` row that's no later than the start of the first entry. Nor is there a warning for an `end` or `speaks` row that names the wrong member, if that member takes part.
 - **They're about who has the floor by these rules, and not who was really talking.** A chair who cuts in and forgets to switch off still takes up to 30 seconds, and a longer interruption does count against the speaker.
 - **The chair's closing words after `adjourn` are in no entry,** if they come through a microphone that stayed on. They're listed under "To check" only if that lasts more than 5 seconds.
 - **A chair who interrupts through a microphone that's already on doesn't get the floor,** and nor does one who switches on at the same instant as the speaker. The time is the speaker's for as long as their microphone is on.

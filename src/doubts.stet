@@ -19,6 +19,7 @@ pub type Concern =
   | no_owner         // One of the hall's microphones was on, but was nobody's.
   | log_ended        // Someone had the floor at the last event.
   | was_not_on       // A microphone or a console was switched off, but wasn't on.
+  | unknown_name     // An `end` or a `speaks` row named someone who takes no part.
 
 // For a console or one of the hall's microphones, `person` is what it's listed under.
 pub data Doubt { concern: Concern, person: Person, start: Moment, end: Moment? = none }
@@ -255,6 +256,30 @@ fn unmatched_switch_offs(log: [Event]) -> List<Doubt> {
   found
 }
 
+// Each of these points to a misspelled name. Rows up to the first entry are left out, since the
+// day's list of languages may name members who never speak.
+fn unknown_names(log: [Event], entries: [Entry]) -> List<Doubt> {
+  var found = List<Doubt>(), known = Set<Person>()
+  first = entries.first() else return found
+  for event in log {
+    match event.action {
+      :chair(person) | :seat(_, person) | :recognize(person, _) => _ = known.add(person)
+      :mic_on(:personal(person)) | :mic_off(:personal(person)) => _ = known.add(person)
+      else => {}
+    }
+  }
+
+  for event in log {
+    if event.action is :end(person) | :speaks(person, _)
+        and event.at > first.start()
+        and not known.has(person) {
+      found.push(Doubt { concern: :unknown_name, person, start: event.at })
+    }
+  }
+
+  found
+}
+
 // `log` must be in order, and `entries` must be its index.
 pub fn find(log: [Event], entries: [Entry]) -> List<Doubt> {
   proved require events.is_chronological(log)
@@ -279,6 +304,7 @@ pub fn find(log: [Event], entries: [Entry]) -> List<Doubt> {
   found.append(unheard_stretches(log))
   found.append(unowned_stretches(log))
   found.append(unmatched_switch_offs(log))
+  found.append(unknown_names(log, entries))
   found.sort_by(doubt => (doubt.start, doubt.person[..]))
   found
 }

@@ -1,4 +1,4 @@
-import ./events { Routing }
+import ./events { Action, Routing }
 import ./helpers { event, second }
 import ./model { Member, Step }
 
@@ -177,6 +177,28 @@ test "a chair whose microphone goes to someone else has switched off, unless the
   expect during_speech(interruption).is_empty()
   expect during_speech(interruption + [event(25, :mic_on(:personal("Tom")))])
     == [doubt(:chair_stayed_on, "Tom", 20, 30), doubt(:chair_unheard, "Tom", 30, 60)]
+}
+
+test "a name isn't made known by the queue, by a console or by one of the hall's microphones" {
+  other = each(
+    Action.request("Ane"),
+    :withdraw("Ane"),
+    :console_on("Ane", Routing { source: :floor, output: "nob" }),
+    :seat("Ane", "Nils"),
+  )
+  expect during_speech([
+    event(5, other),
+    event(20, :end("Ane")),
+    event(60, :mic_off(:personal("Anne"))),
+  ]) == [doubt(:unknown_name, "Ane", 20, none)]
+}
+
+test "an unknown name is pointed out only later than the start of the first entry" {
+  extra = each(0ms, 1ms)
+  row = Event { at: second(10) + extra, action: :speaks("Ane", "nob") }
+  found = during_speech([row, event(60, :mic_off(:personal("Anne")))])
+  expect found.map(doubt => doubt.start) == if extra > 0s { [row.at] } else { [] }
+  expect find([row], []).is_empty()
 }
 
 // The same log, if from this row on whoever is in the chair forgets to switch off.

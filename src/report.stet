@@ -189,6 +189,7 @@ table concern_text(concern: Concern) -> Str {
   :no_owner        => "on, but nobody's, so not counted"
   :log_ended       => "still had the floor when the logs ended"
   :was_not_on      => "switched off, but wasn't on"
+  :unknown_name    => "unknown name, so the row changed nothing"
 }
 
 fn doubt_lines(to_check: [Doubt], period: Period) -> List<Text> {
