@@ -1348,3 +1348,60 @@ test "a misspelled name in an end or a speaks row changes no figure, but is poin
     """
   with_sample(() => { expect run_sitting(rows) == CommandResult { stdout } })
 }
+
+test "a lectern that comes on in the last 5 seconds of a turn is counted, but pointed out"
+    with scenarios {
+  rows = """
+    2027-01-07 09:00:00,lectern,,,,,L
+    2027-01-07 09:00:00,speech,Anne,,,,
+    2027-01-07 09:00:05,mic_on,,,,,L
+    2027-01-07 09:03:00,mic_off,,,,,L
+    2027-01-07 09:03:10,mic_on,Tom,,,,
+    2027-01-07 09:09:05,mic_off,Tom,,,,
+    2027-01-07 09:09:10,mic_on,,,,,L
+    2027-01-07 09:09:11,speech,Nils,,,,
+    2027-01-07 09:12:00,mic_off,,,,,L
+    2027-01-07 09:12:15,mic_on,,,,,L
+    2027-01-07 09:12:20,end,Nils,,,,
+    2027-01-07 09:12:20,reply,Anne,,,,
+    2027-01-07 09:13:00,mic_off,,,,,L
+    2027-01-07 09:13:14,mic_on,,,,,L
+    2027-01-07 09:13:20,reply,Nils,,,,
+    2027-01-07 09:14:00,mic_off,,,,,L
+    2027-01-07 09:14:10,mic_on,,,,,L
+    2027-01-07 09:14:10,speech,Eva,,,,
+    2027-01-07 09:14:14,end,Eva,,,,
+    2027-01-07 09:14:16,mic_off,,,,,L
+    """
+  stdout = """
+    Index of the debate, 2027-01-07
+    Meeting languages: sme, nob
+
+    Item: Budget
+      From      To        Time  Entry              Who   Spoken  Interpreted  Unavailable
+      09:00:05  09:09:11  2:56  speech 1           Anne  sme     nob          -
+      09:03:10  09:09:05  5:55  interruption in 1  Tom   sme     nob          -
+      09:09:11  09:12:20  2:54  speech 2           Nils  sme     nob          -
+      09:12:20  09:13:20  0:46  reply 3 to 2       Anne  sme     nob          -
+      09:13:20  09:14:00  0:40  reply 4 to 2       Nils  sme     nob          -
+      09:14:10  09:14:14  0:04  speech 5           Eva   nob     -            sme all
+
+    Unavailable passages
+      From      To        Time  Language  Entry     Who  Why
+      09:14:10  09:14:14  0:04  sme       speech 5  Eva  no interpreter was on
+
+    Speaking times
+      Who   Speeches  Replies  Time  As chair
+      Anne         1        1  3:42      0:00
+      Tom          0        0  0:00      5:55
+      Nils         1        1  3:34      0:00
+      Eva          1        0  0:04      0:00
+
+    To check
+      From      To        Who   What
+      09:09:10  09:09:11  Anne  counted, but may have been the next speaker at the lectern
+      09:12:15  09:12:20  Nils  counted, but may have been the next speaker at the lectern
+
+    """
+  with_sample(() => { expect run_sitting(rows) == CommandResult { stdout } })
+}
