@@ -2,7 +2,8 @@
 import server/scenarios { CommandResult, run_command, write_file }
 import ./helpers { cells, csv_of }
 import ./model {
-  BoothRound, FewBreakRounds, FewRounds, FewSeatedRounds, Member, Mic, NameRound, SeatedRound, Step,
+  BoothRound, FewBreakRounds, FewRounds, FewSeatedRounds, FewTurnRounds, Member, Mic, NameRound,
+  SeatedRound, Step,
 }
 import ./printout
 
@@ -353,6 +354,18 @@ test "every printed cell is what the model gives, in a break" (rounds: FewBreakR
     with scenarios {
   steps = seated_opening + model.break_steps(rounds)
   (per_instant, seconds_apart) = each((1, 3), (2, 5), (3, 6))
+  scenarios.run(main, autostart: false, () => {
+    expect printed_cells(steps, per_instant, seconds_apart)
+      == printout.expected(model.halls_of(steps, per_instant, seconds_apart))
+  })
+}
+
+// The paces put a switch at the instant of a turn's start or end, 5 seconds before, and just over.
+test "every printed cell is what the model gives, when lecterns come on as turns end" (
+  rounds: FewTurnRounds,
+) with scenarios {
+  steps = model.turn_steps(rounds)
+  (per_instant, seconds_apart) = each((1, 1), (1, 5), (1, 6), (2, 2), (3, 2))
   scenarios.run(main, autostart: false, () => {
     expect printed_cells(steps, per_instant, seconds_apart)
       == printout.expected(model.halls_of(steps, per_instant, seconds_apart))

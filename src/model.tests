@@ -368,6 +368,28 @@ pub fn seated_steps(rounds: [(SeatedRound, Mic)]) -> List<Step> {
   steps
 }
 
+// Each round switches a microphone, most often a lectern, and most rounds then end a turn.
+pub type TurnRound = call(Member, TurnKind) | end | agenda(is_budget: Bool) | adjourn | other(Step)
+pub type FewTurnRounds = List<(TurnRound, Mic)> where it.size <= 12
+
+pub fn turn_steps(rounds: [(TurnRound, Mic)]) -> List<Step> {
+  var steps: List<Step> = [:lectern(:one), :lectern(:two), :recognize(:anne, :speech)]
+  var speaker = Member.anne
+  for (round, switched) in rounds {
+    if round is :call(who, _) { speaker = who }
+    steps.push(:toggle_mic(switched))
+    steps.push(match round {
+      :call(who, kind) => :recognize(who, kind)
+      :end => :end(speaker)
+      :agenda(is_budget) => :agenda(is_budget)
+      :adjourn => :adjourn
+      :other(step) => step
+    })
+  }
+
+  steps
+}
+
 // Most of these rounds fall in a break, while the chair and the microphones change hands.
 pub type BreakRound = switch(Member) | seat(Mic, Member) | chair(Member) | adjourn | other(Step)
 pub type FewBreakRounds = List<(BreakRound, Mic)> where it.size <= 12

@@ -191,6 +191,16 @@ fn is_nobodys(hall: Hall, mic: Mic) -> Bool {
   hall.mics_on.has(mic) and hall.owner(mic) is none
 }
 
+// The second in which this lectern came on, if that was during a turn which ends at this second,
+// and it's still on.
+fn came_on_in_ending_turn(halls: [Hall], at: Int, mic: Mic) -> Int? {
+  if not halls[at].lecterns.has(mic) or not halls[at].mics_on.has(mic) { return none }
+  switched = try halls[..at + 1].find_last_where(hall => hall.just_on_mics.has(mic))
+  if not (0 < switched < at) { return none }
+  turn = halls[switched - 1].turn
+  if halls[at - 1].turn == turn and halls[at].turn != turn { switched } else { none }
+}
+
 fn doubt_rows(halls: [Hall], lines: [Line]) -> List<Row> {
   var rows = List<Row>()
   last = halls.size - 1
@@ -248,6 +258,15 @@ fn doubt_rows(halls: [Hall], lines: [Line]) -> List<Row> {
     for who in hall.just_named {
       if halls[last].known.has(who) { continue }
       rows.push(doubt_row(at, none, who, "unknown name, so the row changed nothing"))
+    }
+  }
+
+  for at in 1..halls.size {
+    (who, _) = halls[at - 1].speaker else continue
+    for mic in Mic.all {
+      start = came_on_in_ending_turn(halls, at, mic) else continue
+      what = "counted, but may have been the next speaker at the lectern"
+      if at - start <= 5 { rows.push(doubt_row(start, at, who, what)) }
     }
   }
 
