@@ -14,7 +14,7 @@ None.
 8. A microphone counts for one person at most at any moment, and a lectern only for the recognized speaker.
 9. A log with no `seat` or `lectern` row, and a `who` in every switch, gives the same index as before those rows were added, except in a break and for warnings about unknown names.
 10. A console that takes relay by name follows the other's change of language at that very instant, whatever the order of their rows.
-11. A log in which every `console_on` has a `source` gives the same index as before there was a `relay` column, except in a break and for warnings about unknown names.
+11. A log in which every `console_on` has a `source` gives the same index as before there was a `relay` column, except in a break and for warnings about unknown names and early lecterns.
 12. A microphone that stays on from before a break gives nobody time in it.
 13. Each stretch of more than 5 seconds in which the chair's microphone is on without the floor is listed under "To check".
 14. The rule for breaks changes nothing about who has the floor outside one.
@@ -46,4 +46,5 @@ None.
 - Besides the rows that README.md describes, "To check" lists a member's microphone that was on without recognition, a member who was recognized but never heard, a chair who cut in over the speaker's microphone (unless the chair then switched off and the speech went on), and logs that end while someone has the floor.
 - For that list, the chair has switched off when none of their microphones is on any more, even if that's because one changed hands.
 - A stretch in which the chair's microphone is taken as left on isn't broken by what's undone within the same instant, such as an `end` that comes with the next `speech`.
+- For the warning about the next speaker at the lectern, a lectern is any microphone that's one when the turn ends, and each has its own row. Its latest switching on counts, so one that's switched off and on at that very instant isn't listed. The end of the logs doesn't end a turn.
 - Cells may be separated by commas, semicolons, tabs or bars.

@@ -58,9 +58,10 @@ With the sample day's other logs, they give [sample/by_seat/index.txt](sample/by
 - In a break, all that matters for the chair is when each of their microphones came on, as "How it reads them" says.
 - Each unbroken stretch of more than 5 seconds in which a microphone is on and nobody's is listed under "To check", as `mic NAME` and `on, but nobody's, so not counted`. For a lectern, only time in which nobody has the floor counts.
 
-The log can't say who stood at a lectern, which leaves three limits:
+The log can't say who stood at a lectern, which leaves four limits:
 - **A lectern that's left on counts from the recognition,** even if the member hasn't reached it. To put it right, add a `mic_off` for the lectern at the recognition, and a `mic_on` where they begin.
 - **If a recognition wasn't logged, the lectern's time may go to the previous speaker with no warning.** To put it right, add the `speech` or `reply` row.
+- **A lectern that the next speaker switches on early counts for the previous one,** if their turn hasn't ended. Their speech then runs on to there, and what the chair said in between is called an interruption. A lectern that's switched on later than the instant at which a turn began, and is still on when that turn ends, more than 0 and at most 5 seconds afterwards, is listed under that turn's speaker as `counted, but may have been the next speaker at the lectern`. An earlier switching on isn't listed. To put it right, add an `end` for the previous speaker where their speech finished.
 - **A speaker at a lectern that was left on loses it if their seat comes on by accident,** so nothing is counted once the seat goes off. To put it right, add a `mic_off` and then a `mic_on` for the lectern, both at the time when the seat came on.
 
 ### Relay from a console by its name

@@ -11,6 +11,9 @@ import ./timeline
 // The chair, or a microphone that's nobody's, may take this long to go off, and not be listed.
 const longest_handover = 5s
 
+// The next speaker is taken to switch the lectern on no longer than this before the turn ends.
+const longest_head_start = 5s
+
 pub type Concern =
   | no_floor         // A member's microphone was on, but they weren't recognized.
   | never_heard      // A member was recognized, but never had the floor.
@@ -20,6 +23,7 @@ pub type Concern =
   | log_ended        // Someone had the floor at the last event.
   | was_not_on       // A microphone or a console was switched off, but wasn't on.
   | unknown_name     // An `end` or a `speaks` row named someone who takes no part.
+  | early_lectern    // A lectern came on just before a turn ended, perhaps for the next one.
 
 // For a console or one of the hall's microphones, `person` is what it's listed under.
 pub data Doubt { concern: Concern, person: Person, start: Moment, end: Moment? = none }
@@ -280,6 +284,27 @@ fn unknown_names(log: [Event], entries: [Entry]) -> List<Doubt> {
   found
 }
 
+// Each lectern that came on in the last seconds of a turn, and was still on when it ended.
+fn early_lecterns(log: [Event]) -> List<Doubt> {
+  var found = List<Doubt>()
+  if not log.any(event => event.action is :lectern(_)) { return found }
+  var hall = Floor.new(log[0].at)
+  for event in log {
+    before = hall.turn
+    hall.apply(event)
+    turn = before else continue
+    if hall.turn == turn { continue }
+    for name in hall.microphones.lecterns {
+      start = hall.microphones.on_since(:named(name)) else continue
+      if turn.called_at < start < event.at and event.at - start <= longest_head_start {
+        found.push(Doubt { concern: :early_lectern, person: turn.speaker, start, end: event.at })
+      }
+    }
+  }
+
+  found
+}
+
 // `log` must be in order, and `entries` must be its index.
 pub fn find(log: [Event], entries: [Entry]) -> List<Doubt> {
   proved require events.is_chronological(log)
@@ -305,6 +330,7 @@ pub fn find(log: [Event], entries: [Entry]) -> List<Doubt> {
   found.append(unowned_stretches(log))
   found.append(unmatched_switch_offs(log))
   found.append(unknown_names(log, entries))
+  found.append(early_lecterns(log))
   found.sort_by(doubt => (doubt.start, doubt.person[..]))
   found
 }

@@ -201,6 +201,34 @@ test "an unknown name is pointed out only later than the start of the first entr
   expect find([row], []).is_empty()
 }
 
+// Anne's turn ends at second 60, with the lectern on from `start` until second 62.
+fn early_starts(start: Moment, take ending: Action) -> List<Moment> {
+  found = during_speech([
+    event(0, :lectern("L")),
+    Event { at: start, action: :mic_on(:named("L")) },
+    event(60, ending),
+    event(62, :mic_off(:named("L"))),
+  ])
+  found.filter(doubt => doubt.concern is :early_lectern).map(doubt => doubt.start)
+}
+
+test "a lectern is pointed out for more than 0 and at most 5 seconds, however the turn ends" {
+  (lead, is_listed) = each((0ms, false), (1ms, true), (5s, true), (5001ms, false))
+  ending = each(
+    Action.end("Anne"),
+    :agenda("Fisheries"),
+    :adjourn,
+    :recognize("Nils", :speech),
+    :recognize("Anne", :reply),
+  )
+  start = second(60) - lead
+  expect early_starts(start, ending) == if is_listed { [start] } else { [] }
+}
+
+test "a lectern isn't pointed out at a row that doesn't end the turn" {
+  expect early_starts(second(59), each(Action.end("Nils"), :recognize("Anne", :speech))).is_empty()
+}
+
 // The same log, if from this row on whoever is in the chair forgets to switch off.
 fn with_forgetful_chair(log: [Event], first_row: Int) -> List<Event> {
   var kept = List<Event>(), chair: Person? = none

@@ -1418,3 +1418,39 @@ test "a lectern that comes on in the last 5 seconds of a turn is counted, but po
     """
   with_sample(() => { expect run_sitting(rows) == CommandResult { stdout } })
 }
+
+test "an end where the speech finished puts an early lectern right" with scenarios {
+  rows = """
+    2027-01-07 09:00:00,lectern,,,,,L
+    2027-01-07 09:00:00,speech,Anne,,,,
+    2027-01-07 09:00:05,mic_on,,,,,L
+    2027-01-07 09:03:00,mic_off,,,,,L
+    2027-01-07 09:03:10,mic_on,Tom,,,,
+    2027-01-07 09:09:05,mic_off,Tom,,,,
+    2027-01-07 09:09:10,mic_on,,,,,L
+    2027-01-07 09:09:11,speech,Nils,,,,
+    2027-01-07 09:12:00,mic_off,,,,,L
+    2027-01-07 09:03:00,end,Anne,,,,
+    """
+  stdout = """
+    Index of the debate, 2027-01-07
+    Meeting languages: sme, nob
+
+    Item: Budget
+      From      To        Time  Entry     Who   Spoken  Interpreted  Unavailable
+      09:00:05  09:03:00  2:55  speech 1  Anne  sme     nob          -
+      09:03:10  09:09:05  5:55  chair     Tom   sme     nob          -
+      09:09:11  09:12:00  2:49  speech 2  Nils  sme     nob          -
+
+    Unavailable passages
+      None.
+
+    Speaking times
+      Who   Speeches  Replies  Time  As chair
+      Anne         1        0  2:55      0:00
+      Tom          0        0  0:00      5:55
+      Nils         1        0  2:49      0:00
+
+    """
+  with_sample(() => { expect run_sitting(rows) == CommandResult { stdout } })
+}

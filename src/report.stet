@@ -190,6 +190,7 @@ table concern_text(concern: Concern) -> Str {
   :log_ended       => "still had the floor when the logs ended"
   :was_not_on      => "switched off, but wasn't on"
   :unknown_name    => "unknown name, so the row changed nothing"
+  :early_lectern   => "counted, but may have been the next speaker at the lectern"
 }
 
 fn doubt_lines(to_check: [Doubt], period: Period) -> List<Text> {
