@@ -1,5 +1,5 @@
 // Follows the repairs that README.md gives, as staff would, and checks that they put a log right.
-import ./events { Event }
+import ./events { Event, Microphone }
 import ./helpers { event, second }
 import ./index
 
@@ -41,4 +41,71 @@ fn lost_lectern_repair(seat_on: Int) -> List<Event> {
 test "a speaker whose seat came on just before the recognition gets the lectern back" {
   expect time_of("Anne", lost_lectern(58, 65)) == 5s
   expect time_of("Anne", lost_lectern(58, 65) + lost_lectern_repair(58)) == 5m
+}
+
+type Seconds = Int where 1 <= it <= 120
+
+fn speaks(person: Str, start: Int, end: Int) -> List<Event> {
+  [event(start, :mic_on(:personal(person))), event(end, :mic_off(:personal(person)))]
+}
+
+fn at_lectern(start: Int, end: Int) -> List<Event> {
+  [event(start, :mic_on(:named("L"))), event(end, :mic_off(:named("L")))]
+}
+
+test "a lost lectern is put right whenever the seat came on" (seat_on: Seconds, length: Seconds) {
+  rows = lost_lectern(seat_on, seat_on + length) + lost_lectern_repair(seat_on)
+  expect time_of("Anne", rows) == 5m and time_of("Nils", rows) == 1m
+}
+
+test "a lectern that counts from the recognition is put right" (walk: Seconds) {
+  quote("add a `mic_off` for the lectern at the recognition, and a `mic_on` where they begin")
+  rows = at_lectern(0, 360) + [event(60, :recognize("Anne", :speech))]
+  repair: List<Event> = [event(60, :mic_off(:named("L"))), event(60 + walk, :mic_on(:named("L")))]
+  expect time_of("Anne", rows + repair) == 5m - 1s * walk
+}
+
+test "a speech that ran on at a lectern that came on early is put right" (lead: Seconds) {
+  quote("add an `end` for the previous speaker where their speech finished")
+  calls: List<Event> = [
+    event(0, :recognize("Anne", :speech)),
+    event(300, :recognize("Nils", :speech)),
+  ]
+  rows = calls + at_lectern(0, 60) + at_lectern(300 - lead, 420) + [event(60, :end("Anne"))]
+  expect time_of("Anne", rows) == 1m and time_of("Nils", rows) == 2m
+}
+
+test "a long interruption is put right" (start: Seconds, length: Seconds) {
+  quote("add a `mic_off` for the speaker where it begins, and a `mic_on` where the speech resumes")
+  anne = Microphone.personal("Anne")
+  rows = speaks("Anne", 0, 300)
+    + speaks("Tom", start, start + length)
+    + [event(0, :recognize("Anne", :speech))]
+  repair: List<Event> = [event(start, :mic_off(anne)), event(start + length, :mic_on(anne))]
+  expect time_of("Tom", rows + repair) == 1s * length
+  expect time_of("Anne", rows + repair) == 5m - 1s * length
+}
+
+test "a long remark over a finished speaker is put right" (pause: Seconds, length: Seconds) {
+  quote("add an `end` for the speaker where the speech finished")
+  queue: List<Event> = [event(0, :recognize("Anne", :speech)), event(60, :end("Anne"))]
+  rows = queue + speaks("Anne", 0, 400) + speaks("Tom", 60 + pause, 60 + pause + length)
+  expect time_of("Anne", rows) == 1m and time_of("Tom", rows) == 1s * length
+}
+
+// Tom has the floor for a minute, and stays on into a break or a speech. He then speaks for 20
+// seconds.
+test "what a chair said through a microphone that was left on is put right" (drawn: Seconds) {
+  quote("add a `mic_off` for the chair where the stretch begins, and from there on a `mic_on` and")
+  quote("loses the tie, so put it a millisecond later")
+  tom = Microphone.personal("Tom")
+  speech = speaks("Anne", 60, 300) + [event(60, :recognize("Anne", :speech))]
+  rows = speaks("Tom", 0, 300) + if each(false, true) { speech } else { [event(60, :adjourn)] }
+  (start, delay) = each((60, 1ms), (60 + drawn, 0ms))
+  repair: List<Event> = [
+    event(60, :mic_off(tom)),
+    Event { at: second(start) + delay, action: :mic_on(tom) },
+    event(start + 20, :mic_off(tom)),
+  ]
+  expect time_of("Tom", rows + repair) == 80s - delay
 }
