@@ -62,7 +62,7 @@ The log can't say who stood at a lectern, which leaves four limits:
 - **A lectern that's left on counts from the recognition,** even if the member hasn't reached it. To put it right, add a `mic_off` for the lectern at the recognition, and a `mic_on` where they begin.
 - **If a recognition wasn't logged, the lectern's time may go to the previous speaker with no warning.** To put it right, add the `speech` or `reply` row.
 - **A lectern that the next speaker switches on early counts for the previous one,** if their turn hasn't ended. Their speech then runs on to there, and what the chair said in between is called an interruption. A lectern that's switched on later than the instant at which a turn began, and is still on when that turn ends, more than 0 and at most 5 seconds afterwards, is listed under that turn's speaker as `counted, but may have been the next speaker at the lectern`. An earlier switching on isn't listed. To put it right, add an `end` for the previous speaker where their speech finished.
-- **A speaker at a lectern that was left on loses it if their seat comes on by accident,** so nothing is counted once the seat goes off. To put it right, add a `mic_off` and then a `mic_on` for the lectern, both at the time when the seat came on.
+- **A speaker at a lectern that was left on loses it if their seat comes on by accident,** so they get nothing once the seat goes off. The lost time may go to the chair, if the chair switches on, and the 30 seconds don't limit that. To put it right, add a `mic_off` and then a `mic_on` for the lectern, both at the time of the `speech` or `reply` row that began the turn. That works whenever the seat came on.
 
 ### Relay from a console by its name
 If a console logs which booth it listens to, put that booth's name under `relay`. In this log, [consoles.csv](sample/by_name/consoles.csv), north turns round four times, and one row does for south:
@@ -145,4 +145,4 @@ The proofs run from the events that were read to the index's entries and one kin
 - The rest of the "To check" list, including its warning about an interruption through a microphone that may have been left on.
 - Each person's totals, and all of the printed text and figures.
 
-Generated debates, with and without several events at one instant, go through the command as CSV files, and every printed cell is compared with a second-by-second model. They have three people, three of the hall's microphones, three languages and three consoles, and some are spaced out to reach the limits of 5 and 30 seconds. Fractions of a second and sittings past midnight are printed only in examples. With up to six generated consoles, naming one that has a chain is compared with giving its language. Scripts run a day of 20,000 speeches, by person, by seat and through a chain of 22 consoles.
+Generated debates, with and without several events at one instant, go through the command as CSV files, and every printed cell is compared with a second-by-second model. They have three people, three of the hall's microphones, three languages and three consoles, and some are spaced out to reach the limits of 5 and 30 seconds. Fractions of a second and sittings past midnight are printed only in examples. With up to six generated consoles, naming one that has a chain is compared with giving its language. The repairs for a lectern that was left on, lost or early, and for the chair's microphone, are followed on drawn times. Scripts run a day of 20,000 speeches, by person, by seat and through a chain of 22 consoles.

@@ -1454,3 +1454,41 @@ test "an end where the speech finished puts an early lectern right" with scenari
     """
   with_sample(() => { expect run_sitting(rows) == CommandResult { stdout } })
 }
+
+test "switching a lost lectern off and on at the recognition puts it right" with scenarios {
+  rows = """
+    2027-01-07 09:00:00,seat,Anne,,,,7
+    2027-01-07 09:00:00,lectern,,,,,L
+    2027-01-07 09:00:00,speech,Nils,,,,
+    2027-01-07 09:00:00,mic_on,,,,,L
+    2027-01-07 09:00:58,mic_on,,,,,7
+    2027-01-07 09:01:00,speech,Anne,,,,
+    2027-01-07 09:01:05,mic_off,,,,,7
+    2027-01-07 09:06:00,mic_off,,,,,L
+    2027-01-07 09:01:00,mic_off,,,,,L
+    2027-01-07 09:01:00,mic_on,,,,,L
+    """
+  stdout = """
+    Index of the debate, 2027-01-07
+    Meeting languages: sme, nob
+
+    Item: Budget
+      From      To        Time  Entry     Who   Spoken  Interpreted  Unavailable
+      09:00:00  09:01:00  1:00  speech 1  Nils  sme     nob          -
+      09:01:00  09:06:00  5:00  speech 2  Anne  sme     nob          -
+
+    Unavailable passages
+      None.
+
+    Speaking times
+      Who   Speeches  Replies  Time  As chair
+      Nils         1        0  1:00      0:00
+      Anne         1        0  5:00      0:00
+
+    To check
+      From      To        Who   What
+      09:00:58  09:01:00  Anne  microphone on without the floor, so not counted
+
+    """
+  with_sample(() => { expect run_sitting(rows) == CommandResult { stdout } })
+}

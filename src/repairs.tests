@@ -31,16 +31,20 @@ fn lost_lectern(seat_on: Int, seat_off: Int) -> List<Event> {
   ]
 }
 
-fn lost_lectern_repair(seat_on: Int) -> List<Event> {
-  quote(
-    "add a `mic_off` and then a `mic_on` for the lectern, both at the time when the seat came on"
-  )
-  [event(seat_on, :mic_off(:named("L"))), event(seat_on, :mic_on(:named("L")))]
+fn lost_lectern_repair() -> List<Event> {
+  quote("add a `mic_off` and then a `mic_on` for the lectern, both at the time of the `speech`")
+  [event(60, :mic_off(:named("L"))), event(60, :mic_on(:named("L")))]
 }
 
 test "a speaker whose seat came on just before the recognition gets the lectern back" {
   expect time_of("Anne", lost_lectern(58, 65)) == 5s
-  expect time_of("Anne", lost_lectern(58, 65) + lost_lectern_repair(58)) == 5m
+  expect time_of("Anne", lost_lectern(58, 65) + lost_lectern_repair()) == 5m
+}
+
+test "a lost lectern's time goes to a chair who switches on, until it's put right" {
+  rows = lost_lectern(58, 65) + speaks("Tom", 100, 360)
+  expect time_of("Tom", rows) == 260s
+  expect time_of("Tom", rows + lost_lectern_repair()) == 30s
 }
 
 type Seconds = Int where 1 <= it <= 120
@@ -54,7 +58,7 @@ fn at_lectern(start: Int, end: Int) -> List<Event> {
 }
 
 test "a lost lectern is put right whenever the seat came on" (seat_on: Seconds, length: Seconds) {
-  rows = lost_lectern(seat_on, seat_on + length) + lost_lectern_repair(seat_on)
+  rows = lost_lectern(seat_on, seat_on + length) + lost_lectern_repair()
   expect time_of("Anne", rows) == 5m and time_of("Nils", rows) == 1m
 }
 
