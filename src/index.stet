@@ -292,11 +292,6 @@ pub fn of_log(log: [Event], languages: [Language]) -> List<Entry> {
   } by {
     logged.only_the_chair_is_heard_in_a_break(logged.until(log, moment), moment, person)
     counted_moment_has_an_entry(entries, moment)
-    prove every entry in entries {
-      if entry.holds(moment) {
-        logged.voice(logged.until(log, moment), moment)?.person == entry.person()
-      }
-    }
   }
 
   entries

@@ -276,11 +276,7 @@ pub proof fn only_the_chair_is_heard_in_a_break(log: [Event], moment: Moment, pe
       and (voice(log, moment)?.person == person)
         == (chair(log)?.person == person and is_on_after(log, person, adjourned))
   }
-
-  no_turn_in_a_break(log)
 }
-
-proof fn no_turn_in_a_break(log: [Event]) { claim adjourned_at(log) is none or turn(log) is none }
 
 // Whether this row switches on a microphone that was already the person's, while they had none of
 // their own on.

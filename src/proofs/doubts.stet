@@ -34,11 +34,4 @@ proof fn one_row_has_the_whole_stretch(
   }
 
   claim any doubt in found { doubt.lists_unheard(person, start, end) }
-
-  prove any doubt in found { doubt.holds(person, start) }
-  prove every doubt in found {
-    if doubt.end is some(to) and doubt.person == person {
-      every other in found { not other.holds(person, to) }
-    }
-  }
 }
