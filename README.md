@@ -97,7 +97,7 @@ A simple rule decides each of these cases, and "To check" points to it. Where th
 - A real interruption that's longer is credited in part to the speaker, who gets all but the first 30 seconds. To put it right, add a `mic_off` for the speaker where it begins, and a `mic_on` where the speech resumes.
 - So is a chair's long remark over the microphone of a speaker who has finished, and its first 30 seconds are called an interruption. To put it right, add an `end` for the speaker where the speech finished.
 
-**A chair whose microphone is already on is taken to be silent** once the speaker has begun, and a tie goes to the speaker. Whatever the chair does say then is counted as the speaker's, or in a pause is in no entry. In a break, the same goes for a microphone that stayed on from before it, or came on at the very instant of the `adjourn`. So closing words through it are in no entry, and aren't checked for gaps. Each unbroken stretch of more than 5 seconds in which the chair's microphone is on without the floor is listed as `taken as left on, but the chair may have been speaking`. It runs through pauses, from one turn into the next and between a turn and a break, and ends at a change of chair or at the last event. A shorter one isn't listed. If the chair did speak, add a `mic_off` for the chair where the stretch begins, and from there on a `mic_on` and a `mic_off` around each thing that they said. A `mic_on` at the very time of an `adjourn`, or of the speaker's taking the floor, loses the tie, so put it a millisecond later, as in `12:00:00.001`.
+**A chair whose microphone is already on is taken to be silent** once the speaker has begun, and a tie goes to the speaker. Whatever the chair does say then is counted as the speaker's, or in a pause is in no entry. In a break, the chair is taken to be silent if their microphone stayed on from before it, or came on at the very instant of the `adjourn`. So closing words through it are in no entry, and aren't checked for gaps. Each unbroken stretch of more than 5 seconds in which the chair's microphone is on without the floor is listed as `taken as left on, but the chair may have been speaking`. It runs through pauses, from one turn into the next and between a turn and a break, and ends at a change of chair or at the last event. A shorter one isn't listed. If the chair did speak, add a `mic_off` for the chair where the stretch begins, and from there on a `mic_on` and a `mic_off` around each thing that they said. A `mic_on` at the very time of an `adjourn`, or of the speaker's taking the floor, loses the tie, so put it a millisecond later, as in `12:00:00.001`.
 
 **A `mic_off` or `console_off` for something that isn't on changes no figure.** Each is listed as `switched off, but wasn't on`, under `mic NAME` if the row gave only a `mic`. If its name was misspelled, the real console is still taken as live and its language as covered, until you correct the name. If a `mic_on` was lost, that part of the speech is missing, until you add the row. A row that only repeats a state is listed too. If both the switching on and the switching off were lost, nothing is.
 

@@ -309,7 +309,7 @@ fn early_lecterns(log: [Event]) -> List<Doubt> {
 pub fn find(log: [Event], entries: [Entry]) -> List<Doubt> {
   proved require events.is_chronological(log)
 
-  // More than 5 seconds of what the chair says never go missing without a warning.
+  // The chair is never on and unheard for more than 5 seconds at a stretch without a warning.
   claim every person: Person, start: Moment, end: Moment {
     if is_long_unheard(log, person, start, end) {
       any doubt in result { doubt.lists_unheard(person, start, end) }
