@@ -5,19 +5,12 @@ None.
 
 ## Rules that must always hold
 1. The chair's interruption never splits a speech.
-2. Within the chair's 30 seconds (rule 4), an interruption never counts against the speaker's time. One through a microphone that was already on can't be seen in the log, so the stretch is listed under "To check" if it's more than 5 seconds.
-3. A microphone left on never takes the floor from the recognized speaker, even if it's the chair's or passes to the chair.
-4. The chair never takes more than 30 seconds from a live speaker by one switching on.
-5. A language counts as covered only through an unbroken chain from the floor. For a console that takes relay by name, the chain has to run through the console that it names.
+2. The chair never takes more than 30 seconds from a live speaker by one switching on, and within those an interruption never counts against the speaker's time. The log can't show one that's longer, or that comes through a microphone that was already on. So each stretch of more than 5 seconds in which the chair's microphone is on without the floor is listed under "To check".
+3. A microphone left on never takes the floor from the recognized speaker, even if it's the chair's or passes to the chair. One that stays on from before a break gives nobody time in it.
+4. A microphone counts for one person at most at any moment, and a lectern only for the recognized speaker.
+5. A language counts as covered only through an unbroken chain from the floor. For a console that takes relay by name, the chain has to run through the console that it names. It follows that one's change of language at that very instant, whatever the order of their rows.
 6. Every passage that was unavailable in a meeting language is listed, and no other is.
 7. A row that can't be understood stops the run. It never gives an index that's quietly wrong.
-8. A microphone counts for one person at most at any moment, and a lectern only for the recognized speaker.
-9. A log with no `seat` or `lectern` row, and a `who` in every switch, gives the same index as before those rows were added, except in a break and for warnings about unknown names.
-10. A console that takes relay by name follows the other's change of language at that very instant, whatever the order of their rows.
-11. A log in which every `console_on` has a `source` gives the same index as before there was a `relay` column, except in a break and for warnings about unknown names and early lecterns.
-12. A microphone that stays on from before a break gives nobody time in it.
-13. Each stretch of more than 5 seconds in which the chair's microphone is on without the floor is listed under "To check".
-14. The rule for breaks changes nothing about who has the floor outside one.
 
 ## Other rules
 - If the chair and the speaker switch on at the same instant, the speaker has the floor.

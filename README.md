@@ -141,7 +141,6 @@ The proofs run from the events that were read to the index's entries and one kin
 - Reading every row of the CSV, refusing broken CSV or a line break in a cell, telling which rows are valid, matching the spellings of a name, and passing every file's events on to the index.
 - Telling an interruption from the chair's other remarks, where one of the chair's entries ends and the next begins, numbering the entries, and matching replies to speeches.
 - Whether a covered language is direct or by relay, which language it's `via`, and the reason that's given for a gap. That includes the `via` changing at the instant when a named console turns round.
-- That a log by person prints the same index as before there were seats, and a log by `source` the same as before there was `relay`, apart from what NOTES.md's rules 9 and 11 except.
 - The rest of the "To check" list, including its warning about an interruption through a microphone that may have been left on.
 - Each person's totals, and all of the printed text and figures.
 
