@@ -12,6 +12,8 @@ const sample_index: [u8] = embed "../sample/index.txt"
 const by_seat_index: [u8] = embed "../sample/by_seat/index.txt"
 const by_name_index: [u8] = embed "../sample/by_name/index.txt"
 
+fn on_empty_disk(scene: fn()) { scenarios.run(main, autostart: false, scene) }
+
 fn with_sample(scene: fn()) { scenarios.run(main, autostart: false, files: sample, scene) }
 
 fn run_log(rows: Str) -> CommandResult {
@@ -109,7 +111,7 @@ test "the sample day, with relay by name" with scenarios {
 }
 
 test "a sitting that runs past midnight shows its dates" with scenarios {
-  with_sample(() => {
+  on_empty_disk(() => {
     expect run_log("""
       2027-01-07 23:00:00,speaks,Anne,SME
       2027-01-07 23:00:00,reply,Anne,
@@ -136,13 +138,13 @@ test "a sitting that runs past midnight shows its dates" with scenarios {
 }
 
 test "a log with no debate" with scenarios {
-  with_sample(() => {
+  on_empty_disk(() => {
     expect run_log("") == CommandResult { stdout: "Nobody had the floor.\n" }
   })
 }
 
 test "microphones with no queue give no speeches, but aren't hidden" with scenarios {
-  with_sample(() => {
+  on_empty_disk(() => {
     expect run_log("2027-01-07 09:00:00,mic_on,Anne,\n2027-01-07 09:05:00,mic_off,Anne,").stdout
       == """
         Index of the debate, 2027-01-07
@@ -159,7 +161,7 @@ test "microphones with no queue give no speeches, but aren't hidden" with scenar
 }
 
 test "a log can't send control codes to the terminal" with scenarios {
-  with_sample(() => {
+  on_empty_disk(() => {
     write_file(
       "log.csv",
       """
@@ -176,7 +178,7 @@ test "a log can't send control codes to the terminal" with scenarios {
 }
 
 test "a bad row stops the run before anything is printed" with scenarios {
-  with_sample(() => {
+  on_empty_disk(() => {
     expect run_log("2027-01-07 09:00:00,chair,Tom,\n09:00:01,mic_on,Tom,") == CommandResult {
       exit_code: 1,
       stderr: "speeches: log.csv:3: \"09:00:01\" isn't a time like 2027-01-07 09:30:00\n",
@@ -214,7 +216,7 @@ test "a switch that names neither a person nor a microphone stops the run" with 
     2027-01-07 09:00:05,mic_on,,7
     2027-01-07 09:00:10,mic_off,,
     """
-  with_sample(() => {
+  on_empty_disk(() => {
     write_file("log.csv", rows)
     expect run_command("-l sme log.csv") == CommandResult {
       exit_code: 1,
@@ -229,7 +231,7 @@ test "a seat with nobody in it stops the run" with scenarios {
     2027-01-07 09:00:00,lectern,,L
     2027-01-07 09:00:00,seat,,7
     """
-  with_sample(() => {
+  on_empty_disk(() => {
     write_file("log.csv", rows)
     expect run_command("-l sme log.csv") == CommandResult {
       exit_code: 1,
@@ -260,26 +262,27 @@ test "a wrong command line or a missing file exits with 2" with scenarios {
   })
 }
 
-// Runs the command on these steps, from one file for each system, and splits its lines into cells.
-fn printed_cells(steps: [Step], per_instant: Int, seconds_apart: Int) -> List<List<Text>> {
+// Runs the command on these steps, from one file for each system, and compares every printed cell
+// with the model's.
+fn expect_as_modeled(steps: [Step], per_instant: Int, seconds_apart: Int = 1) {
   log = model.log_of(steps, per_instant, seconds_apart)
-  for system in 0..6 {
-    write_file("{system}.csv", csv_of(log.filter(row => model.system_of(row.action) == system)))
-  }
+  on_empty_disk(() => {
+    for system in 0..6 {
+      write_file("{system}.csv", csv_of(log.filter(row => model.system_of(row.action) == system)))
+    }
 
-  printed = run_command("-l sme,nob,sma 4.csv 2.csv 1.csv 3.csv 0.csv 5.csv")
-  expect printed.exit_code == 0 and printed.stderr == ""
-  printed.stdout.lines().map(cells)
+    printed = run_command("-l sme,nob,sma 4.csv 2.csv 1.csv 3.csv 0.csv 5.csv")
+    expect printed.exit_code == 0 and printed.stderr == ""
+    expect printed.stdout.lines().map(cells)
+      == printout.expected(model.halls_of(steps, per_instant, seconds_apart))
+  })
 }
 
 test "every printed cell is what the model gives" (rounds: List<(Step, Member)>) with scenarios {
   var steps = model.steps_of(rounds)
   _ = steps.pop()  // With no adjournment, the logs may end in the middle of a speech.
   per_second = each(1, 3)
-  scenarios.run(main, autostart: false, () => {
-    expect printed_cells(steps, per_second, 1)
-      == printout.expected(model.halls_of(steps, per_second))
-  })
+  expect_as_modeled(steps, per_second)
 }
 
 // The paces make stretches of just 5 seconds, and of just over.
@@ -294,10 +297,7 @@ test "every printed cell is what the model gives, when both microphones are on f
   ]
   steps = opening + model.with_switches(rounds)
   (per_instant, seconds_apart) = each((1, 3), (2, 5))
-  scenarios.run(main, autostart: false, () => {
-    expect printed_cells(steps, per_instant, seconds_apart)
-      == printout.expected(model.halls_of(steps, per_instant, seconds_apart))
-  })
+  expect_as_modeled(steps, per_instant, seconds_apart)
 }
 
 // The paces end the 30 seconds at an instant that has rows, and between two such instants.
@@ -312,10 +312,7 @@ test "every printed cell is what the model gives, when the chair cuts in and sta
   ]
   steps = opening + model.with_switches(rounds)
   (per_instant, seconds_apart) = each((1, 15), (1, 16), (3, 30))
-  scenarios.run(main, autostart: false, () => {
-    expect printed_cells(steps, per_instant, seconds_apart)
-      == printout.expected(model.halls_of(steps, per_instant, seconds_apart))
-  })
+  expect_as_modeled(steps, per_instant, seconds_apart)
 }
 
 const seated_opening: List<Step> = [
@@ -331,10 +328,7 @@ test "every printed cell is what the model gives, in a hall that logs by seat" (
 ) with scenarios {
   steps = seated_opening + model.seated_steps(rounds)
   per_second = each(1, 2, 4)
-  scenarios.run(main, autostart: false, () => {
-    expect printed_cells(steps, per_second, 1)
-      == printout.expected(model.halls_of(steps, per_second))
-  })
+  expect_as_modeled(steps, per_second)
 }
 
 // The paces reach the limits of 5 and 30 seconds, and go just past them.
@@ -343,10 +337,7 @@ test "every printed cell is what the model gives, when a hall's microphones are 
 ) with scenarios {
   steps = seated_opening + model.seated_steps(rounds)
   (per_instant, seconds_apart) = each((1, 3), (2, 5), (1, 15), (2, 16))
-  scenarios.run(main, autostart: false, () => {
-    expect printed_cells(steps, per_instant, seconds_apart)
-      == printout.expected(model.halls_of(steps, per_instant, seconds_apart))
-  })
+  expect_as_modeled(steps, per_instant, seconds_apart)
 }
 
 // The paces make ties with the adjournment, and stretches of just 5 seconds and of just over.
@@ -354,10 +345,7 @@ test "every printed cell is what the model gives, in a break" (rounds: FewBreakR
     with scenarios {
   steps = seated_opening + model.break_steps(rounds)
   (per_instant, seconds_apart) = each((1, 3), (2, 5), (3, 6))
-  scenarios.run(main, autostart: false, () => {
-    expect printed_cells(steps, per_instant, seconds_apart)
-      == printout.expected(model.halls_of(steps, per_instant, seconds_apart))
-  })
+  expect_as_modeled(steps, per_instant, seconds_apart)
 }
 
 // The paces put a switch at the instant of a turn's start or end, 5 seconds before, and just over.
@@ -366,10 +354,7 @@ test "every printed cell is what the model gives, when lecterns come on as turns
 ) with scenarios {
   steps = model.turn_steps(rounds)
   (per_instant, seconds_apart) = each((1, 1), (1, 5), (1, 6), (2, 2), (3, 2))
-  scenarios.run(main, autostart: false, () => {
-    expect printed_cells(steps, per_instant, seconds_apart)
-      == printout.expected(model.halls_of(steps, per_instant, seconds_apart))
-  })
+  expect_as_modeled(steps, per_instant, seconds_apart)
 }
 
 test "every printed cell is what the model gives, when rows name people who take no part" (
@@ -378,10 +363,7 @@ test "every printed cell is what the model gives, when rows name people who take
 ) with scenarios {
   steps = model.name_steps(before, after)
   per_second = each(1, 3)
-  scenarios.run(main, autostart: false, () => {
-    expect printed_cells(steps, per_second, 1)
-      == printout.expected(model.halls_of(steps, per_second))
-  })
+  expect_as_modeled(steps, per_second)
 }
 
 test "every printed cell is what the model gives, when consoles take relay by name" (
@@ -389,14 +371,11 @@ test "every printed cell is what the model gives, when consoles take relay by na
 ) with scenarios {
   steps = model.booth_steps(rounds)
   per_second = each(1, 2, 3)
-  scenarios.run(main, autostart: false, () => {
-    expect printed_cells(steps, per_second, 1)
-      == printout.expected(model.halls_of(steps, per_second))
-  })
+  expect_as_modeled(steps, per_second)
 }
 
 test "two stray quotes can't hide the speech between them" with scenarios {
-  with_sample(() => {
+  on_empty_disk(() => {
     write_file(
       "log.csv",
       """
@@ -449,7 +428,7 @@ test "a misspelled console and a lost switch change no figure, but are pointed o
       09:04:00  -   Anne   switched off, but wasn't on
 
     """
-  with_sample(() => { expect run_budget_debate(rows) == CommandResult { stdout } })
+  on_empty_disk(() => { expect run_budget_debate(rows) == CommandResult { stdout } })
 }
 
 test "a chair who's on for more than 5 seconds of a turn, without the floor, is pointed out"
@@ -500,7 +479,7 @@ test "a chair who's on for more than 5 seconds of a turn, without the floor, is 
       09:02:40  09:02:46  Tom  taken as left on, but the chair may have been speaking
 
     """
-  with_sample(() => { expect run_budget_debate(rows) == CommandResult { stdout } })
+  on_empty_disk(() => { expect run_budget_debate(rows) == CommandResult { stdout } })
 }
 
 test "a chair who cuts in and forgets to switch off takes only 30 seconds of the speech"
@@ -536,7 +515,7 @@ test "a chair who cuts in and forgets to switch off takes only 30 seconds of the
       09:00:43  09:09:50  Tom  taken as left on, but the chair may have been speaking
 
     """
-  with_sample(() => { expect run_budget_debate(rows) == CommandResult { stdout } })
+  on_empty_disk(() => { expect run_budget_debate(rows) == CommandResult { stdout } })
 }
 
 test "each switching on has its own 30 seconds, with no limit once the speaker is off"
@@ -579,7 +558,7 @@ test "each switching on has its own 30 seconds, with no limit once the speaker i
       09:02:00  09:02:30  Tom  counted as an interruption, but the microphone may have been left on
 
     """
-  with_sample(() => { expect run_budget_debate(rows) == CommandResult { stdout } })
+  on_empty_disk(() => { expect run_budget_debate(rows) == CommandResult { stdout } })
 }
 
 test "a repeated mic_on doesn't restart the 30 seconds, and a gap is shared out at their end"
@@ -624,7 +603,7 @@ test "a repeated mic_on doesn't restart the 30 seconds, and a gap is shared out 
       09:01:30  09:03:10  Tom  taken as left on, but the chair may have been speaking
 
     """
-  with_sample(() => { expect run_budget_debate(rows) == CommandResult { stdout } })
+  on_empty_disk(() => { expect run_budget_debate(rows) == CommandResult { stdout } })
 }
 
 test "a hall's own log is read with a seating plan, from a file that comes after it"
@@ -690,7 +669,7 @@ test "a hall's own log is read with a seating plan, from a file that comes after
       09:02:00  09:02:04  Nils  microphone on without the floor, so not counted
 
     """
-  with_sample(() => {
+  on_empty_disk(() => {
     write_file("mics.csv", mics)
     write_file("debate.csv", debate)
     write_file("seats.csv", seats)
@@ -734,7 +713,7 @@ test "moving between seat and lectern makes one speech, and takes the floor back
       09:01:00  09:01:08  Tom   counted as an interruption, but the microphone may have been left on
 
     """
-  with_sample(() => { expect run_seated_debate(rows) == CommandResult { stdout } })
+  on_empty_disk(() => { expect run_seated_debate(rows) == CommandResult { stdout } })
 }
 
 test "a lectern stays on through replies from the seats" with scenarios {
@@ -781,7 +760,7 @@ test "a lectern stays on through replies from the seats" with scenarios {
       09:06:10  09:06:16  mic L  on, but nobody's, so not counted
 
     """
-  with_sample(() => { expect run_seated_debate(rows) == CommandResult { stdout } })
+  on_empty_disk(() => { expect run_seated_debate(rows) == CommandResult { stdout } })
 }
 
 test "a substitute takes over a live seat, and leaves it on" with scenarios {
@@ -817,7 +796,7 @@ test "a substitute takes over a live seat, and leaves it on" with scenarios {
       09:01:20  09:02:40  mic 7  on, but nobody's, so not counted
 
     """
-  with_sample(() => { expect run_seated_debate(rows) == CommandResult { stdout } })
+  on_empty_disk(() => { expect run_seated_debate(rows) == CommandResult { stdout } })
 }
 
 test "a live microphone that passes to the chair doesn't interrupt" with scenarios {
@@ -861,7 +840,7 @@ test "a live microphone that passes to the chair doesn't interrupt" with scenari
       09:02:00  09:02:20  Nils   taken as left on, but the chair may have been speaking
 
     """
-  with_sample(() => { expect run_seated_debate(rows) == CommandResult { stdout } })
+  on_empty_disk(() => { expect run_seated_debate(rows) == CommandResult { stdout } })
 }
 
 test "a switch that names a person is of a separate microphone" with scenarios {
@@ -904,7 +883,7 @@ test "a switch that names a person is of a separate microphone" with scenarios {
       09:01:50  -         Nils    switched off, but wasn't on
 
     """
-  with_sample(() => { expect run_seated_debate(rows) == CommandResult { stdout } })
+  on_empty_disk(() => { expect run_seated_debate(rows) == CommandResult { stdout } })
 }
 
 test "a console follows the one that it names, from a file with no source column" with scenarios {
@@ -947,7 +926,7 @@ test "a console follows the one that it names, from a file with no source column
 
     """
   files = each("log.csv south.csv", "south.csv log.csv")
-  with_sample(() => {
+  on_empty_disk(() => {
     write_file("log.csv", log)
     write_file("south.csv", south)
     expect run_command("-l sme,nob,sma {files}") == CommandResult { stdout }
@@ -981,7 +960,7 @@ test "a console follows the one that it names in the middle of a speech" with sc
       Anne         1        0  2:00      0:00
 
     """
-  with_sample(() => { expect run_relayed_debate(rows) == CommandResult { stdout } })
+  on_empty_disk(() => { expect run_relayed_debate(rows) == CommandResult { stdout } })
 }
 
 test "a gap names the console that was off" with scenarios {
@@ -1016,7 +995,7 @@ test "a gap names the console that was off" with scenarios {
       Anne         1        0  2:00      0:00
 
     """
-  with_sample(() => { expect run_relayed_debate(rows) == CommandResult { stdout } })
+  on_empty_disk(() => { expect run_relayed_debate(rows) == CommandResult { stdout } })
 }
 
 test "a console that has never been on gives nothing to relay" with scenarios {
@@ -1046,7 +1025,7 @@ test "a console that has never been on gives nothing to relay" with scenarios {
       Anne         1        0  1:00      0:00
 
     """
-  with_sample(() => { expect run_relayed_debate(rows) == CommandResult { stdout } })
+  on_empty_disk(() => { expect run_relayed_debate(rows) == CommandResult { stdout } })
 }
 
 test "relays by name and by language make one chain" with scenarios {
@@ -1076,7 +1055,7 @@ test "relays by name and by language make one chain" with scenarios {
       Anne         1        0  1:00      0:00
 
     """
-  with_sample(() => {
+  on_empty_disk(() => {
     expect run_relayed_debate(rows, "sme,nob,sma,smj,fin") == CommandResult { stdout }
   })
 }
@@ -1113,7 +1092,7 @@ test "a source holds over a relay, and ends the following" with scenarios {
       Nils         0        1  0:30      0:00
 
     """
-  with_sample(() => { expect run_relayed_debate(rows) == CommandResult { stdout } })
+  on_empty_disk(() => { expect run_relayed_debate(rows) == CommandResult { stdout } })
 }
 
 test "a console with neither a source nor a relay stops the run" with scenarios {
@@ -1123,7 +1102,7 @@ test "a console with neither a source nor a relay stops the run" with scenarios 
     2027-01-07 09:00:00,console_on,south,,north,sma
     2027-01-07 09:00:05,console_on,east,,,smj
     """
-  with_sample(() => {
+  on_empty_disk(() => {
     write_file("log.csv", rows)
     expect run_command("-l sme log.csv") == CommandResult {
       exit_code: 1,
@@ -1162,7 +1141,7 @@ test "a console that names one that's off has no chain, though that one's langua
       Anne         1        0  1:00      0:00
 
     """
-  with_sample(() => { expect run_relayed_debate(rows) == CommandResult { stdout } })
+  on_empty_disk(() => { expect run_relayed_debate(rows) == CommandResult { stdout } })
 }
 
 test "a new chair who switches on in a break, just before taking the chair, is heard"
@@ -1199,7 +1178,7 @@ test "a new chair who switches on in a break, just before taking the chair, is h
       13:00:00  13:00:02  Eva  microphone on without the floor, so not counted
 
     """
-  with_sample(() => { expect run_sitting(rows) == CommandResult { stdout } })
+  on_empty_disk(() => { expect run_sitting(rows) == CommandResult { stdout } })
 }
 
 test "a new chair is heard through a seat that came on in the break, but not one from before it"
@@ -1241,7 +1220,7 @@ test "a new chair is heard through a seat that came on in the break, but not one
       14:30:00  14:31:00  Nils  taken as left on, but the chair may have been speaking
 
     """
-  with_sample(() => { expect run_sitting(rows) == CommandResult { stdout } })
+  on_empty_disk(() => { expect run_sitting(rows) == CommandResult { stdout } })
 }
 
 test "a chair who stays on for more than 5 seconds of a break is pointed out" with scenarios {
@@ -1280,7 +1259,7 @@ test "a chair who stays on for more than 5 seconds of a break is pointed out" wi
       14:00:00  14:00:06  Tom  taken as left on, but the chair may have been speaking
 
     """
-  with_sample(() => { expect run_sitting(rows) == CommandResult { stdout } })
+  on_empty_disk(() => { expect run_sitting(rows) == CommandResult { stdout } })
 }
 
 test "an unheard chair's stretch that runs from a turn into a break is one row" with scenarios {
@@ -1316,7 +1295,7 @@ test "an unheard chair's stretch that runs from a turn into a break is one row" 
       09:00:10  09:30:00  Tom  taken as left on, but the chair may have been speaking
 
     """
-  with_sample(() => { expect run_sitting(rows) == CommandResult { stdout } })
+  on_empty_disk(() => { expect run_sitting(rows) == CommandResult { stdout } })
 }
 
 test "a misspelled name in an end or a speaks row changes no figure, but is pointed out"
@@ -1359,7 +1338,7 @@ test "a misspelled name in an end or a speaks row changes no figure, but is poin
       09:02:00  -   Ane  unknown name, so the row changed nothing
 
     """
-  with_sample(() => { expect run_sitting(rows) == CommandResult { stdout } })
+  on_empty_disk(() => { expect run_sitting(rows) == CommandResult { stdout } })
 }
 
 test "a lectern that comes on in the last 5 seconds of a turn is counted, but pointed out"
@@ -1416,7 +1395,7 @@ test "a lectern that comes on in the last 5 seconds of a turn is counted, but po
       09:12:15  09:12:20  Nils  counted, but may have been the next speaker at the lectern
 
     """
-  with_sample(() => { expect run_sitting(rows) == CommandResult { stdout } })
+  on_empty_disk(() => { expect run_sitting(rows) == CommandResult { stdout } })
 }
 
 test "an end where the speech finished puts an early lectern right" with scenarios {
@@ -1452,7 +1431,7 @@ test "an end where the speech finished puts an early lectern right" with scenari
       Nils         1        0  2:49      0:00
 
     """
-  with_sample(() => { expect run_sitting(rows) == CommandResult { stdout } })
+  on_empty_disk(() => { expect run_sitting(rows) == CommandResult { stdout } })
 }
 
 test "switching a lost lectern off and on at the recognition puts it right" with scenarios {
@@ -1490,5 +1469,5 @@ test "switching a lost lectern off and on at the recognition puts it right" with
       09:00:58  09:01:00  Anne  microphone on without the floor, so not counted
 
     """
-  with_sample(() => { expect run_sitting(rows) == CommandResult { stdout } })
+  on_empty_disk(() => { expect run_sitting(rows) == CommandResult { stdout } })
 }
