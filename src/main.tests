@@ -12,76 +12,48 @@ const sample_index: [u8] = embed "../sample/index.txt"
 const by_seat_index: [u8] = embed "../sample/by_seat/index.txt"
 const by_name_index: [u8] = embed "../sample/by_name/index.txt"
 
-fn on_empty_disk(scene: fn()) { scenarios.run(main, autostart: false, scene) }
-
 fn with_sample(scene: fn()) { scenarios.run(main, autostart: false, files: sample, scene) }
 
-fn run_log(rows: Str) -> CommandResult {
-  write_file("log.csv", "time,event,who,language\n{rows}")
-  run_command("-l sme log.csv")
+// Runs the command on these files, each a name and its text, on a disk that has no others.
+fn run_files(files: List<(Text, Text)>, languages: Str) -> CommandResult {
+  var printed: CommandResult? = none
+  scenarios.run(main, autostart: false, () => {
+    for (name, text) in files { write_file(name, text) }
+    printed = run_command("-l {languages} {files.map(((name, _)) => name).join(" ")}")
+  })
+
+  printed else panic("the scene didn't run")
 }
 
-// Tom chairs a debate on the budget. He and Anne speak North Sámi, which goes into Norwegian.
-fn run_budget_debate(rows: Str) -> CommandResult {
-  opening = """
-    time,event,who,item,source,language
-    2027-01-07 09:00:00,chair,Tom,,,
-    2027-01-07 09:00:00,agenda,,Budget,,
-    2027-01-07 09:00:00,speaks,Tom,,,sme
-    2027-01-07 09:00:00,speaks,Anne,,,sme
-    2027-01-07 09:00:00,console_on,north,,floor,nob
-    """
-  write_file("log.csv", "{opening}\n{rows}\n")
-  run_command("-l sme,nob log.csv")
-}
-
-// The same debate, with Nils too, in a hall with three seats and a lectern.
-fn run_seated_debate(rows: Str) -> CommandResult {
-  opening = """
-    time,event,who,item,source,language,mic
-    2027-01-07 09:00:00,chair,Tom,,,,
-    2027-01-07 09:00:00,agenda,,Budget,,,
-    2027-01-07 09:00:00,speaks,Tom,,,sme,
-    2027-01-07 09:00:00,speaks,Anne,,,sme,
-    2027-01-07 09:00:00,speaks,Nils,,,sme,
-    2027-01-07 09:00:00,console_on,north,,floor,nob,
-    2027-01-07 09:00:00,seat,Tom,,,,1
-    2027-01-07 09:00:00,seat,Anne,,,,7
-    2027-01-07 09:00:00,seat,Nils,,,,8
-    2027-01-07 09:00:00,lectern,,,,,L
-    """
-  write_file("log.csv", "{opening}\n{rows}\n")
-  run_command("-l sme,nob log.csv")
-}
-
-// A debate in which Anne speaks North Sámi and Nils Norwegian, and no console is on yet.
-fn run_relayed_debate(rows: Str, languages: Str = "sme,nob,sma") -> CommandResult {
-  opening = """
-    time,event,who,item,source,language,relay
-    2027-01-07 09:00:00,chair,Tom,,,,
-    2027-01-07 09:00:00,agenda,,Budget,,,
-    2027-01-07 09:00:00,speaks,Anne,,,sme,
-    2027-01-07 09:00:00,speaks,Nils,,,nob,
-    """
-  write_file("log.csv", "{opening}\n{rows}\n")
-  run_command("-l {languages} log.csv")
+fn run_log(log: Str, languages: Str = "sme") -> CommandResult {
+  run_files([("log.csv", log)], languages)
 }
 
 // Tom chairs a debate on the budget, which goes into Norwegian. Only Eva doesn't speak North Sámi.
-fn run_sitting(rows: Str) -> CommandResult {
-  opening = """
-    time,event,who,item,source,language,mic
-    2027-01-07 09:00:00,chair,Tom,,,,
-    2027-01-07 09:00:00,agenda,,Budget,,,
-    2027-01-07 09:00:00,speaks,Tom,,,sme,
-    2027-01-07 09:00:00,speaks,Anne,,,sme,
-    2027-01-07 09:00:00,speaks,Nils,,,sme,
-    2027-01-07 09:00:00,speaks,Eva,,,nob,
-    2027-01-07 09:00:00,console_on,north,,floor,nob,
-    """
-  write_file("log.csv", "{opening}\n{rows}\n")
-  run_command("-l sme,nob log.csv")
+const debate_opening = """
+  time,event,who,item,source,language
+  2027-01-07 09:00:00,chair,Tom,,,
+  2027-01-07 09:00:00,agenda,,Budget,,
+  2027-01-07 09:00:00,speaks,Tom,,,sme
+  2027-01-07 09:00:00,speaks,Anne,,,sme
+  2027-01-07 09:00:00,speaks,Nils,,,sme
+  2027-01-07 09:00:00,speaks,Eva,,,nob
+  2027-01-07 09:00:00,console_on,north,,floor,nob
+  """
+
+// Runs the command on that opening, and then this log.
+fn run_debate(log: Str, languages: Str = "sme,nob") -> CommandResult {
+  run_files([("opening.csv", debate_opening), ("log.csv", log)], languages)
 }
+
+// The start of a log from a hall with three seats and a lectern.
+const seating_plan = """
+  time,event,who,item,source,language,mic
+  2027-01-07 09:00:00,seat,Tom,,,,1
+  2027-01-07 09:00:00,seat,Anne,,,,7
+  2027-01-07 09:00:00,seat,Nils,,,,8
+  2027-01-07 09:00:00,lectern,,,,,L
+  """
 
 test "the sample day, with its files in any order" with scenarios {
   files = each(
@@ -111,79 +83,76 @@ test "the sample day, with relay by name" with scenarios {
 }
 
 test "a sitting that runs past midnight shows its dates" with scenarios {
-  on_empty_disk(() => {
-    expect run_log("""
-      2027-01-07 23:00:00,speaks,Anne,SME
-      2027-01-07 23:00:00,reply,Anne,
-      2027-01-07 23:00:00,mic_on,Anne,
-      2027-01-08 00:01:02.050,mic_off,Anne,
-      """).stdout
-      == """
-        Index of the debate, 2027-01-07 to 2027-01-08
-        Meeting languages: sme
+  expect run_log("""
+    time,event,who,language
+    2027-01-07 23:00:00,speaks,Anne,SME
+    2027-01-07 23:00:00,reply,Anne,
+    2027-01-07 23:00:00,mic_on,Anne,
+    2027-01-08 00:01:02.050,mic_off,Anne,
+    """).stdout
+    == """
+      Index of the debate, 2027-01-07 to 2027-01-08
+      Meeting languages: sme
 
-        Before the first item
-          From                 To                              Time  Entry    Who   Spoken  Interpreted  Unavailable
-          2027-01-07 23:00:00  2027-01-08 00:01:02.050  1:01:02.050  reply 1  Anne  sme     -            -
+      Before the first item
+        From                 To                              Time  Entry    Who   Spoken  Interpreted  Unavailable
+        2027-01-07 23:00:00  2027-01-08 00:01:02.050  1:01:02.050  reply 1  Anne  sme     -            -
 
-        Unavailable passages
-          None.
+      Unavailable passages
+        None.
 
-        Speaking times
-          Who   Speeches  Replies         Time  As chair
-          Anne         0        1  1:01:02.050      0:00
+      Speaking times
+        Who   Speeches  Replies         Time  As chair
+        Anne         0        1  1:01:02.050      0:00
 
-        """
-  })
+      """
 }
 
 test "a log with no debate" with scenarios {
-  on_empty_disk(() => {
-    expect run_log("") == CommandResult { stdout: "Nobody had the floor.\n" }
-  })
+  expect run_log("time,event,who,language\n") == CommandResult { stdout: "Nobody had the floor.\n" }
 }
 
 test "microphones with no queue give no speeches, but aren't hidden" with scenarios {
-  on_empty_disk(() => {
-    expect run_log("2027-01-07 09:00:00,mic_on,Anne,\n2027-01-07 09:05:00,mic_off,Anne,").stdout
-      == """
-        Index of the debate, 2027-01-07
-        Meeting languages: sme
+  log = """
+    time,event,who,language
+    2027-01-07 09:00:00,mic_on,Anne,
+    2027-01-07 09:05:00,mic_off,Anne,
+    """
+  expect run_log(log).stdout == """
+    Index of the debate, 2027-01-07
+    Meeting languages: sme
 
-        Nobody had the floor.
+    Nobody had the floor.
 
-        To check
-          From      To        Who   What
-          09:00:00  09:05:00  Anne  microphone on without the floor, so not counted
+    To check
+      From      To        Who   What
+      09:00:00  09:05:00  Anne  microphone on without the floor, so not counted
 
-        """
-  })
+    """
 }
 
 test "a log can't send control codes to the terminal" with scenarios {
-  on_empty_disk(() => {
-    write_file(
-      "log.csv",
-      """
-        time,event,who,item
-        2027-01-07 09:00:00,agenda,,A\u{1b}[2J
-        2027-01-07 09:00:00,speech,B\u{1b}[2J,
-        2027-01-07 09:00:00,mic_on,B\u{1b}[2J,
-        2027-01-07 09:00:09,adjourn,,
-        """,
-    )
-    stdout = run_command("-l sme log.csv").stdout
-    expect stdout.contains("speech 1") and not stdout.contains("\u{1b}")
-  })
+  log = """
+    time,event,who,item
+    2027-01-07 09:00:00,agenda,,A\u{1b}[2J
+    2027-01-07 09:00:00,speech,B\u{1b}[2J,
+    2027-01-07 09:00:00,mic_on,B\u{1b}[2J,
+    2027-01-07 09:00:09,adjourn,,
+    """
+  stdout = run_log(log).stdout
+  expect stdout.contains("speech 1") and not stdout.contains("\u{1b}")
 }
 
 test "a bad row stops the run before anything is printed" with scenarios {
-  on_empty_disk(() => {
-    expect run_log("2027-01-07 09:00:00,chair,Tom,\n09:00:01,mic_on,Tom,") == CommandResult {
-      exit_code: 1,
-      stderr: "speeches: log.csv:3: \"09:00:01\" isn't a time like 2027-01-07 09:30:00\n",
-    }
-  })
+  log = """
+    time,event,who,language
+    2027-01-07 09:00:00,chair,Tom,
+    09:00:01,mic_on,Tom,
+    """
+  expect run_log(log) == CommandResult {
+    exit_code: 1,
+    stderr: "speeches: log.csv:3: \"09:00:01\" isn't a time like 2027-01-07 09:30:00\n",
+  }
 }
 
 test "a bad row stops the run, wherever it is in whichever file" with scenarios {
@@ -210,34 +179,28 @@ test "a bad row stops the run, wherever it is in whichever file" with scenarios 
 }
 
 test "a switch that names neither a person nor a microphone stops the run" with scenarios {
-  rows = """
+  log = """
     time,event,who,mic
     2027-01-07 09:00:00,seat,Anne,7
     2027-01-07 09:00:05,mic_on,,7
     2027-01-07 09:00:10,mic_off,,
     """
-  on_empty_disk(() => {
-    write_file("log.csv", rows)
-    expect run_command("-l sme log.csv") == CommandResult {
-      exit_code: 1,
-      stderr: "speeches: log.csv:4: this row needs a value under \"who\" or \"mic\"\n",
-    }
-  })
+  expect run_log(log) == CommandResult {
+    exit_code: 1,
+    stderr: "speeches: log.csv:4: this row needs a value under \"who\" or \"mic\"\n",
+  }
 }
 
 test "a seat with nobody in it stops the run" with scenarios {
-  rows = """
+  log = """
     time,event,who,mic
     2027-01-07 09:00:00,lectern,,L
     2027-01-07 09:00:00,seat,,7
     """
-  on_empty_disk(() => {
-    write_file("log.csv", rows)
-    expect run_command("-l sme log.csv") == CommandResult {
-      exit_code: 1,
-      stderr: "speeches: log.csv:3: this row needs a value under \"who\"\n",
-    }
-  })
+  expect run_log(log) == CommandResult {
+    exit_code: 1,
+    stderr: "speeches: log.csv:3: this row needs a value under \"who\"\n",
+  }
 }
 
 test "a language that's named twice counts once" with scenarios {
@@ -266,16 +229,15 @@ test "a wrong command line or a missing file exits with 2" with scenarios {
 // with the model's.
 fn expect_as_modeled(steps: [Step], per_instant: Int, seconds_apart: Int = 1) {
   log = model.log_of(steps, per_instant, seconds_apart)
-  on_empty_disk(() => {
-    for system in 0..6 {
-      write_file("{system}.csv", csv_of(log.filter(row => model.system_of(row.action) == system)))
-    }
+  var files = List<(Text, Text)>()
+  for system in [4, 2, 1, 3, 0, 5] {
+    files.push(("{system}.csv", csv_of(log.filter(row => model.system_of(row.action) == system))))
+  }
 
-    printed = run_command("-l sme,nob,sma 4.csv 2.csv 1.csv 3.csv 0.csv 5.csv")
-    expect printed.exit_code == 0 and printed.stderr == ""
-    expect printed.stdout.lines().map(cells)
-      == printout.expected(model.halls_of(steps, per_instant, seconds_apart))
-  })
+  printed = run_files(files, "sme,nob,sma")
+  expect printed.exit_code == 0 and printed.stderr == ""
+  expect printed.stdout.lines().map(cells)
+    == printout.expected(model.halls_of(steps, per_instant, seconds_apart))
 }
 
 test "every printed cell is what the model gives" (rounds: List<(Step, Member)>) with scenarios {
@@ -375,30 +337,26 @@ test "every printed cell is what the model gives, when consoles take relay by na
 }
 
 test "two stray quotes can't hide the speech between them" with scenarios {
-  on_empty_disk(() => {
-    write_file(
-      "log.csv",
-      """
-        time,event,who,note
-        2027-01-07 09:00:00,chair,Tom,
-        2027-01-07 09:00:05,speech,Anne,
-        2027-01-07 09:00:10,mic_on,Anne,
-        2027-01-07 09:02:00,mic_off,Anne,"thanks
-        2027-01-07 09:02:05,speech,Nils,
-        2027-01-07 09:02:10,mic_on,Nils,
-        2027-01-07 09:05:00,mic_off,Nils,done"
-        2027-01-07 09:05:10,adjourn,,
-        """,
-    )
-    expect run_command("-l sme log.csv") == CommandResult {
-      exit_code: 1,
-      stderr: "speeches: log.csv:5: a quoted cell runs on past the end of the line\n",
-    }
-  })
+  log = """
+    time,event,who,note
+    2027-01-07 09:00:00,chair,Tom,
+    2027-01-07 09:00:05,speech,Anne,
+    2027-01-07 09:00:10,mic_on,Anne,
+    2027-01-07 09:02:00,mic_off,Anne,"thanks
+    2027-01-07 09:02:05,speech,Nils,
+    2027-01-07 09:02:10,mic_on,Nils,
+    2027-01-07 09:05:00,mic_off,Nils,done"
+    2027-01-07 09:05:10,adjourn,,
+    """
+  expect run_log(log) == CommandResult {
+    exit_code: 1,
+    stderr: "speeches: log.csv:5: a quoted cell runs on past the end of the line\n",
+  }
 }
 
 test "a misspelled console and a lost switch change no figure, but are pointed out" with scenarios {
-  rows = """
+  log = """
+    time,event,who,item,source,language
     2027-01-07 09:00:10,speech,Anne,,,
     2027-01-07 09:00:10,mic_on,Anne,,,
     2027-01-07 09:01:00,console_off,nroth,,,
@@ -428,13 +386,13 @@ test "a misspelled console and a lost switch change no figure, but are pointed o
       09:04:00  -   Anne   switched off, but wasn't on
 
     """
-  on_empty_disk(() => { expect run_budget_debate(rows) == CommandResult { stdout } })
+  expect run_debate(log) == CommandResult { stdout }
 }
 
 test "a chair who's on for more than 5 seconds of a turn, without the floor, is pointed out"
     with scenarios {
-  rows = """
-    2027-01-07 09:00:00,speaks,Nils,,,sme
+  log = """
+    time,event,who,item,source,language
     2027-01-07 09:00:00,mic_on,Tom,,,
     2027-01-07 09:00:10,speech,Anne,,,
     2027-01-07 09:00:12,mic_on,Anne,,,
@@ -479,12 +437,13 @@ test "a chair who's on for more than 5 seconds of a turn, without the floor, is 
       09:02:40  09:02:46  Tom  taken as left on, but the chair may have been speaking
 
     """
-  on_empty_disk(() => { expect run_budget_debate(rows) == CommandResult { stdout } })
+  expect run_debate(log) == CommandResult { stdout }
 }
 
 test "a chair who cuts in and forgets to switch off takes only 30 seconds of the speech"
     with scenarios {
-  rows = """
+  log = """
+    time,event,who,item,source,language
     2027-01-07 09:00:10,speech,Anne,,,
     2027-01-07 09:00:12,mic_on,Anne,,,
     2027-01-07 09:00:13,mic_on,Tom,,,
@@ -515,12 +474,13 @@ test "a chair who cuts in and forgets to switch off takes only 30 seconds of the
       09:00:43  09:09:50  Tom  taken as left on, but the chair may have been speaking
 
     """
-  on_empty_disk(() => { expect run_budget_debate(rows) == CommandResult { stdout } })
+  expect run_debate(log) == CommandResult { stdout }
 }
 
 test "each switching on has its own 30 seconds, with no limit once the speaker is off"
     with scenarios {
-  rows = """
+  log = """
+    time,event,who,item,source,language
     2027-01-07 09:00:10,speech,Anne,,,
     2027-01-07 09:00:10,mic_on,Anne,,,
     2027-01-07 09:01:00,mic_on,Tom,,,
@@ -558,12 +518,13 @@ test "each switching on has its own 30 seconds, with no limit once the speaker i
       09:02:00  09:02:30  Tom  counted as an interruption, but the microphone may have been left on
 
     """
-  on_empty_disk(() => { expect run_budget_debate(rows) == CommandResult { stdout } })
+  expect run_debate(log) == CommandResult { stdout }
 }
 
 test "a repeated mic_on doesn't restart the 30 seconds, and a gap is shared out at their end"
     with scenarios {
-  rows = """
+  log = """
+    time,event,who,item,source,language
     2027-01-07 09:00:10,speech,Anne,,,
     2027-01-07 09:00:10,mic_on,Anne,,,
     2027-01-07 09:01:00,mic_on,Tom,,,
@@ -603,7 +564,7 @@ test "a repeated mic_on doesn't restart the 30 seconds, and a gap is shared out 
       09:01:30  09:03:10  Tom  taken as left on, but the chair may have been speaking
 
     """
-  on_empty_disk(() => { expect run_budget_debate(rows) == CommandResult { stdout } })
+  expect run_debate(log) == CommandResult { stdout }
 }
 
 test "a hall's own log is read with a seating plan, from a file that comes after it"
@@ -669,16 +630,13 @@ test "a hall's own log is read with a seating plan, from a file that comes after
       09:02:00  09:02:04  Nils  microphone on without the floor, so not counted
 
     """
-  on_empty_disk(() => {
-    write_file("mics.csv", mics)
-    write_file("debate.csv", debate)
-    write_file("seats.csv", seats)
-    expect run_command("-l sme,nob mics.csv debate.csv seats.csv") == CommandResult { stdout }
-  })
+  expect run_files([("mics.csv", mics), ("debate.csv", debate), ("seats.csv", seats)], "sme,nob")
+    == CommandResult { stdout }
 }
 
 test "moving between seat and lectern makes one speech, and takes the floor back" with scenarios {
-  rows = """
+  log = """
+    {seating_plan}
     2027-01-07 09:00:05,mic_on,,,,,7
     2027-01-07 09:00:10,speech,Anne,,,,
     2027-01-07 09:00:10,mic_on,,,,,L
@@ -713,11 +671,12 @@ test "moving between seat and lectern makes one speech, and takes the floor back
       09:01:00  09:01:08  Tom   counted as an interruption, but the microphone may have been left on
 
     """
-  on_empty_disk(() => { expect run_seated_debate(rows) == CommandResult { stdout } })
+  expect run_debate(log) == CommandResult { stdout }
 }
 
 test "a lectern stays on through replies from the seats" with scenarios {
-  rows = """
+  log = """
+    {seating_plan}
     2027-01-07 09:00:10,speech,Anne,,,,
     2027-01-07 09:00:20,mic_on,,,,,L
     2027-01-07 09:03:20,reply,Nils,,,,
@@ -760,11 +719,12 @@ test "a lectern stays on through replies from the seats" with scenarios {
       09:06:10  09:06:16  mic L  on, but nobody's, so not counted
 
     """
-  on_empty_disk(() => { expect run_seated_debate(rows) == CommandResult { stdout } })
+  expect run_debate(log) == CommandResult { stdout }
 }
 
 test "a substitute takes over a live seat, and leaves it on" with scenarios {
-  rows = """
+  log = """
+    {seating_plan}
     2027-01-07 09:00:00,speaks,Åsa,,,sme,
     2027-01-07 09:00:10,speech,Åsa,,,,
     2027-01-07 09:00:12,mic_on,,,,,7
@@ -796,11 +756,12 @@ test "a substitute takes over a live seat, and leaves it on" with scenarios {
       09:01:20  09:02:40  mic 7  on, but nobody's, so not counted
 
     """
-  on_empty_disk(() => { expect run_seated_debate(rows) == CommandResult { stdout } })
+  expect run_debate(log) == CommandResult { stdout }
 }
 
 test "a live microphone that passes to the chair doesn't interrupt" with scenarios {
-  rows = """
+  log = """
+    {seating_plan}
     2027-01-07 09:00:10,speech,Anne,,,,
     2027-01-07 09:00:10,mic_on,,,,,L
     2027-01-07 09:01:00,mic_on,,,,,8
@@ -840,11 +801,12 @@ test "a live microphone that passes to the chair doesn't interrupt" with scenari
       09:02:00  09:02:20  Nils   taken as left on, but the chair may have been speaking
 
     """
-  on_empty_disk(() => { expect run_seated_debate(rows) == CommandResult { stdout } })
+  expect run_debate(log) == CommandResult { stdout }
 }
 
 test "a switch that names a person is of a separate microphone" with scenarios {
-  rows = """
+  log = """
+    {seating_plan}
     2027-01-07 09:00:10,speech,Anne,,,,
     2027-01-07 09:00:10,mic_on,Anne,,,,8
     2027-01-07 09:00:30,mic_on,,,,,12
@@ -883,7 +845,7 @@ test "a switch that names a person is of a separate microphone" with scenarios {
       09:01:50  -         Nils    switched off, but wasn't on
 
     """
-  on_empty_disk(() => { expect run_seated_debate(rows) == CommandResult { stdout } })
+  expect run_debate(log) == CommandResult { stdout }
 }
 
 test "a console follows the one that it names, from a file with no source column" with scenarios {
@@ -925,16 +887,17 @@ test "a console follows the one that it names, from a file with no source column
       Nils         0        1  1:00      0:00
 
     """
-  files = each("log.csv south.csv", "south.csv log.csv")
-  on_empty_disk(() => {
-    write_file("log.csv", log)
-    write_file("south.csv", south)
-    expect run_command("-l sme,nob,sma {files}") == CommandResult { stdout }
-  })
+  files: List<(Text, Text)> = [("log.csv", log), ("south.csv", south)]
+  expect run_files(each(files, files.reversed()), "sme,nob,sma") == CommandResult { stdout }
 }
 
 test "a console follows the one that it names in the middle of a speech" with scenarios {
-  rows = """
+  // South names north before north is on, so this does without the usual opening.
+  log = """
+    time,event,who,item,source,language,relay
+    2027-01-07 09:00:00,chair,Tom,,,,
+    2027-01-07 09:00:00,agenda,,Budget,,,
+    2027-01-07 09:00:00,speaks,Anne,,,sme,
     2027-01-07 09:00:00,console_on,south,,,sma,north
     2027-01-07 09:00:00,console_on,north,,floor,nob,
     2027-01-07 09:00:10,speech,Anne,,,,
@@ -960,12 +923,12 @@ test "a console follows the one that it names in the middle of a speech" with sc
       Anne         1        0  2:00      0:00
 
     """
-  on_empty_disk(() => { expect run_relayed_debate(rows) == CommandResult { stdout } })
+  expect run_log(log, "sme,nob,sma") == CommandResult { stdout }
 }
 
 test "a gap names the console that was off" with scenarios {
-  rows = """
-    2027-01-07 09:00:00,console_on,north,,floor,nob,
+  log = """
+    time,event,who,item,source,language,relay
     2027-01-07 09:00:00,console_on,south,,,sma,north
     2027-01-07 09:00:10,speech,Anne,,,,
     2027-01-07 09:00:10,mic_on,Anne,,,,
@@ -995,12 +958,12 @@ test "a gap names the console that was off" with scenarios {
       Anne         1        0  2:00      0:00
 
     """
-  on_empty_disk(() => { expect run_relayed_debate(rows) == CommandResult { stdout } })
+  expect run_debate(log, "sme,nob,sma") == CommandResult { stdout }
 }
 
 test "a console that has never been on gives nothing to relay" with scenarios {
-  rows = """
-    2027-01-07 09:00:00,console_on,north,,floor,nob,
+  log = """
+    time,event,who,item,source,language,relay
     2027-01-07 09:00:00,console_on,south,,,sma,west
     2027-01-07 09:00:10,speech,Anne,,,,
     2027-01-07 09:00:10,mic_on,Anne,,,,
@@ -1025,11 +988,16 @@ test "a console that has never been on gives nothing to relay" with scenarios {
       Anne         1        0  1:00      0:00
 
     """
-  on_empty_disk(() => { expect run_relayed_debate(rows) == CommandResult { stdout } })
+  expect run_debate(log, "sme,nob,sma") == CommandResult { stdout }
 }
 
 test "relays by name and by language make one chain" with scenarios {
-  rows = """
+  // The furthest console comes on first, so this does without the usual opening.
+  log = """
+    time,event,who,item,source,language,relay
+    2027-01-07 09:00:00,chair,Tom,,,,
+    2027-01-07 09:00:00,agenda,,Budget,,,
+    2027-01-07 09:00:00,speaks,Anne,,,sme,
     2027-01-07 09:00:00,console_on,east,,,smj,south
     2027-01-07 09:00:00,console_on,south,,,sma,north
     2027-01-07 09:00:00,console_on,north,,floor,nob,
@@ -1055,14 +1023,13 @@ test "relays by name and by language make one chain" with scenarios {
       Anne         1        0  1:00      0:00
 
     """
-  on_empty_disk(() => {
-    expect run_relayed_debate(rows, "sme,nob,sma,smj,fin") == CommandResult { stdout }
-  })
+  expect run_log(log, "sme,nob,sma,smj,fin") == CommandResult { stdout }
 }
 
 test "a source holds over a relay, and ends the following" with scenarios {
-  rows = """
-    2027-01-07 09:00:00,console_on,north,,floor,nob,
+  log = """
+    time,event,who,item,source,language,relay
+    2027-01-07 09:00:00,speaks,Nils,,,nob,
     2027-01-07 09:00:00,console_on,south,,,sma,north
     2027-01-07 09:00:10,speech,Anne,,,,
     2027-01-07 09:00:10,mic_on,Anne,,,,
@@ -1092,29 +1059,26 @@ test "a source holds over a relay, and ends the following" with scenarios {
       Nils         0        1  0:30      0:00
 
     """
-  on_empty_disk(() => { expect run_relayed_debate(rows) == CommandResult { stdout } })
+  expect run_debate(log, "sme,nob,sma") == CommandResult { stdout }
 }
 
 test "a console with neither a source nor a relay stops the run" with scenarios {
-  rows = """
+  log = """
     time,event,who,source,relay,language
     2027-01-07 09:00:00,console_on,north,floor,,nob
     2027-01-07 09:00:00,console_on,south,,north,sma
     2027-01-07 09:00:05,console_on,east,,,smj
     """
-  on_empty_disk(() => {
-    write_file("log.csv", rows)
-    expect run_command("-l sme log.csv") == CommandResult {
-      exit_code: 1,
-      stderr: "speeches: log.csv:4: this row needs a value under \"source\" or \"relay\"\n",
-    }
-  })
+  expect run_log(log) == CommandResult {
+    exit_code: 1,
+    stderr: "speeches: log.csv:4: this row needs a value under \"source\" or \"relay\"\n",
+  }
 }
 
 test "a console that names one that's off has no chain, though that one's language is covered"
     with scenarios {
-  rows = """
-    2027-01-07 09:00:00,console_on,north,,floor,nob,
+  log = """
+    time,event,who,item,source,language,relay
     2027-01-07 09:00:00,console_on,south,,,sma,north
     2027-01-07 09:00:10,speech,Anne,,,,
     2027-01-07 09:00:10,mic_on,Anne,,,,
@@ -1141,12 +1105,13 @@ test "a console that names one that's off has no chain, though that one's langua
       Anne         1        0  1:00      0:00
 
     """
-  on_empty_disk(() => { expect run_relayed_debate(rows) == CommandResult { stdout } })
+  expect run_debate(log, "sme,nob,sma") == CommandResult { stdout }
 }
 
 test "a new chair who switches on in a break, just before taking the chair, is heard"
     with scenarios {
-  rows = """
+  log = """
+    time,event,who,item,source,language,mic
     2027-01-07 09:00:10,speech,Anne,,,,
     2027-01-07 09:00:10,mic_on,Anne,,,,
     2027-01-07 09:02:10,mic_off,Anne,,,,
@@ -1178,12 +1143,13 @@ test "a new chair who switches on in a break, just before taking the chair, is h
       13:00:00  13:00:02  Eva  microphone on without the floor, so not counted
 
     """
-  on_empty_disk(() => { expect run_sitting(rows) == CommandResult { stdout } })
+  expect run_debate(log) == CommandResult { stdout }
 }
 
 test "a new chair is heard through a seat that came on in the break, but not one from before it"
     with scenarios {
-  rows = """
+  log = """
+    time,event,who,item,source,language,mic
     2027-01-07 09:00:00,seat,Tom,,,,1
     2027-01-07 09:00:00,seat,Nils,,,,2
     2027-01-07 12:00:00,adjourn,,,,,
@@ -1220,11 +1186,12 @@ test "a new chair is heard through a seat that came on in the break, but not one
       14:30:00  14:31:00  Nils  taken as left on, but the chair may have been speaking
 
     """
-  on_empty_disk(() => { expect run_sitting(rows) == CommandResult { stdout } })
+  expect run_debate(log) == CommandResult { stdout }
 }
 
 test "a chair who stays on for more than 5 seconds of a break is pointed out" with scenarios {
-  rows = """
+  log = """
+    time,event,who,item,source,language,mic
     2027-01-07 11:59:00,mic_on,Tom,,,,
     2027-01-07 12:00:00,adjourn,,,,,
     2027-01-07 12:03:00,mic_off,Tom,,,,
@@ -1259,11 +1226,12 @@ test "a chair who stays on for more than 5 seconds of a break is pointed out" wi
       14:00:00  14:00:06  Tom  taken as left on, but the chair may have been speaking
 
     """
-  on_empty_disk(() => { expect run_sitting(rows) == CommandResult { stdout } })
+  expect run_debate(log) == CommandResult { stdout }
 }
 
 test "an unheard chair's stretch that runs from a turn into a break is one row" with scenarios {
-  rows = """
+  log = """
+    time,event,who,item,source,language,mic
     2027-01-07 09:00:00,mic_on,Tom,,,,
     2027-01-07 09:00:10,speech,Anne,,,,
     2027-01-07 09:00:10,mic_on,Anne,,,,
@@ -1295,12 +1263,13 @@ test "an unheard chair's stretch that runs from a turn into a break is one row" 
       09:00:10  09:30:00  Tom  taken as left on, but the chair may have been speaking
 
     """
-  on_empty_disk(() => { expect run_sitting(rows) == CommandResult { stdout } })
+  expect run_debate(log) == CommandResult { stdout }
 }
 
 test "a misspelled name in an end or a speaks row changes no figure, but is pointed out"
     with scenarios {
-  rows = """
+  log = """
+    time,event,who,item,source,language,mic
     2027-01-07 09:00:10,speech,Anne,,,,
     2027-01-07 09:00:10,mic_on,Anne,,,,
     2027-01-07 09:00:10,speaks,Ole,,,nob,
@@ -1338,12 +1307,13 @@ test "a misspelled name in an end or a speaks row changes no figure, but is poin
       09:02:00  -   Ane  unknown name, so the row changed nothing
 
     """
-  on_empty_disk(() => { expect run_sitting(rows) == CommandResult { stdout } })
+  expect run_debate(log) == CommandResult { stdout }
 }
 
 test "a lectern that comes on in the last 5 seconds of a turn is counted, but pointed out"
     with scenarios {
-  rows = """
+  log = """
+    time,event,who,item,source,language,mic
     2027-01-07 09:00:00,lectern,,,,,L
     2027-01-07 09:00:00,speech,Anne,,,,
     2027-01-07 09:00:05,mic_on,,,,,L
@@ -1395,11 +1365,12 @@ test "a lectern that comes on in the last 5 seconds of a turn is counted, but po
       09:12:15  09:12:20  Nils  counted, but may have been the next speaker at the lectern
 
     """
-  on_empty_disk(() => { expect run_sitting(rows) == CommandResult { stdout } })
+  expect run_debate(log) == CommandResult { stdout }
 }
 
 test "an end where the speech finished puts an early lectern right" with scenarios {
-  rows = """
+  log = """
+    time,event,who,item,source,language,mic
     2027-01-07 09:00:00,lectern,,,,,L
     2027-01-07 09:00:00,speech,Anne,,,,
     2027-01-07 09:00:05,mic_on,,,,,L
@@ -1431,11 +1402,12 @@ test "an end where the speech finished puts an early lectern right" with scenari
       Nils         1        0  2:49      0:00
 
     """
-  on_empty_disk(() => { expect run_sitting(rows) == CommandResult { stdout } })
+  expect run_debate(log) == CommandResult { stdout }
 }
 
 test "switching a lost lectern off and on at the recognition puts it right" with scenarios {
-  rows = """
+  log = """
+    time,event,who,item,source,language,mic
     2027-01-07 09:00:00,seat,Anne,,,,7
     2027-01-07 09:00:00,lectern,,,,,L
     2027-01-07 09:00:00,speech,Nils,,,,
@@ -1469,5 +1441,5 @@ test "switching a lost lectern off and on at the recognition puts it right" with
       09:00:58  09:01:00  Anne  microphone on without the floor, so not counted
 
     """
-  on_empty_disk(() => { expect run_sitting(rows) == CommandResult { stdout } })
+  expect run_debate(log) == CommandResult { stdout }
 }
