@@ -57,7 +57,7 @@ fn run(options: Options) {
   }
 }
 
-fn main() -> u8 {
+pub fn main() -> u8 {
   options = cli.read<Options>("speeches", reject_repeats: true) catch e { return cli.report(e) }
   run(options) catch failure {
     return io.report(failure.exit_code, "speeches: {system.unquoted_line(failure.message)}")

@@ -1,5 +1,5 @@
 // Works out what should be printed, cell by cell, by counting the model's seconds. It uses none of
-// the program's functions. The test that compares the two is in main.tests.
+// the program's functions. The tests that compare the two are in command/generated.tests.
 import ./index { Kind }
 import ./model { Hall, Member, Mic, Tongue }
 

@@ -1,4 +1,6 @@
 // Follows the repairs that README.md gives, as staff would, and checks that they put a log right.
+import server/scenarios { CommandResult }
+import ./command/runner { run_debate }
 import ./events { Event, Microphone }
 import ./helpers { event, second }
 import ./index
@@ -112,4 +114,80 @@ test "what a chair said through a microphone that was left on is put right" (dra
     event(start + 20, :mic_off(tom)),
   ]
   expect time_of("Tom", rows + repair) == 80s - delay
+}
+
+test "an end where the speech finished puts an early lectern right" with scenarios {
+  log = """
+    time,event,who,item,source,language,mic
+    2027-01-07 09:00:00,lectern,,,,,L
+    2027-01-07 09:00:00,speech,Anne,,,,
+    2027-01-07 09:00:05,mic_on,,,,,L
+    2027-01-07 09:03:00,mic_off,,,,,L
+    2027-01-07 09:03:10,mic_on,Tom,,,,
+    2027-01-07 09:09:05,mic_off,Tom,,,,
+    2027-01-07 09:09:10,mic_on,,,,,L
+    2027-01-07 09:09:11,speech,Nils,,,,
+    2027-01-07 09:12:00,mic_off,,,,,L
+    2027-01-07 09:03:00,end,Anne,,,,
+    """
+  stdout = """
+    Index of the debate, 2027-01-07
+    Meeting languages: sme, nob
+
+    Item: Budget
+      From      To        Time  Entry     Who   Spoken  Interpreted  Unavailable
+      09:00:05  09:03:00  2:55  speech 1  Anne  sme     nob          -
+      09:03:10  09:09:05  5:55  chair     Tom   sme     nob          -
+      09:09:11  09:12:00  2:49  speech 2  Nils  sme     nob          -
+
+    Unavailable passages
+      None.
+
+    Speaking times
+      Who   Speeches  Replies  Time  As chair
+      Anne         1        0  2:55      0:00
+      Tom          0        0  0:00      5:55
+      Nils         1        0  2:49      0:00
+
+    """
+  expect run_debate(log) == CommandResult { stdout }
+}
+
+test "switching a lost lectern off and on at the recognition puts it right" with scenarios {
+  log = """
+    time,event,who,item,source,language,mic
+    2027-01-07 09:00:00,seat,Anne,,,,7
+    2027-01-07 09:00:00,lectern,,,,,L
+    2027-01-07 09:00:00,speech,Nils,,,,
+    2027-01-07 09:00:00,mic_on,,,,,L
+    2027-01-07 09:00:58,mic_on,,,,,7
+    2027-01-07 09:01:00,speech,Anne,,,,
+    2027-01-07 09:01:05,mic_off,,,,,7
+    2027-01-07 09:06:00,mic_off,,,,,L
+    2027-01-07 09:01:00,mic_off,,,,,L
+    2027-01-07 09:01:00,mic_on,,,,,L
+    """
+  stdout = """
+    Index of the debate, 2027-01-07
+    Meeting languages: sme, nob
+
+    Item: Budget
+      From      To        Time  Entry     Who   Spoken  Interpreted  Unavailable
+      09:00:00  09:01:00  1:00  speech 1  Nils  sme     nob          -
+      09:01:00  09:06:00  5:00  speech 2  Anne  sme     nob          -
+
+    Unavailable passages
+      None.
+
+    Speaking times
+      Who   Speeches  Replies  Time  As chair
+      Nils         1        0  1:00      0:00
+      Anne         1        0  5:00      0:00
+
+    To check
+      From      To        Who   What
+      09:00:58  09:01:00  Anne  microphone on without the floor, so not counted
+
+    """
+  expect run_debate(log) == CommandResult { stdout }
 }
