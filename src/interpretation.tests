@@ -81,6 +81,15 @@ test "a named console with no chain passes nothing on, though its language is co
   expect south_with("nob", [("north", north)]) == :broken_relay("north")
 }
 
+test "naming a console that gives the spoken language is direct, however long that one's chain is" {
+  others: List<(Text, Routing)> = [
+    ("west", from_floor("nob")),
+    ("east", relayed("nob", "sma")),
+    ("north", relayed("nob", "sme")),
+  ]
+  expect south_with("sme", others) == :direct
+}
+
 test "a console's name isn't a language" {
   expect south_with("north", [("west", from_floor("north"))]) == :broken_relay("north")
 }

@@ -42,8 +42,11 @@ test "a language that's named twice counts once" with scenarios {
 
 test "a wrong command line or a missing file exits with 2" with scenarios {
   with_sample(() => {
-    expect run_command("-l sme gone.csv")
-      == CommandResult { exit_code: 2, stderr: "speeches: gone.csv: no such file or folder\n" }
+    for arguments in ["-l sme gone.csv", "-l sme,nob agenda.csv gone.csv"] {
+      expect run_command(arguments)
+        == CommandResult { exit_code: 2, stderr: "speeches: gone.csv: no such file or folder\n" }
+    }
+
     expect run_command("-l sme,floor queue.csv") == CommandResult {
       exit_code: 2,
       stderr: "speeches: --languages: \"floor\" can't be a language\n",

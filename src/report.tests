@@ -60,6 +60,14 @@ test "every route into a language is named, once" {
   expect first_entry(text, "Unavailable") == "-"
 }
 
+test "a gap runs on from a dead language to a dead console of the same name" {
+  text = speech_with([
+    event(0, :console_on("1", Routing { source: :relay("fin"), output: "nob" })),
+    event(20, :console_on("1", Routing { source: :console("fin"), output: "nob" })),
+  ])
+  expect text.contains("09:00:00  09:01:00  1:00  nob       speech 1  Anne  relay from fin,")
+}
+
 test "dates are shown if only the end of a doubt is on the next day" {
   doubt = Doubt { concern: :no_floor, person: "Nils", start: second(0), end: second(0) + 24h }
   lines = write([], [doubt], ["sme"]).lines().map(cells)

@@ -147,3 +147,51 @@ test "a lectern that comes on in the last 5 seconds of a turn is counted, but po
     """
   expect run_debate(log) == CommandResult { stdout }
 }
+
+test "each early lectern has its own row, and the end of the logs doesn't end a turn"
+    with scenarios {
+  log = """
+    time,event,who,item,source,language,mic
+    2027-01-07 09:00:00,lectern,,,,,L
+    2027-01-07 09:00:00,lectern,,,,,M
+    2027-01-07 09:00:10,speech,Anne,,,,
+    2027-01-07 09:00:10,mic_on,Anne,,,,
+    2027-01-07 09:02:10,mic_off,Anne,,,,
+    2027-01-07 09:02:16,mic_on,,,,,L
+    2027-01-07 09:02:18,mic_on,,,,,M
+    2027-01-07 09:02:20,agenda,,Fisheries,,,
+    2027-01-07 09:02:22,mic_off,,,,,L
+    2027-01-07 09:02:22,mic_off,,,,,M
+    2027-01-07 09:02:30,speech,Nils,,,,
+    2027-01-07 09:02:40,mic_on,,,,,L
+    2027-01-07 09:02:43,console_off,north,,,,
+    """
+  stdout = """
+    Index of the debate, 2027-01-07
+    Meeting languages: sme, nob
+
+    Item: Budget
+      From      To        Time  Entry     Who   Spoken  Interpreted  Unavailable
+      09:00:10  09:02:20  2:04  speech 1  Anne  sme     nob          -
+
+    Item: Fisheries
+      From      To        Time  Entry     Who   Spoken  Interpreted  Unavailable
+      09:02:40  09:02:43  0:03  speech 2  Nils  sme     nob          -
+
+    Unavailable passages
+      None.
+
+    Speaking times
+      Who   Speeches  Replies  Time  As chair
+      Anne         1        0  2:04      0:00
+      Nils         1        0  0:03      0:00
+
+    To check
+      From      To        Who   What
+      09:02:16  09:02:20  Anne  counted, but may have been the next speaker at the lectern
+      09:02:18  09:02:20  Anne  counted, but may have been the next speaker at the lectern
+      09:02:43  -         Nils  still had the floor when the logs ended
+
+    """
+  expect run_debate(log) == CommandResult { stdout }
+}

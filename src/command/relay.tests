@@ -248,3 +248,69 @@ test "a console that names one that's off has no chain, though that one's langua
     """
   expect run_debate(log, "sme,nob,sma") == CommandResult { stdout }
 }
+
+test "of two consoles that take relay into one language, the earlier gives the via" with scenarios {
+  log = """
+    time,event,who,item,source,language,relay
+    2027-01-07 09:00:00,console_on,west,,floor,fin,
+    2027-01-07 09:00:00,console_on,south,,,sma,west
+    2027-01-07 09:00:00,console_on,east,,nob,sma,
+    2027-01-07 09:00:10,speech,Anne,,,,
+    2027-01-07 09:00:10,mic_on,Anne,,,,
+    2027-01-07 09:01:00,console_on,south,,floor,sma,
+    2027-01-07 09:01:30,console_on,south,,,sma,nroth
+    2027-01-07 09:02:10,mic_off,Anne,,,,
+    """
+  stdout = """
+    Index of the debate, 2027-01-07
+    Meeting languages: sme, nob, sma
+
+    Item: Budget
+      From      To        Time  Entry     Who   Spoken  Interpreted                            Unavailable
+      09:00:10  09:02:10  2:00  speech 1  Anne  sme     nob, sma via fin or direct or via nob  -
+
+    Unavailable passages
+      None.
+
+    Speaking times
+      Who   Speeches  Replies  Time  As chair
+      Anne         1        0  2:00      0:00
+
+    """
+  expect run_debate(log, "sme,nob,sma") == CommandResult { stdout }
+}
+
+test "consoles that name each other or themselves cover nothing, until one has a chain"
+    with scenarios {
+  log = """
+    time,event,who,item,source,language,relay
+    2027-01-07 09:00:00,console_on,south,,,sma,east
+    2027-01-07 09:00:00,console_on,east,,,smj,south
+    2027-01-07 09:00:10,speech,Anne,,,,
+    2027-01-07 09:00:10,mic_on,Anne,,,,
+    2027-01-07 09:00:40,console_on,south,,,sma,south
+    2027-01-07 09:01:00,console_on,mid,,nob,sme,
+    2027-01-07 09:01:00,console_on,south,,,sma,mid
+    2027-01-07 09:02:10,mic_off,Anne,,,,
+    """
+  stdout = """
+    Index of the debate, 2027-01-07
+    Meeting languages: sme, nob, sma, smj
+
+    Item: Budget
+      From      To        Time  Entry     Who   Spoken  Interpreted                          Unavailable
+      09:00:10  09:02:10  2:00  speech 1  Anne  sme     nob, sma (part), smj via sma (part)  sma 0:50, smj 0:50
+
+    Unavailable passages
+      From      To        Time  Language  Entry     Who   Why
+      09:00:10  09:00:40  0:30  sma       speech 1  Anne  relay from east, which had no chain from the floor
+      09:00:10  09:01:00  0:50  smj       speech 1  Anne  relay from south, which had no chain from the floor
+      09:00:40  09:01:00  0:20  sma       speech 1  Anne  relay from south, which had no chain from the floor
+
+    Speaking times
+      Who   Speeches  Replies  Time  As chair
+      Anne         1        0  2:00      0:00
+
+    """
+  expect run_debate(log, "sme,nob,sma,smj") == CommandResult { stdout }
+}

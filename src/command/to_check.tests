@@ -99,3 +99,55 @@ test "a misspelled name in an end or a speaks row changes no figure, but is poin
     """
   expect run_debate(log) == CommandResult { stdout }
 }
+
+test "warnings that begin together are in order of name, and then of kind" with scenarios {
+  log = """
+    time,event,who,item,source,language,mic
+    2027-01-07 09:00:00,lectern,,,,,L
+    2027-01-07 09:00:10,speech,Anne,,,,
+    2027-01-07 09:00:10,mic_on,Anne,,,,
+    2027-01-07 09:01:00,mic_off,Tom,,,,
+    2027-01-07 09:01:00,mic_on,Tom,,,,
+    2027-01-07 09:01:00,mic_on,Eva,,,,
+    2027-01-07 09:01:02,mic_off,Eva,,,,
+    2027-01-07 09:02:00,mic_off,Tom,,,,
+    2027-01-07 09:03:00,mic_off,Anne,,,,
+    2027-01-07 09:03:08,mic_on,,,,,L
+    2027-01-07 09:03:08,mic_off,Anne,,,,
+    2027-01-07 09:03:10,end,Anne,,,,
+    2027-01-07 09:03:12,mic_off,,,,,L
+    2027-01-07 09:03:20,mic_off,Nils,,,,
+    2027-01-07 09:03:20,speech,Nils,,,,
+    2027-01-07 09:04:00,adjourn,,,,,
+    """
+  stdout = """
+    Index of the debate, 2027-01-07
+    Meeting languages: sme, nob
+
+    Item: Budget
+      From      To        Time  Entry              Who   Spoken  Interpreted  Unavailable
+      09:00:10  09:03:10  2:22  speech 1           Anne  sme     nob          -
+      09:01:00  09:01:30  0:30  interruption in 1  Tom   sme     nob          -
+
+    Unavailable passages
+      None.
+
+    Speaking times
+      Who   Speeches  Replies  Time  As chair
+      Anne         1        0  2:22      0:00
+      Tom          0        0  0:00      0:30
+
+    To check
+      From      To        Who   What
+      09:01:00  09:01:02  Eva   microphone on without the floor, so not counted
+      09:01:00  09:01:30  Tom   counted as an interruption, but the microphone may have been left on
+      09:01:00  -         Tom   switched off, but wasn't on
+      09:01:30  09:02:00  Tom   taken as left on, but the chair may have been speaking
+      09:03:08  -         Anne  switched off, but wasn't on
+      09:03:08  09:03:10  Anne  counted, but may have been the next speaker at the lectern
+      09:03:20  -         Nils  recognized, but never heard
+      09:03:20  -         Nils  switched off, but wasn't on
+
+    """
+  expect run_debate(log) == CommandResult { stdout }
+}
