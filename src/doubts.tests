@@ -1,15 +1,9 @@
-import ./events { Action, Routing }
-import ./helpers { event, second }
+import ./events { Action }
+import ./helpers { annes_speech, event, nob_from_floor, second }
 import ./model { Member, Step }
 
-// Tom is in the chair, and Anne begins a speech at second 10.
-fn during_speech(others: List<Event>) -> List<Doubt> {
-  opening: List<Event> = [
-    event(0, :chair("Tom")),
-    event(10, :recognize("Anne", :speech)),
-    event(10, :mic_on(:personal("Anne"))),
-  ]
-  log = events.in_order(opening + others)
+fn doubts_in_speech(others: List<Event>) -> List<Doubt> {
+  log = annes_speech(others, start: 10, end: none)
   find(log, index.of_log(log, []))
 }
 
@@ -18,7 +12,7 @@ fn doubt(concern: Concern, person: Str, start: Int, end: Int?) -> Doubt {
 }
 
 test "an ordinary interruption raises no doubt" {
-  expect during_speech([
+  expect doubts_in_speech([
     event(20, :mic_on(:personal("Tom"))),
     event(30, :mic_off(:personal("Tom"))),
     event(60, :mic_off(:personal("Anne"))),
@@ -26,12 +20,12 @@ test "an ordinary interruption raises no doubt" {
 }
 
 test "a speech that an agenda change cuts short doesn't vanish" {
-  expect during_speech([event(15, :agenda("Budget")), event(60, :mic_off(:personal("Anne")))])
+  expect doubts_in_speech([event(15, :agenda("Budget")), event(60, :mic_off(:personal("Anne")))])
     == [doubt(:no_floor, "Anne", 15, 60)]
 }
 
 test "a name that's spelled two ways shows up under both" {
-  expect during_speech([
+  expect doubts_in_speech([
     event(20, :mic_off(:personal("Anne"))),
     event(30, :recognize("Nils", :reply)),
     event(35, :mic_on(:personal("Niels"))),
@@ -39,7 +33,7 @@ test "a name that's spelled two ways shows up under both" {
 }
 
 test "a chair who never gives the floor back is pointed out" {
-  expect during_speech([
+  expect doubts_in_speech([
     event(20, :mic_on(:personal("Tom"))),
     event(45, :mic_off(:personal("Anne"))),
     event(70, :mic_off(:personal("Tom"))),
@@ -55,12 +49,12 @@ test "a chair who's still on when the speaker takes the floor back is pointed ou
     event(300, :mic_off(:personal("Anne"))),
     event(310, :mic_off(:personal("Tom"))),
   ]
-  expect during_speech([event(20, :mic_on(:personal("Tom")))] + taking_back + ending)
+  expect doubts_in_speech([event(20, :mic_on(:personal("Tom")))] + taking_back + ending)
     == [doubt(:chair_stayed_on, "Tom", 20, 40), doubt(:chair_unheard, "Tom", back, 310)]
 }
 
 test "a chair who runs out of time is pointed out, and so is the rest of the time that they're on" {
-  expect during_speech([
+  expect doubts_in_speech([
     event(20, :mic_on(:personal("Tom"))),
     event(60, :mic_off(:personal("Anne"))),
     event(70, :mic_off(:personal("Tom"))),
@@ -69,12 +63,12 @@ test "a chair who runs out of time is pointed out, and so is the rest of the tim
 
 test "a log that ends just as the chair's time runs out ends with the speaker" {
   (end, person) = each((49, "Tom"), (50, "Anne"), (51, "Anne"))
-  expect during_speech([event(20, :mic_on(:personal("Tom"))), event(end, :request("Nils"))])
+  expect doubts_in_speech([event(20, :mic_on(:personal("Tom"))), event(end, :request("Nils"))])
     == [doubt(:chair_stayed_on, "Tom", 20, min(end, 50)), doubt(:log_ended, person, end, none)]
 }
 
 test "a chair who's left on after cutting in during a pause has taken none of the speaker's time" {
-  expect during_speech([
+  expect doubts_in_speech([
     event(20, :mic_off(:personal("Anne"))),
     event(20, :mic_on(:personal("Tom"))),
     event(30, :mic_on(:personal("Anne"))),
@@ -85,7 +79,7 @@ test "a chair who's left on after cutting in during a pause has taken none of th
 test "a chair who's on without the floor is pointed out only after more than 5 seconds" {
   extra = each(0ms, 1ms)
   off = Event { at: second(15) + extra, action: :mic_off(:personal("Tom")) }
-  found = during_speech([
+  found = doubts_in_speech([
     event(0, :mic_on(:personal("Tom"))),
     off,
     event(60, :mic_off(:personal("Anne"))),
@@ -94,7 +88,7 @@ test "a chair who's on without the floor is pointed out only after more than 5 s
 }
 
 test "an unheard chair's stretch runs through a pause and into the next turn, to the last event" {
-  expect during_speech([
+  expect doubts_in_speech([
     event(0, :mic_on(:personal("Tom"))),
     event(12, :mic_off(:personal("Anne"))),
     event(14, :end("Anne")),
@@ -106,7 +100,7 @@ test "an unheard chair's stretch runs through a pause and into the next turn, to
 }
 
 test "an unheard chair's stretch ends at a change of chair" {
-  expect during_speech([
+  expect doubts_in_speech([
     event(0, :mic_on(:personal("Tom"))),
     event(19, :mic_on(:personal("Nils"))),
     event(20, :chair("Nils")),
@@ -119,17 +113,17 @@ test "an unheard chair's stretch ends at a change of chair" {
 }
 
 test "a chair who's the recognized speaker has the floor, and raises no doubt" {
-  expect during_speech([event(15, :chair("Anne")), event(60, :mic_off(:personal("Anne")))])
+  expect doubts_in_speech([event(15, :chair("Anne")), event(60, :mic_off(:personal("Anne")))])
     .is_empty()
 }
 
 test "a log that ends in the middle of a speech is pointed out" {
-  expect during_speech([event(40, :request("Nils"))]) == [doubt(:log_ended, "Anne", 40, none)]
+  expect doubts_in_speech([event(40, :request("Nils"))]) == [doubt(:log_ended, "Anne", 40, none)]
 }
 
 test "a microphone and a console of the same name are switched off separately" {
-  expect during_speech([
-    event(20, :console_on("Nils", Routing { source: :floor, output: "nob" })),
+  expect doubts_in_speech([
+    event(20, :console_on("Nils", nob_from_floor)),
     event(30, :mic_off(:personal("Nils"))),
     event(40, :console_off("Anne")),
     event(50, :console_off("Nils")),
@@ -138,7 +132,7 @@ test "a microphone and a console of the same name are switched off separately" {
 }
 
 test "one of the hall's microphones is switched off separately from a person of the same name" {
-  expect during_speech([
+  expect doubts_in_speech([
     event(20, :mic_off(:named("Anne"))),
     event(30, :mic_on(:named("Nils"))),
     event(31, :mic_off(:personal("Nils"))),
@@ -151,12 +145,12 @@ test "a microphone that's nobody's is pointed out only after more than 5 seconds
   extra = each(0ms, 1ms)
   off = Event { at: second(25) + extra, action: :mic_off(:named("9")) }
   found =
-    during_speech([event(20, :mic_on(:named("9"))), off, event(60, :mic_off(:personal("Anne")))])
+    doubts_in_speech([event(20, :mic_on(:named("9"))), off, event(60, :mic_off(:personal("Anne")))])
   expect found.map(doubt => doubt.end) == if extra > 0s { [off.at] } else { [] }
 }
 
 test "its stretch isn't broken by what's undone within an instant, and ends at the last event" {
-  expect during_speech([
+  expect doubts_in_speech([
     event(20, :mic_on(:named("9"))),
     event(24, :mic_off(:named("9"))),
     event(24, :mic_on(:named("9"))),
@@ -174,8 +168,8 @@ test "a chair whose microphone goes to someone else has switched off, unless the
     event(32, :mic_off(:named("1"))),
     event(60, :mic_off(:personal("Anne"))),
   ]
-  expect during_speech(interruption).is_empty()
-  expect during_speech(interruption + [event(25, :mic_on(:personal("Tom")))])
+  expect doubts_in_speech(interruption).is_empty()
+  expect doubts_in_speech(interruption + [event(25, :mic_on(:personal("Tom")))])
     == [doubt(:chair_stayed_on, "Tom", 20, 30), doubt(:chair_unheard, "Tom", 30, 60)]
 }
 
@@ -183,10 +177,10 @@ test "a name isn't made known by the queue, by a console or by one of the hall's
   other = each(
     Action.request("Ane"),
     :withdraw("Ane"),
-    :console_on("Ane", Routing { source: :floor, output: "nob" }),
+    :console_on("Ane", nob_from_floor),
     :seat("Ane", "Nils"),
   )
-  expect during_speech([
+  expect doubts_in_speech([
     event(5, other),
     event(20, :end("Ane")),
     event(60, :mic_off(:personal("Anne"))),
@@ -196,14 +190,14 @@ test "a name isn't made known by the queue, by a console or by one of the hall's
 test "an unknown name is pointed out only later than the start of the first entry" {
   extra = each(0ms, 1ms)
   row = Event { at: second(10) + extra, action: :speaks("Ane", "nob") }
-  found = during_speech([row, event(60, :mic_off(:personal("Anne")))])
+  found = doubts_in_speech([row, event(60, :mic_off(:personal("Anne")))])
   expect found.map(doubt => doubt.start) == if extra > 0s { [row.at] } else { [] }
   expect find([row], []).is_empty()
 }
 
 // Anne's turn ends at second 60, with the lectern on from `start` until second 62.
 fn early_starts(start: Moment, take ending: Action) -> List<Moment> {
-  found = during_speech([
+  found = doubts_in_speech([
     event(0, :lectern("L")),
     Event { at: start, action: :mic_on(:named("L")) },
     event(60, ending),

@@ -1,4 +1,4 @@
-import ./helpers { event }
+import ./helpers { event, nob_from_floor }
 
 test "events are put in order of time" {
   early = event(1, :recognize("Anne", :speech))
@@ -20,7 +20,7 @@ test "one system's rows keep their order within an instant" {
     (:chair("Tom"), :chair("Nils")),
     (:agenda("Budget"), :adjourn),
     (:recognize("Anne", :speech), :end("Anne")),
-    (:console_on("1", Routing { source: :floor, output: "nob" }), :console_off("1")),
+    (:console_on("1", nob_from_floor), :console_off("1")),
   ]
   for (one, other) in pairs {
     rows: List<Event> = [event(1, one), event(1, other)]
@@ -36,11 +36,7 @@ test "at one instant, seats come first, then microphones, chair, agenda, queue a
     :chair("Tom"),
     each(Action.agenda("Budget"), :adjourn),
     each(Action.request("Anne"), :withdraw("Anne"), :recognize("Anne", :reply), :end("Anne")),
-    each(
-      Action.speaks("Anne", "sme"),
-      :console_on("1", Routing { source: :floor, output: "nob" }),
-      :console_off("1"),
-    ),
+    each(Action.speaks("Anne", "sme"), :console_on("1", nob_from_floor), :console_off("1")),
   ]
   instant = actions.map(action => event(1, action))
   expect in_order(instant.reversed()) == instant

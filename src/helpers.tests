@@ -1,10 +1,36 @@
 import time
-import ./events { Action, Event }
+import ./events { Action, Event, Routing }
 
 // The moment that's this many seconds after 2027-01-07 09:00:00.
 pub fn second(count: Int) -> Moment { Moment.from_seconds(1_799_312_400 + count) }
 
 pub fn event(seconds: Int, take action: Action) -> Event { Event { at: second(seconds), action } }
+
+// This and the next four give lists, so that a log can be written as their sum.
+pub fn at(seconds: Int, take action: Action) -> List<Event> { [event(seconds, action)] }
+
+pub fn speech(person: Str, seconds: Int) -> List<Event> { at(seconds, :recognize(person, :speech)) }
+
+pub fn reply(person: Str, seconds: Int) -> List<Event> { at(seconds, :recognize(person, :reply)) }
+
+pub fn own_mic(person: Str, on: Int, off: Int) -> List<Event> {
+  at(on, :mic_on(:personal(person))) + at(off, :mic_off(:personal(person)))
+}
+
+pub fn hall_mic(name: Str, on: Int, off: Int) -> List<Event> {
+  at(on, :mic_on(:named(name))) + at(off, :mic_off(:named(name)))
+}
+
+pub const nob_from_floor: Routing = Routing { source: :floor, output: "nob" }
+
+// A log, in order, in which Tom chairs and Anne speaks North Sámi while the other events happen.
+// She's called and switches on at `start`, and switches off at `end` if there is one.
+pub fn annes_speech(others: List<Event>, start: Int, end: Int?) -> List<Event> {
+  var log = at(0, :chair("Tom")) + at(0, :speaks("Anne", "sme")) + speech("Anne", start)
+  log.push(event(start, :mic_on(:personal("Anne"))))
+  if end is some(off) { log.push(event(off, :mic_off(:personal("Anne")))) }
+  events.in_order(log + others)
+}
 
 // The cells in a printed line, which are at least two spaces apart.
 pub fn cells(line: Str) -> List<Text> {

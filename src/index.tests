@@ -1,10 +1,8 @@
-import ./events { Action }
-import ./helpers { event, second }
+import ./helpers { at, event, hall_mic, own_mic, reply, second, speech }
 
 // Each entry's kind, person, start, end and speaking time, in seconds. Tom is in the chair.
-fn outline(steps: List<(Int, Action)>) -> List<(Kind, Text, Int, Int, Int)> {
-  log = [event(0, :chair("Tom"))] + steps.map(((seconds, action)) => event(seconds, action))
-  of_log(events.in_order(log), []).map(
+fn outline(rows: List<Event>) -> List<(Kind, Text, Int, Int, Int)> {
+  of_log(events.in_order(at(0, :chair("Tom")) + rows), []).map(
     entry => (
       entry.kind,
       entry.person(),
@@ -15,44 +13,32 @@ fn outline(steps: List<(Int, Action)>) -> List<(Kind, Text, Int, Int, Int)> {
   )
 }
 
-fn mic(person: Str, on: Int, off: Int) -> List<(Int, Action)> {
-  [(on, :mic_on(:personal(person))), (off, :mic_off(:personal(person)))]
-}
-
-fn at(seconds: Int, take action: Action) -> List<(Int, Action)> { [(seconds, action)] }
-
-fn speech(person: Str, seconds: Int) -> List<(Int, Action)> {
-  at(seconds, :recognize(person, :speech))
-}
-
-fn reply(person: Str, seconds: Int) -> List<(Int, Action)> {
-  at(seconds, :recognize(person, :reply))
-}
-
 test "fragments are joined, and the pause between them isn't counted" {
-  expect outline(speech("Anne", 0) + mic("Anne", 10, 20) + mic("Anne", 25, 60))
+  expect outline(speech("Anne", 0) + own_mic("Anne", 10, 20) + own_mic("Anne", 25, 60))
     == [(:speech(1), "Anne", 10, 60, 45)]
 }
 
 test "an interruption neither splits a speech nor counts against it" {
   anne = each(
-    mic("Anne", 10, 60),
-    mic("Anne", 10, 20) + mic("Anne", 30, 60),
-    mic("Anne", 10, 25) + mic("Anne", 30, 60),
-    mic("Anne", 10, 60) + speech("Anne", 30),
+    own_mic("Anne", 10, 60),
+    own_mic("Anne", 10, 20) + own_mic("Anne", 30, 60),
+    own_mic("Anne", 10, 25) + own_mic("Anne", 30, 60),
+    own_mic("Anne", 10, 60) + speech("Anne", 30),
   )
-  expect outline(speech("Anne", 0) + anne + mic("Tom", 20, 30))
+  expect outline(speech("Anne", 0) + anne + own_mic("Tom", 20, 30))
     == [(:speech(1), "Anne", 10, 60, 40), (:interruption(1), "Tom", 20, 30, 10)]
 }
 
 test "calling and thanking a speaker aren't interruptions" {
-  steps = mic("Tom", 0, 8) + speech("Anne", 4) + mic("Anne", 10, 60) + mic("Tom", 60, 65)
-  expect outline(steps)
+  rows = own_mic("Tom", 0, 8) + speech("Anne", 4) + own_mic("Anne", 10, 60) + own_mic("Tom", 60, 65)
+  expect outline(rows)
     == [(:remark, "Tom", 0, 8, 8), (:speech(1), "Anne", 10, 60, 50), (:remark, "Tom", 60, 65, 5)]
 }
 
 test "cutting a speaker off is an interruption, until the next is called" {
-  expect outline(speech("Anne", 0) + mic("Anne", 10, 55) + mic("Tom", 50, 70) + speech("Nils", 60))
+  expect outline(
+    speech("Anne", 0) + own_mic("Anne", 10, 55) + own_mic("Tom", 50, 70) + speech("Nils", 60)
+  )
     == [
       (:speech(1), "Anne", 10, 50, 40),
       (:interruption(1), "Tom", 50, 60, 10),
@@ -61,18 +47,19 @@ test "cutting a speaker off is an interruption, until the next is called" {
 }
 
 test "once the chair has paused after cutting a speaker off, the rest is a remark" {
-  steps = speech("Anne", 0) + mic("Anne", 10, 55) + mic("Tom", 50, 60) + mic("Tom", 65, 70)
-  expect outline(steps).map(row => row.0) == [:speech(1), :interruption(1), :remark]
+  rows =
+    speech("Anne", 0) + own_mic("Anne", 10, 55) + own_mic("Tom", 50, 60) + own_mic("Tom", 65, 70)
+  expect outline(rows).map(row => row.0) == [:speech(1), :interruption(1), :remark]
 }
 
 test "the last speaker's microphone, left on, takes nothing from the next" {
-  steps = speech("Anne", 0) + mic("Anne", 10, 99) + reply("Nils", 30) + mic("Nils", 35, 50)
-  expect outline(steps) == [(:speech(1), "Anne", 10, 30, 20), (:reply(2, 1), "Nils", 35, 50, 15)]
+  rows = speech("Anne", 0) + own_mic("Anne", 10, 99) + reply("Nils", 30) + own_mic("Nils", 35, 50)
+  expect outline(rows) == [(:speech(1), "Anne", 10, 30, 20), (:reply(2, 1), "Nils", 35, 50, 15)]
 }
 
 test "a reply answers the latest speech on its own item" {
-  steps = mic("Anne", 0, 99)
-    + mic("Nils", 0, 99)
+  rows = own_mic("Anne", 0, 99)
+    + own_mic("Nils", 0, 99)
     + speech("Anne", 0)
     + reply("Nils", 10)
     + reply("Anne", 20)
@@ -80,30 +67,34 @@ test "a reply answers the latest speech on its own item" {
     + reply("Anne", 40)
     + at(50, :agenda("Fisheries"))
     + reply("Nils", 60)
-  expect outline(steps).map(row => row.0)
+  expect outline(rows).map(row => row.0)
     == [:speech(1), :reply(2, 1), :reply(3, 1), :speech(4), :reply(5, 4), :reply(6, none)]
 }
 
 test "a speaker who's called again after finishing makes a second speech" {
-  steps = speech("Anne", 0) + mic("Anne", 0, 40) + at(20, :end("Anne")) + speech("Anne", 20)
-  expect outline(steps) == [(:speech(1), "Anne", 0, 20, 20), (:speech(2), "Anne", 20, 40, 20)]
+  rows = speech("Anne", 0) + own_mic("Anne", 0, 40) + at(20, :end("Anne")) + speech("Anne", 20)
+  expect outline(rows) == [(:speech(1), "Anne", 0, 20, 20), (:speech(2), "Anne", 20, 40, 20)]
 }
 
 // If the microphones applied last, Anne would seem to have begun, and Tom would be silenced.
 test "a member who switches off just as they're called hasn't begun" {
-  steps = mic("Tom", 0, 20) + speech("Anne", 10) + mic("Anne", 5, 10)
-  expect outline(steps) == [(:remark, "Tom", 0, 20, 20)]
+  rows = own_mic("Tom", 0, 20) + speech("Anne", 10) + own_mic("Anne", 5, 10)
+  expect outline(rows) == [(:remark, "Tom", 0, 20, 20)]
 }
 
 test "a chair who cuts in and leaves the microphone on interrupts until the speaker takes it back" {
-  anne = each(mic("Anne", 10, 90) + speech("Anne", 40), mic("Anne", 10, 39) + mic("Anne", 40, 90))
-  steps = speech("Anne", 0) + anne + at(20, :mic_on(:personal("Tom"))) + at(95, :adjourn)
-  expect outline(steps) == [(:speech(1), "Anne", 10, 90, 60), (:interruption(1), "Tom", 20, 40, 20)]
+  anne = each(
+    own_mic("Anne", 10, 90) + speech("Anne", 40),
+    own_mic("Anne", 10, 39) + own_mic("Anne", 40, 90),
+  )
+  rows = speech("Anne", 0) + anne + at(20, :mic_on(:personal("Tom"))) + at(95, :adjourn)
+  expect outline(rows) == [(:speech(1), "Anne", 10, 90, 60), (:interruption(1), "Tom", 20, 40, 20)]
 }
 
 test "after 30 seconds the chair's microphone is one that was left on, even in a pause" {
-  steps = speech("Anne", 0) + mic("Anne", 10, 60) + mic("Anne", 70, 90) + mic("Tom", 20, 95)
-  expect outline(steps) == [(:speech(1), "Anne", 10, 90, 40), (:interruption(1), "Tom", 20, 50, 30)]
+  rows =
+    speech("Anne", 0) + own_mic("Anne", 10, 60) + own_mic("Anne", 70, 90) + own_mic("Tom", 20, 95)
+  expect outline(rows) == [(:speech(1), "Anne", 10, 90, 40), (:interruption(1), "Tom", 20, 50, 30)]
 }
 
 test "the 30 seconds are counted to the millisecond, and end after that instant's rows" {
@@ -122,61 +113,57 @@ test "the 30 seconds are counted to the millisecond, and end after that instant'
 
 // README.md tells staff to add the rows in the next three tests.
 test "a longer interruption is put right by switching the speaker off for it" {
-  steps = speech("Anne", 0) + mic("Anne", 10, 200) + mic("Tom", 20, 120)
-  expect outline(steps + at(20, :mic_off(:personal("Anne"))) + at(120, :mic_on(:personal("Anne"))))
+  rows = speech("Anne", 0) + own_mic("Anne", 10, 200) + own_mic("Tom", 20, 120)
+  expect outline(rows + at(20, :mic_off(:personal("Anne"))) + at(120, :mic_on(:personal("Anne"))))
     == [(:speech(1), "Anne", 10, 200, 90), (:interruption(1), "Tom", 20, 120, 100)]
 }
 
 test "a long remark over a finished speaker's microphone is put right by ending the turn" {
-  steps = speech("Anne", 0) + mic("Anne", 10, 200) + mic("Tom", 62, 160)
-  expect outline(steps + at(60, :end("Anne")))
+  rows = speech("Anne", 0) + own_mic("Anne", 10, 200) + own_mic("Tom", 62, 160)
+  expect outline(rows + at(60, :end("Anne")))
     == [(:speech(1), "Anne", 10, 60, 50), (:remark, "Tom", 62, 160, 98)]
 }
 
 test "an interruption through a microphone that was on is put right by switching it anew" {
-  steps = speech("Anne", 0) + mic("Anne", 10, 90) + mic("Tom", 10, 80)
-  expect outline(steps + at(10, :mic_off(:personal("Tom"))) + mic("Tom", 30, 40))
+  rows = speech("Anne", 0) + own_mic("Anne", 10, 90) + own_mic("Tom", 10, 80)
+  expect outline(rows + at(10, :mic_off(:personal("Tom"))) + own_mic("Tom", 30, 40))
     == [(:speech(1), "Anne", 10, 90, 70), (:interruption(1), "Tom", 30, 40, 10)]
 }
 
 // In the log, each looks like a microphone left on.
 test "a chair who switched on no later than the speaker doesn't interrupt" {
-  steps = speech("Anne", 0) + mic("Anne", 10, 20) + mic("Anne", 30, 100)
-  expect outline(steps + mic("Tom", 30, 90)) == [(:speech(1), "Anne", 10, 100, 80)]
-  expect outline(steps + mic("Tom", 29, 90))
+  rows = speech("Anne", 0) + own_mic("Anne", 10, 20) + own_mic("Anne", 30, 100)
+  expect outline(rows + own_mic("Tom", 30, 90)) == [(:speech(1), "Anne", 10, 100, 80)]
+  expect outline(rows + own_mic("Tom", 29, 90))
     == [(:speech(1), "Anne", 10, 100, 80), (:interruption(1), "Tom", 29, 30, 1)]
-  expect outline(steps + mic("Tom", 0, 90))
+  expect outline(rows + own_mic("Tom", 0, 90))
     == [(:remark, "Tom", 0, 10, 10), (:speech(1), "Anne", 10, 100, 80)]
 }
 
-fn hall_mic(name: Str, on: Int, off: Int) -> List<(Int, Action)> {
-  [(on, :mic_on(:named(name))), (off, :mic_off(:named(name)))]
-}
-
 // Anne speaks at the lectern, which stays on until second 100. Nils sits at microphone 8.
-fn at_lectern() -> List<(Int, Action)> {
+fn lectern_speech() -> List<Event> {
   at(0, :lectern("L")) + at(0, :seat("8", "Nils")) + speech("Anne", 0) + hall_mic("L", 10, 100)
 }
 
-fn lectern_off_and_on(off: Int, on: Int) -> List<(Int, Action)> {
-  [(off, :mic_off(:named("L"))), (on, :mic_on(:named("L")))]
+fn lectern_off_and_on(off: Int, on: Int) -> List<Event> {
+  at(off, :mic_off(:named("L"))) + at(on, :mic_on(:named("L")))
 }
 
 // README.md gives the next three limits, and tells staff to add these rows.
 test "a lectern that's left on counts from the recognition, unless it's switched off for the walk" {
-  steps = at_lectern() + speech("Nils", 50)
-  expect outline(steps)[1] == (:speech(2), "Nils", 50, 100, 50)
-  expect outline(steps + lectern_off_and_on(50, 65))[1] == (:speech(2), "Nils", 65, 100, 35)
+  rows = lectern_speech() + speech("Nils", 50)
+  expect outline(rows)[1] == (:speech(2), "Nils", 50, 100, 50)
+  expect outline(rows + lectern_off_and_on(50, 65))[1] == (:speech(2), "Nils", 65, 100, 35)
 }
 
 test "the lectern stays the previous speaker's until the missing recognition is added" {
-  expect outline(at_lectern()) == [(:speech(1), "Anne", 10, 100, 90)]
-  expect outline(at_lectern() + reply("Nils", 50))
+  expect outline(lectern_speech()) == [(:speech(1), "Anne", 10, 100, 90)]
+  expect outline(lectern_speech() + reply("Nils", 50))
     == [(:speech(1), "Anne", 10, 50, 40), (:reply(2, 1), "Nils", 50, 100, 50)]
 }
 
 test "a lectern that's lost to an accident at the seat is put right by switching it anew" {
-  steps = at_lectern() + speech("Nils", 50) + hall_mic("8", 60, 62)
-  expect outline(steps)[1] == (:speech(2), "Nils", 50, 62, 12)
-  expect outline(steps + lectern_off_and_on(60, 60))[1] == (:speech(2), "Nils", 50, 100, 50)
+  rows = lectern_speech() + speech("Nils", 50) + hall_mic("8", 60, 62)
+  expect outline(rows)[1] == (:speech(2), "Nils", 50, 62, 12)
+  expect outline(rows + lectern_off_and_on(60, 60))[1] == (:speech(2), "Nils", 50, 100, 50)
 }

@@ -2,7 +2,7 @@
 import server/scenarios { CommandResult }
 import ./command/runner { run_debate }
 import ./events { Event, Microphone }
-import ./helpers { event, second }
+import ./helpers { event, hall_mic, own_mic, second }
 import ./index
 
 const readme: [u8] = embed "../README.md"
@@ -44,20 +44,12 @@ test "a speaker whose seat came on just before the recognition gets the lectern 
 }
 
 test "a lost lectern's time goes to a chair who switches on, until it's put right" {
-  rows = lost_lectern(58, 65) + speaks("Tom", 100, 360)
+  rows = lost_lectern(58, 65) + own_mic("Tom", 100, 360)
   expect time_of("Tom", rows) == 260s
   expect time_of("Tom", rows + lost_lectern_repair()) == 30s
 }
 
 type Seconds = Int where 1 <= it <= 120
-
-fn speaks(person: Str, start: Int, end: Int) -> List<Event> {
-  [event(start, :mic_on(:personal(person))), event(end, :mic_off(:personal(person)))]
-}
-
-fn at_lectern(start: Int, end: Int) -> List<Event> {
-  [event(start, :mic_on(:named("L"))), event(end, :mic_off(:named("L")))]
-}
 
 test "a lost lectern is put right whenever the seat came on" (seat_on: Seconds, length: Seconds) {
   rows = lost_lectern(seat_on, seat_on + length) + lost_lectern_repair()
@@ -66,7 +58,7 @@ test "a lost lectern is put right whenever the seat came on" (seat_on: Seconds, 
 
 test "a lectern that counts from the recognition is put right" (walk: Seconds) {
   quote("add a `mic_off` for the lectern at the recognition, and a `mic_on` where they begin")
-  rows = at_lectern(0, 360) + [event(60, :recognize("Anne", :speech))]
+  rows = hall_mic("L", 0, 360) + [event(60, :recognize("Anne", :speech))]
   repair: List<Event> = [event(60, :mic_off(:named("L"))), event(60 + walk, :mic_on(:named("L")))]
   expect time_of("Anne", rows + repair) == 5m - 1s * walk
 }
@@ -77,15 +69,15 @@ test "a speech that ran on at a lectern that came on early is put right" (lead: 
     event(0, :recognize("Anne", :speech)),
     event(300, :recognize("Nils", :speech)),
   ]
-  rows = calls + at_lectern(0, 60) + at_lectern(300 - lead, 420) + [event(60, :end("Anne"))]
+  rows = calls + hall_mic("L", 0, 60) + hall_mic("L", 300 - lead, 420) + [event(60, :end("Anne"))]
   expect time_of("Anne", rows) == 1m and time_of("Nils", rows) == 2m
 }
 
 test "a long interruption is put right" (start: Seconds, length: Seconds) {
   quote("add a `mic_off` for the speaker where it begins, and a `mic_on` where the speech resumes")
   anne = Microphone.personal("Anne")
-  rows = speaks("Anne", 0, 300)
-    + speaks("Tom", start, start + length)
+  rows = own_mic("Anne", 0, 300)
+    + own_mic("Tom", start, start + length)
     + [event(0, :recognize("Anne", :speech))]
   repair: List<Event> = [event(start, :mic_off(anne)), event(start + length, :mic_on(anne))]
   expect time_of("Tom", rows + repair) == 1s * length
@@ -95,7 +87,7 @@ test "a long interruption is put right" (start: Seconds, length: Seconds) {
 test "a long remark over a finished speaker is put right" (pause: Seconds, length: Seconds) {
   quote("add an `end` for the speaker where the speech finished")
   queue: List<Event> = [event(0, :recognize("Anne", :speech)), event(60, :end("Anne"))]
-  rows = queue + speaks("Anne", 0, 400) + speaks("Tom", 60 + pause, 60 + pause + length)
+  rows = queue + own_mic("Anne", 0, 400) + own_mic("Tom", 60 + pause, 60 + pause + length)
   expect time_of("Anne", rows) == 1m and time_of("Tom", rows) == 1s * length
 }
 
@@ -105,8 +97,8 @@ test "what a chair said through a microphone that was left on is put right" (dra
   quote("add a `mic_off` for the chair where the stretch begins, and from there on a `mic_on` and")
   quote("loses the tie, so put it a millisecond later")
   tom = Microphone.personal("Tom")
-  speech = speaks("Anne", 60, 300) + [event(60, :recognize("Anne", :speech))]
-  rows = speaks("Tom", 0, 300) + if each(false, true) { speech } else { [event(60, :adjourn)] }
+  speech = own_mic("Anne", 60, 300) + [event(60, :recognize("Anne", :speech))]
+  rows = own_mic("Tom", 0, 300) + if each(false, true) { speech } else { [event(60, :adjourn)] }
   (start, delay) = each((60, 1ms), (60 + drawn, 0ms))
   repair: List<Event> = [
     event(60, :mic_off(tom)),

@@ -1,19 +1,9 @@
 import ./events { Action, Event, Routing }
-import ./helpers { cells, event, second }
+import ./helpers { annes_speech, cells, event, nob_from_floor, second }
 
-const nob_from_floor: Routing = Routing { source: :floor, output: "nob" }
-
-// The index of a speech that Anne begins in North Sámi at second 0, and that ends at second 60.
-fn speech_with(others: List<Event>) -> Text {
-  speech: List<Event> = [
-    event(0, :chair("Tom")),
-    event(0, :speaks("Anne", "sme")),
-    event(0, :recognize("Anne", :speech)),
-    event(0, :mic_on(:personal("Anne"))),
-    event(60, :mic_off(:personal("Anne"))),
-  ]
+fn printed_speech(others: List<Event>) -> Text {
   languages: List<Text> = ["sme", "nob"]
-  write(index.of_log(events.in_order(speech + others), languages), [], languages)
+  write(index.of_log(annes_speech(others, start: 0, end: 60), languages), [], languages)
 }
 
 // What the index's first entry has under a heading.
@@ -23,7 +13,7 @@ fn first_entry(text: Str, heading: Str) -> Text {
 }
 
 test "the time that a language missed is the sum of its gaps" {
-  text = speech_with([
+  text = printed_speech([
     event(5, :console_on("1", nob_from_floor)),
     event(20, :console_off("1")),
     event(40, :console_on("1", nob_from_floor)),
@@ -38,19 +28,19 @@ test "a language can miss all of a speech that has a pause or an interruption in
     (Action.mic_off(:personal("Anne")), Action.mic_on(:personal("Anne"))),
     (:mic_on(:personal("Tom")), :mic_off(:personal("Tom"))),
   )
-  text = speech_with([event(20, stop), event(30, resume)])
+  text = printed_speech([event(20, stop), event(30, resume)])
   expect first_entry(text, "Time") == "0:50"
   expect first_entry(text, "Unavailable") == "nob all"
 }
 
 test "every language that was spoken is named, once" {
-  text = speech_with([event(20, :speaks("Anne", "nob")), event(30, :speaks("Anne", "sme"))])
+  text = printed_speech([event(20, :speaks("Anne", "nob")), event(30, :speaks("Anne", "sme"))])
   expect first_entry(text, "Spoken") == "sme, nob"
   expect first_entry(text, "Unavailable") == "sme 0:10, nob 0:50"
 }
 
 test "every route into a language is named, once" {
-  text = speech_with([
+  text = printed_speech([
     event(0, :console_on("1", nob_from_floor)),
     event(0, :console_on("2", Routing { source: :floor, output: "fin" })),
     event(20, :console_on("1", Routing { source: :relay("fin"), output: "nob" })),
@@ -61,7 +51,7 @@ test "every route into a language is named, once" {
 }
 
 test "a gap runs on from a dead language to a dead console of the same name" {
-  text = speech_with([
+  text = printed_speech([
     event(0, :console_on("1", Routing { source: :relay("fin"), output: "nob" })),
     event(20, :console_on("1", Routing { source: :console("fin"), output: "nob" })),
   ])

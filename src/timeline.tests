@@ -1,17 +1,8 @@
 import ./events { Action, Routing }
-import ./helpers { event, second }
+import ./helpers { annes_speech, event, nob_from_floor, second }
 
-const nob_from_floor: Routing = Routing { source: :floor, output: "nob" }
-
-// Anne speaks North Sámi from second 10 to second 60, while the other events happen.
 fn heard_in_nob(others: List<Event>) -> List<(Moment, Moment, Reception)> {
-  speech: List<Event> = [
-    event(0, :speaks("Anne", "sme")),
-    event(0, :recognize("Anne", :speech)),
-    event(10, :mic_on(:personal("Anne"))),
-    event(60, :mic_off(:personal("Anne"))),
-  ]
-  passages(events.in_order(speech + others), ["nob"])
+  passages(annes_speech(others, start: 10, end: 60), ["nob"])
     .map(passage => (passage.start, passage.end, passage.receptions[0]))
 }
 
@@ -58,7 +49,6 @@ test "relay by name follows a change of language at that instant, whatever the o
 
 test "the floor's language is that of whoever is heard" {
   expect heard_in_nob([
-    event(0, :chair("Tom")),
     event(0, :speaks("Tom", "nob")),
     event(20, :mic_on(:personal("Tom"))),
     event(30, :mic_off(:personal("Tom"))),
