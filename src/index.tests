@@ -1,7 +1,7 @@
 import ./helpers { at, event, hall_mic, own_mic, reply, second, speech }
 
 // Each entry's kind, person, start, end and speaking time, in seconds. Tom is in the chair.
-fn outline(rows: List<Event>) -> List<(Kind, Text, Int, Int, Int)> {
+pub fn outline(rows: List<Event>) -> List<(Kind, Text, Int, Int, Int)> {
   of_log(events.in_order(at(0, :chair("Tom")) + rows), []).map(
     entry => (
       entry.kind,
@@ -111,25 +111,6 @@ test "the 30 seconds are counted to the millisecond, and end after that instant'
     == [10s + max(pause - 50s, 0s), tom_has]
 }
 
-// README.md tells staff to add the rows in the next three tests.
-test "a longer interruption is put right by switching the speaker off for it" {
-  rows = speech("Anne", 0) + own_mic("Anne", 10, 200) + own_mic("Tom", 20, 120)
-  expect outline(rows + at(20, :mic_off(:personal("Anne"))) + at(120, :mic_on(:personal("Anne"))))
-    == [(:speech(1), "Anne", 10, 200, 90), (:interruption(1), "Tom", 20, 120, 100)]
-}
-
-test "a long remark over a finished speaker's microphone is put right by ending the turn" {
-  rows = speech("Anne", 0) + own_mic("Anne", 10, 200) + own_mic("Tom", 62, 160)
-  expect outline(rows + at(60, :end("Anne")))
-    == [(:speech(1), "Anne", 10, 60, 50), (:remark, "Tom", 62, 160, 98)]
-}
-
-test "an interruption through a microphone that was on is put right by switching it anew" {
-  rows = speech("Anne", 0) + own_mic("Anne", 10, 90) + own_mic("Tom", 10, 80)
-  expect outline(rows + at(10, :mic_off(:personal("Tom"))) + own_mic("Tom", 30, 40))
-    == [(:speech(1), "Anne", 10, 90, 70), (:interruption(1), "Tom", 30, 40, 10)]
-}
-
 // In the log, each looks like a microphone left on.
 test "a chair who switched on no later than the speaker doesn't interrupt" {
   rows = speech("Anne", 0) + own_mic("Anne", 10, 20) + own_mic("Anne", 30, 100)
@@ -140,30 +121,9 @@ test "a chair who switched on no later than the speaker doesn't interrupt" {
     == [(:remark, "Tom", 0, 10, 10), (:speech(1), "Anne", 10, 100, 80)]
 }
 
-// Anne speaks at the lectern, which stays on until second 100. Nils sits at microphone 8.
-fn lectern_speech() -> List<Event> {
-  at(0, :lectern("L")) + at(0, :seat("8", "Nils")) + speech("Anne", 0) + hall_mic("L", 10, 100)
-}
-
-fn lectern_off_and_on(off: Int, on: Int) -> List<Event> {
-  at(off, :mic_off(:named("L"))) + at(on, :mic_on(:named("L")))
-}
-
-// README.md gives the next three limits, and tells staff to add these rows.
-test "a lectern that's left on counts from the recognition, unless it's switched off for the walk" {
-  rows = lectern_speech() + speech("Nils", 50)
-  expect outline(rows)[1] == (:speech(2), "Nils", 50, 100, 50)
-  expect outline(rows + lectern_off_and_on(50, 65))[1] == (:speech(2), "Nils", 65, 100, 35)
-}
-
-test "the lectern stays the previous speaker's until the missing recognition is added" {
-  expect outline(lectern_speech()) == [(:speech(1), "Anne", 10, 100, 90)]
-  expect outline(lectern_speech() + reply("Nils", 50))
-    == [(:speech(1), "Anne", 10, 50, 40), (:reply(2, 1), "Nils", 50, 100, 50)]
-}
-
-test "a lectern that's lost to an accident at the seat is put right by switching it anew" {
-  rows = lectern_speech() + speech("Nils", 50) + hall_mic("8", 60, 62)
-  expect outline(rows)[1] == (:speech(2), "Nils", 50, 62, 12)
-  expect outline(rows + lectern_off_and_on(60, 60))[1] == (:speech(2), "Nils", 50, 100, 50)
+test "a lectern that's switched off and on just as the speaker's seat comes on stays theirs" {
+  plan = at(0, :lectern("L")) + at(0, :seat("8", "Nils"))
+  queue = speech("Anne", 0) + speech("Nils", 50)
+  switches = hall_mic("8", 60, 62) + hall_mic("L", 10, 60) + hall_mic("L", 60, 100)
+  expect outline(plan + queue + switches)[1] == (:speech(2), "Nils", 50, 100, 50)
 }

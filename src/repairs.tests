@@ -1,111 +1,128 @@
 // Follows the repairs that README.md gives, as staff would, and checks that they put a log right.
+// Each repair is a function that gives the rows to add, and its tests come after it.
 import server/scenarios { CommandResult }
 import ./command/runner { run_debate }
 import ./events { Event, Microphone }
-import ./helpers { event, hall_mic, own_mic, second }
-import ./index
+import ./helpers { at, event, hall_mic, own_mic, reply, second, speech }
+import ./index { outline }
 
 const readme: [u8] = embed "../README.md"
 
 // Each repair here quotes its words, so that README.md can't come to give one that wasn't tried.
 fn quote(words: Str) { expect readme.contains(words) }
 
+type Seconds = Int where 1 <= it <= 120
+
 // Tom is in the chair, Anne sits at microphone 7, and L is a lectern.
 fn time_of(person: Str, rows: List<Event>) -> Duration {
-  opening: List<Event> = [
-    event(0, :chair("Tom")),
-    event(0, :seat("7", "Anne")),
-    event(0, :lectern("L")),
-  ]
+  opening = at(0, :chair("Tom")) + at(0, :seat("7", "Anne")) + at(0, :lectern("L"))
   entries = index.of_log(events.in_order(opening + rows), [])
   entries.filter(entry => entry.person() == person).sum(entry => entry.speaking_time())
 }
 
-// Nils leaves the lectern on after a minute. Anne is called, and speaks at it for five.
-fn lost_lectern(seat_on: Int, seat_off: Int) -> List<Event> {
-  [
-    event(0, :recognize("Nils", :speech)),
-    event(0, :mic_on(:named("L"))),
-    event(60, :recognize("Anne", :speech)),
-    event(seat_on, :mic_on(:named("7"))),
-    event(seat_off, :mic_off(:named("7"))),
-    event(360, :mic_off(:named("L"))),
-  ]
+fn long_interruption_repair(start: Int, end: Int) -> List<Event> {
+  quote("add a `mic_off` for the speaker where it begins, and a `mic_on` where the speech resumes")
+  at(start, :mic_off(:personal("Anne"))) + at(end, :mic_on(:personal("Anne")))
 }
 
-fn lost_lectern_repair() -> List<Event> {
-  quote("add a `mic_off` and then a `mic_on` for the lectern, both at the time of the `speech`")
-  [event(60, :mic_off(:named("L"))), event(60, :mic_on(:named("L")))]
-}
-
-test "a speaker whose seat came on just before the recognition gets the lectern back" {
-  expect time_of("Anne", lost_lectern(58, 65)) == 5s
-  expect time_of("Anne", lost_lectern(58, 65) + lost_lectern_repair()) == 5m
-}
-
-test "a lost lectern's time goes to a chair who switches on, until it's put right" {
-  rows = lost_lectern(58, 65) + own_mic("Tom", 100, 360)
-  expect time_of("Tom", rows) == 260s
-  expect time_of("Tom", rows + lost_lectern_repair()) == 30s
-}
-
-type Seconds = Int where 1 <= it <= 120
-
-test "a lost lectern is put right whenever the seat came on" (seat_on: Seconds, length: Seconds) {
-  rows = lost_lectern(seat_on, seat_on + length) + lost_lectern_repair()
-  expect time_of("Anne", rows) == 5m and time_of("Nils", rows) == 1m
-}
-
-test "a lectern that counts from the recognition is put right" (walk: Seconds) {
-  quote("add a `mic_off` for the lectern at the recognition, and a `mic_on` where they begin")
-  rows = hall_mic("L", 0, 360) + [event(60, :recognize("Anne", :speech))]
-  repair: List<Event> = [event(60, :mic_off(:named("L"))), event(60 + walk, :mic_on(:named("L")))]
-  expect time_of("Anne", rows + repair) == 5m - 1s * walk
-}
-
-test "a speech that ran on at a lectern that came on early is put right" (lead: Seconds) {
-  quote("add an `end` for the previous speaker where their speech finished")
-  calls: List<Event> = [
-    event(0, :recognize("Anne", :speech)),
-    event(300, :recognize("Nils", :speech)),
-  ]
-  rows = calls + hall_mic("L", 0, 60) + hall_mic("L", 300 - lead, 420) + [event(60, :end("Anne"))]
-  expect time_of("Anne", rows) == 1m and time_of("Nils", rows) == 2m
+test "a longer interruption is put right by switching the speaker off for it" {
+  rows = speech("Anne", 0) + own_mic("Anne", 10, 200) + own_mic("Tom", 20, 120)
+  expect outline(rows + long_interruption_repair(20, 120))
+    == [(:speech(1), "Anne", 10, 200, 90), (:interruption(1), "Tom", 20, 120, 100)]
 }
 
 test "a long interruption is put right" (start: Seconds, length: Seconds) {
-  quote("add a `mic_off` for the speaker where it begins, and a `mic_on` where the speech resumes")
-  anne = Microphone.personal("Anne")
-  rows = own_mic("Anne", 0, 300)
-    + own_mic("Tom", start, start + length)
-    + [event(0, :recognize("Anne", :speech))]
-  repair: List<Event> = [event(start, :mic_off(anne)), event(start + length, :mic_on(anne))]
-  expect time_of("Tom", rows + repair) == 1s * length
-  expect time_of("Anne", rows + repair) == 5m - 1s * length
+  rows = speech("Anne", 0) + own_mic("Anne", 0, 300) + own_mic("Tom", start, start + length)
+  repaired = rows + long_interruption_repair(start, start + length)
+  expect time_of("Tom", repaired) == 1s * length
+  expect time_of("Anne", repaired) == 5m - 1s * length
+}
+
+fn long_remark_repair(finished: Int) -> List<Event> {
+  quote("add an `end` for the speaker where the speech finished")
+  at(finished, :end("Anne"))
+}
+
+test "a long remark over a finished speaker's microphone is put right by ending the turn" {
+  rows = speech("Anne", 0) + own_mic("Anne", 10, 200) + own_mic("Tom", 62, 160)
+  expect outline(rows + long_remark_repair(60))
+    == [(:speech(1), "Anne", 10, 60, 50), (:remark, "Tom", 62, 160, 98)]
 }
 
 test "a long remark over a finished speaker is put right" (pause: Seconds, length: Seconds) {
-  quote("add an `end` for the speaker where the speech finished")
-  queue: List<Event> = [event(0, :recognize("Anne", :speech)), event(60, :end("Anne"))]
-  rows = queue + own_mic("Anne", 0, 400) + own_mic("Tom", 60 + pause, 60 + pause + length)
+  remark = own_mic("Tom", 60 + pause, 60 + pause + length)
+  rows = speech("Anne", 0) + own_mic("Anne", 0, 400) + remark + long_remark_repair(60)
   expect time_of("Anne", rows) == 1m and time_of("Tom", rows) == 1s * length
+}
+
+// Tom is unheard from `unheard`, and speaks from `start` to `end`.
+fn unheard_chair_repair(unheard: Int, start: Int, end: Int) -> List<Event> {
+  quote("add a `mic_off` for the chair where the stretch begins, and from there on a `mic_on` and")
+  quote("loses the tie, so put it a millisecond later")
+  tom = Microphone.personal("Tom")
+  [
+    event(unheard, :mic_off(tom)),
+    Event { at: max(second(start), second(unheard) + 1ms), action: :mic_on(tom) },
+    event(end, :mic_off(tom)),
+  ]
+}
+
+test "an interruption through a microphone that was on is put right by switching it anew" {
+  rows = speech("Anne", 0) + own_mic("Anne", 10, 90) + own_mic("Tom", 10, 80)
+  expect outline(rows + unheard_chair_repair(10, 30, 40))
+    == [(:speech(1), "Anne", 10, 90, 70), (:interruption(1), "Tom", 30, 40, 10)]
 }
 
 // Tom has the floor for a minute, and stays on into a break or a speech. He then speaks for 20
 // seconds.
 test "what a chair said through a microphone that was left on is put right" (drawn: Seconds) {
-  quote("add a `mic_off` for the chair where the stretch begins, and from there on a `mic_on` and")
-  quote("loses the tie, so put it a millisecond later")
-  tom = Microphone.personal("Tom")
-  speech = own_mic("Anne", 60, 300) + [event(60, :recognize("Anne", :speech))]
-  rows = own_mic("Tom", 0, 300) + if each(false, true) { speech } else { [event(60, :adjourn)] }
+  next = each(at(60, :adjourn), speech("Anne", 60) + own_mic("Anne", 60, 300))
   (start, delay) = each((60, 1ms), (60 + drawn, 0ms))
-  repair: List<Event> = [
-    event(60, :mic_off(tom)),
-    Event { at: second(start) + delay, action: :mic_on(tom) },
-    event(start + 20, :mic_off(tom)),
-  ]
-  expect time_of("Tom", rows + repair) == 80s - delay
+  rows = own_mic("Tom", 0, 300) + next + unheard_chair_repair(60, start, start + 20)
+  expect time_of("Tom", rows) == 80s - delay
+}
+
+// Anne speaks at the lectern, which stays on until second 100. Nils sits at microphone 8.
+fn lectern_speech() -> List<Event> {
+  at(0, :lectern("L")) + at(0, :seat("8", "Nils")) + speech("Anne", 0) + hall_mic("L", 10, 100)
+}
+
+fn lectern_left_on_repair(called: Int, begins: Int) -> List<Event> {
+  quote("add a `mic_off` for the lectern at the recognition, and a `mic_on` where they begin")
+  at(called, :mic_off(:named("L"))) + at(begins, :mic_on(:named("L")))
+}
+
+test "a lectern that's left on counts from the recognition, unless it's switched off for the walk" {
+  rows = lectern_speech() + speech("Nils", 50)
+  expect outline(rows)[1] == (:speech(2), "Nils", 50, 100, 50)
+  expect outline(rows + lectern_left_on_repair(50, 65))[1] == (:speech(2), "Nils", 65, 100, 35)
+}
+
+test "a lectern that counts from the recognition is put right" (walk: Seconds) {
+  rows = hall_mic("L", 0, 360) + speech("Anne", 60) + lectern_left_on_repair(60, 60 + walk)
+  expect time_of("Anne", rows) == 5m - 1s * walk
+}
+
+fn missing_recognition_repair(called: Int) -> List<Event> {
+  quote("add the `speech` or `reply` row")
+  reply("Nils", called)
+}
+
+test "the lectern stays the previous speaker's until the missing recognition is added" {
+  expect outline(lectern_speech()) == [(:speech(1), "Anne", 10, 100, 90)]
+  expect outline(lectern_speech() + missing_recognition_repair(50))
+    == [(:speech(1), "Anne", 10, 50, 40), (:reply(2, 1), "Nils", 50, 100, 50)]
+}
+
+fn early_lectern_repair(finished: Int) -> List<Event> {
+  quote("add an `end` for the previous speaker where their speech finished")
+  at(finished, :end("Anne"))
+}
+
+test "a speech that ran on at a lectern that came on early is put right" (lead: Seconds) {
+  calls = speech("Anne", 0) + speech("Nils", 300)
+  rows = calls + hall_mic("L", 0, 60) + hall_mic("L", 300 - lead, 420) + early_lectern_repair(60)
+  expect time_of("Anne", rows) == 1m and time_of("Nils", rows) == 2m
 }
 
 test "an end where the speech finished puts an early lectern right" with scenarios {
@@ -143,6 +160,38 @@ test "an end where the speech finished puts an early lectern right" with scenari
 
     """
   expect run_debate(log) == CommandResult { stdout }
+}
+
+fn lost_lectern_repair(called: Int) -> List<Event> {
+  quote("add a `mic_off` and then a `mic_on` for the lectern, both at the time of the `speech`")
+  at(called, :mic_off(:named("L"))) + at(called, :mic_on(:named("L")))
+}
+
+// Nils leaves the lectern on after a minute. Anne is called, and speaks at it for five.
+fn lost_lectern(seat_on: Int, seat_off: Int) -> List<Event> {
+  speech("Nils", 0) + speech("Anne", 60) + hall_mic("L", 0, 360) + hall_mic("7", seat_on, seat_off)
+}
+
+test "a lectern that's lost to an accident at the seat is put right by switching it anew" {
+  rows = lectern_speech() + speech("Nils", 50) + hall_mic("8", 60, 62)
+  expect outline(rows)[1] == (:speech(2), "Nils", 50, 62, 12)
+  expect outline(rows + lost_lectern_repair(50))[1] == (:speech(2), "Nils", 50, 100, 50)
+}
+
+test "a speaker whose seat came on just before the recognition gets the lectern back" {
+  expect time_of("Anne", lost_lectern(58, 65)) == 5s
+  expect time_of("Anne", lost_lectern(58, 65) + lost_lectern_repair(60)) == 5m
+}
+
+test "a lost lectern's time goes to a chair who switches on, until it's put right" {
+  rows = lost_lectern(58, 65) + own_mic("Tom", 100, 360)
+  expect time_of("Tom", rows) == 260s
+  expect time_of("Tom", rows + lost_lectern_repair(60)) == 30s
+}
+
+test "a lost lectern is put right whenever the seat came on" (seat_on: Seconds, length: Seconds) {
+  rows = lost_lectern(seat_on, seat_on + length) + lost_lectern_repair(60)
+  expect time_of("Anne", rows) == 5m and time_of("Nils", rows) == 1m
 }
 
 test "switching a lost lectern off and on at the recognition puts it right" with scenarios {
