@@ -3,14 +3,18 @@
 pub type Person = Text
 pub type Language = Text
 pub type MicName = Text
+pub type ConsoleName = Text
 
 // A switch gives either a person, for a microphone that's always their own, or one of the hall's.
 pub type Microphone = personal(Person) | named(MicName)
 
 pub type TurnKind = speech | reply
 
-// What an interpreter listens to: the floor, a language's channel, or another console by its name.
-pub type Source = floor | relay(Language) | console(name: Text)
+// What an interpreter listens to.
+pub type Source =
+  | floor
+  | channel(Language)     // Whatever goes out in this language. A log gives it under `source`.
+  | console(ConsoleName)  // Just what this console gives. A log names it under `relay`.
 
 // How a live interpreter console is set.
 pub data Routing { source: Source, output: Language }
@@ -28,8 +32,8 @@ pub type Action =
   | recognize(Person, TurnKind)
   | end(Person)
   | speaks(Person, Language)
-  | console_on(name: Text, Routing)
-  | console_off(name: Text)
+  | console_on(ConsoleName, Routing)
+  | console_off(ConsoleName)
 
 // The microphone that a row is about.
 pub fn Action.microphone(self) -> Microphone? {

@@ -10,11 +10,20 @@ pub spec fn is_listed(gaps: [Gap], moment: Moment) -> Bool {
   any gap in gaps { gap.start <= moment < gap.end }
 }
 
+spec fn is_unavailable(passage: Passage, language: Int) -> Bool {
+  passage.receptions.get(language) is some(:no_interpreter | :dead_channel(_) | :dead_console(_))
+}
+
 spec fn is_missed(passages: [Passage], language: Int, moment: Moment) -> Bool {
   any passage in passages {
-    passage.start <= moment < passage.end
-      and passage.receptions.get(language) is some(:no_interpreter | :broken_relay(_))
+    passage.start <= moment < passage.end and is_unavailable(passage, language)
   }
+}
+
+// The index gives only a dead source's name, so a language and a console that share one read alike.
+fn is_same_reason(one: Reception, other: Reception) -> Bool {
+  :dead_channel(name) | :dead_console(name) = one else return one == other
+  other is :dead_channel(other_name) | :dead_console(other_name) and other_name == name
 }
 
 // `language` is a position among the meeting's languages. Neighboring passages that were missed
@@ -26,17 +35,16 @@ pub fn find(passages: [Passage], language: Int) -> List<Gap> {
   }
 
   // None is listed twice, so the gaps add up to the time that was missed.
-  claim result.sum(gap => gap.end.micros() - gap.start.micros()) == timeline.micros_in(
-    passages.filter(
-      passage => passage.receptions.get(language) is some(:no_interpreter | :broken_relay(_))
-    )
-  )
+  claim result.sum(gap => gap.end.micros() - gap.start.micros())
+    == timeline.micros_in(passages.filter(passage => is_unavailable(passage, language)))
 
   var found = List<Gap>()
   for passage in passages {
     reason = passage.receptions[language]
     if reason.is_covered() { continue }
-    if edit found.last() is some(last) and last.end == passage.start and last.reason == reason {
+    if edit found.last() is some(last)
+        and last.end == passage.start
+        and is_same_reason(last.reason, reason) {
       last.end = passage.end
     } else {
       found.push(Gap { start: passage.start, end: passage.end, reason })

@@ -31,8 +31,8 @@ test "a pause or a new reason starts another gap" {
   passages = [
     passage(0, 5, :no_interpreter),
     passage(6, 9, :no_interpreter),
-    passage(9, 12, :broken_relay("nob")),
+    passage(9, 12, :dead_channel("nob")),
   ]
   expect find(passages, 1)
-    == [gap(0, 5, :no_interpreter), gap(6, 9, :no_interpreter), gap(9, 12, :broken_relay("nob"))]
+    == [gap(0, 5, :no_interpreter), gap(6, 9, :no_interpreter), gap(9, 12, :dead_channel("nob"))]
 }

@@ -56,7 +56,7 @@ fn action_cells(action: Action) -> Text {
     :speaks(who, language) => "speaks,{who},,,{language},,"
     :console_on(name, routing) => match routing.source {
       :floor => "console_on,{name},,floor,{routing.output},,"
-      :relay(source) => "console_on,{name},,{source},{routing.output},,"
+      :channel(source) => "console_on,{name},,{source},{routing.output},,"
       :console(other) => "console_on,{name},,,{routing.output},,{other}"
     }
     :console_off(name) => "console_off,{name},,,,,"

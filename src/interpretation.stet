@@ -1,24 +1,29 @@
 // Follows interpretation from the floor to each language's channel.
-import ./events { Language, Routing, Source }
+import ./events { ConsoleName, Language, Routing, Source }
 
 // The consoles that are live, by name.
-pub type Consoles = Map<Text, Routing>
+pub type Consoles = Map<ConsoleName, Routing>
 
-// How a language's listeners get what's said, or why they don't. A broken relay is from a language,
-// or from the console that was named.
-pub type Reception = original | direct | relay(Language) | no_interpreter | broken_relay(Text)
+// How a language's listeners get what's said, or why they don't.
+pub type Reception =
+  | original
+  | direct
+  | relay(Language)
+  | no_interpreter
+  | dead_channel(Language)     // Their interpreter listens to this language, which has no chain.
+  | dead_console(ConsoleName)  // Their interpreter names this console, which has none.
 
 pub fn Reception.is_covered(self) -> Bool {
   match self {
     :original | :direct | :relay(_) => true
-    :no_interpreter | :broken_relay(_) => false
+    :no_interpreter | :dead_channel(_) | :dead_console(_) => false
   }
 }
 
 // Whether a chain of at most `links` live consoles leads from the floor to this source.
 spec fn has_chain(
   spoken: Language?,
-  consoles: SpecMap<Text, Routing>,
+  consoles: SpecMap<ConsoleName, Routing>,
   source: Source,
   links: Int,
 ) -> Bool {
@@ -26,7 +31,7 @@ spec fn has_chain(
 
   match source {
     :floor => true
-    :relay(language) => spoken == language
+    :channel(language) => spoken == language
       or links > 0 and any _, console in consoles {
         console.output == language and has_chain(spoken, consoles, console.source, links - 1)
       }
@@ -41,7 +46,7 @@ spec data Length { links: Int }
 
 pub spec fn is_reachable(
   spoken: Language?,
-  consoles: SpecMap<Text, Routing>,
+  consoles: SpecMap<ConsoleName, Routing>,
   source: Source,
 ) -> Bool {
   any length: Length { has_chain(spoken, consoles, source, length.links) }
@@ -49,7 +54,7 @@ pub spec fn is_reachable(
 
 proof fn chain_reaches(
   spoken: Language?,
-  consoles: SpecMap<Text, Routing>,
+  consoles: SpecMap<ConsoleName, Routing>,
   source: Source,
   length: Length,
 ) {
@@ -59,33 +64,33 @@ proof fn chain_reaches(
 
 proof fn chain_extends(
   spoken: Language?,
-  consoles: SpecMap<Text, Routing>,
-  name: Text,
+  consoles: SpecMap<ConsoleName, Routing>,
+  name: ConsoleName,
   console: Routing,
 ) {
   require consoles.get(name) == console and is_reachable(spoken, consoles, console.source)
   claim is_reachable(spoken, consoles, :console(name))
-  claim is_reachable(spoken, consoles, :relay(console.output))
+  claim is_reachable(spoken, consoles, :channel(console.output))
 
   prove every length: Length {
     if has_chain(spoken, consoles, console.source, length.links) {
       is_reachable(spoken, consoles, :console(name))
-        and is_reachable(spoken, consoles, :relay(console.output))
+        and is_reachable(spoken, consoles, :channel(console.output))
     }
   } by {
     spec longer = Length { links: max(length.links, 0) + 1 }
     chain_reaches(spoken, consoles, :console(name), longer)
-    chain_reaches(spoken, consoles, :relay(console.output), longer)
+    chain_reaches(spoken, consoles, :channel(console.output), longer)
   }
 }
 
 // Whether every console that listens to one of these sources leads only to others of them.
 spec fn is_closed(spoken: Language?, consoles: Consoles, chained: Set<Source>) -> Bool {
   chained.has(:floor)
-    and (if spoken is some(language) { chained.has(:relay(language)) })
+    and (if spoken is some(language) { chained.has(:channel(language)) })
     and every name, console in consoles {
       if chained.has(console.source) {
-        chained.has(:console(name)) and chained.has(:relay(console.output))
+        chained.has(:console(name)) and chained.has(:channel(console.output))
       }
     }
 }
@@ -118,23 +123,24 @@ fn chained_sources(spoken: Language?, consoles: Consoles) -> Set<Source> {
   var chained = Set.of([Source.floor])
   proof chain_reaches(spoken, SpecMap.of(consoles), :floor, Length { links: 0 })
   if spoken is some(language) {
-    proof chain_reaches(spoken, SpecMap.of(consoles), :relay(language), Length { links: 0 })
-    _ = chained.add(:relay(language))
+    proof chain_reaches(spoken, SpecMap.of(consoles), :channel(language), Length { links: 0 })
+    _ = chained.add(:channel(language))
   }
 
   loop {
-    invariant chained.has(:floor) and if spoken is some(language) { chained.has(:relay(language)) }
+    invariant chained.has(:floor)
+      and if spoken is some(language) { chained.has(:channel(language)) }
     invariant every name, console in consoles {
-      if chained.has(:console(name)) { chained.has(:relay(console.output)) }
+      if chained.has(:console(name)) { chained.has(:channel(console.output)) }
     }
 
     var has_grown = false
     for name, console in consoles {
       invariant every source in chained { is_reachable(spoken, SpecMap.of(consoles), source) }
       invariant chained.has(:floor)
-        and if spoken is some(language) { chained.has(:relay(language)) }
+        and if spoken is some(language) { chained.has(:channel(language)) }
       invariant every other, routing in consoles {
-        if chained.has(:console(other)) { chained.has(:relay(routing.output)) }
+        if chained.has(:console(other)) { chained.has(:channel(routing.output)) }
       }
 
       invariant has_grown or every other, routing in consoles {
@@ -143,7 +149,7 @@ fn chained_sources(spoken: Language?, consoles: Consoles) -> Set<Source> {
 
       if chained.has(console.source) and chained.add(:console(name)) {
         proof chain_extends(spoken, SpecMap.of(consoles), name, console)
-        _ = chained.add(:relay(console.output))
+        _ = chained.add(:channel(console.output))
         has_grown = true
       }
     }
@@ -154,7 +160,11 @@ fn chained_sources(spoken: Language?, consoles: Consoles) -> Set<Source> {
 
 // Whether `named` has the language of each console that's named and has a chain, and of none that
 // has no chain.
-spec fn passes_on(spoken: Language?, consoles: Consoles, named: Map<Text, Language>) -> Bool {
+spec fn passes_on(
+  spoken: Language?,
+  consoles: Consoles,
+  named: Map<ConsoleName, Language>,
+) -> Bool {
   (every name, language in named {
     consoles.get(name)?.output == language
       and is_reachable(spoken, SpecMap.of(consoles), :console(name))
@@ -169,10 +179,10 @@ spec fn passes_on(spoken: Language?, consoles: Consoles, named: Map<Text, Langua
 
 // What a console that's named as a relay passes on, by that name. One that's off or has no chain
 // passes nothing on, even if its language is covered some other way.
-fn named_relays(spoken: Language?, consoles: Consoles) -> Map<Text, Language> {
+fn named_relays(spoken: Language?, consoles: Consoles) -> Map<ConsoleName, Language> {
   claim passes_on(spoken, consoles, result)
 
-  var relays = Map<Text, Language>()
+  var relays = Map<ConsoleName, Language>()
   if not consoles.any((_, console) => console.source is :console(_)) { return relays }
   chained = chained_sources(spoken, consoles)
   prove every source: Source, links: Int {
@@ -197,16 +207,16 @@ fn named_relays(spoken: Language?, consoles: Consoles) -> Map<Text, Language> {
 }
 
 // The language that a console takes relay from, if any.
-fn language_heard(source: Source, named: Map<Text, Language>) -> read Language? {
+fn language_heard(source: Source, named: Map<ConsoleName, Language>) -> read Language? {
   match source {
     :floor => none
-    :relay(language) => language
+    :channel(language) => language
     :console(name) => named.get(name)
   }
 }
 
 // The channel of the language that's spoken carries the floor itself.
-fn hears_floor(source: Source, spoken: Language?, named: Map<Text, Language>) -> Bool {
+fn hears_floor(source: Source, spoken: Language?, named: Map<ConsoleName, Language>) -> Bool {
   source is :floor or language_heard(source, named) is some(language) and spoken == language
 }
 
@@ -214,13 +224,13 @@ fn hears_floor(source: Source, spoken: Language?, named: Map<Text, Language>) ->
 spec fn is_complete(
   spoken: Language?,
   consoles: Consoles,
-  named: Map<Text, Language>,
+  named: Map<ConsoleName, Language>,
   covered: Map<Language, Reception>,
 ) -> Bool {
   (if spoken is some(language) { covered.has(language) }) and every _, console in consoles {
     match console.source {
       :floor => covered.has(console.output)
-      :relay(source) => not covered.has(source) or covered.has(console.output)
+      :channel(source) => not covered.has(source) or covered.has(console.output)
       :console(name) => if named.get(name) is some(source) {
         not covered.has(source) or covered.has(console.output)
       }
@@ -231,13 +241,13 @@ spec fn is_complete(
 proof fn no_chain_is_missed(
   spoken: Language?,
   consoles: Consoles,
-  named: Map<Text, Language>,
+  named: Map<ConsoleName, Language>,
   covered: Map<Language, Reception>,
   language: Language,
   links: Int,
 ) {
   require passes_on(spoken, consoles, named) and is_complete(spoken, consoles, named, covered)
-  claim if has_chain(spoken, SpecMap.of(consoles), :relay(language), links) {
+  claim if has_chain(spoken, SpecMap.of(consoles), :channel(language), links) {
     covered.has(language)
   }
 
@@ -245,7 +255,9 @@ proof fn no_chain_is_missed(
 
   if links > 0 {
     prove every source: Language {
-      if has_chain(spoken, SpecMap.of(consoles), :relay(source), links - 1) { covered.has(source) }
+      if has_chain(spoken, SpecMap.of(consoles), :channel(source), links - 1) {
+        covered.has(source)
+      }
     } by {
       no_chain_is_missed(spoken, consoles, named, covered, source, links - 1)
     }
@@ -254,7 +266,7 @@ proof fn no_chain_is_missed(
 
 spec fn is_sound(spoken: Language?, consoles: Consoles, covered: Map<Language, Reception>) -> Bool {
   every language, reception in covered {
-    reception.is_covered() and is_reachable(spoken, SpecMap.of(consoles), :relay(language))
+    reception.is_covered() and is_reachable(spoken, SpecMap.of(consoles), :channel(language))
   }
 }
 
@@ -262,7 +274,7 @@ spec fn is_sound(spoken: Language?, consoles: Consoles, covered: Map<Language, R
 fn covered_languages(
   spoken: Language?,
   consoles: Consoles,
-  named: Map<Text, Language>,
+  named: Map<ConsoleName, Language>,
 ) -> Map<Language, Reception> {
   proved require passes_on(spoken, consoles, named)
   claim is_sound(spoken, consoles, result)
@@ -291,7 +303,7 @@ fn covered_languages(
     (source, output) = next_relay(consoles, named, covered) else return covered
     prove every name, console in consoles {
       if is_reachable(spoken, SpecMap.of(consoles), console.source) {
-        is_reachable(spoken, SpecMap.of(consoles), :relay(console.output))
+        is_reachable(spoken, SpecMap.of(consoles), :channel(console.output))
       }
     } by {
       chain_extends(spoken, SpecMap.of(consoles), name, console)
@@ -304,7 +316,7 @@ fn covered_languages(
 // Finds a console that takes a covered language into one that isn't covered yet.
 fn next_relay(
   consoles: Consoles,
-  named: Map<Text, Language>,
+  named: Map<ConsoleName, Language>,
   covered: Map<Language, Reception>,
 ) -> (Language, Language)? {
   claim if result is some((source, output)) {
@@ -331,9 +343,9 @@ fn why_missing(consoles: Consoles, language: Language) -> Reception {
   claim not result.is_covered()
 
   for _, console in consoles {
-    if console.output == language and console.source is :relay(source) | :console(source) {
-      return :broken_relay(source)
-    }
+    if console.output != language { continue }
+    if console.source is :channel(other) { return :dead_channel(other) }
+    if console.source is :console(name) { return :dead_console(name) }
   }
 
   :no_interpreter
@@ -346,7 +358,7 @@ pub fn receptions(spoken: Language?, consoles: Consoles, languages: [Language]) 
 
   // A language counts as covered exactly when an unbroken chain leads to it from the floor.
   claim every index, language in languages {
-    result[index].is_covered() == is_reachable(spoken, SpecMap.of(consoles), :relay(language))
+    result[index].is_covered() == is_reachable(spoken, SpecMap.of(consoles), :channel(language))
   }
 
   // Nobody is told that they had interpretation from a booth that was listening to a dead one.
@@ -361,7 +373,7 @@ pub fn receptions(spoken: Language?, consoles: Consoles, languages: [Language]) 
   named = named_relays(spoken, consoles)
   covered = covered_languages(spoken, consoles, named)
   prove every language: Language, length: Length {
-    if has_chain(spoken, SpecMap.of(consoles), :relay(language), length.links) {
+    if has_chain(spoken, SpecMap.of(consoles), :channel(language), length.links) {
       covered.has(language)
     }
   } by {
@@ -373,8 +385,8 @@ pub fn receptions(spoken: Language?, consoles: Consoles, languages: [Language]) 
 
 proof fn chain_ignores_order(
   spoken: Language?,
-  one: SpecMap<Text, Routing>,
-  other: SpecMap<Text, Routing>,
+  one: SpecMap<ConsoleName, Routing>,
+  other: SpecMap<ConsoleName, Routing>,
   source: Source,
   links: Int,
 ) {
@@ -393,8 +405,8 @@ proof fn chain_ignores_order(
 
 pub proof fn reach_ignores_order(
   spoken: Language?,
-  one: SpecMap<Text, Routing>,
-  other: SpecMap<Text, Routing>,
+  one: SpecMap<ConsoleName, Routing>,
+  other: SpecMap<ConsoleName, Routing>,
   source: Source,
 ) {
   require one == other
@@ -414,7 +426,7 @@ pub proof fn reach_ignores_order(
 // consoles feed each other.
 pub proof fn loops_cover_nothing(
   spoken: Language?,
-  consoles: SpecMap<Text, Routing>,
+  consoles: SpecMap<ConsoleName, Routing>,
   source: Source,
   links: Int,
 ) {
@@ -432,5 +444,5 @@ pub proof fn loops_cover_nothing(
 }
 
 spec fn is_floor(source: Source, spoken: Language?) -> Bool {
-  source is :floor or source is :relay(language) and spoken == language
+  source is :floor or source is :channel(language) and spoken == language
 }

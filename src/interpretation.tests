@@ -2,7 +2,7 @@ const languages: List<Text> = ["sme", "nob", "sma", "smj"]
 
 fn from_floor(output: Str) -> Routing { Routing { source: :floor, output } }
 
-fn relayed(source: Str, output: Str) -> Routing { Routing { source: :relay(source), output } }
+fn relayed(source: Str, output: Str) -> Routing { Routing { source: :channel(source), output } }
 
 // Numbers the consoles, where their names don't matter.
 fn unnamed(routings: [Routing]) -> Consoles {
@@ -25,13 +25,13 @@ test "a relay is followed however the consoles are ordered" {
 
 test "a break takes out everything after it" {
   expect receptions("sme", unnamed([relayed("sma", "smj"), relayed("nob", "sma")]), languages)
-    == [:original, :no_interpreter, :broken_relay("nob"), :broken_relay("sma")]
+    == [:original, :no_interpreter, :dead_channel("nob"), :dead_channel("sma")]
 }
 
 test "a loop of relays covers nothing" {
   consoles = [relayed("sma", "nob"), relayed("nob", "sma"), relayed("smj", "smj")]
   expect receptions("sme", unnamed(consoles), languages)
-    == [:original, :broken_relay("sma"), :broken_relay("nob"), :broken_relay("smj")]
+    == [:original, :dead_channel("sma"), :dead_channel("nob"), :dead_channel("smj")]
 }
 
 test "the spoken language's channel carries the floor" {
@@ -45,7 +45,7 @@ test "one good console is enough" {
 
 test "if the floor's language is unknown, only interpreters count" {
   expect receptions(none, unnamed([from_floor("nob"), relayed("sme", "sma")]), languages)
-    == [:no_interpreter, :direct, :broken_relay("sme"), :no_interpreter]
+    == [:no_interpreter, :direct, :dead_channel("sme"), :no_interpreter]
 }
 
 fn relayed_by_name(name: Str, output: Str) -> Routing { Routing { source: :console(name), output } }
@@ -65,7 +65,7 @@ test "a console that names another takes relay from that one's language" {
 test "the console that's named may take relay itself, in either way" {
   north = each(relayed("fin", "nob"), relayed_by_name("west", "nob"))
   expect south_with("sme", [("north", north), ("west", from_floor("fin"))]) == :relay("nob")
-  expect south_with("sme", [("north", north)]) == :broken_relay("north")
+  expect south_with("sme", [("north", north)]) == :dead_console("north")
 }
 
 test "a named console with no chain passes nothing on, though its language is covered" {
@@ -77,8 +77,8 @@ test "a named console with no chain passes nothing on, though its language is co
     relayed_by_name("south", "nob"),
   )
   expect south_with("sme", [("north", north), ("west", from_floor("nob"))])
-    == :broken_relay("north")
-  expect south_with("nob", [("north", north)]) == :broken_relay("north")
+    == :dead_console("north")
+  expect south_with("nob", [("north", north)]) == :dead_console("north")
 }
 
 test "naming a console that gives the spoken language is direct, however long that one's chain is" {
@@ -91,7 +91,7 @@ test "naming a console that gives the spoken language is direct, however long th
 }
 
 test "a console's name isn't a language" {
-  expect south_with("north", [("west", from_floor("north"))]) == :broken_relay("north")
+  expect south_with("north", [("west", from_floor("north"))]) == :dead_console("north")
 }
 
 // Six consoles and five languages are enough for routes to compete, as they can't in the model.
@@ -106,7 +106,7 @@ fn is_fed(spoken: Language?, consoles: Consoles, name: Text, take passed: List<T
   passed.push(name)
   match console.source {
     :floor => true
-    :relay(language) => spoken == language or consoles.any((other, routing) => {
+    :channel(language) => spoken == language or consoles.any((other, routing) => {
       routing.output == language and is_fed(spoken, consoles, other, passed)
     })
     :console(other) => is_fed(spoken, consoles, other, passed)
@@ -139,5 +139,9 @@ test "naming a console that has a chain is the same as giving its language" (
   }
 
   all: List<Text> = List.filled_by(5, tongue => "{tongue}")
-  expect receptions(spoken, by_name, all) == receptions(spoken, by_language, all)
+  as_channels: List<Reception> = receptions(spoken, by_name, all).map(reception => {
+    if reception is :dead_console(name) { :dead_channel(name) } else { reception }
+  })
+
+  expect as_channels == receptions(spoken, by_language, all)
 }

@@ -1,6 +1,6 @@
 // What a log says about the hall, for claims to hold the program to. Each function looks back from
 // the log's last row for the row that settles one question. None of this is built or run.
-import ./events { Event, Language, MicName, Microphone, Person, Routing }
+import ./events { ConsoleName, Event, Language, MicName, Microphone, Person, Routing }
 import ./floor { Chair, Turn, Voice }
 import ./interpretation
 
@@ -227,8 +227,8 @@ pub spec fn language_of(log: [Event], person: Person) -> Language? {
   language_of(log[..log.size - 1], person)
 }
 
-pub spec fn live_consoles(log: [Event]) -> SpecMap<Text, Routing> {
-  row = log.last() else return SpecMap<Text, Routing>()
+pub spec fn live_consoles(log: [Event]) -> SpecMap<ConsoleName, Routing> {
+  row = log.last() else return SpecMap<ConsoleName, Routing>()
   before = live_consoles(log[..log.size - 1])
   match row.action {
     :console_on(name, routing) => before.with_entry(name, routing)
@@ -243,7 +243,7 @@ pub spec fn is_covered(log: [Event], moment: Moment, language: Language) -> Bool
     and interpretation.is_reachable(
       language_of(log, heard.person),
       live_consoles(log),
-      :relay(language),
+      :channel(language),
     )
 }
 

@@ -93,7 +93,7 @@ fn source(row: csv.Reader, edit spellings: Spellings) -> Source {
   }
 
   name = cell(row, "source")
-  if means_floor(name) { :floor } else { :relay(spellings.usual(name)) }
+  if means_floor(name) { :floor } else { :channel(spellings.usual(name)) }
 }
 
 fn parse_action(row: csv.Reader, edit spellings: Spellings) -> Action {

@@ -26,7 +26,7 @@ test "each kind of row is read" {
   expect action("console_on,1,nob,Floor,")
     == :console_on("1", Routing { source: :floor, output: "nob" })
   expect action("console_on,2,sma,nob,")
-    == :console_on("2", Routing { source: :relay("nob"), output: "sma" })
+    == :console_on("2", Routing { source: :channel("nob"), output: "sma" })
   expect action("console_off,2,,,") == :console_off("2")
 }
 
@@ -91,7 +91,7 @@ test "a console may name another in place of a source, but a source comes first"
     == [
       listens_to(:console("north")),
       listens_to(:floor),
-      listens_to(:relay("nob")),
+      listens_to(:channel("nob")),
       listens_to(:console("floor")),
     ]
 }

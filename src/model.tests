@@ -82,7 +82,7 @@ fn Hall.action(self, step: Step) -> Action {
     :console_on(booth, feed, output) => {
       source: Source = match feed {
         :floor => :floor
-        :channel(tongue) => :relay(tongue.name)
+        :channel(tongue) => :channel(tongue.name)
         :booth(other) => :console(other.name)
       }
 

@@ -73,7 +73,7 @@ fn interpreted_text(entry: Entry, position: Int, language: Str) -> Text? {
     match passage.receptions[position] {
       :direct => _ = routes.add("direct")
       :relay(source) => _ = routes.add("via {source}")
-      :original | :no_interpreter | :broken_relay(_) => {}
+      :original | :no_interpreter | :dead_channel(_) | :dead_console(_) => {}
     }
   }
 
@@ -131,7 +131,8 @@ fn debate_lines(entries: [Entry], languages: [Language], period: Period) -> List
 fn reason_text(reason: Reception) -> Text {
   match reason {
     :no_interpreter => "no interpreter was on"
-    :broken_relay(source) => "relay from {source}, which had no chain from the floor"
+    :dead_channel(name) | :dead_console(name) =>
+      "relay from {name}, which had no chain from the floor"
     :original | :direct | :relay(_) => panic("a gap is never covered")
   }
 }

@@ -43,7 +43,7 @@ test "every route into a language is named, once" {
   text = printed_speech([
     event(0, :console_on("1", nob_from_floor)),
     event(0, :console_on("2", Routing { source: :floor, output: "fin" })),
-    event(20, :console_on("1", Routing { source: :relay("fin"), output: "nob" })),
+    event(20, :console_on("1", Routing { source: :channel("fin"), output: "nob" })),
     event(30, :console_on("1", nob_from_floor)),
   ])
   expect first_entry(text, "Interpreted") == "nob direct or via fin"
@@ -52,7 +52,7 @@ test "every route into a language is named, once" {
 
 test "a gap runs on from a dead language to a dead console of the same name" {
   text = printed_speech([
-    event(0, :console_on("1", Routing { source: :relay("fin"), output: "nob" })),
+    event(0, :console_on("1", Routing { source: :channel("fin"), output: "nob" })),
     event(20, :console_on("1", Routing { source: :console("fin"), output: "nob" })),
   ])
   expect text.contains("09:00:00  09:01:00  1:00  nob       speech 1  Anne  relay from fin,")

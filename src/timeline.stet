@@ -76,15 +76,15 @@ fn Hall.passage(self, start: Moment, end: Moment, languages: [Language]) -> Pass
   receptions = interpretation.receptions(spoken, @consoles, languages)
   prove every log: List<Event>, language: Language {
     if @follows(log) {
-      interpretation.is_reachable(spoken, SpecMap.of(@consoles), :relay(language))
-        == interpretation.is_reachable(spoken, logged.live_consoles(log), :relay(language))
+      interpretation.is_reachable(spoken, SpecMap.of(@consoles), :channel(language))
+        == interpretation.is_reachable(spoken, logged.live_consoles(log), :channel(language))
     }
   } by {
     interpretation.reach_ignores_order(
       spoken,
       SpecMap.of(@consoles),
       logged.live_consoles(log),
-      :relay(language),
+      :channel(language),
     )
   }
 
