@@ -1,4 +1,6 @@
 // Keeps track of which microphones are on, and whose they are.
+part proofs/microphones
+
 import ./events { Event, MicName, Microphone, Person }
 import ./floor { Turn }
 import ./logged
@@ -48,28 +50,6 @@ pub spec fn Microphones.awaits_giving_up(self, log: [Event]) -> Bool {
       @given_up.has(name)
         == (logged.is_given_up(log[..log.size - 1], name) and logged.is_given_up(log, name))
     }
-}
-
-// A row that isn't about a microphone changes no switch and no seat.
-proof fn other_rows_change_nothing(hall: Microphones, log: [Event]) {
-  require log.last() is some(row) and row.action.microphone() is none
-  require hall.follows_rows(log[..log.size - 1])
-
-  about hall.follows_rows(log)
-  claim hall.follows_rows(log)
-}
-
-// Each microphone counts for the person whom the log gives it to, and for nobody else.
-pub proof fn users_are_as_logged(hall: Microphones, log: [Event]) {
-  require hall.follows(log)
-  claim every microphone: Microphone, person: Person {
-    (hall.user(microphone, logged.turn(log)) == person)
-      == logged.counts_for(log, microphone, person)
-  }
-
-  claim every person: Person {
-    hall.is_on(person, logged.turn(log)) == logged.is_on(log, person)
-  }
 }
 
 pub fn Microphones.new() -> Microphones { Microphones {} }

@@ -1,4 +1,6 @@
 // Replays the events, and cuts the day into passages.
+part proofs/timeline
+
 import ./events { Event, Language, Person }
 import ./floor { Floor, Turn, Voice }
 import ./interpretation { Consoles, Reception }
@@ -89,12 +91,6 @@ fn Hall.passage(self, start: Moment, end: Moment, languages: [Language]) -> Pass
   }
 
   Passage { start, end, voice, turn: @floor.turn, item: @floor.item, spoken, receptions }
-}
-
-pub proof fn rows_until(log: [Event], at: Int, moment: Moment) {
-  require events.is_chronological(log)
-  require 0 <= at < log.size - 1 and log[at].at <= moment < log[at + 1].at
-  claim identical(logged.until(log, moment), log[..at + 1])
 }
 
 // The passages in which this turn's speaker has the floor.
