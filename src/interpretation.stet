@@ -1,10 +1,21 @@
 // Follows interpretation from the floor to each language's channel.
+//
+// `covered_languages` spreads from language to language, and picks each one's route. It treats
+// relay by name as relay from the named console's language, which is only right if that console has
+// a chain of its own. So if any console names another, `chained_sources` first finds which have.
+//
+// One walk can't do both and pick the same routes. A console that names one which gives the spoken
+// language is direct, however long that one's chain is. By the time a single walk had followed that
+// chain, it could have settled on another console's relay.
 part proofs/interpretation
 
 import ./events { ConsoleName, Language, Routing, Source }
 
 // The consoles that are live, by name.
 pub type Consoles = Map<ConsoleName, Routing>
+
+// The language that a console passes on to any that names it.
+type PassedOn = Map<ConsoleName, Language>
 
 // How a language's listeners get what's said, or why they don't.
 pub type Reception =
@@ -54,173 +65,6 @@ pub spec fn is_reachable(
   any length: Length { has_chain(spoken, consoles, source, length.links) }
 }
 
-// The sources that have a chain from the floor.
-fn chained_sources(spoken: Language?, consoles: Consoles) -> Set<Source> {
-  claim every source in result { is_reachable(spoken, SpecMap.of(consoles), source) }
-  claim is_closed(spoken, consoles, result)
-
-  var chained = Set.of([Source.floor])
-  proof chain_reaches(spoken, SpecMap.of(consoles), :floor, Length { links: 0 })
-  if spoken is some(language) {
-    proof chain_reaches(spoken, SpecMap.of(consoles), :channel(language), Length { links: 0 })
-    _ = chained.add(:channel(language))
-  }
-
-  loop {
-    invariant chained.has(:floor)
-      and if spoken is some(language) { chained.has(:channel(language)) }
-    invariant every name, console in consoles {
-      if chained.has(:console(name)) { chained.has(:channel(console.output)) }
-    }
-
-    var has_grown = false
-    for name, console in consoles {
-      invariant every source in chained { is_reachable(spoken, SpecMap.of(consoles), source) }
-      invariant chained.has(:floor)
-        and if spoken is some(language) { chained.has(:channel(language)) }
-      invariant every other, routing in consoles {
-        if chained.has(:console(other)) { chained.has(:channel(routing.output)) }
-      }
-
-      invariant has_grown or every other, routing in consoles {
-        if not _rest.has(other) and chained.has(routing.source) { chained.has(:console(other)) }
-      }
-
-      if chained.has(console.source) and chained.add(:console(name)) {
-        proof chain_extends(spoken, SpecMap.of(consoles), name, console)
-        _ = chained.add(:channel(console.output))
-        has_grown = true
-      }
-    }
-
-    if not has_grown { return chained }
-  }
-}
-
-// What a console that's named as a relay passes on, by that name. One that's off or has no chain
-// passes nothing on, even if its language is covered some other way.
-fn named_relays(spoken: Language?, consoles: Consoles) -> Map<ConsoleName, Language> {
-  claim passes_on(spoken, consoles, result)
-
-  var relays = Map<ConsoleName, Language>()
-  if not consoles.any((_, console) => console.source is :console(_)) { return relays }
-  chained = chained_sources(spoken, consoles)
-  prove every source: Source, links: Int {
-    if has_chain(spoken, SpecMap.of(consoles), source, links) { chained.has(source) }
-  } by {
-    no_source_is_missed(spoken, consoles, chained, source, links)
-  }
-
-  for name, console in consoles {
-    invariant every other, language in relays {
-      consoles.get(other)?.output == language and chained.has(:console(other))
-    }
-
-    invariant every other, routing in consoles {
-      if not _rest.has(other) and chained.has(routing.source) { relays.has(other) }
-    }
-
-    if chained.has(console.source) { relays[name] = console.output }
-  }
-
-  relays
-}
-
-// The language that a console takes relay from, if any.
-fn language_heard(source: Source, named: Map<ConsoleName, Language>) -> read Language? {
-  match source {
-    :floor => none
-    :channel(language) => language
-    :console(name) => named.get(name)
-  }
-}
-
-// The channel of the language that's spoken carries the floor itself.
-fn hears_floor(source: Source, spoken: Language?, named: Map<ConsoleName, Language>) -> Bool {
-  source is :floor or language_heard(source, named) is some(language) and spoken == language
-}
-
-// Spreads outward from the floor, so consoles that only feed each other are never reached.
-fn covered_languages(
-  spoken: Language?,
-  consoles: Consoles,
-  named: Map<ConsoleName, Language>,
-) -> Map<Language, Reception> {
-  proved require passes_on(spoken, consoles, named)
-  claim is_sound(spoken, consoles, result)
-  claim is_complete(spoken, consoles, named, result)
-
-  var covered = Map<Language, Reception>()
-  if spoken is some(language) { covered[language] = :original }
-
-  for name, console in consoles {
-    invariant is_sound(spoken, consoles, covered)
-    invariant if spoken is some(language) { covered.has(language) }
-    invariant every other, done in consoles {
-      if not _rest.has(other) and done.source is :floor { covered.has(done.output) }
-    }
-
-    if hears_floor(console.source, spoken, named) and not covered.has(console.output) {
-      proof chain_extends(spoken, SpecMap.of(consoles), name, console)
-      covered[console.output] = :direct
-    }
-  }
-
-  spec heard_directly = covered
-  loop {
-    invariant every language, _ in heard_directly { covered.has(language) }
-
-    (source, output) = next_relay(consoles, named, covered) else return covered
-    prove every name, console in consoles {
-      if is_reachable(spoken, SpecMap.of(consoles), console.source) {
-        is_reachable(spoken, SpecMap.of(consoles), :channel(console.output))
-      }
-    } by {
-      chain_extends(spoken, SpecMap.of(consoles), name, console)
-    }
-
-    covered[output] = :relay(source)
-  }
-}
-
-// Finds a console that takes a covered language into one that isn't covered yet.
-fn next_relay(
-  consoles: Consoles,
-  named: Map<ConsoleName, Language>,
-  covered: Map<Language, Reception>,
-) -> (Language, Language)? {
-  claim if result is some((source, output)) {
-    covered.has(source) and any _, console in consoles {
-      language_heard(console.source, named) == source and console.output == output
-    }
-  } else {
-    every _, console in consoles {
-      if language_heard(console.source, named) is some(source) and covered.has(source) {
-        covered.has(console.output)
-      }
-    }
-  }
-
-  for _, console in consoles {
-    source = language_heard(console.source, named) else continue
-    if covered.has(source) and not covered.has(console.output) { return (source, console.output) }
-  }
-
-  none
-}
-
-fn why_missing(consoles: Consoles, language: Language) -> Reception {
-  claim not result.is_covered()
-
-  for _, console in consoles {
-    if console.output != language { continue }
-    if console.source is :channel(other) { return :dead_channel(other) }
-    if console.source is :console(name) { return :dead_console(name) }
-  }
-
-  :no_interpreter
-}
-
 // Returns the reception in each of the meeting's languages. `spoken` is the floor's language, if
 // that's known.
 pub fn receptions(spoken: Language?, consoles: Consoles, languages: [Language]) -> List<Reception> {
@@ -240,15 +84,149 @@ pub fn receptions(spoken: Language?, consoles: Consoles, languages: [Language]) 
     }
   }
 
-  named = named_relays(spoken, consoles)
-  covered = covered_languages(spoken, consoles, named)
-  prove every language: Language, length: Length {
-    if has_chain(spoken, SpecMap.of(consoles), :channel(language), length.links) {
-      covered.has(language)
+  passed_on = languages_passed_on(spoken, consoles)
+  covered = covered_languages(spoken, consoles, passed_on)
+  proof no_source_is_missed(spoken, consoles, source => gives_covered(consoles, covered, source))
+  languages.map(language => covered.get(language) else why_missing(consoles, language))
+}
+
+// A console that's off or has no chain passes nothing on, even if its language is covered some
+// other way.
+fn languages_passed_on(spoken: Language?, consoles: Consoles) -> PassedOn {
+  claim passes_on(spoken, consoles, result)
+
+  var passed_on = PassedOn()
+  if not consoles.any((_, console) => console.source is :console(_)) { return passed_on }
+  chained = chained_sources(spoken, consoles)
+  for name, console in consoles {
+    invariant every other, language in passed_on {
+      consoles.get(other)?.output == language and chained.has(:console(other))
     }
-  } by {
-    no_chain_is_missed(spoken, consoles, named, covered, language, length.links)
+
+    invariant every other, routing in consoles {
+      if not _rest.has(other) and chained.has(routing.source) { passed_on.has(other) }
+    }
+
+    if chained.has(console.source) { passed_on[name] = console.output }
   }
 
-  languages.map(language => covered.get(language) else why_missing(consoles, language))
+  proof no_source_is_missed(spoken, consoles, source => chained.has(source))
+  passed_on
+}
+
+// The sources that have a chain from the floor.
+fn chained_sources(spoken: Language?, consoles: Consoles) -> Set<Source> {
+  claim every source in result { is_reachable(spoken, SpecMap.of(consoles), source) }
+  claim is_closed(spoken, consoles, source => result.has(source))
+
+  var chained = Set.of([Source.floor])
+  if spoken is some(language) { _ = chained.add(:channel(language)) }
+  proof chain_starts(spoken, SpecMap.of(consoles))
+  loop {
+    invariant has_spread_from_floor(spoken, consoles, chained)
+
+    var has_grown = false
+    for name, console in consoles {
+      invariant has_spread_from_floor(spoken, consoles, chained)
+      invariant has_grown or every other, routing in consoles {
+        if not _rest.has(other) and chained.has(routing.source) { chained.has(:console(other)) }
+      }
+
+      if chained.has(console.source) and chained.add(:console(name)) {
+        proof chain_extends(spoken, SpecMap.of(consoles), name, console)
+        _ = chained.add(:channel(console.output))
+        has_grown = true
+      }
+    }
+
+    if not has_grown { return chained }
+  }
+}
+
+// The language that a console takes relay from, if any.
+fn language_heard(source: Source, passed_on: PassedOn) -> read Language? {
+  match source {
+    :floor => none
+    :channel(language) => language
+    :console(name) => passed_on.get(name)
+  }
+}
+
+// The channel of the language that's spoken carries the floor itself.
+fn hears_floor(source: Source, spoken: Language?, passed_on: PassedOn) -> Bool {
+  source is :floor or language_heard(source, passed_on) is some(language) and spoken == language
+}
+
+// Spreads outward from the floor, so consoles that only feed each other are never reached.
+fn covered_languages(
+  spoken: Language?,
+  consoles: Consoles,
+  passed_on: PassedOn,
+) -> Map<Language, Reception> {
+  proved require passes_on(spoken, consoles, passed_on)
+  claim is_sound(spoken, consoles, result)
+  claim is_closed(spoken, consoles, source => gives_covered(consoles, result, source))
+
+  var covered = Map<Language, Reception>()
+  if spoken is some(language) { covered[language] = :original }
+
+  for name, console in consoles {
+    invariant is_sound(spoken, consoles, covered)
+    invariant if spoken is some(language) { covered.has(language) }
+    invariant every other, done in consoles {
+      if not _rest.has(other) and done.source is :floor { covered.has(done.output) }
+    }
+
+    if hears_floor(console.source, spoken, passed_on) and not covered.has(console.output) {
+      proof chain_extends(spoken, SpecMap.of(consoles), name, console)
+      covered[console.output] = :direct
+    }
+  }
+
+  spec heard_directly = covered
+  loop {
+    invariant every language, _ in heard_directly { covered.has(language) }
+
+    (source, output) = next_relay(consoles, passed_on, covered) else return covered
+    proof every_chain_extends(spoken, consoles)
+    covered[output] = :relay(source)
+  }
+}
+
+// Finds a console that takes a covered language into one that isn't covered yet.
+fn next_relay(
+  consoles: Consoles,
+  passed_on: PassedOn,
+  covered: Map<Language, Reception>,
+) -> (Language, Language)? {
+  claim if result is some((source, output)) {
+    covered.has(source) and any _, console in consoles {
+      language_heard(console.source, passed_on) == source and console.output == output
+    }
+  } else {
+    every _, console in consoles {
+      if language_heard(console.source, passed_on) is some(source) and covered.has(source) {
+        covered.has(console.output)
+      }
+    }
+  }
+
+  for _, console in consoles {
+    source = language_heard(console.source, passed_on) else continue
+    if covered.has(source) and not covered.has(console.output) { return (source, console.output) }
+  }
+
+  none
+}
+
+fn why_missing(consoles: Consoles, language: Language) -> Reception {
+  claim not result.is_covered()
+
+  for _, console in consoles {
+    if console.output != language { continue }
+    if console.source is :channel(other) { return :dead_channel(other) }
+    if console.source is :console(name) { return :dead_console(name) }
+  }
+
+  :no_interpreter
 }

@@ -11,6 +11,16 @@ proof fn chain_reaches(
   claim is_reachable(spoken, consoles, source)
 }
 
+proof fn chain_starts(spoken: Language?, consoles: SpecMap<ConsoleName, Routing>) {
+  claim is_reachable(spoken, consoles, :floor)
+  claim if spoken is some(language) { is_reachable(spoken, consoles, :channel(language)) }
+
+  chain_reaches(spoken, consoles, :floor, Length { links: 0 })
+  if spoken is some(language) {
+    chain_reaches(spoken, consoles, :channel(language), Length { links: 0 })
+  }
+}
+
 proof fn chain_extends(
   spoken: Language?,
   consoles: SpecMap<ConsoleName, Routing>,
@@ -33,103 +43,102 @@ proof fn chain_extends(
   }
 }
 
-// Whether every console that listens to one of these sources leads only to others of them.
-spec fn is_closed(spoken: Language?, consoles: Consoles, chained: Set<Source>) -> Bool {
-  chained.has(:floor)
-    and (if spoken is some(language) { chained.has(:channel(language)) })
+proof fn every_chain_extends(spoken: Language?, consoles: Consoles) {
+  claim every name, console in consoles {
+    if is_reachable(spoken, SpecMap.of(consoles), console.source) {
+      is_reachable(spoken, SpecMap.of(consoles), :channel(console.output))
+    }
+  } by {
+    chain_extends(spoken, SpecMap.of(consoles), name, console)
+  }
+}
+
+// Whether a walk from the floor has nowhere left to go: every console that has a chain, and listens
+// to a source that was found, leads only to others that were. Both walks end that way.
+spec fn is_closed(spoken: Language?, consoles: Consoles, is_found: fn(Source) -> Bool) -> Bool {
+  is_found(:floor)
+    and (if spoken is some(language) { is_found(:channel(language)) })
     and every name, console in consoles {
-      if chained.has(console.source) {
-        chained.has(:console(name)) and chained.has(:channel(console.output))
+      if is_found(console.source) and is_reachable(spoken, SpecMap.of(consoles), console.source) {
+        is_found(:console(name)) and is_found(:channel(console.output))
       }
     }
 }
 
-proof fn no_source_is_missed(
+proof fn no_source_is_missed(spoken: Language?, consoles: Consoles, is_found: fn(Source) -> Bool) {
+  require is_closed(spoken, consoles, is_found)
+  claim every source: Source, length: Length {
+    if has_chain(spoken, SpecMap.of(consoles), source, length.links) { is_found(source) }
+  } by {
+    chain_is_followed(spoken, consoles, is_found, source, length.links)
+  }
+}
+
+proof fn chain_is_followed(
   spoken: Language?,
   consoles: Consoles,
-  chained: Set<Source>,
+  is_found: fn(Source) -> Bool,
   source: Source,
   links: Int,
 ) {
-  require is_closed(spoken, consoles, chained)
-  claim if has_chain(spoken, SpecMap.of(consoles), source, links) { chained.has(source) }
+  require is_closed(spoken, consoles, is_found)
+  claim if has_chain(spoken, SpecMap.of(consoles), source, links) { is_found(source) }
   decreases max(links, 0)
 
   if links > 0 {
     prove every nearer: Source {
-      if has_chain(spoken, SpecMap.of(consoles), nearer, links - 1) { chained.has(nearer) }
+      if has_chain(spoken, SpecMap.of(consoles), nearer, links - 1) {
+        is_found(nearer) and is_reachable(spoken, SpecMap.of(consoles), nearer)
+      }
     } by {
-      no_source_is_missed(spoken, consoles, chained, nearer, links - 1)
+      chain_is_followed(spoken, consoles, is_found, nearer, links - 1)
+      chain_reaches(spoken, SpecMap.of(consoles), nearer, Length { links: links - 1 })
     }
   }
 }
 
-// Whether `named` has the language of each console that's named and has a chain, and of none that
-// has no chain.
-spec fn passes_on(
-  spoken: Language?,
-  consoles: Consoles,
-  named: Map<ConsoleName, Language>,
-) -> Bool {
-  (every name, language in named {
+// Whether `chained` has the floor, only sources with a chain, and each of its consoles' languages.
+spec fn has_spread_from_floor(spoken: Language?, consoles: Consoles, chained: Set<Source>) -> Bool {
+  chained.has(:floor)
+    and (if spoken is some(language) { chained.has(:channel(language)) })
+    and (every source in chained { is_reachable(spoken, SpecMap.of(consoles), source) })
+    and every name, console in consoles {
+      if chained.has(:console(name)) { chained.has(:channel(console.output)) }
+    }
+}
+
+// Whether `passed_on` has the language of each console that's named and has a chain, and of none
+// that has no chain.
+spec fn passes_on(spoken: Language?, consoles: Consoles, passed_on: PassedOn) -> Bool {
+  (every name, language in passed_on {
     consoles.get(name)?.output == language
       and is_reachable(spoken, SpecMap.of(consoles), :console(name))
   })
     and every _, console in consoles {
       if console.source is :console(name)
           and is_reachable(spoken, SpecMap.of(consoles), console.source) {
-        named.has(name)
+        passed_on.has(name)
       }
     }
 }
 
+// Whether a source is the floor, or gives one of these languages.
+spec fn gives_covered(
+  consoles: Consoles,
+  covered: Map<Language, Reception>,
+  source: Source,
+) -> Bool {
+  match source {
+    :floor => true
+    :channel(language) => covered.has(language)
+    :console(name) => consoles.get(name) is some(console) and covered.has(console.output)
+  }
+}
+
+// Whether each of these languages has a chain, and is marked as covered.
 spec fn is_sound(spoken: Language?, consoles: Consoles, covered: Map<Language, Reception>) -> Bool {
   every language, reception in covered {
     reception.is_covered() and is_reachable(spoken, SpecMap.of(consoles), :channel(language))
-  }
-}
-
-// Whether every console that has something to listen to is counted.
-spec fn is_complete(
-  spoken: Language?,
-  consoles: Consoles,
-  named: Map<ConsoleName, Language>,
-  covered: Map<Language, Reception>,
-) -> Bool {
-  (if spoken is some(language) { covered.has(language) }) and every _, console in consoles {
-    match console.source {
-      :floor => covered.has(console.output)
-      :channel(source) => not covered.has(source) or covered.has(console.output)
-      :console(name) => if named.get(name) is some(source) {
-        not covered.has(source) or covered.has(console.output)
-      }
-    }
-  }
-}
-
-proof fn no_chain_is_missed(
-  spoken: Language?,
-  consoles: Consoles,
-  named: Map<ConsoleName, Language>,
-  covered: Map<Language, Reception>,
-  language: Language,
-  links: Int,
-) {
-  require passes_on(spoken, consoles, named) and is_complete(spoken, consoles, named, covered)
-  claim if has_chain(spoken, SpecMap.of(consoles), :channel(language), links) {
-    covered.has(language)
-  }
-
-  decreases max(links, 0)
-
-  if links > 0 {
-    prove every source: Language {
-      if has_chain(spoken, SpecMap.of(consoles), :channel(source), links - 1) {
-        covered.has(source)
-      }
-    } by {
-      no_chain_is_missed(spoken, consoles, named, covered, source, links - 1)
-    }
   }
 }
 
