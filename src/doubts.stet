@@ -15,18 +15,18 @@ const longest_handover = 5s
 const longest_head_start = 5s
 
 pub type Concern =
-  | no_floor         // A member's microphone was on, but they weren't recognized.
-  | never_heard      // A member was recognized, but never had the floor.
-  | chair_stayed_on  // The chair cut in, and didn't hand the floor back by switching off.
-  | chair_unheard    // The chair's microphone was on without the floor.
-  | no_owner         // One of the hall's microphones was on, but was nobody's.
-  | log_ended        // Someone had the floor at the last event.
-  | was_not_on       // A microphone or a console was switched off, but wasn't on.
-  | unknown_name     // An `end` or a `speaks` row named someone who takes no part.
-  | early_lectern    // A lectern came on just before a turn ended, perhaps for the next one.
+  | no_floor       // A member's microphone was on, but they weren't recognized.
+  | never_heard    // A member was recognized, but never had the floor.
+  | chair_overlap  // The chair cut in over the speaker, and didn't hand back by switching off.
+  | chair_unheard  // The chair's microphone was on without the floor.
+  | no_owner       // One of the hall's microphones was on, but was nobody's.
+  | log_ended      // Someone had the floor at the last event.
+  | was_not_on     // A microphone or a console was switched off, but wasn't on.
+  | unknown_name   // An `end` or a `speaks` row named someone who takes no part.
+  | early_lectern  // A lectern came on just before a turn ended, perhaps for the next one.
 
-// For a console or one of the hall's microphones, `person` is what it's listed under.
-pub data Doubt { concern: Concern, person: Person, start: Moment, end: Moment? = none }
+// `subject` is what it's listed under: a person, a console, or a microphone such as "mic 7".
+pub data Doubt { concern: Concern, subject: Text, start: Moment, end: Moment? = none }
 
 fn label(microphone: Microphone) -> Text {
   match microphone {
@@ -37,20 +37,20 @@ fn label(microphone: Microphone) -> Text {
 
 fn Doubt.outlasts_handover(self) -> Bool { @end is some(end) and end - @start > longest_handover }
 
-fn is_stray(hall: Floor, person: Str) -> Bool {
-  not hall.is_recognized(person) and not hall.is_chair(person) and hall.is_on(person)
+fn is_stray(floor: Floor, person: Str) -> Bool {
+  not floor.is_recognized(person) and not floor.is_chair(person) and floor.is_on(person)
 }
 
 // The people whose standing an event may change. Any number of other microphones may be on.
-fn affected(hall: Floor, event: Event) -> List<Person> {
+fn affected(floor: Floor, event: Event) -> List<Person> {
   var people = List<Person>()
-  if hall.turn is some(turn) { people.push(turn.speaker) }
-  if hall.chair is some(chair) { people.push(chair.person) }
+  if floor.turn is some(turn) { people.push(turn.speaker) }
+  if floor.chair is some(chair) { people.push(chair.person) }
   if event.action is :seat(_, person) | :chair(person) | :recognize(person, _) {
     people.push(person)
   }
 
-  if event.action.microphone() is some(microphone) and hall.owner(microphone) is some(owner) {
+  if event.action.microphone() is some(microphone) and floor.owner(microphone) is some(owner) {
     people.push(owner)
   }
 
@@ -60,26 +60,29 @@ fn affected(hall: Floor, event: Event) -> List<Person> {
 fn in_log(log: [Event], heard: Set<Turn>) -> List<Doubt> {
   var found = List<Doubt>()
   last = log.last() else return found
-  var hall = Floor.new(log[0].at), strays = Map<Person, Moment>(), seen = copy heard
+  var floor = Floor.new(log[0].at), strays = Map<Person, Moment>(), seen = copy heard
   for event in log {
-    people = affected(hall, event)
-    hall.apply(event)
+    people = affected(floor, event)
+    floor.apply(event)
     for person in people {
-      if is_stray(hall, person) {
+      if is_stray(floor, person) {
         _ = strays.get_or_insert(person, event.at)
       } else if strays.swap_remove(person) is some(start) and start < event.at {
-        found.push(Doubt { concern: :no_floor, person, start, end: event.at })
+        found.push(Doubt { concern: :no_floor, subject: person, start, end: event.at })
       }
     }
 
-    if hall.turn is some(turn) and seen.add(turn) {
-      found.push(Doubt { concern: :never_heard, person: turn.speaker, start: turn.called_at })
+    if floor.turn is some(turn) and seen.add(turn) {
+      found.push(Doubt { concern: :never_heard, subject: turn.speaker, start: turn.called_at })
     }
   }
 
-  for person, start in strays { found.push(Doubt { concern: :no_floor, person, start }) }
-  if hall.voice(last.at) is some(voice) {
-    found.push(Doubt { concern: :log_ended, person: voice.person, start: last.at })
+  for person, start in strays {
+    found.push(Doubt { concern: :no_floor, subject: person, start })
+  }
+
+  if floor.voice(last.at) is some(voice) {
+    found.push(Doubt { concern: :log_ended, subject: voice.person, start: last.at })
   }
 
   found
@@ -88,13 +91,13 @@ fn in_log(log: [Event], heard: Set<Turn>) -> List<Doubt> {
 // Each time that the last of a chair's own microphones went off, or stopped being theirs.
 fn switch_offs(log: [Event]) -> Set<(Person, Moment)> {
   var found = Set<(Person, Moment)>()
-  var hall = Microphones.new(), chair: Person? = none
+  var switches = Microphones.new(), chair: Person? = none
   for event in log {
     if event.action is :chair(person) { chair = person }
     if event.action.microphone() is none { continue }
-    was_on = chair is some(person) and hall.is_own_on(person)
-    hall.apply(event)
-    if was_on and chair is some(person) and not hall.is_own_on(person) {
+    was_on = chair is some(person) and switches.is_own_on(person)
+    switches.apply(event)
+    if was_on and chair is some(person) and not switches.is_own_on(person) {
       _ = found.add((person, event.at))
     }
   }
@@ -106,18 +109,18 @@ fn switch_offs(log: [Event]) -> Set<(Person, Moment)> {
 fn overlap(interruption: Entry) -> Doubt? {
   last = try interruption.passages.last_where(passage => passage.voice.role is :chair_over_speaker)
   Doubt {
-    concern: :chair_stayed_on,
-    person: interruption.person(),
+    concern: :chair_overlap,
+    subject: interruption.person(),
     start: interruption.start(),
     end: last.end,
   }
 }
 
 // The chair, if their microphone is taken as left on.
-fn unheard_chair(hall: Floor, moment: Moment) -> Person? {
-  chair = try hall.chair
-  if not hall.is_on(chair.person) { return none }
-  if hall.voice(moment)?.person == chair.person { none } else { chair.person }
+fn unheard_chair(floor: Floor, moment: Moment) -> Person? {
+  chair = try floor.chair
+  if not floor.is_on(chair.person) { return none }
+  if floor.voice(moment)?.person == chair.person { none } else { chair.person }
 }
 
 // Whether the chair's microphone is on without the floor all through a stretch of over 5 seconds.
@@ -129,7 +132,7 @@ spec fn is_long_unheard(log: [Event], person: Person, start: Moment, end: Moment
 
 spec fn Doubt.lists_unheard(self, person: Person, start: Moment, end: Moment) -> Bool {
   @concern is :chair_unheard
-    and @person == person
+    and @subject == person
     and @start <= start
     and @end is some(to)
     and end <= to
@@ -144,43 +147,43 @@ fn unheard_stretches(log: [Event]) -> List<Doubt> {
   }
 
   claim every doubt in result {
-    doubt.end is some(end) and is_long_unheard(log, doubt.person, doubt.start, end)
+    doubt.end is some(end) and is_long_unheard(log, doubt.subject, doubt.start, end)
   }
 
   var found = List<Doubt>()
   first = log.first() else return found
-  var hall = Floor.new(first.at)
+  var floor = Floor.new(first.at)
   for at, event in log[..log.size - 1] {
-    invariant hall.follows(log[..at])
+    invariant floor.follows(log[..at])
     invariant are_unbroken_stretches(found, log[at].at)
     invariant every person: Person, moment: Moment {
       (moment < log[at].at and logged.is_chair_unheard(log, moment, person))
         == any doubt in found { doubt.holds(person, moment) }
     }
 
-    hall.apply(event)
+    floor.apply(event)
     end = log[at + 1].at
 
     // Up to a handback, the chair has the floor.
-    start = hall.handback_between(event.at, end) else event.at
-    prove hall.follows(log[..at + 1])
+    start = floor.handback_between(event.at, end) else event.at
+    prove floor.follows(log[..at + 1])
     prove every person: Person, moment: Moment {
       if event.at <= moment < end {
         logged.is_chair_unheard(log, moment, person)
-          == (start <= moment and unheard_chair(hall, start) == person)
+          == (start <= moment and unheard_chair(floor, start) == person)
       }
     } by {
       timeline.rows_until(log, at, moment)
-      microphones.users_are_as_logged(hall.microphones, log[..at + 1])
+      microphones.users_are_as_logged(floor.microphones, log[..at + 1])
     }
 
     // What holds between two rows of one instant neither begins a stretch nor breaks one.
     if start == end { continue }
-    person = unheard_chair(hall, start) else continue
-    if edit found.last() is some(last) and last.person == person and last.end == start {
+    person = unheard_chair(floor, start) else continue
+    if edit found.last() is some(last) and last.subject == person and last.end == start {
       last.end = end
     } else {
-      found.push(Doubt { concern: :chair_unheard, person, start, end })
+      found.push(Doubt { concern: :chair_unheard, subject: person, start, end })
     }
   }
 
@@ -196,37 +199,37 @@ fn unheard_stretches(log: [Event]) -> List<Doubt> {
 }
 
 // Whether a microphone is on and nobody's. That's usual for a lectern while someone has the floor.
-fn is_unowned(hall: Floor, name: MicName, is_anyone_heard: Bool) -> Bool {
-  hall.microphones.on_since(:named(name)) is not none
-    and hall.owner(:named(name)) is none
-    and not (is_anyone_heard and hall.microphones.lecterns.has(name))
+fn is_unowned(floor: Floor, name: MicName, is_anyone_heard: Bool) -> Bool {
+  floor.microphones.on_since(:named(name)) is not none
+    and floor.owner(:named(name)) is none
+    and not (is_anyone_heard and floor.microphones.lecterns.has(name))
 }
 
 fn unowned(name: MicName, start: Moment, end: Moment) -> Doubt {
-  Doubt { concern: :no_owner, person: label(:named(name)), start, end }
+  Doubt { concern: :no_owner, subject: label(:named(name)), start, end }
 }
 
 fn unowned_stretches(log: [Event]) -> List<Doubt> {
   var found = List<Doubt>()
   if not log.any(event => event.action is :mic_on(:named(_))) { return found }
-  var hall = Floor.new(log[0].at), starts = Map<MicName, Moment>()
+  var floor = Floor.new(log[0].at), starts = Map<MicName, Moment>()
 
   // The microphones that an instant's rows may have changed. Any number of others may be on.
   var changed = List<MicName>()
   for at, event in log[..log.size - 1] {
     if event.action.microphone() is some(:named(name)) { changed.push(name) }
-    if event.action is :seat(_, person) and hall.microphones.seats.get(person) is some(earlier) {
+    if event.action is :seat(_, person) and floor.microphones.seats.get(person) is some(earlier) {
       changed.push(earlier)
     }
 
-    hall.apply(event)
+    floor.apply(event)
 
     // What holds between two rows of one instant neither begins a stretch nor breaks one.
     if log[at + 1].at == event.at { continue }
-    changed.append(hall.microphones.lecterns.keys())
-    is_anyone_heard = hall.voice(event.at) is not none
+    changed.append(floor.microphones.lecterns.keys())
+    is_anyone_heard = floor.voice(event.at) is not none
     for name in changed {
-      if is_unowned(hall, name, is_anyone_heard) {
+      if is_unowned(floor, name, is_anyone_heard) {
         _ = starts.get_or_insert(name, event.at)
       } else if starts.swap_remove(name) is some(start) {
         found.push(unowned(name, start, event.at))
@@ -248,10 +251,10 @@ fn unmatched_switch_offs(log: [Event]) -> List<Doubt> {
       :mic_on(microphone) => _ = microphones.add(microphone)
       :console_on(name, _) => _ = consoles.add(name)
       :mic_off(microphone) => if not microphones.swap_remove(microphone) {
-        found.push(Doubt { concern: :was_not_on, person: label(microphone), start: event.at })
+        found.push(Doubt { concern: :was_not_on, subject: label(microphone), start: event.at })
       }
       :console_off(name) => if not consoles.swap_remove(name) {
-        found.push(Doubt { concern: :was_not_on, person: name, start: event.at })
+        found.push(Doubt { concern: :was_not_on, subject: name, start: event.at })
       }
       else => {}
     }
@@ -277,7 +280,7 @@ fn unknown_names(log: [Event], entries: [Entry]) -> List<Doubt> {
     if event.action is :end(person) | :speaks(person, _)
         and event.at > first.start()
         and not known.has(person) {
-      found.push(Doubt { concern: :unknown_name, person, start: event.at })
+      found.push(Doubt { concern: :unknown_name, subject: person, start: event.at })
     }
   }
 
@@ -288,16 +291,16 @@ fn unknown_names(log: [Event], entries: [Entry]) -> List<Doubt> {
 fn early_lecterns(log: [Event]) -> List<Doubt> {
   var found = List<Doubt>()
   if not log.any(event => event.action is :lectern(_)) { return found }
-  var hall = Floor.new(log[0].at)
+  var floor = Floor.new(log[0].at)
   for event in log {
-    before = hall.turn
-    hall.apply(event)
+    before = floor.turn
+    floor.apply(event)
     turn = before else continue
-    if hall.turn == turn { continue }
-    for name in hall.microphones.lecterns {
-      start = hall.microphones.on_since(:named(name)) else continue
+    if floor.turn == turn { continue }
+    for name in floor.microphones.lecterns {
+      start = floor.microphones.on_since(:named(name)) else continue
       if turn.called_at < start < event.at and event.at - start <= longest_head_start {
-        found.push(Doubt { concern: :early_lectern, person: turn.speaker, start, end: event.at })
+        found.push(Doubt { concern: :early_lectern, subject: turn.speaker, start, end: event.at })
       }
     }
   }
@@ -331,6 +334,6 @@ pub fn find(log: [Event], entries: [Entry]) -> List<Doubt> {
   found.append(unmatched_switch_offs(log))
   found.append(unknown_names(log, entries))
   found.append(early_lecterns(log))
-  found.sort_by(doubt => (doubt.start, doubt.person[..]))
+  found.sort_by(doubt => (doubt.start, doubt.subject[..]))
   found
 }

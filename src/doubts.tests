@@ -7,8 +7,8 @@ fn doubts_in_speech(others: List<Event>) -> List<Doubt> {
   find(log, index.of_log(log, []))
 }
 
-fn doubt(concern: Concern, person: Str, start: Int, end: Int?) -> Doubt {
-  Doubt { concern, person, start: second(start), end: end.map(seconds => second(seconds)) }
+fn doubt(concern: Concern, subject: Str, start: Int, end: Int?) -> Doubt {
+  Doubt { concern, subject, start: second(start), end: end.map(seconds => second(seconds)) }
 }
 
 test "an ordinary interruption raises no doubt" {
@@ -37,7 +37,7 @@ test "a chair who never gives the floor back is pointed out" {
     event(20, :mic_on(:personal("Tom"))),
     event(45, :mic_off(:personal("Anne"))),
     event(70, :mic_off(:personal("Tom"))),
-  ]) == [doubt(:chair_stayed_on, "Tom", 20, 45)]
+  ]) == [doubt(:chair_overlap, "Tom", 20, 45)]
 }
 
 test "a chair who's still on when the speaker takes the floor back is pointed out" {
@@ -50,7 +50,7 @@ test "a chair who's still on when the speaker takes the floor back is pointed ou
     event(310, :mic_off(:personal("Tom"))),
   ]
   expect doubts_in_speech([event(20, :mic_on(:personal("Tom")))] + taking_back + ending)
-    == [doubt(:chair_stayed_on, "Tom", 20, 40), doubt(:chair_unheard, "Tom", back, 310)]
+    == [doubt(:chair_overlap, "Tom", 20, 40), doubt(:chair_unheard, "Tom", back, 310)]
 }
 
 test "a chair who runs out of time is pointed out, and so is the rest of the time that they're on" {
@@ -58,13 +58,13 @@ test "a chair who runs out of time is pointed out, and so is the rest of the tim
     event(20, :mic_on(:personal("Tom"))),
     event(60, :mic_off(:personal("Anne"))),
     event(70, :mic_off(:personal("Tom"))),
-  ]) == [doubt(:chair_stayed_on, "Tom", 20, 50), doubt(:chair_unheard, "Tom", 50, 70)]
+  ]) == [doubt(:chair_overlap, "Tom", 20, 50), doubt(:chair_unheard, "Tom", 50, 70)]
 }
 
 test "a log that ends just as the chair's time runs out ends with the speaker" {
   (end, person) = each((49, "Tom"), (50, "Anne"), (51, "Anne"))
   expect doubts_in_speech([event(20, :mic_on(:personal("Tom"))), event(end, :request("Nils"))])
-    == [doubt(:chair_stayed_on, "Tom", 20, min(end, 50)), doubt(:log_ended, person, end, none)]
+    == [doubt(:chair_overlap, "Tom", 20, min(end, 50)), doubt(:log_ended, person, end, none)]
 }
 
 test "a chair who's left on after cutting in during a pause has taken none of the speaker's time" {
@@ -170,7 +170,7 @@ test "a chair whose microphone goes to someone else has switched off, unless the
   ]
   expect doubts_in_speech(interruption).is_empty()
   expect doubts_in_speech(interruption + [event(25, :mic_on(:personal("Tom")))])
-    == [doubt(:chair_stayed_on, "Tom", 20, 30), doubt(:chair_unheard, "Tom", 30, 60)]
+    == [doubt(:chair_overlap, "Tom", 20, 30), doubt(:chair_unheard, "Tom", 30, 60)]
 }
 
 test "a name isn't made known by the queue, by a console or by one of the hall's microphones" {
@@ -252,7 +252,7 @@ test "no speaker loses time to a chair who never switches off, unless it's point
   careful = index.of_log(events.in_order(log), [])
   forgetful_log = events.in_order(with_forgetful_chair(log, each(0, 1, 2, 3) * log.size / 4))
   forgetful = index.of_log(forgetful_log, [])
-  warnings = find(forgetful_log, forgetful).filter(found => found.concern is :chair_stayed_on)
+  warnings = find(forgetful_log, forgetful).filter(found => found.concern is :chair_overlap)
   for row in log {
     if is_credited(careful, row.at) and not is_credited(forgetful, row.at) {
       expect warnings.any(found => found.end is some(end) and found.start <= row.at < end)

@@ -183,22 +183,22 @@ fn total_lines(entries: [Entry]) -> List<Text> {
 }
 
 table concern_text(concern: Concern) -> Str {
-  :no_floor        => "microphone on without the floor, so not counted"
-  :never_heard     => "recognized, but never heard"
-  :chair_stayed_on => "counted as an interruption, but the microphone may have been left on"
-  :chair_unheard   => "taken as left on, but the chair may have been speaking"
-  :no_owner        => "on, but nobody's, so not counted"
-  :log_ended       => "still had the floor when the logs ended"
-  :was_not_on      => "switched off, but wasn't on"
-  :unknown_name    => "unknown name, so the row changed nothing"
-  :early_lectern   => "counted, but may have been the next speaker at the lectern"
+  :no_floor      => "microphone on without the floor, so not counted"
+  :never_heard   => "recognized, but never heard"
+  :chair_overlap => "counted as an interruption, but the microphone may have been left on"
+  :chair_unheard => "taken as left on, but the chair may have been speaking"
+  :no_owner      => "on, but nobody's, so not counted"
+  :log_ended     => "still had the floor when the logs ended"
+  :was_not_on    => "switched off, but wasn't on"
+  :unknown_name  => "unknown name, so the row changed nothing"
+  :early_lectern => "counted, but may have been the next speaker at the lectern"
 }
 
 fn doubt_lines(to_check: [Doubt], period: Period) -> List<Text> {
   rows: List<List<Text>> = to_check.map(doubt => [
     period.show(doubt.start),
     if doubt.end is some(end) { period.show(end) } else { "-" },
-    doubt.person,
+    doubt.subject,
     concern_text(doubt.concern),
   ])
   table_lines(["From", "To", "Who", "What"], rows, numeric: [])

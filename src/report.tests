@@ -59,7 +59,7 @@ test "a gap runs on from a dead language to a dead console of the same name" {
 }
 
 test "dates are shown if only the end of a doubt is on the next day" {
-  doubt = Doubt { concern: :no_floor, person: "Nils", start: second(0), end: second(0) + 24h }
+  doubt = Doubt { concern: :no_floor, subject: "Nils", start: second(0), end: second(0) + 24h }
   lines = write([], [doubt], ["sme"]).lines().map(cells)
   expect lines[0] == ["Index of the debate, 2027-01-07 to 2027-01-08"]
   expect lines[7][..2] == ["2027-01-07 09:00:00", "2027-01-08 09:00:00"]

@@ -2,7 +2,7 @@
 part of doubts
 
 spec fn Doubt.holds(self, person: Person, moment: Moment) -> Bool {
-  @person == person and @start <= moment and @end is some(end) and moment < end
+  @subject == person and @start <= moment and @end is some(end) and moment < end
 }
 
 // Whether these stretches are in order and over by `limit`, and no two of one person's touch.
@@ -14,7 +14,7 @@ spec fn are_unbroken_stretches(found: [Doubt], limit: Moment) -> Bool {
       every earlier in 0..later {
         found[earlier].end is some(end)
           and end <= found[later].start
-          and (end < found[later].start or found[earlier].person != found[later].person)
+          and (end < found[later].start or found[earlier].subject != found[later].subject)
       }
     }
 }
