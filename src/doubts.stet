@@ -6,6 +6,7 @@ import ./floor { Floor, Turn }
 import ./index { Entry }
 import ./logged
 import ./microphones { Microphones }
+import ./stretches { Stretch, Stretches }
 import ./timeline
 
 // The chair, or a microphone that's nobody's, may take this long to go off, and not be listed.
@@ -35,7 +36,11 @@ fn label(microphone: Microphone) -> Text {
   }
 }
 
-fn Doubt.outlasts_handover(self) -> Bool { @end is some(end) and end - @start > longest_handover }
+fn Doubt.during(concern: Concern, stretch: Stretch) -> Doubt {
+  Doubt { concern, subject: stretch.name, start: stretch.start, end: stretch.end }
+}
+
+fn outlasts_handover(stretch: Stretch) -> Bool { stretch.end - stretch.start > longest_handover }
 
 fn is_stray(floor: Floor, person: Str) -> Bool {
   not floor.is_recognized(person) and not floor.is_chair(person) and floor.is_on(person)
@@ -60,24 +65,18 @@ fn affected(floor: Floor, event: Event) -> List<Person> {
 fn in_log(log: [Event], heard: Set<Turn>) -> List<Doubt> {
   var found = List<Doubt>()
   last = log.last() else return found
-  var floor = Floor.new(log[0].at), strays = Map<Person, Moment>(), seen = copy heard
+  var floor = Floor.new(log[0].at), strays = Stretches.new(), seen = copy heard
   for event in log {
     people = affected(floor, event)
     floor.apply(event)
-    for person in people {
-      if is_stray(floor, person) {
-        _ = strays.get_or_insert(person, event.at)
-      } else if strays.swap_remove(person) is some(start) and start < event.at {
-        found.push(Doubt { concern: :no_floor, subject: person, start, end: event.at })
-      }
-    }
-
+    for person in people { strays.note(person, is_stray(floor, person), event.at) }
     if floor.turn is some(turn) and seen.add(turn) {
       found.push(Doubt { concern: :never_heard, subject: turn.speaker, start: turn.called_at })
     }
   }
 
-  for person, start in strays {
+  for stretch in strays.ended { found.push(Doubt.during(:no_floor, stretch)) }
+  for person, start in strays.open {
     found.push(Doubt { concern: :no_floor, subject: person, start })
   }
 
@@ -123,11 +122,19 @@ fn unheard_chair(floor: Floor, moment: Moment) -> Person? {
   if floor.voice(moment)?.person == chair.person { none } else { chair.person }
 }
 
-// Whether the chair's microphone is on without the floor all through a stretch of over 5 seconds.
-spec fn is_long_unheard(log: [Event], person: Person, start: Moment, end: Moment) -> Bool {
-  end - start > 5s and log.last() is some(last) and end <= last.at and every moment: Moment {
+// Whether this person is in the chair all through a stretch, and on without the floor.
+spec fn is_unheard(log: [Event], person: Person, start: Moment, end: Moment) -> Bool {
+  every moment: Moment {
     if start <= moment < end { logged.is_chair_unheard(log, moment, person) }
   }
+}
+
+// The same, for a stretch of over 5 seconds that's over by the last event.
+spec fn is_long_unheard(log: [Event], person: Person, start: Moment, end: Moment) -> Bool {
+  end - start > 5s
+    and log.last() is some(last)
+    and end <= last.at
+    and is_unheard(log, person, start, end)
 }
 
 spec fn Doubt.lists_unheard(self, person: Person, start: Moment, end: Moment) -> Bool {
@@ -138,64 +145,57 @@ spec fn Doubt.lists_unheard(self, person: Person, start: Moment, end: Moment) ->
     and end <= to
 }
 
-fn unheard_stretches(log: [Event]) -> List<Doubt> {
-  proved require events.is_chronological(log)
-  claim every person: Person, start: Moment, end: Moment {
+spec fn lists_every_unheard_chair(found: [Doubt], log: [Event]) -> Bool {
+  every person: Person, start: Moment, end: Moment {
     if is_long_unheard(log, person, start, end) {
-      any doubt in result { doubt.lists_unheard(person, start, end) }
+      any doubt in found { doubt.lists_unheard(person, start, end) }
+    }
+  }
+}
+
+fn note_unheard_chair(edit found: Stretches, floor: Floor, now: Moment) {
+  claim every log: List<Event>, next: Moment {
+    if tracks_unheard(old found, log, now)
+        and is_steady(log, unheard_chair(floor, now), now, next) {
+      tracks_unheard(found, log, next)
     }
   }
 
+  found.note_only(unheard_chair(floor, now), now)
+  prove every name, start in (old found).open {
+    found.open.get(name) == start or found.ended.has(Stretch { name, start, end: now })
+  }
+}
+
+fn unheard_stretches(log: [Event]) -> List<Doubt> {
+  proved require events.is_chronological(log)
+  claim lists_every_unheard_chair(result, log)
   claim every doubt in result {
     doubt.end is some(end) and is_long_unheard(log, doubt.subject, doubt.start, end)
   }
 
-  var found = List<Doubt>()
-  first = log.first() else return found
-  var floor = Floor.new(first.at)
+  last = log.last() else return []
+  var floor = Floor.new(log[0].at), found = Stretches.new()
   for at, event in log[..log.size - 1] {
-    invariant floor.follows(log[..at])
-    invariant are_unbroken_stretches(found, log[at].at)
-    invariant every person: Person, moment: Moment {
-      (moment < log[at].at and logged.is_chair_unheard(log, moment, person))
-        == any doubt in found { doubt.holds(person, moment) }
-    }
+    invariant floor.follows(log[..at]) and tracks_unheard(found, log, log[at].at)
 
     floor.apply(event)
-    end = log[at + 1].at
-
-    // Up to a handback, the chair has the floor.
-    start = floor.handback_between(event.at, end) else event.at
     prove floor.follows(log[..at + 1])
-    prove every person: Person, moment: Moment {
-      if event.at <= moment < end {
-        logged.is_chair_unheard(log, moment, person)
-          == (start <= moment and unheard_chair(floor, start) == person)
-      }
-    } by {
-      timeline.rows_until(log, at, moment)
-      microphones.users_are_as_logged(floor.microphones, log[..at + 1])
-    }
 
     // What holds between two rows of one instant neither begins a stretch nor breaks one.
-    if start == end { continue }
-    person = unheard_chair(floor, start) else continue
-    if edit found.last() is some(last) and last.subject == person and last.end == start {
-      last.end = end
-    } else {
-      found.push(Doubt { concern: :chair_unheard, subject: person, start, end })
+    next = log[at + 1].at
+    if next == event.at { continue }
+    proof unheard_chair_is_as_logged(floor, log, at)
+    note_unheard_chair(edit found, floor, event.at)
+    if floor.handback_between(event.at, next) is some(handback) {
+      note_unheard_chair(edit found, floor, handback)
     }
   }
 
-  prove every person: Person, start: Moment, end: Moment {
-    if is_long_unheard(log, person, start, end) {
-      any doubt in found { doubt.lists_unheard(person, start, end) }
-    }
-  } by {
-    one_row_has_the_whole_stretch(found, log[log.size - 1].at, person, start, end)
-  }
-
-  found.filter(doubt => doubt.outlasts_handover())
+  spec before = found
+  found.end_all(last.at)
+  prove every name, start in before.open { found.ended.has(Stretch { name, start, end: last.at }) }
+  found.ended.filter(outlasts_handover).map(stretch => Doubt.during(:chair_unheard, stretch))
 }
 
 // Whether a microphone is on and nobody's. That's usual for a lectern while someone has the floor.
@@ -205,14 +205,9 @@ fn is_unowned(floor: Floor, name: MicName, is_anyone_heard: Bool) -> Bool {
     and not (is_anyone_heard and floor.microphones.lecterns.has(name))
 }
 
-fn unowned(name: MicName, start: Moment, end: Moment) -> Doubt {
-  Doubt { concern: :no_owner, subject: label(:named(name)), start, end }
-}
-
 fn unowned_stretches(log: [Event]) -> List<Doubt> {
-  var found = List<Doubt>()
-  if not log.any(event => event.action is :mic_on(:named(_))) { return found }
-  var floor = Floor.new(log[0].at), starts = Map<MicName, Moment>()
+  if not log.any(event => event.action is :mic_on(:named(_))) { return [] }
+  var floor = Floor.new(log[0].at), found = Stretches.new()
 
   // The microphones that an instant's rows may have changed. Any number of others may be on.
   var changed = List<MicName>()
@@ -229,18 +224,16 @@ fn unowned_stretches(log: [Event]) -> List<Doubt> {
     changed.append(floor.microphones.lecterns.keys())
     is_anyone_heard = floor.voice(event.at) is not none
     for name in changed {
-      if is_unowned(floor, name, is_anyone_heard) {
-        _ = starts.get_or_insert(name, event.at)
-      } else if starts.swap_remove(name) is some(start) {
-        found.push(unowned(name, start, event.at))
-      }
+      found.note(name, is_unowned(floor, name, is_anyone_heard), event.at)
     }
 
     changed.clear()
   }
 
-  for name, start in starts { found.push(unowned(name, start, log[log.size - 1].at)) }
-  found.filter(doubt => doubt.outlasts_handover())
+  found.end_all(log[log.size - 1].at)
+  found.ended.filter(outlasts_handover).map(stretch => {
+    Doubt { ..Doubt.during(:no_owner, stretch), subject: label(:named(stretch.name)) }
+  })
 }
 
 // Each of these points to a misspelled name, or to a row that was lost.
@@ -313,11 +306,7 @@ pub fn find(log: [Event], entries: [Entry]) -> List<Doubt> {
   proved require events.is_chronological(log)
 
   // The chair is never on and unheard for more than 5 seconds at a stretch without a warning.
-  claim every person: Person, start: Moment, end: Moment {
-    if is_long_unheard(log, person, start, end) {
-      any doubt in result { doubt.lists_unheard(person, start, end) }
-    }
-  }
+  claim lists_every_unheard_chair(result, log)
 
   speeches = entries.filter(entry => entry.kind.number() is not none)
   var found = in_log(log, Set.of(speeches.filter_map(speech => speech.turn())))
