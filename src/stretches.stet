@@ -2,6 +2,12 @@
 
 pub data Stretch { name: Text, start: Moment, end: Moment }
 
+pub fn Stretch.length(self) -> Duration { @end - @start }
+
+pub spec fn Stretch.covers(self, name: Text, start: Moment, end: Moment) -> Bool {
+  @name == name and @start <= start and end <= @end
+}
+
 pub type Stretches {
   pub readonly ended: List<Stretch> = [],
   pub readonly open: Map<Text, Moment> = Map(),  // When each one that's still going on began.
@@ -28,6 +34,10 @@ pub fn Stretches.note_only(edit self, only: Text?, now: Moment) {
   claim every stretch: Stretch {
     @ended.has(stretch)
       == ((old @ended).has(stretch) or (old self).can_end(stretch, now) and only != stretch.name)
+  }
+
+  claim every name, start in old @open {
+    only == name or @ended.has(Stretch { name, start, end: now })
   }
 
   for name, start in @open {

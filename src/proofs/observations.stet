@@ -1,5 +1,5 @@
-// What the proof that an unheard chair is always listed rests on.
-part of doubts
+// What the proof that an unheard chair is always seen rests on.
+part of observations
 
 // Whether these are the stretches in which the chair is on without the floor, as far as `now`.
 spec fn tracks_unheard(found: Stretches, log: [Event], now: Moment) -> Bool {
@@ -10,13 +10,9 @@ spec fn tracks_unheard(found: Stretches, log: [Event], now: Moment) -> Bool {
     and every person: Person, start: Moment, end: Moment {
       if start < end <= now and is_unheard(log, person, start, end) {
         found.open.get(person) is some(since) and since <= start
-          or end < now and any stretch in found.ended { covers(stretch, person, start, end) }
+          or end < now and any stretch in found.ended { stretch.covers(person, start, end) }
       }
     }
-}
-
-spec fn covers(stretch: Stretch, person: Person, start: Moment, end: Moment) -> Bool {
-  stretch.name == person and stretch.start <= start and end <= stretch.end
 }
 
 // Whether `chair` is the only one who's unheard, if anyone is, all through a stretch.
