@@ -22,9 +22,9 @@ pub type Floor {
   pub readonly turn: Turn? = none,
   pub readonly item: Text? = none,
 
-  // When the speaker last took the floor. If the chair's microphone was on by then, it has merely
+  // The latest such moment in this turn. If the chair's microphone was on by then, it has merely
   // been left on.
-  reserved_at: Moment? = none,
+  speaker_took_floor_at: Moment? = none,
   adjourned_at: Moment? = none,  // When the break began, if one is under way.
 }
   claim every microphone: Microphone {
@@ -34,14 +34,14 @@ pub type Floor {
     if @microphones.switched_on_at(person) is some(since) { since <= @now }
   }
   claim if @chair is some(chair) { chair.since <= @now }
-  claim if @reserved_at is some(reserved_at) { reserved_at <= @now }
+  claim if @speaker_took_floor_at is some(taken_at) { taken_at <= @now and @turn is not none }
   claim if @turn is some(turn) { turn.called_at <= @now }
   claim if @adjourned_at is some(adjourned_at) { adjourned_at <= @now and @turn is none }
   claim every microphone: Microphone {
     if @turn is some(turn)
         and @microphones.user(microphone, @turn) == turn.speaker
         and @microphones.on_since(microphone) is some(since) {
-      @reserved_at is some(reserved_at) and reserved_at >= since and reserved_at >= turn.called_at
+      @speaker_took_floor_at is some(taken_at) and taken_at >= since and taken_at >= turn.called_at
     }
   }
 
@@ -51,7 +51,7 @@ pub spec fn Floor.follows(self, log: [Event]) -> Bool {
     and @chair == logged.chair(log)
     and @item == logged.item(log)
     and @turn == logged.turn(log)
-    and @reserved_at == logged.reserved_at(log)
+    and @speaker_took_floor_at == logged.speaker_took_floor_at(log)
     and @adjourned_at == logged.adjourned_at(log)
 }
 
@@ -94,9 +94,9 @@ fn Floor.is_in_use_by(self, chair: Chair) -> Bool {
     return @microphones.is_own_on_after(chair.person, adjourned_at)
   }
 
-  reserved_at = @reserved_at else return true
+  taken_at = @speaker_took_floor_at else return true
   since = @microphones.switched_on_at(chair.person) else return false
-  since > reserved_at and since >= chair.since
+  since > taken_at and since >= chair.since
 }
 
 // When the chair switched on, if the latest event left them over the speaker's live microphone.
@@ -244,7 +244,7 @@ pub fn Floor.apply(edit self, event: Event) {
   // The chair gets the floor by switching on, unless that ties with the speaker or an adjournment.
   claim if event.action is :mic_on(microphone)
       and @user(microphone) is some(person)
-      and old @reserved_at != event.at
+      and old @speaker_took_floor_at != event.at
       and old @adjourned_at != event.at
       and not (old self).is_on(person) {
     if @is_chair(person) and not @is_recognized(person) { is_chairing(self, person, event.at) }
@@ -273,7 +273,7 @@ pub fn Floor.apply(edit self, event: Event) {
   cut_in_at = @cut_in_at()
   @now = event.at
   if cut_in_at is some(since) and @now - since > longest_interruption {
-    @reserved_at = since + longest_interruption
+    @speaker_took_floor_at = since + longest_interruption
   }
 
   match event.action {
@@ -282,11 +282,11 @@ pub fn Floor.apply(edit self, event: Event) {
     :chair(person) => if not @is_chair(person) { @chair = Chair { person, since: @now } }
     :agenda(item) => @take_up(item)
     :adjourn => {
-      @release()
+      @end_turn()
       @adjourned_at = @now
     }
     :recognize(person, kind) => @recognize(person, kind)
-    :end(person) => if @is_recognized(person) { @release() }
+    :end(person) => if @is_recognized(person) { @end_turn() }
     :request(_) | :withdraw(_) | :speaks(_, _) | :console_on(_, _) | :console_off(_) => {}
   }
 }
@@ -307,8 +307,12 @@ fn Floor.change(edit self, microphone: Microphone, event: Event) {
         and (old @microphones).follows(log[..log.size - 1])
         and @microphones.follows(log)
         and @turn == logged.turn(log[..log.size - 1]) {
-      @reserved_at
-        == if logged.comes_on_for_speaker(log, microphone) { @now } else { old @reserved_at }
+      @speaker_took_floor_at
+        == if logged.comes_on_for_speaker(log, microphone) {
+          @now
+        } else {
+          old @speaker_took_floor_at
+        }
     }
   } by {
     if log.size > 0
@@ -319,13 +323,18 @@ fn Floor.change(edit self, microphone: Microphone, event: Event) {
     }
   }
 
-  claim identical(self, Floor { ..old self, microphones: @microphones, reserved_at: @reserved_at })
+  claim identical(self, Floor {
+    ..old self,
+    microphones: @microphones,
+    speaker_took_floor_at: @speaker_took_floor_at,
+  })
+
   claim if @turn is some(turn)
       and @user(microphone) == turn.speaker
       and (old self).user(microphone) != turn.speaker {
-    @reserved_at == @now and (old @microphones).may_give(event, turn.speaker, turn)
+    @speaker_took_floor_at == @now and (old @microphones).may_give(event, turn.speaker, turn)
   } else {
-    @reserved_at == old @reserved_at
+    @speaker_took_floor_at == old @speaker_took_floor_at
   }
 
   claim every other: Microphone {
@@ -337,7 +346,8 @@ fn Floor.change(edit self, microphone: Microphone, event: Event) {
   }
 
   claim if @turn is some(turn) and not (old @microphones).may_give(event, turn.speaker, turn) {
-    @reserved_at == old @reserved_at and (if @is_speaker_on() { (old self).is_speaker_on() })
+    @speaker_took_floor_at == old @speaker_took_floor_at
+      and (if @is_speaker_on() { (old self).is_speaker_on() })
   }
 
   claim if event.action is :mic_off(_) { @user(microphone) is none }
@@ -368,7 +378,7 @@ fn Floor.change(edit self, microphone: Microphone, event: Event) {
   turn = @turn else return
   @microphones.give_up_lecterns(turn)
   if @microphones.user(microphone, turn) == turn.speaker and user_before != turn.speaker {
-    @reserved_at = @now
+    @speaker_took_floor_at = @now
   }
 }
 
@@ -396,33 +406,33 @@ fn Floor.recognize(edit self, person: Str, kind: TurnKind) {
   claim if (old self).is_turn_of(person, kind) {
     @turn == old @turn
       and @is_on(person) == (old self).is_on(person)
-      and @reserved_at == if @is_on(person) { @now } else { old @reserved_at }
+      and @speaker_took_floor_at == if @is_on(person) { @now } else { old @speaker_took_floor_at }
   } else {
     @turn == Turn { speaker: person, kind, called_at: @now }
       and @is_on(person) == ((old self).is_on(person) or (old @microphones).has_live_lectern())
-      and @reserved_at == if @is_on(person) { @now } else { none }
+      and @speaker_took_floor_at == if @is_on(person) { @now } else { none }
   }
 
   if not @is_turn_of(person, kind) {
     turn = Turn { speaker: person, kind, called_at: @now }
     @microphones.begin_turn(turn)
     @turn = turn
-    @reserved_at = none
+    @speaker_took_floor_at = none
     @adjourned_at = none
   }
 
-  if @microphones.is_on(person, @turn) { @reserved_at = @now }
+  if @microphones.is_on(person, @turn) { @speaker_took_floor_at = @now }
 }
 
 fn Floor.take_up(edit self, item: Str) {
-  // Naming the current item again resumes an adjourned sitting, but doesn't end a turn.
-  if @item != item or @turn is none { @release() }
+  // Naming the current item again ends a break, but not a turn.
+  if @item != item { @end_turn() }
+  @adjourned_at = none
   @item = item
 }
 
-fn Floor.release(edit self) {
+fn Floor.end_turn(edit self) {
   @turn = none
-  @reserved_at = none
-  @adjourned_at = none
+  @speaker_took_floor_at = none
   @microphones.end_turn()
 }

@@ -136,7 +136,7 @@ pub spec fn is_on_after(log: [Event], person: Person, moment: Moment) -> Bool {
 }
 
 // When the speaker last took the floor in this turn.
-pub spec fn reserved_at(log: [Event]) -> Moment? {
+pub spec fn speaker_took_floor_at(log: [Event]) -> Moment? {
   row = log.last() else return none
   earlier = log[..log.size - 1]
   match row.action {
@@ -146,7 +146,7 @@ pub spec fn reserved_at(log: [Event]) -> Moment? {
     :adjourn | :agenda(_) if turn(log) is none => none
     _ if turn(log) != turn(earlier) => none
     _ if cut_in_at(earlier) is some(since) and row.at - since > 30s => since + 30s
-    else => reserved_at(earlier)
+    else => speaker_took_floor_at(earlier)
   }
 }
 
@@ -157,9 +157,9 @@ pub spec fn is_chair_speaking(log: [Event]) -> Bool {
     and is_on(log, chairing.person)
     and if adjourned_at(log) is some(adjourned) {
       is_on_after(log, chairing.person, adjourned)
-    } else if reserved_at(log) is some(reserved) {
+    } else if speaker_took_floor_at(log) is some(taken_at) {
       switched_on_at(log, chairing.person) is some(since)
-        and since > reserved
+        and since > taken_at
         and since >= chairing.since
     }
 }

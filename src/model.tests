@@ -46,7 +46,7 @@ pub data Hall {
   is_in_break: Bool = false,
   stayed_personal: List<Member> = [],  // On at the latest adjournment, and ever since.
   stayed_mics: List<Mic> = [],
-  is_reserved: Bool = false,  // The speaker has begun.
+  has_speaker_begun: Bool = false,
   has_chair_cut_in: Bool = false,
   seconds_cut_in: Int = 0,
   tongues: Map<Member, Tongue> = Map(),
@@ -58,7 +58,7 @@ pub data Hall {
   just_on_mics: List<Mic> = [],
   just_went_off: List<Member> = [],
   just_called: List<(Member, TurnKind)> = [],
-  is_just_reserved: Bool = false,
+  speaker_just_took_floor: Bool = false,
   just_off_again: List<Text> = [],  // What was switched off, though it wasn't on.
   just_named: List<Member> = [],    // Once for each `end` or `speaks`.
   still_stray: List<Member> = [],   // Those who were stray all through it.
@@ -103,9 +103,9 @@ pub fn Hall.is_stray(self, who: Member) -> Bool {
   @live.has(who) and not @is_speaker(who) and @chair != who
 }
 
-fn Hall.reserve(edit self) {
-  @is_reserved = true
-  @is_just_reserved = true
+fn Hall.give_speaker_floor(edit self) {
+  @has_speaker_begun = true
+  @speaker_just_took_floor = true
   @has_chair_cut_in = false
 }
 
@@ -114,7 +114,7 @@ fn Hall.next_turn(edit self, speaker: (Member, TurnKind)?) {
   @turn += 1
   @left_on = @mics_on.filter(mic => not @just_on_mics.has(mic))
   @given_up.clear()
-  @is_reserved = false
+  @has_speaker_begun = false
   @is_in_break = false
 }
 
@@ -145,7 +145,7 @@ fn Hall.settle(edit self, before: Hall, is_switch: Bool) {
 
     has_another = @personal_on.has(who) and not before.personal_on.has(who)
       or @mics_of(who).any(mic => not before.mics_of(who).has(mic))
-    if has_another and @is_speaker(who) { @reserve() }
+    if has_another and @is_speaker(who) { @give_speaker_floor() }
   }
 }
 
@@ -191,7 +191,7 @@ fn Hall.step(edit self, step: Step) {
         _ = @just_called.push_unique((who, kind))
       }
 
-      if @personal_on.has(who) or not @mics_of(who).is_empty() { @reserve() }
+      if @personal_on.has(who) or not @mics_of(who).is_empty() { @give_speaker_floor() }
     }
     :end(who) => if @is_speaker(who) { @next_turn(none) }
     :agenda(is_budget) => {
@@ -222,7 +222,7 @@ fn Hall.instant(edit self, steps: [Step]) {
   @just_called.clear()
   @just_off_again.clear()
   @just_named.clear()
-  @is_just_reserved = false
+  @speaker_just_took_floor = false
   @still_stray = Member.all.filter(who => @is_stray(who))
   ordered = steps.filter(step => step.is_plan())
     + steps.filter(step => step.is_switch())
@@ -236,13 +236,16 @@ fn Hall.instant(edit self, steps: [Step]) {
   }
 
   // The speaker wins a tie.
-  if @chair is some(who) and @just_switched_on.has(who) and not @is_just_reserved {
+  if @chair is some(who) and @just_switched_on.has(who) and not @speaker_just_took_floor {
     @has_chair_cut_in = true
     @seconds_cut_in = 0
   }
 
   // After 30 seconds over a live microphone, it's as if the speaker were recognized again.
-  if @seconds_cut_in == 30 and @is_speaker_live() and not @is_speaker_heard() { @reserve() }
+  if @seconds_cut_in == 30 and @is_speaker_live() and not @is_speaker_heard() {
+    @give_speaker_floor()
+  }
+
   @seconds_cut_in += 1
 }
 
@@ -257,7 +260,7 @@ pub fn Hall.heard(self) -> Member? {
   }
 
   if @chair is some(who) and @live.has(who) and not @is_speaker(who) {
-    if @has_chair_cut_in or not @is_reserved { return who }
+    if @has_chair_cut_in or not @has_speaker_begun { return who }
   }
 
   if @is_speaker_live() { (try @speaker).0 } else { none }
