@@ -1,4 +1,6 @@
 // Decides who has the floor, from the microphones, the queue and the agenda.
+part proofs/floor
+
 import ./events { Action, Event, Microphone, Person, TurnKind }
 import ./logged
 import ./microphones { Microphones }
@@ -161,61 +163,6 @@ pub fn Floor.voice(self, moment: Moment) -> Voice? {
   Voice { person: (try @turn).speaker, role: :speaker }
 }
 
-spec fn is_speaking(floor: Floor, person: Person, moment: Moment) -> Bool {
-  floor.voice(moment) is some(voice) and voice.role is :speaker and voice.person == person
-}
-
-// Whether an event is a deliberate act that can take the floor from this speaker.
-spec fn may_stop(floor: Floor, event: Event, speaker: Person) -> Bool {
-  floor.microphones.may_silence(event, speaker, floor.turn) or match event.action {
-    :mic_on(microphone) =>
-      floor.owner(microphone) is some(person) and floor.is_chair(person) and not floor.is_on(person)
-    :end(person) => person == speaker
-    :chair(person) => floor.microphones.switched_on_at(person) == event.at
-    :recognize(person, _) => person != speaker
-    :agenda(item) => floor.item != item
-    :adjourn => true
-    else => false
-  }
-}
-
-spec fn is_chairing(floor: Floor, person: Person, moment: Moment) -> Bool {
-  floor.voice(moment) is some(voice) and voice.role is not :speaker and voice.person == person
-}
-
-// The passing of time takes the floor from nobody but a chair who has had 30 seconds over the
-// speaker's live microphone.
-pub proof fn time_stops_only_the_chair(
-  floor: Floor,
-  person: Person,
-  earlier: Moment,
-  later: Moment,
-) {
-  require earlier <= later
-  claim if is_speaking(floor, person, earlier) { is_speaking(floor, person, later) }
-  claim if is_chairing(floor, person, earlier) and not is_chairing(floor, person, later) {
-    floor.microphones.switched_on_at(person) is some(since)
-      and later - since >= 30s
-      and floor.turn is some(turn)
-      and is_speaking(floor, turn.speaker, later)
-  }
-}
-
-// Whether an event can end what the chair is saying. In a break, that's also by leaving them with
-// only a microphone that stayed on from before.
-spec fn may_stop_chair(floor: Floor, event: Event, chair: Person) -> Bool {
-  floor.microphones.may_silence(event, chair, floor.turn)
-    or floor.turn is some(turn) and floor.microphones.may_give(event, turn.speaker, turn)
-    or match event.action {
-      :seat(_, _) | :lectern(_) | :mic_off(_) => floor.adjourned_at is not none
-      :chair(person) => person != chair
-      :recognize(person, kind) => floor.is_on(person)
-        or not floor.is_turn_of(person, kind) and floor.microphones.has_live_lectern()
-      :adjourn => true
-      else => false
-    }
-}
-
 pub fn Floor.apply(edit self, event: Event) {
   require event.at >= @now
   claim every log: List<Event> {
@@ -294,84 +241,17 @@ pub fn Floor.apply(edit self, event: Event) {
 // Applies a row about this microphone. The speaker takes the floor with any that comes on for them.
 fn Floor.change(edit self, microphone: Microphone, event: Event) {
   proved require event.at == @now and event.action.microphone() == microphone
-  claim every log: List<Event> {
-    if log.last() == event
-        and (old @microphones).follows(log[..log.size - 1])
-        and @turn == logged.turn(log[..log.size - 1]) {
-      @microphones.follows(log)
-    }
-  }
-
-  claim every log: List<Event> {
-    if log.last() == event
-        and (old @microphones).follows(log[..log.size - 1])
-        and @microphones.follows(log)
-        and @turn == logged.turn(log[..log.size - 1]) {
-      @speaker_took_floor_at
-        == if logged.comes_on_for_speaker(log, microphone) {
-          @now
-        } else {
-          old @speaker_took_floor_at
-        }
-    }
-  } by {
-    if log.size > 0
-        and (old @microphones).follows(log[..log.size - 1])
-        and @microphones.follows(log) {
-      microphones.users_are_as_logged(old @microphones, log[..log.size - 1])
-      microphones.users_are_as_logged(@microphones, log)
-    }
-  }
-
   claim identical(self, Floor {
     ..old self,
     microphones: @microphones,
     speaker_took_floor_at: @speaker_took_floor_at,
   })
 
-  claim if @turn is some(turn)
-      and @user(microphone) == turn.speaker
-      and (old self).user(microphone) != turn.speaker {
-    @speaker_took_floor_at == @now and (old @microphones).may_give(event, turn.speaker, turn)
-  } else {
-    @speaker_took_floor_at == old @speaker_took_floor_at
-  }
-
-  claim every other: Microphone {
-    if @turn is some(turn)
-        and @user(other) == turn.speaker
-        and (old self).user(other) != turn.speaker {
-      other == microphone
-    }
-  }
-
-  claim if @turn is some(turn) and not (old @microphones).may_give(event, turn.speaker, turn) {
-    @speaker_took_floor_at == old @speaker_took_floor_at
-      and (if @is_speaker_on() { (old self).is_speaker_on() })
-  }
-
-  claim if event.action is :mic_off(_) { @user(microphone) is none }
-  claim every person: Person {
-    if (old self).is_on(person) and not (old @microphones).may_silence(event, person, @turn) {
-      @is_on(person)
-    }
-  }
-
-  claim every person: Person {
-    if @microphones.is_own_on(person) and (old @microphones).is_own_on(person) {
-      @microphones.switched_on_at(person) == (old @microphones).switched_on_at(person)
-    }
-  }
-
-  claim every person: Person {
-    if @microphones.is_own_on(person) and not (old @microphones).is_own_on(person) {
-      if event.action is :mic_on(_) {
-        @microphones.switched_on_at(person) == @now and (old self).owner(microphone) == person
-      } else {
-        @microphones.switched_on_at(person) is none
-      }
-    }
-  }
+  // The row does what the log says, and nobody gains or loses the floor as a side effect.
+  claim @follows_change(old self, microphone, event)
+  claim @gives_floor_only_by(old self, microphone, event)
+  claim @silences_only_by(old self, microphone, event)
+  claim @microphones.counts_only_first_switch(old @microphones, event)
 
   user_before = @user(microphone)
   @microphones.apply(event)
@@ -383,35 +263,10 @@ fn Floor.change(edit self, microphone: Microphone, event: Event) {
 }
 
 fn Floor.recognize(edit self, person: Str, kind: TurnKind) {
-  claim every log: List<Event> {
-    if log.last() == Event { at: @now, action: :recognize(person, kind) }
-        and (old @microphones).follows(log[..log.size - 1])
-        and old @turn == logged.turn(log[..log.size - 1]) {
-      @microphones.follows(log)
-    }
-  }
-
-  claim every log: List<Event> {
-    if @microphones.follows(log) and @turn == logged.turn(log) {
-      @is_on(person) == logged.is_on(log, person)
-    }
-  }
-
-  claim @now == old @now and @chair == old @chair and @item == old @item and @adjourned_at is none
-  claim every other: Person {
-    @microphones.is_own_on(other) == (old @microphones).is_own_on(other)
-      and @microphones.switched_on_at(other) == (old @microphones).switched_on_at(other)
-  }
-
-  claim if (old self).is_turn_of(person, kind) {
-    @turn == old @turn
-      and @is_on(person) == (old self).is_on(person)
-      and @speaker_took_floor_at == if @is_on(person) { @now } else { old @speaker_took_floor_at }
-  } else {
-    @turn == Turn { speaker: person, kind, called_at: @now }
-      and @is_on(person) == ((old self).is_on(person) or (old @microphones).has_live_lectern())
-      and @speaker_took_floor_at == if @is_on(person) { @now } else { none }
-  }
+  // The row does what the log says, and leaves everyone's own microphones alone.
+  claim @follows_recognition(old self, person, kind)
+  claim @changes_only_turn_and_break(old self)
+  claim @begins_or_continues_turn(old self, person, kind)
 
   if not @is_turn_of(person, kind) {
     turn = Turn { speaker: person, kind, called_at: @now }
@@ -435,4 +290,43 @@ fn Floor.end_turn(edit self) {
   @turn = none
   @speaker_took_floor_at = none
   @microphones.end_turn()
+}
+
+// The rest of this file defines the terms in the claims of `Floor.apply`.
+
+spec fn is_speaking(floor: Floor, person: Person, moment: Moment) -> Bool {
+  floor.voice(moment) is some(voice) and voice.role is :speaker and voice.person == person
+}
+
+spec fn is_chairing(floor: Floor, person: Person, moment: Moment) -> Bool {
+  floor.voice(moment) is some(voice) and voice.role is not :speaker and voice.person == person
+}
+
+// Whether an event is a deliberate act that can take the floor from this speaker.
+spec fn may_stop(floor: Floor, event: Event, speaker: Person) -> Bool {
+  floor.microphones.may_silence(event, speaker, floor.turn) or match event.action {
+    :mic_on(microphone) =>
+      floor.owner(microphone) is some(person) and floor.is_chair(person) and not floor.is_on(person)
+    :end(person) => person == speaker
+    :chair(person) => floor.microphones.switched_on_at(person) == event.at
+    :recognize(person, _) => person != speaker
+    :agenda(item) => floor.item != item
+    :adjourn => true
+    else => false
+  }
+}
+
+// Whether an event can end what the chair is saying. In a break, that's also by leaving them with
+// only a microphone that stayed on from before.
+spec fn may_stop_chair(floor: Floor, event: Event, chair: Person) -> Bool {
+  floor.microphones.may_silence(event, chair, floor.turn)
+    or floor.turn is some(turn) and floor.microphones.may_give(event, turn.speaker, turn)
+    or match event.action {
+      :seat(_, _) | :lectern(_) | :mic_off(_) => floor.adjourned_at is not none
+      :chair(person) => person != chair
+      :recognize(person, kind) => floor.is_on(person)
+        or not floor.is_turn_of(person, kind) and floor.microphones.has_live_lectern()
+      :adjourn => true
+      else => false
+    }
 }

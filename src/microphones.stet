@@ -125,8 +125,25 @@ pub spec fn Microphones.may_silence(self, event: Event, person: Person, turn: Tu
   }
 }
 
+// Whether only a switch counts as a switching on, and only for someone who had nothing of their own
+// on before it.
+pub spec fn Microphones.counts_only_first_switch(self, before: Microphones, event: Event) -> Bool {
+  every person: Person {
+    if @is_own_on(person) {
+      if before.is_own_on(person) {
+        @switched_on_at(person) == before.switched_on_at(person)
+      } else if event.action is :mic_on(microphone) {
+        @switched_on_at(person) == event.at and before.owner(microphone, turn: none) == person
+      } else {
+        @switched_on_at(person) is none
+      }
+    }
+  }
+}
+
 // Applies a row that's about a microphone, apart from what `give_up_lecterns` then does.
 pub fn Microphones.apply(edit self, event: Event) {
+  // The switches and the seats follow the log, and so do the lecterns once any are given up.
   claim every log: List<Event> {
     if log.last() == event and (old self).follows_rows(log[..log.size - 1]) { @follows_rows(log) }
   }
@@ -139,6 +156,7 @@ pub fn Microphones.apply(edit self, event: Event) {
     }
   }
 
+  // A switching off always works, and a microphone that stays on keeps its time.
   claim if event.action is :mic_off(microphone) { @on_since(microphone) is none }
   claim every microphone: Microphone {
     if @on_since(microphone) is some(since) {
@@ -146,27 +164,13 @@ pub fn Microphones.apply(edit self, event: Event) {
     }
   }
 
+  // A lectern stays given up for as long as it's a lectern and on.
   claim every name: MicName {
     @given_up.has(name)
       == ((old @given_up).has(name) and @lecterns.has(name) and @on_since(:named(name)) is not none)
   }
 
-  // Only a switch is a switching on, and only for someone who had nothing of their own on.
-  claim every person: Person {
-    if @is_own_on(person) and (old self).is_own_on(person) {
-      @switched_on_at(person) == (old self).switched_on_at(person)
-    }
-  }
-
-  claim every person: Person {
-    if @is_own_on(person) and not (old self).is_own_on(person) {
-      if event.action is :mic_on(microphone) {
-        @switched_on_at(person) == event.at and (old self).owner(microphone, turn: none) == person
-      } else {
-        @switched_on_at(person) is none
-      }
-    }
-  }
+  claim @counts_only_first_switch(old self, event)
 
   // A row gives nobody any microphone but the one that it's about.
   claim every microphone: Microphone, turn: Turn? {

@@ -2,23 +2,23 @@
 part of microphones
 
 // A row that isn't about a microphone changes no switch and no seat.
-proof fn other_rows_change_nothing(hall: Microphones, log: [Event]) {
+proof fn other_rows_change_nothing(state: Microphones, log: [Event]) {
   require log.last() is some(row) and row.action.microphone() is none
-  require hall.follows_rows(log[..log.size - 1])
+  require state.follows_rows(log[..log.size - 1])
 
-  about hall.follows_rows(log)
-  claim hall.follows_rows(log)
+  about state.follows_rows(log)
+  claim state.follows_rows(log)
 }
 
 // Each microphone counts for the person whom the log gives it to, and for nobody else.
-pub proof fn users_are_as_logged(hall: Microphones, log: [Event]) {
-  require hall.follows(log)
+pub proof fn users_are_as_logged(state: Microphones, log: [Event]) {
+  require state.follows(log)
   claim every microphone: Microphone, person: Person {
-    (hall.user(microphone, logged.turn(log)) == person)
+    (state.user(microphone, logged.turn(log)) == person)
       == logged.counts_for(log, microphone, person)
   }
 
   claim every person: Person {
-    hall.is_on(person, logged.turn(log)) == logged.is_on(log, person)
+    state.is_on(person, logged.turn(log)) == logged.is_on(log, person)
   }
 }
