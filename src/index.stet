@@ -191,6 +191,18 @@ spec fn times_counted(entries: [Entry], moment: Moment) -> Int {
   entries.sum(entry => entry.passages.count(passage => passage.holds(moment)))
 }
 
+// Whether, if this moment is in a break, the entries give it to this person exactly when they're in
+// the chair with a microphone that was switched on in that break.
+spec fn is_right_in_break(entries: [Entry], log: [Event], moment: Moment, person: Person) -> Bool {
+  if log.last() is some(last)
+      and moment < last.at
+      and logged.adjourned_at(logged.until(log, moment)) is some(adjourned) {
+    (any entry in entries { entry.holds(moment) and entry.person() == person })
+      == (logged.chair(logged.until(log, moment))?.person == person
+        and logged.is_on_after(logged.until(log, moment), person, adjourned))
+  }
+}
+
 // The index of a day's events.
 pub fn of_log(log: [Event], languages: [Language]) -> List<Entry> {
   proved require events.is_chronological(log)
@@ -247,15 +259,7 @@ pub fn of_log(log: [Event], languages: [Language]) -> List<Entry> {
 
   // In a break, the chair's words are in the index whenever they come through a microphone that was
   // switched on in it. One that stayed on from before gives nobody any time.
-  claim every moment: Moment, person: Person {
-    if log.last() is some(last)
-        and moment < last.at
-        and logged.adjourned_at(logged.until(log, moment)) is some(adjourned) {
-      (any entry in result { entry.holds(moment) and entry.person() == person })
-        == (logged.chair(logged.until(log, moment))?.person == person
-          and logged.is_on_after(logged.until(log, moment), person, adjourned))
-    }
-  }
+  claim every moment: Moment, person: Person { is_right_in_break(result, log, moment, person) }
 
   // An entry's gaps in a language are the moments at which the log gives no chain to it.
   claim every entry in result {
@@ -273,22 +277,9 @@ pub fn of_log(log: [Event], languages: [Language]) -> List<Entry> {
   passages = timeline.passages(log, languages)
   entries = build(passages)
   proof same_passages_cover_the_same(entries, passages)
-  prove every entry in entries {
-    if entry.kind.number() is not none {
-      entry.speaking_time().micros() == logged.speaking_micros(log, entry.turn())
-    }
-  } by {
-    if entry.kind.number() is not none { whole_speech_has_its_time(entry, passages) }
-  }
-
+  proof whole_speeches_have_their_time(entries, passages)
   prove every moment: Moment, person: Person {
-    if log.last() is some(last)
-        and moment < last.at
-        and logged.adjourned_at(logged.until(log, moment)) is some(adjourned) {
-      (any entry in entries { entry.holds(moment) and entry.person() == person })
-        == (logged.chair(logged.until(log, moment))?.person == person
-          and logged.is_on_after(logged.until(log, moment), person, adjourned))
-    }
+    is_right_in_break(entries, log, moment, person)
   } by {
     logged.only_the_chair_is_heard_in_a_break(logged.until(log, moment), moment, person)
     counted_moment_has_an_entry(entries, moment)

@@ -100,10 +100,14 @@ proof fn same_passages_cover_the_same(entries: [Entry], passages: [Passage]) {
   }
 }
 
-proof fn whole_speech_has_its_time(entry: Entry, passages: [Passage]) {
-  require timeline.is_sequence(passages) and entry.is_whole_in(passages)
-  claim entry.speaking_time().micros()
-    == timeline.micros_in(timeline.speaking_in(passages, entry.turn()))
+proof fn whole_speeches_have_their_time(entries: [Entry], passages: [Passage]) {
+  require timeline.is_sequence(passages)
+  claim every entry in entries {
+    if entry.is_whole_in(passages) {
+      entry.speaking_time().micros()
+        == timeline.micros_in(timeline.speaking_in(passages, entry.turn()))
+    }
+  }
 }
 
 proof fn counted_moment_has_an_entry(entries: [Entry], moment: Moment) {
