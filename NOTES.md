@@ -13,8 +13,8 @@ None.
 7. A row that can't be understood stops the run. It never gives an index that's quietly wrong.
 
 ## Other rules
-- If the chair and the speaker switch on at the same instant, the speaker has the floor.
-- A `mic_on` for a microphone that's already on changes nothing.
+- A `mic_on` for a microphone that's already on changes nothing. So it doesn't restart the chair's 30 seconds, though switching off and on does.
+- A switch with a `who` is of a separate microphone that's always that person's own, and its `mic` is ignored.
 - Whose a microphone is gets settled after each row. So a speaker whose seat is switched on and off within one instant still loses a lectern that was left on.
 - A second lectern isn't a microphone of the speaker's own, so switching it on doesn't cost them the first.
 - A microphone that becomes a lectern during a turn is the speaker's, even if they used one of their own earlier in that turn. If it was on before the turn, that lasts until one of their own is on.
@@ -23,7 +23,7 @@ None.
 - A microphone that's already on when its owner takes the chair doesn't interrupt a speech. One that's switched on at that very instant does.
 - A chair who's interrupting, and is given a seat whose microphone was left on, goes on interrupting within the same 30 seconds, even if the one that they switched on goes off or stops being theirs.
 - A break in the middle of a speech makes two speeches, since `adjourn` ends the turn.
-- A second `adjourn` starts the break again, so a microphone that's on by then has stayed on from before it. Once a break is over, a chair whose microphone stayed on is heard again.
+- In a break, all that matters is when each of the chair's microphones came on, whoever's it was then and whoever was in the chair. Once a break is over, a chair whose microphone stayed on is heard again.
 - Recognizing the current speaker again for the same kind of turn continues it, unless an `end` came between. Naming the current item again doesn't end a turn, and nor does an `end` for someone else.
 - A chair who cuts a speaker off is interrupting until they switch off, their 30 seconds run out, or the turn ends.
 - The chair's 30 seconds end after all the rows of that instant. So if the speaker switches off just then, the chair keeps the floor, and if the logs end just then, it's the speaker who still had it.
@@ -31,13 +31,14 @@ None.
 - The chair's words are checked for gaps like anyone's. Silence never is, and no gap is too short to list.
 - Until a person has a `speaks` row, no language counts as covered just because it may have been the one that they spoke.
 - A console that takes relay from the language being spoken hears the floor, so it counts as direct. So does one that names a console which has a chain and interprets into that language.
-- `relay` is always a console's name, even if it's `floor` or a language. A console that names itself, or is in a ring of names, covers nothing, and isn't a mistake in the log.
+- `relay` is ignored if the row has a `source`. Otherwise it's always a console's name, even if it's `floor` or a language. A console that names itself, or is in a ring of names, covers nothing, and isn't a mistake in the log.
 - At one instant, `seat` and `lectern` rows apply first, then microphones, the chair, the agenda, the queue, and languages and consoles. Rows of one kind keep the order in which they were given.
-- Names, consoles, microphones, items and languages match whatever their case, and are printed as they were first written. For a console, that may be under `relay`.
+- Spellings are read from `--languages` first, and then from the files in the order given. A console's first one may be under `relay`. The hall's microphones match whatever their case too, but their names are apart from all others, and "To check" lists one as `mic NAME`.
 - Times are the hall's clock, with no zone, and are kept to the millisecond. If the index spans several dates, each time is printed with its date.
 - Nothing is counted after the last event.
-- Besides the rows that README.md describes, "To check" lists a member's microphone that was on without recognition, a member who was recognized but never heard, a chair who cut in over the speaker's microphone (unless the chair then switched off and the speech went on), and logs that end while someone has the floor.
-- For that list, the chair has switched off when none of their microphones is on any more, even if that's because one changed hands.
-- A stretch in which the chair's microphone is taken as left on isn't broken by what's undone within the same instant, such as an `end` that comes with the next `speech`.
-- For the warning about the next speaker at the lectern, a lectern is any microphone that's one when the turn ends, and each has its own row. Its latest switching on counts, so one that's switched off and on at that very instant isn't listed. The end of the logs doesn't end a turn.
-- Cells may be separated by commas, semicolons, tabs or bars.
+- For the warning about an interruption, the chair has switched off when none of their microphones is on any more, even if that's because one changed hands.
+- A stretch in which the chair's microphone is taken as left on runs through pauses, from one turn into the next, and between a turn and a break. It ends at a change of chair. It isn't broken by what's undone within the same instant, such as an `end` that comes with the next `speech`.
+- For the warning about a microphone that's nobody's, a lectern's time counts only while nobody has the floor.
+- An unknown name is listed only for a row that's later than the start of the first entry, so with no entry, none is.
+- For the warning about the next speaker at the lectern, a lectern is any microphone that's one when the turn ends, and each has its own row. Its latest switching on counts, and isn't listed if it's at the very instant at which the turn began or ended. The end of the logs doesn't end a turn.
+- Cells may be separated by commas, semicolons, tabs or bars. No two columns may have the same name. A line break inside a cell is a mistake, even in the header or a column that's ignored, since two stray quotes would otherwise hide the rows between them.

@@ -1,6 +1,8 @@
 import time
 import ./events { Action, Event, Routing }
 
+pub const readme: [u8] = embed "../README.md"
+
 // The moment that's this many seconds after 2027-01-07 09:00:00.
 pub fn second(count: Int) -> Moment { Moment.from_seconds(1_799_312_400 + count) }
 

@@ -1,10 +1,21 @@
 // The sample day and the command line. The other tests of the whole command are in command/.
 import server/scenarios { CommandResult, run_command }
 import ./command/runner { with_sample }
+import ./helpers { readme }
 
+const short_log: [u8] = embed "../sample/short/log.csv"
 const sample_index: [u8] = embed "../sample/index.txt"
 const by_seat_index: [u8] = embed "../sample/by_seat/index.txt"
 const by_name_index: [u8] = embed "../sample/by_name/index.txt"
+
+test "README.md's example runs as shown" with scenarios {
+  with_sample(() => {
+    printed = run_command("--languages sme,nob,sma short/log.csv")
+    expect printed.exit_code == 0
+    expect readme.contains("```\n{short_log.utf8_lossy()}```")
+    expect readme.contains("```\n{printed.stdout}```")
+  })
+}
 
 test "the sample day, with its files in any order" with scenarios {
   files = each(

@@ -3,10 +3,8 @@
 import server/scenarios { CommandResult }
 import ./command/runner { run_debate }
 import ./events { Event, Microphone }
-import ./helpers { at, event, hall_mic, own_mic, reply, second, speech }
+import ./helpers { at, event, hall_mic, own_mic, readme, reply, second, speech }
 import ./index { outline }
-
-const readme: [u8] = embed "../README.md"
 
 // Each repair here quotes its words, so that README.md can't come to give one that wasn't tried.
 fn quote(words: Str) { expect readme.contains(words) }

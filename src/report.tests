@@ -1,5 +1,5 @@
 import ./events { Action, Event, Routing }
-import ./helpers { annes_speech, cells, event, nob_from_floor, second }
+import ./helpers { annes_speech, cells, event, nob_from_floor, readme, second }
 
 fn printed_speech(others: List<Event>) -> Text {
   languages: List<Text> = ["sme", "nob"]
@@ -63,6 +63,10 @@ test "dates are shown if only the end of a doubt is on the next day" {
   lines = write([], [doubt], ["sme"]).lines().map(cells)
   expect lines[0] == ["Index of the debate, 2027-01-07 to 2027-01-08"]
   expect lines[7][..2] == ["2027-01-07 09:00:00", "2027-01-08 09:00:00"]
+}
+
+test "README.md explains every message in the list of things to check" {
+  expect readme.contains("**`{concern_text(each(Concern.all))}`.**")
 }
 
 test length_text {
