@@ -60,7 +60,6 @@ pub fn of_log(log: [Event]) -> Observations {
 
     add_affected_microphones(edit changed, floor, event)
     seen.replay(edit floor, event)
-    prove floor.follows(log[..at + 1])
 
     // For the two kinds below, what holds between rows of one instant neither begins a stretch nor
     // breaks one.

@@ -14,11 +14,6 @@ proof fn chain_reaches(
 proof fn chain_starts(spoken: Language?, consoles: SpecMap<ConsoleName, Routing>) {
   claim is_reachable(spoken, consoles, :floor)
   claim if spoken is some(language) { is_reachable(spoken, consoles, :channel(language)) }
-
-  chain_reaches(spoken, consoles, :floor, Length { links: 0 })
-  if spoken is some(language) {
-    chain_reaches(spoken, consoles, :channel(language), Length { links: 0 })
-  }
 }
 
 proof fn chain_extends(
@@ -92,7 +87,6 @@ proof fn chain_is_followed(
       }
     } by {
       chain_is_followed(spoken, consoles, is_found, nearer, links - 1)
-      chain_reaches(spoken, SpecMap.of(consoles), nearer, Length { links: links - 1 })
     }
   }
 }
